@@ -1,0 +1,3 @@
+// Splits a mailbox file into messages and decoded attachments.
+
+pub module

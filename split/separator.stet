@@ -1,0 +1,158 @@
+// Reads the words of a line that begins with "From ", to see how much it looks like a separator.
+
+import time
+
+// What a From line looks like by itself.
+pub type Shape =
+  | sentence  // Anything that isn't one of the others.
+  | address   // An address, with no date that can be read.
+  | bare      // "From " or "From -" and no more, as newer versions of Thunderbird write.
+  | misdated  // A sender and a date that's impossible, or has the wrong weekday.
+  | dated     // A sender and a real date, and nothing else.
+
+pub data Separator { shape: Shape, sender: Text = "", date: Moment? = none }
+
+// A date as it was written, before it's checked against the calendar.
+type Stamp { weekday: Int, year: Int, month: Int, day: Int, clock: time.TimeOfDay, zone: Duration }
+
+const weekdays: [Str; 7] = ["Mon", "Tue", "Wed", "Thu", "Fri", "Sat", "Sun"]
+
+const months: [Str; 12] = [
+  "Jan", "Feb", "Mar", "Apr", "May", "Jun", "Jul", "Aug", "Sep", "Oct", "Nov", "Dec",
+]
+
+// Reads what follows "From ", which the caller has cut from its line ending and trailing spaces.
+pub fn parse(rest: [u8]) -> Separator {
+  // Whatever else it says, a line is a sentence if it ends as one does.
+  claim if rest.last() is some('.' | ',' | ':' | ';' | '!' | '?') { result.shape == :sentence }
+
+  if ends_with_punctuation(rest) { return Separator { shape: :sentence } }
+  if rest.is_empty() or rest == "-" { return Separator { shape: :bare } }
+
+  (sender, after) = cut_sender(rest)
+  words = after.cut_bytes(" remote from ").0.words().list()
+  has_address = is_address(sender)
+
+  // People write dates in the style of a Date field too, as in "From next Mon, 3 Jan 2005 10:00".
+  stamp = asctime(words) else if has_address or sender == "-" { field_date(words) } else { none }
+  if stamp is some(written) {
+    date = written.moment()
+    shape: Shape = if date is none { :misdated } else { :dated }
+    return Separator { shape, sender: sender.utf8_lossy(), date }
+  }
+
+  if has_address and (words.is_empty() or is_foreign_asctime(words)) {
+    return Separator { shape: :address, sender: sender.utf8_lossy() }
+  }
+
+  Separator { shape: :sentence }
+}
+
+fn ends_with_punctuation(text: [u8]) -> Bool {
+  text.last() is some('.' | ',' | ':' | ';' | '!' | '?')
+}
+
+// A sender is one word, apart from three forms that prose doesn't use before a date: a name with
+// its address in angle brackets, an address with a quoted part, and Pipermail's "ann at
+// example.ae".
+fn cut_sender(rest: [u8]) -> ([u8], [u8]) {
+  first_space = rest.find_or_end(' ')
+  last_word = if rest.find_bytes("> ") is some(at) and rest[..at].has('<') {
+    at
+  } else if rest.starts_with(`"`) and rest.find_bytes(`"@`) is some(at) {
+    at
+  } else if rest[first_space..].strip_prefix(" at ") is some(host) and host.cut(' ').0.has('.') {
+    rest.size - host.size
+  } else {
+    0
+  }
+
+  end = last_word + rest[last_word..].find_or_end(' ')
+  (rest[..end], rest[end..])
+}
+
+fn is_address(sender: [u8]) -> Bool {
+  (sender.has('@') and not sender.has(' ')) or sender.equals_no_case_ascii("MAILER-DAEMON")
+}
+
+// Reads "Mon Jan 3 10:00:00 2005", which may have a zone before the year or after it.
+fn asctime(words: [[u8]]) -> Stamp? {
+  if not 5 <= words.size <= 7 { return none }
+
+  ending = words[4..]
+  year_at = try ending.find_where(word => year_of(word) is not none)
+  Stamp {
+    weekday: try number_of(words[0], weekdays),
+    month: try number_of(words[1], months),
+    day: try words[2].parse_digits(10),
+    clock: try clock_of(words[3]),
+    year: try year_of(ending[year_at]),
+    zone: try zone_of(ending.filter(word => word != ending[year_at])),
+  }
+}
+
+// Reads "Mon, 3 Jan 2005 10:00:00 +0400".
+fn field_date(words: [[u8]]) -> Stamp? {
+  if not 5 <= words.size <= 7 { return none }
+
+  Stamp {
+    weekday: try number_of(try words[0].strip_suffix(","), weekdays),
+    day: try words[1].parse_digits(10),
+    month: try number_of(words[2], months),
+    year: try year_of(words[3]),
+    clock: try clock_of(words[4]),
+    zone: try zone_of(words[5..]),
+  }
+}
+
+// Whether this is laid out as asctime does it, perhaps with its names in another language.
+fn is_foreign_asctime(words: [[u8]]) -> Bool {
+  [_, _, day, clock, year] = words else return false
+  day.parse_digits(10) is not none and clock_of(clock) is not none and year_of(year) is not none
+}
+
+// Returns a name's place in a list, counting from 1.
+fn number_of(word: [u8], names: [Str]) -> Int? {
+  names.find_where(name => word.equals_no_case_ascii(name)).map(index => index + 1)
+}
+
+fn year_of(word: [u8]) -> Int? {
+  year = try word.parse_digits(10)
+  match word.size {
+    4 => year
+    2 => if year < 70 { 2000 + year } else { 1900 + year }
+    else => none
+  }
+}
+
+fn clock_of(word: [u8]) -> time.TimeOfDay? {
+  (hour, rest) = word.cut(':')
+  (minute, second) = (try rest).cut(':')
+  seconds = if second is some(digits) { try digits.parse_digits(10) } else { 0 }
+  time.TimeOfDay.of(try hour.parse_digits(10), try minute.parse_digits(10), seconds)
+}
+
+// Returns how far ahead of UTC these words put a time. Zones' names are ambiguous (GST is both the
+// Gulf and South Georgia), so they count as UTC.
+fn zone_of(words: [[u8]]) -> Duration? {
+  var zone = 0s
+  for word in words {
+    name = word.trim_chars(ascii_set("()"))
+    if not (1 <= name.size <= 5 and name.all(c => c is 'A'..='Z')) { zone = try offset_of(word) }
+  }
+
+  zone
+}
+
+fn offset_of(word: [u8]) -> Duration? {
+  if word.size != 5 or word[0] is not '+' | '-' { return none }
+
+  minutes =
+    (try word[1..3].parse_digits_max(10, 23)) * 60 + (try word[3..].parse_digits_max(10, 59))
+  1m * (if word[0] == '+' { minutes } else { -minutes })
+}
+
+fn Stamp.moment(self) -> Moment? {
+  date = try time.Date.of(@year, @month, @day)
+  if date.weekday() == @weekday { date.at(@clock) - @zone } else { none }
+}

@@ -1,0 +1,120 @@
+// Decides whether a From line starts a message, given the facts about it.
+
+import ./header_probe { HeaderStrength }
+import ./separator { Shape }
+
+// What comes just before a From line.
+pub type Lead =
+  | blank_line  // A blank line, the start of the input, or the end of some padding.
+  | line_end    // A line of text.
+  | mid_line    // An unfinished line, as when mail is appended to a file that was cut short.
+
+// Where the current message's Content-Length puts its end, compared with a From line.
+pub type LengthEvidence =
+  | undeclared
+  | ends_here
+  | missed      // It ended earlier, where there was no separator, or it couldn't be used.
+  | covers      // It ends later, exactly at a separator or at the end of the input.
+  | overshoots  // It ends later, where there's no separator.
+  | unchecked   // It ends later, and that place was too far ahead, or didn't matter.
+
+// How a From line's date compares with the current message's.
+pub type DateOrder =
+  | unknown
+  | earlier
+  | earlier_again  // The current message was a step back too, as in a newest-first export.
+  | close          // They're near enough that time zones could explain the difference.
+  | later
+
+pub data Evidence {
+  shape: Shape,
+  lead: Lead,
+  header: HeaderStrength,
+  length: LengthEvidence,
+  order: DateOrder,
+}
+
+pub table Verdict | splits: Bool | is_doubtful: Bool {
+  text            | false        | false
+  doubtful_text   | false        | true
+  doubtful_start  | true         | true
+  start           | true         | false
+}
+
+pub fn weigh(facts: Evidence) -> Verdict {
+  spec is_proper = facts.shape == :dated and facts.header is :typed | :machine_made
+
+  // A sentence never splits a letter, whatever is around it.
+  claim if facts.shape == :sentence { not result.splits }
+
+  // Nor does a memo's heading, or a separator with no header, unless the letter is declared to end
+  // just there.
+  claim if result.splits and facts.length != :ends_here {
+    facts.header != :absent and (facts.shape is :dated | :misdated or facts.header == :machine_made)
+  }
+
+  // A proper separator is only overruled by a length that was confirmed.
+  claim if is_proper and facts.length != :covers { result.splits }
+
+  // If a proper separator and a declared length disagree, that's marked, whichever wins.
+  claim if is_proper and facts.length is not :undeclared | :ends_here { result.is_doubtful }
+  claim if result == :start { facts.length is :undeclared | :ends_here }
+
+  // If all the evidence agrees, there's no doubt.
+  claim if is_proper and facts.length == :ends_here { result == :start }
+
+  has_full_header = facts.header is :typed | :machine_made
+  is_well_formed = facts.shape is :dated | :bare and has_full_header
+  if facts.shape == :sentence {
+    // This may be a separator in a form that we don't know, so someone should look at it.
+    return if facts.header == :machine_made { :doubtful_text } else { :text }
+  }
+
+  if facts.length == :ends_here and (facts.shape == :dated or facts.header != :absent) {
+    return if is_well_formed { :start } else { :doubtful_start }
+  }
+
+  if not looks_like_start(facts.shape, facts.lead, facts.header) {
+    return if facts.shape is :dated | :misdated or has_full_header { :doubtful_text } else { :text }
+  }
+
+  if facts.length == :covers {
+    // A letter can enclose older mail, but not mail that was written after it.
+    return if facts.order == :later { :doubtful_start } else { :doubtful_text }
+  }
+
+  is_unopposed =
+    facts.lead == :blank_line and facts.length == :undeclared and facts.order != :earlier
+  if is_well_formed and is_unopposed { :start } else { :doubtful_start }
+}
+
+// Whether a line would start a message if no length were declared. The weaker the line is, the more
+// it needs from what's around it.
+table looks_like_start(shape: Shape, lead: Lead, header: HeaderStrength) -> Bool {
+  :dated    | _                        | :typed or :machine_made => true
+  :dated    | :blank_line              | :sparse or :cut_off     => true
+  :misdated | :blank_line or :line_end | :typed or :machine_made => true
+  :bare     | :blank_line or :line_end | :machine_made           => true
+  :address  | :blank_line              | :machine_made           => true
+  _         | _                        | _                       => false
+}
+
+// Most separators give a local time with no zone, and the world's zones span this much.
+const zone_spread = 26h
+
+// The dates of the messages so far, as far as they matter to the next one.
+pub type Timeline { latest: Moment? = none, is_running_backward: Bool = false }
+
+pub fn Timeline.new() -> Timeline { Timeline {} }
+
+pub fn Timeline.order_of(self, date: Moment?) -> DateOrder {
+  step = (date else return :unknown) - (@latest else return :unknown)
+  if step > zone_spread { return :later }
+  if step >= -zone_spread { return :close }
+  if @is_running_backward { :earlier_again } else { :earlier }
+}
+
+pub fn Timeline.add(edit self, date: Moment?) {
+  @is_running_backward = date is some(new) and @latest is some(previous) and new < previous
+  @latest = date
+}

@@ -1,0 +1,148 @@
+// Hands out the input as messages and stretches of debris. The scanner only proposes where to cut,
+// so no mistake of its can lose a byte or repeat one.
+
+import ./scanner { Cut, Ending, Finding, FromLine, Scanner }
+import ./window { Offset, Window }
+
+// The input's bytes from `start` up to, but not including, `end`.
+pub data Span { start: Offset, end: Offset }
+
+pub data MessageEnd { span: Span, ending: Ending }
+
+pub type Piece =
+  | message_start(FromLine)
+  | debris_start(Offset)
+  | content(List<u8>)  // Bytes of a message's header or body.
+  | filler(List<u8>)   // Bytes of a separator, of the blank line before one, or of debris.
+  | doubt(FromLine)
+  | message_end(MessageEnd)
+  | debris_end(Span)
+
+// What the next byte would belong to, and where that began.
+type Owner = nobody | message(Offset) | debris(Offset)
+
+pub type Framer {
+  input: Window = Window.new(),
+  scanner: Scanner,
+  // The finding whose pieces are being handed out.
+  finding: Finding? = none,
+  owner: Owner = :nobody,
+  // Where the current message's separator ends.
+  content_start: Offset = 0,
+}
+
+// A long lookahead is handed out in pieces of this size, so that it's never in memory twice.
+const max_piece_size = 64 * 1024
+
+pub fn Framer.new(max_header_bytes: Size) -> Framer {
+  claim result.owner == :nobody and result.input.start == 0 and result.input.held().is_empty()
+
+  Framer { scanner: Scanner.new(max_header_bytes) }
+}
+
+pub fn Framer.push(edit self, chunk: [u8]) {
+  claim @input.held() == (old @input).held() + chunk
+  claim @input.start == old @input.start and @owner == old @owner
+
+  @input.push(chunk)
+}
+
+pub fn Framer.end_input(edit self) {
+  claim @input.is_closed and @owner == old @owner and holds_the_same(old self, self)
+
+  @input.close()
+}
+
+// Returns the next piece, or none if there's no other until more input arrives.
+pub fn Framer.next(edit self) -> Piece? {
+  claim accounts_for(old self, result, self)
+
+  // Once the input has ended, the pieces don't stop until all of it has been reported.
+  claim if @input.is_closed and result is none { @input.held().is_empty() and @owner == :nobody }
+  claim @input.is_closed == old @input.is_closed
+
+  if @finding is none { @finding = @scanner.next(@input) }
+  finding = @finding else return @release_until(@scanner.settled())
+
+  earlier: Piece? = match finding {
+    :kept(_) => if @owner == :nobody { @open_debris() } else { none }
+    :message(cut, line) => @close_at(line.offset, cut)
+    :input_end(cut) => @close_at(@input.end(), cut)
+  }
+
+  if earlier is not none { return earlier }
+
+  @finding = none
+  match finding {
+    :kept(line) => :doubt(line)
+    :message(_, line) => @open_message(line)
+    :input_end(_) => none
+  }
+}
+
+// The bytes go out in order and unchanged, and each has an owner. An owner begins only after the
+// last one has ended, and its span is just the bytes that went out in between.
+spec fn accounts_for(before: Framer, piece: Piece?, after: Framer) -> Bool {
+  at = before.input.start
+  is_still = holds_the_same(before, after)
+  match piece {
+    some(:content(bytes) | :filler(bytes)) => before.owner != :nobody
+      and after.owner == before.owner
+      and before.input.held() == bytes + after.input.held()
+      and after.input.start == at + bytes.size
+    some(:message_start(line)) =>
+      is_still and line.offset == at and before.owner == :nobody and after.owner == :message(at)
+    some(:debris_start(start)) =>
+      is_still and start == at and before.owner == :nobody and after.owner == :debris(at)
+    some(:message_end(MessageEnd { span, .. })) => is_still
+      and span.end == at
+      and before.owner == :message(span.start)
+      and after.owner == :nobody
+    some(:debris_end(span)) =>
+      is_still and span.end == at and before.owner == :debris(span.start) and after.owner == :nobody
+    some(:doubt(_)) | none => is_still and after.owner == before.owner
+  }
+}
+
+spec fn holds_the_same(before: Framer, after: Framer) -> Bool {
+  after.input.start == before.input.start and after.input.held() == before.input.held()
+}
+
+fn Framer.open_message(edit self, take line: FromLine) -> Piece {
+  require line.offset == @input.start
+
+  @owner = :message(line.offset)
+  @content_start = line.offset + line.size
+  :message_start(line)
+}
+
+fn Framer.open_debris(edit self) -> Piece {
+  @owner = :debris(@input.start)
+  :debris_start(@input.start)
+}
+
+// Returns the next piece of what comes before a cut, or none if that has all been reported.
+fn Framer.close_at(edit self, end: Offset, cut: Cut) -> Piece? {
+  @release_until(end - cut.gap)
+    else @release_until(end, is_filler: true)
+    else @end_owner(cut.ending)
+}
+
+fn Framer.release_until(edit self, end: Offset, is_filler: Bool = false) -> Piece? {
+  start = @input.start
+  if start >= end { return none }
+  if @owner == :nobody { return @open_debris() }
+  if start < @content_start { return :filler(@input.release(min(end, @content_start))) }
+
+  bytes = @input.release(min(end, start + max_piece_size))
+  if is_filler or @owner is :debris(_) { :filler(bytes) } else { :content(bytes) }
+}
+
+fn Framer.end_owner(edit self, ending: Ending) -> Piece? {
+  end = @input.start
+  match replace(edit @owner, :nobody) {
+    :nobody => none
+    :message(start) => :message_end(MessageEnd { span: Span { start, end }, ending })
+    :debris(start) => :debris_end(Span { start, end })
+  }
+}

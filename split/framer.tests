@@ -1,0 +1,95 @@
+const monday = "From ann@example.ae Mon Jan  3 10:00:00 2005\n"
+const friday = "From bo@example.ae Fri Jan  7 10:00:00 2005\n"
+const header = "Message-ID: <1@example.ae>\nSubject: License\n\n"
+
+// Returns the input with its pieces marked. A message is in square brackets, with a ? if its start
+// is doubtful, and with its ending last. Debris is in angle brackets. Doubts are listed at the end.
+fn marked(input: [u8], chunk_size: Size) -> Text {
+  var framer = Framer.new(200), out = List<u8>(), doubts = ""
+  for chunk in input.chunks(chunk_size) {
+    framer.push(chunk)
+    framer.drain(edit out, edit doubts)
+  }
+
+  framer.end_input()
+  framer.drain(edit out, edit doubts)
+  out.utf8_lossy() + doubts
+}
+
+fn Framer.drain(edit self, edit out: List<u8>, edit doubts: Text) {
+  while @next() is some(piece) {
+    match piece {
+      :message_start(line) => out.extend(if line.is_doubtful { "[?" } else { "[" })
+      :message_end(end) => out.extend("{end.ending.name}]")
+      :debris_start(_) => out.push('<')
+      :debris_end(_) => out.push('>')
+      :content(bytes) | :filler(bytes) => out.extend(bytes)
+      :doubt(line) => doubts.add(" doubt at {line.offset}")
+    }
+  }
+}
+
+fn split(input: Str) -> Text {
+  whole = marked(input, 1 << 20)
+  for chunk_size in [1, 7] { expect marked(input, chunk_size) == whole }
+  whole
+}
+
+expect split("") == ""
+expect split("no mail\n") == "<no mail\n>"
+
+test "a mailbox is cut at its separators, with either line ending" {
+  ending = each("\n", "\r\n")
+  first = "{monday}{header}one\n\n".replace("\n", ending)
+  second = "{friday}{header}two\n\n".replace("\n", ending)
+  expect split(first + second) == "[{first}blank_line][{second}blank_line]"
+}
+
+test "what comes before the first message is debris" {
+  letter = "{monday}{header}one\n\n"
+  expect split("QUJD\n\n{letter}") == "<QUJD\n\n>[{letter}blank_line]"
+  expect split("{friday}{letter}") == "<{friday}>[?{letter}blank_line] doubt at 0"
+}
+
+test "sentences, memos and quoted separators don't split a letter" {
+  text = each(
+    "From 1 March the fee is higher.\n",
+    "From Ahmed\nTo: Licensing\nDate: 3 January 2005\nSubject: Renewal\n",
+    "From our meeting on Mon Jan 3 10:00:00 2005\nTo: a\nSubject: b\n",
+    "From {"very ".repeat(300)}far\n",
+    ">{friday}{header}",
+    "Mailbox-Line: {friday}{header}",
+  )
+
+  letter = "{monday}{header}Dear Sir,\n\n{text}\n"
+  expect split(letter) == "[{letter}blank_line]"
+}
+
+test "a separator with no header stays in the letter, and is reported" {
+  start = "{monday}{header}The log says:\n\n"
+  letter = "{start}{friday}and no more.\n\n"
+  expect split(letter) == "[{letter}blank_line] doubt at {start.size}"
+}
+
+test "a step back in time is a doubtful boundary" {
+  (first, second) = ("{friday}{header}one\n\n", "{monday}{header}two\n\n")
+  expect split(first + second) == "[{first}doubtful_boundary][?{second}blank_line]"
+}
+
+test "mail that was appended to an unfinished message is found" {
+  first = monday + each("{header}QUJD\n", "{header}QUJ", "To: a\nSubject: Lic")
+  second = "{friday}{header}two\n\n"
+  expect split(first + second) == "[{first}abrupt][?{second}blank_line]"
+}
+
+test "a file that stops just after a separator ends with a doubtful message" {
+  first = "{monday}{header}one\n\n"
+  expect split("{first}{friday}Mess") == "[{first}doubtful_boundary][?{friday}Messabrupt]"
+}
+
+test "a long message is handed out as it arrives" {
+  var framer = Framer.new(200), out = List<u8>(), doubts = ""
+  framer.push("{monday}{header}{"x".repeat(200_000)}")
+  framer.drain(edit out, edit doubts)
+  expect framer.input.held().size < 20
+}

@@ -1,0 +1,180 @@
+// Goes through the input, gathers the evidence about each From line, and says where to cut.
+//
+// An answer depends only on the input's bytes, and never on how many of them have arrived: whatever
+// looks ahead fails with NeedMore until it has seen all that could change its answer.
+
+import ./evidence { Evidence, Lead, Timeline, weigh }
+import ./header_probe { Probe }
+import ./separator
+import ./window { NeedMore, Offset, Window }
+
+// A From line that starts a message, or that nearly did.
+pub data FromLine {
+  offset: Offset,
+  // The line's size, with its line ending.
+  size: Size,
+  sender: Text,
+  // If the line gives no numeric zone, its time is taken as UTC.
+  date: Moment?,
+  is_doubtful: Bool,
+  evidence: Evidence,
+}
+
+// What shows that a message ends where it does, from the best evidence to the worst.
+pub type Ending =
+  | blank_line         // A blank line, and then a sure separator or the end of the input.
+  | doubtful_boundary  // A blank line, and then a doubtful separator.
+  | abrupt             // No blank line.
+
+// How a message ends. Its last `gap` bytes are line endings that the mailbox put after it.
+pub data Cut { gap: Size, ending: Ending }
+
+pub type Finding = kept(FromLine) | message(Cut, FromLine) | input_end(Cut)
+
+const from_mark = "From "
+
+// RFC 5322 allows 998 bytes and a line ending. A longer line is no separator.
+const max_line_size = 1000
+
+// How far before a From line the scanner looks.
+const look_behind = 8
+
+// A search covers this much at a time, so that it stays cheap if it has to start again often.
+const search_size = 4096
+
+pub type Scanner {
+  max_header_bytes: Size,
+  position: Offset = 0,
+  // The scanner won't try again until the input reaches here.
+  retry_at: Offset = 0,
+  timeline: Timeline = Timeline.new(),
+}
+
+pub fn Scanner.new(max_header_bytes: Size) -> Scanner { Scanner { max_header_bytes } }
+
+// Returns the place before which the scanner has no more use for the input.
+pub fn Scanner.settled(self) -> Offset { @position - look_behind }
+
+// Returns the next finding, or none if the input so far shows no more.
+pub fn Scanner.next(edit self, input: Window) -> Finding? {
+  claim if input.is_closed { result is not none }
+
+  if input.end() < @retry_at and not input.is_closed { return none }
+
+  @search(input) catch NeedMore {} {
+    // Each try reads the lookahead again, so it has to grow by a share, or tiny chunks would take
+    // quadratic time.
+    @retry_at = input.end() + (input.end() - @position) / 8
+    none
+  }
+}
+
+fn Scanner.search(edit self, input: Window) -> Finding? {
+  while @position < input.end() {
+    input.wait_for(@position + from_mark.size)
+    block = input.ahead(@position, search_size)
+    if not block.starts_with(from_mark) {
+      @position += distance_to_mark(block)
+    } else if @judge_from_line(input) is some(finding) {
+      return finding
+    }
+  }
+
+  if input.is_closed { :input_end(cut_at(input, input.end(), is_doubtful: false)) } else { none }
+}
+
+// Returns how many bytes can be passed over. A mark may straddle the block's end.
+fn distance_to_mark(block: [u8]) -> Int {
+  block.find_bytes(from_mark) else max(block.size - from_mark.size + 1, 1)
+}
+
+fn Scanner.judge_from_line(edit self, input: Window) -> Finding? {
+  candidate = @inspect(input, @position)
+  @position += from_mark.size
+
+  (line, header) = try candidate
+  verdict = weigh(line.evidence)
+  if not verdict.splits {
+    return if verdict.is_doubtful { :kept(line) } else { none }
+  }
+
+  cut = cut_at(input, line.offset, line.is_doubtful)
+  @position = line.offset + line.size + header.size
+  @timeline.add(line.date)
+  :message(cut, line)
+}
+
+// Gathers the evidence about the "From " at `offset`. Returns none if it's plainly just text.
+fn Scanner.inspect(self, input: Window, offset: Offset) -> (FromLine, Probe)? {
+  lead = try lead_of(input.behind(offset, look_behind))
+  text = try line_at(input, offset)
+  rest = text[from_mark.size..].trim_end()
+
+  // In mid-line, only the last "From " can be a separator, and only if it's dated. The header probe
+  // stops at just those lines, so no two candidates read the same header.
+  if lead == :mid_line and rest.contains(from_mark) { return none }
+  words = separator.parse(rest)
+  if lead == :mid_line and words.shape != :dated { return none }
+
+  header = header_probe.probe(input.ahead(offset + text.size, @max_header_bytes))
+  if header.ran_out { input.wait_for(offset + text.size + @max_header_bytes) }
+
+  facts = Evidence {
+    shape: words.shape,
+    lead,
+    header: header.strength,
+    length: :undeclared,
+    order: @timeline.order_of(words.date),
+  }
+
+  line = FromLine {
+    offset,
+    size: text.size,
+    sender: words.sender,
+    date: words.date,
+    is_doubtful: weigh(facts).is_doubtful,
+    evidence: facts,
+  }
+
+  (line, header)
+}
+
+// Returns the line at `offset` with its ending, or none if it's too long.
+fn line_at(input: Window, offset: Offset) -> [u8]? {
+  bytes = input.ahead(offset, max_line_size)
+  if bytes.find('\n') is some(last) { return bytes[..last + 1] }
+
+  input.wait_for(offset + max_line_size)
+  if bytes.size < max_line_size { bytes } else { none }
+}
+
+// Returns none if the "From " after these bytes is quoted, or is a later word of its line.
+fn lead_of(before: [u8]) -> Lead? {
+  if before.is_empty() or blank_line_size(before) > 0 { return :blank_line }
+
+  match before[before.size - 1] {
+    '\n' => :line_end
+    '>' | ' ' | '\t' => none
+    else => :mid_line
+  }
+}
+
+// Returns the size of the blank line that these bytes end with, or 0.
+fn blank_line_size(bytes: [u8]) -> Size {
+  line = bytes.strip_suffix("\n") else return 0
+  rest = line.strip_suffix("\r") else line
+  if rest.is_empty() or rest.ends_with("\n") { bytes.size - rest.size } else { 0 }
+}
+
+fn cut_at(input: Window, offset: Offset, is_doubtful: Bool) -> Cut {
+  blank = blank_line_size(input.behind(offset, look_behind))
+  ending: Ending = if blank == 0 {
+    :abrupt
+  } else if is_doubtful {
+    :doubtful_boundary
+  } else {
+    :blank_line
+  }
+
+  Cut { gap: blank, ending }
+}

@@ -1,7 +1,7 @@
 // Hands out the input as messages and stretches of debris. The scanner only proposes where to cut,
 // so no mistake of its can lose a byte or repeat one.
 
-import ./scanner { Cut, Ending, Finding, FromLine, Scanner }
+import ./scanner { Cut, Ending, Finding, FromLine, Limits, Scanner }
 import ./window { Offset, Window }
 
 // The input's bytes from `start` up to, but not including, `end`.
@@ -34,10 +34,10 @@ pub type Framer {
 // A long lookahead is handed out in pieces of this size, so that it's never in memory twice.
 const max_piece_size = 64 * 1024
 
-pub fn Framer.new(max_header_bytes: Size) -> Framer {
+pub fn Framer.new(limits: Limits) -> Framer {
   claim result.owner == :nobody and result.input.start == 0 and result.input.held().is_empty()
 
-  Framer { scanner: Scanner.new(max_header_bytes) }
+  Framer { scanner: Scanner.new(limits) }
 }
 
 pub fn Framer.push(edit self, chunk: [u8]) {

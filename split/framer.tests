@@ -1,3 +1,4 @@
+const small_limits = Limits { max_header_bytes: 200, max_lookahead: 300 }
 const monday = "From ann@example.ae Mon Jan  3 10:00:00 2005\n"
 const friday = "From bo@example.ae Fri Jan  7 10:00:00 2005\n"
 const header = "Message-ID: <1@example.ae>\nSubject: License\n\n"
@@ -5,7 +6,7 @@ const header = "Message-ID: <1@example.ae>\nSubject: License\n\n"
 // Returns the input with its pieces marked. A message is in square brackets, with a ? if its start
 // is doubtful, and with its ending last. Debris is in angle brackets. Doubts are listed at the end.
 fn marked(input: [u8], chunk_size: Size) -> Text {
-  var framer = Framer.new(200), out = List<u8>(), doubts = ""
+  var framer = Framer.new(small_limits), out = List<u8>(), doubts = ""
   for chunk in input.chunks(chunk_size) {
     framer.push(chunk)
     framer.drain(edit out, edit doubts)
@@ -88,8 +89,58 @@ test "a file that stops just after a separator ends with a doubtful message" {
 }
 
 test "a long message is handed out as it arrives" {
-  var framer = Framer.new(200), out = List<u8>(), doubts = ""
+  var framer = Framer.new(small_limits), out = List<u8>(), doubts = ""
   framer.push("{monday}{header}{"x".repeat(200_000)}")
   framer.drain(edit out, edit doubts)
   expect framer.input.held().size < 20
+}
+
+fn with_length(from_line: Str, length: Int, body: Str) -> Text {
+  "{from_line}Content-Length: {length}\n{header}{body}"
+}
+
+test "a true length confirms a boundary, with or without blank lines after it" {
+  first = with_length(friday, 3, "one") + each("", "\n", "\n\n", "\r\n\r\n")
+  second = with_length(monday, 0, "\n")
+  expect split(first + second) == "[{first}declared_length][{second}declared_length]"
+}
+
+test "a true length keeps older mail inside the letter that forwards it" {
+  enclosed = "{monday}{header}old\n"
+  body = "See below.\n\n{enclosed}"
+  first = with_length(friday, body.size, body) + "\n"
+  second = "{friday}{header}two\n\n"
+  doubt = "doubt at {first.size - 1 - enclosed.size}"
+  expect split(first) == "[{first}declared_length] {doubt}"
+  expect split(first + second) == "[{first}declared_length][{second}blank_line] {doubt}"
+}
+
+test "a length can't swallow newer mail, even if it ends at a separator" {
+  second = "{friday}{header}two\n\n"
+  first = with_length(monday, 5 + second.size, "one\n\n")
+  expect split(first + second + second)
+    == "[{first}wrong_length][?{second}blank_line][{second}blank_line]"
+}
+
+test "a wrong length loses to a separator, and the boundary is doubtful" {
+  first = with_length(monday, each(-1, 0, 2, 6, 50, 250, 1 << 56, 1 << 62), "one\n\n")
+  second = "{monday}{header}two\n\n"
+  expect split(first + second) == "[{first}wrong_length][?{second}blank_line]"
+}
+
+test "a length that ends at a sentence doesn't split the letter there" {
+  letter = with_length(monday, 4, "one\n\nFrom today the fee is higher\n{header}")
+  expect split(letter) == "[{letter}wrong_length] doubt at {try letter.find_bytes("From today")}"
+}
+
+test "a length is only followed as far as the limit on lookahead" {
+  distance = each(300, 301)
+  enclosed = "{monday}{header}".pad_end(distance - 2, 'x') + "\n\n"
+  first = with_length(friday, 5 + distance, "one\n\n")
+  expect split(first + enclosed)
+    == if distance == 300 {
+      "[{first}{enclosed}declared_length] doubt at {first.size}"
+    } else {
+      "[{first}wrong_length][?{enclosed}blank_line]"
+    }
 }

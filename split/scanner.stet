@@ -3,10 +3,19 @@
 // An answer depends only on the input's bytes, and never on how many of them have arrived: whatever
 // looks ahead fails with NeedMore until it has seen all that could change its answer.
 
-import ./evidence { Evidence, Lead, Timeline, weigh }
+import ./evidence { Evidence, Lead, LengthEvidence, Timeline, weigh }
 import ./header_probe { Probe }
 import ./separator
 import ./window { NeedMore, Offset, Window }
+
+// Bounds on how much of the input is held at once.
+pub data Limits {
+  // A longer header is read only this far, and its part is marked as incomplete.
+  max_header_bytes: Size = 1 << 20,
+  // How far past a From line to look for the end that a Content-Length declares. If the end is
+  // further off, the line starts a message, and is marked as doubtful.
+  max_lookahead: Size = 64 << 20,
+}
 
 // A From line that starts a message, or that nearly did.
 pub data FromLine {
@@ -22,9 +31,11 @@ pub data FromLine {
 
 // What shows that a message ends where it does, from the best evidence to the worst.
 pub type Ending =
+  | declared_length    // Its Content-Length says so.
   | blank_line         // A blank line, and then a sure separator or the end of the input.
   | doubtful_boundary  // A blank line, and then a doubtful separator.
-  | abrupt             // No blank line.
+  | wrong_length       // A blank line, but its Content-Length says otherwise.
+  | abrupt             // Neither a length nor a blank line.
 
 // How a message ends. Its last `gap` bytes are line endings that the mailbox put after it.
 pub data Cut { gap: Size, ending: Ending }
@@ -36,21 +47,29 @@ const from_mark = "From "
 // RFC 5322 allows 998 bytes and a line ending. A longer line is no separator.
 const max_line_size = 1000
 
-// How far before a From line the scanner looks.
-const look_behind = 8
+// Programs differ in how many blank lines they put after the bytes that a length counts.
+const max_gap = 8
+const line_endings = ascii_set("\r\n")
+
+// The scanner never looks further than this before a From line.
+const look_behind = max_gap
 
 // A search covers this much at a time, so that it stays cheap if it has to start again often.
 const search_size = 4096
 
+// Where the current message's header says that it ends.
+type DeclaredEnd = undeclared | unusable | at(Offset)
+
 pub type Scanner {
-  max_header_bytes: Size,
+  limits: Limits,
   position: Offset = 0,
   // The scanner won't try again until the input reaches here.
   retry_at: Offset = 0,
+  declared_end: DeclaredEnd = :undeclared,
   timeline: Timeline = Timeline.new(),
 }
 
-pub fn Scanner.new(max_header_bytes: Size) -> Scanner { Scanner { max_header_bytes } }
+pub fn Scanner.new(limits: Limits) -> Scanner { Scanner { limits } }
 
 // Returns the place before which the scanner has no more use for the input.
 pub fn Scanner.settled(self) -> Offset { @position - look_behind }
@@ -80,7 +99,7 @@ fn Scanner.search(edit self, input: Window) -> Finding? {
     }
   }
 
-  if input.is_closed { :input_end(cut_at(input, input.end(), is_doubtful: false)) } else { none }
+  if input.is_closed { :input_end(@cut_at(input, input.end(), is_doubtful: false)) } else { none }
 }
 
 // Returns how many bytes can be passed over. A mark may straddle the block's end.
@@ -98,9 +117,15 @@ fn Scanner.judge_from_line(edit self, input: Window) -> Finding? {
     return if verdict.is_doubtful { :kept(line) } else { none }
   }
 
-  cut = cut_at(input, line.offset, line.is_doubtful)
+  cut = @cut_at(input, line.offset, line.is_doubtful)
   @position = line.offset + line.size + header.size
   @timeline.add(line.date)
+  @declared_end = match header.length {
+    :undeclared => :undeclared
+    :unusable => :unusable
+    :bytes(size) => :at(@position + size)
+  }
+
   :message(cut, line)
 }
 
@@ -116,15 +141,22 @@ fn Scanner.inspect(self, input: Window, offset: Offset) -> (FromLine, Probe)? {
   words = separator.parse(rest)
   if lead == :mid_line and words.shape != :dated { return none }
 
-  header = header_probe.probe(input.ahead(offset + text.size, @max_header_bytes))
-  if header.ran_out { input.wait_for(offset + text.size + @max_header_bytes) }
+  header = header_probe.probe(input.ahead(offset + text.size, @limits.max_header_bytes))
+  if header.ran_out {
+    input.wait_for(offset + text.size + @limits.max_header_bytes)
+  }
 
-  facts = Evidence {
+  var facts = Evidence {
     shape: words.shape,
     lead,
     header: header.strength,
-    length: :undeclared,
+    length: @declared_end.compare(input, offset),
     order: @timeline.order_of(words.date),
+  }
+
+  // Looking ahead costs memory, so it's only done if it could prevent a split.
+  if facts.length == :unchecked and weigh(facts).splits {
+    facts.length = @check_length(input, offset)
   }
 
   line = FromLine {
@@ -166,15 +198,45 @@ fn blank_line_size(bytes: [u8]) -> Size {
   if rest.is_empty() or rest.ends_with("\n") { bytes.size - rest.size } else { 0 }
 }
 
-fn cut_at(input: Window, offset: Offset, is_doubtful: Bool) -> Cut {
-  blank = blank_line_size(input.behind(offset, look_behind))
-  ending: Ending = if blank == 0 {
-    :abrupt
-  } else if is_doubtful {
-    :doubtful_boundary
-  } else {
-    :blank_line
+fn Scanner.cut_at(self, input: Window, offset: Offset, is_doubtful: Bool) -> Cut {
+  if @declared_end.gap_before(input, offset) is some(gap) {
+    return Cut { gap, ending: :declared_length }
   }
 
-  Cut { gap: blank, ending }
+  gap = blank_line_size(input.behind(offset, look_behind))
+  if gap == 0 { return Cut { gap, ending: :abrupt } }
+  if @declared_end != :undeclared { return Cut { gap, ending: :wrong_length } }
+  Cut { gap, ending: if is_doubtful { :doubtful_boundary } else { :blank_line } }
+}
+
+// If a message is declared to end at `offset`, or a few line endings before it, returns their size.
+fn DeclaredEnd.gap_before(self, input: Window, offset: Offset) -> Size? {
+  :at(end) = self else return none
+  gap = try Size.of(offset - end)
+  if gap <= max_gap and input.behind(offset, gap).skip(0, line_endings) == gap { gap } else { none }
+}
+
+// Compares the declared end with a From line's place, without looking ahead.
+fn DeclaredEnd.compare(self, input: Window, offset: Offset) -> LengthEvidence {
+  match self {
+    :undeclared => :undeclared
+    :at(end) if end > offset => :unchecked
+    :at(_) | :unusable => if @gap_before(input, offset) is none { :missed } else { :ends_here }
+  }
+}
+
+// Looks ahead from `offset` to the declared end, to see whether a message could end there.
+fn Scanner.check_length(self, input: Window, offset: Offset) -> LengthEvidence {
+  :at(end) = @declared_end else panic("only a length that was declared can be unchecked")
+  if end - offset > @limits.max_lookahead { return :unchecked }
+
+  input.wait_for(end + max_gap + from_mark.size)
+  if end > input.end() { return :overshoots }
+
+  landing = end + input.ahead(end, max_gap).skip(0, line_endings)
+  if landing == input.end() { return :covers }
+
+  line = line_at(input, landing) else return :overshoots
+  rest = line.strip_prefix(from_mark) else return :overshoots
+  if separator.parse(rest.trim_end()).shape == :sentence { :overshoots } else { :covers }
 }

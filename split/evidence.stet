@@ -14,7 +14,7 @@ pub type LengthEvidence =
   | undeclared
   | ends_here
   | missed      // It ended earlier, where there was no separator, or it couldn't be used.
-  | covers      // It ends later, exactly at a separator or at the end of the input.
+  | covers      // It ends later, exactly at a separator, at padding or at the end of the input.
   | overshoots  // It ends later, where there's no separator.
   | unchecked   // It ends later, and that place was too far ahead, or didn't matter.
 

@@ -67,6 +67,7 @@ pub fn Framer.next(edit self) -> Piece? {
   earlier: Piece? = match finding {
     :kept(_) => if @owner == :nobody { @open_debris() } else { none }
     :message(cut, line) => @close_at(line.offset, cut)
+    :debris(cut, offset) => @close_at(offset, cut)
     :input_end(cut) => @close_at(@input.end(), cut)
   }
 
@@ -76,6 +77,7 @@ pub fn Framer.next(edit self) -> Piece? {
   match finding {
     :kept(line) => :doubt(line)
     :message(_, line) => @open_message(line)
+    :debris(_, _) => @open_debris()
     :input_end(_) => none
   }
 }

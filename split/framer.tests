@@ -144,3 +144,25 @@ test "a length is only followed as far as the limit on lookahead" {
       "[{first}wrong_length][?{enclosed}blank_line]"
     }
 }
+
+test "padding before, between and after messages is debris" {
+  junk = each("\u{FEFF}", "\u{1A}", "\u{0}".repeat(50), "\u{0}".repeat(500), "\u{1A}\n\u{FEFF}")
+  letter = "{monday}{header}one\n\n"
+  expect split("{junk}{letter}{junk}{letter}{junk}")
+    == "<{junk}>[{letter}doubtful_boundary]<{junk}>[{letter}doubtful_boundary]<{junk}>"
+}
+
+test "padding inside a message stays there" {
+  letter = "{monday}{header}one\n\u{0}\u{0}\n\u{FEFF}From today\n\n"
+  expect split(letter) == "[{letter}blank_line]"
+
+  binary = with_length(monday, 4, "a\n\u{0}\u{0}\n")
+  expect split(binary + binary) == "[{binary}declared_length][{binary}declared_length]"
+}
+
+test "after a declared end, garbage that starts with padding is debris" {
+  letter = with_length(monday, 4, "one\n\n")
+  junk = "\u{0}\u{7}an old sector\n\n"
+  expect split(letter + junk + letter)
+    == "[{letter}doubtful_boundary]<{junk}>[{letter}declared_length]"
+}

@@ -5,16 +5,21 @@
 
 import ./evidence { Evidence, Lead, LengthEvidence, Timeline, weigh }
 import ./header_probe { Probe }
+import ./padding
 import ./separator
 import ./window { NeedMore, Offset, Window }
+
+// A limit in bytes. A smaller one couldn't hold an ordinary header.
+pub type Limit = Size where it >= 200
 
 // Bounds on how much of the input is held at once.
 pub data Limits {
   // A longer header is read only this far, and its part is marked as incomplete.
-  max_header_bytes: Size = 1 << 20,
+  max_header_bytes: Limit = 1 << 20,
   // How far past a From line to look for the end that a Content-Length declares. If the end is
-  // further off, the line starts a message, and is marked as doubtful.
-  max_lookahead: Size = 64 << 20,
+  // further off, the line starts a message, and is marked as doubtful. A run of padding that's
+  // this long is debris, whatever follows it.
+  max_lookahead: Limit = 64 << 20,
 }
 
 // A From line that starts a message, or that nearly did.
@@ -33,14 +38,14 @@ pub data FromLine {
 pub type Ending =
   | declared_length    // Its Content-Length says so.
   | blank_line         // A blank line, and then a sure separator or the end of the input.
-  | doubtful_boundary  // A blank line, and then a doubtful separator.
+  | doubtful_boundary  // A blank line, and then a doubtful separator or debris.
   | wrong_length       // A blank line, but its Content-Length says otherwise.
   | abrupt             // Neither a length nor a blank line.
 
 // How a message ends. Its last `gap` bytes are line endings that the mailbox put after it.
 pub data Cut { gap: Size, ending: Ending }
 
-pub type Finding = kept(FromLine) | message(Cut, FromLine) | input_end(Cut)
+pub type Finding = kept(FromLine) | message(Cut, FromLine) | debris(Cut, Offset) | input_end(Cut)
 
 const from_mark = "From "
 
@@ -65,6 +70,7 @@ pub type Scanner {
   position: Offset = 0,
   // The scanner won't try again until the input reaches here.
   retry_at: Offset = 0,
+  is_in_message: Bool = false,
   declared_end: DeclaredEnd = :undeclared,
   timeline: Timeline = Timeline.new(),
 }
@@ -92,10 +98,12 @@ fn Scanner.search(edit self, input: Window) -> Finding? {
   while @position < input.end() {
     input.wait_for(@position + from_mark.size)
     block = input.ahead(@position, search_size)
-    if not block.starts_with(from_mark) {
-      @position += distance_to_mark(block)
-    } else if @judge_from_line(input) is some(finding) {
-      return finding
+    if block.starts_with(from_mark) {
+      if @judge_from_line(input) is some(finding) { return finding }
+    } else if @is_in_message and padding.starts_with_mark(block) {
+      if @judge_padding(input) is some(finding) { return finding }
+    } else {
+      @position += 1 + distance_to_mark(block[1..])
     }
   }
 
@@ -104,11 +112,13 @@ fn Scanner.search(edit self, input: Window) -> Finding? {
 
 // Returns how many bytes can be passed over. A mark may straddle the block's end.
 fn distance_to_mark(block: [u8]) -> Int {
-  block.find_bytes(from_mark) else max(block.size - from_mark.size + 1, 1)
+  var nearest = block.find_bytes(from_mark) else block.size
+  for mark in padding.marks { nearest = block[..nearest].find_bytes(mark) else nearest }
+  min(nearest, max(block.size - from_mark.size + 1, 0))
 }
 
 fn Scanner.judge_from_line(edit self, input: Window) -> Finding? {
-  candidate = @inspect(input, @position)
+  candidate = @inspect(input, @position, is_in_debris: not @is_in_message)
   @position += from_mark.size
 
   (line, header) = try candidate
@@ -118,20 +128,54 @@ fn Scanner.judge_from_line(edit self, input: Window) -> Finding? {
   }
 
   cut = @cut_at(input, line.offset, line.is_doubtful)
-  @position = line.offset + line.size + header.size
+  body_start = line.offset + line.size + header.size
+  @position = body_start - 1  // The header's last line feed may begin a mark of padding.
+  @is_in_message = true
   @timeline.add(line.date)
   @declared_end = match header.length {
     :undeclared => :undeclared
     :unusable => :unusable
-    :bytes(size) => :at(@position + size)
+    :bytes(size) => :at(body_start + size)
   }
 
   :message(cut, line)
 }
 
+// Padding ends a message if there's nothing else before the next one, or if the message is declared
+// to end there. The debris then goes on to the next message, whatever it holds.
+fn Scanner.judge_padding(edit self, input: Window) -> Finding? {
+  start = @position + 1
+  end = start + padding.run_size(input.ahead(start, @limits.max_lookahead))
+  input.wait_for(end + from_mark.size)
+
+  is_trailing = end - start == @limits.max_lookahead or @is_boundary(input, end)
+  is_debris = match @declared_end.compare(input, start) {
+    :ends_here => true
+    :unchecked => is_trailing and @check_length(input, start) != :covers
+    else => is_trailing
+  }
+
+  @position = end
+  if not is_debris { return none }
+
+  var cut = @cut_at(input, start, is_doubtful: true)
+
+  // A length that's too short could have ended here by chance, inside a binary attachment.
+  if not is_trailing { cut.ending = :doubtful_boundary }
+  @is_in_message = false
+  @declared_end = :undeclared
+  :debris(cut, start)
+}
+
+// Whether the input ends at `offset`, or a message would start there if it came after debris.
+fn Scanner.is_boundary(self, input: Window, offset: Offset) -> Bool {
+  if input.ahead(offset, from_mark.size) != from_mark { return offset == input.end() }
+  @inspect(input, offset, is_in_debris: true) is some((line, _)) and weigh(line.evidence).splits
+}
+
 // Gathers the evidence about the "From " at `offset`. Returns none if it's plainly just text.
-fn Scanner.inspect(self, input: Window, offset: Offset) -> (FromLine, Probe)? {
-  lead = try lead_of(input.behind(offset, look_behind))
+fn Scanner.inspect(self, input: Window, offset: Offset, is_in_debris: Bool) -> (FromLine, Probe)? {
+  lead = try lead_of(input.behind(offset, look_behind), is_in_debris)
   text = try line_at(input, offset)
   rest = text[from_mark.size..].trim_end()
 
@@ -181,8 +225,9 @@ fn line_at(input: Window, offset: Offset) -> [u8]? {
 }
 
 // Returns none if the "From " after these bytes is quoted, or is a later word of its line.
-fn lead_of(before: [u8]) -> Lead? {
+fn lead_of(before: [u8], is_in_debris: Bool) -> Lead? {
   if before.is_empty() or blank_line_size(before) > 0 { return :blank_line }
+  if is_in_debris and padding.is_at_end_of(before) { return :blank_line }
 
   match before[before.size - 1] {
     '\n' => :line_end
@@ -234,7 +279,9 @@ fn Scanner.check_length(self, input: Window, offset: Offset) -> LengthEvidence {
   if end > input.end() { return :overshoots }
 
   landing = end + input.ahead(end, max_gap).skip(0, line_endings)
-  if landing == input.end() { return :covers }
+  if landing == input.end() or padding.starts_with_mark(input.between(landing - 1, input.end())) {
+    return :covers
+  }
 
   line = line_at(input, landing) else return :overshoots
   rest = line.strip_prefix(from_mark) else return :overshoots

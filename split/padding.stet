@@ -1,0 +1,23 @@
+// Recognizes the bytes that end up between messages without being mail: the zeros that a crash
+// leaves, DOS's Ctrl-Z, and the byte order mark of a file that was joined to another.
+
+const byte_order_mark = "\u{FEFF}"
+const kinds: [Str; 3] = ["\u{0}", "\u{1A}", byte_order_mark]
+const single_bytes = ascii_set("\u{0}\u{1A}\r\n")
+
+// Padding is only looked for at the start of a line, since binary attachments have these bytes too.
+pub const marks: [Str; 3] = ["\n\u{0}", "\n\u{1A}", "\n\u{FEFF}"]
+
+pub fn starts_with_mark(bytes: [u8]) -> Bool { marks.any(mark => bytes.starts_with(mark)) }
+
+pub fn is_at_end_of(bytes: [u8]) -> Bool { kinds.any(kind => bytes.ends_with(kind)) }
+
+// Returns the size of the padding that `bytes` start with, including any line endings in it.
+pub fn run_size(bytes: [u8]) -> Size {
+  var size = bytes.skip(0, single_bytes)
+  while bytes[size..].starts_with(byte_order_mark) {
+    size = bytes.skip(size + byte_order_mark.size, single_bytes)
+  }
+
+  size
+}

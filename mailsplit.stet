@@ -1,3 +1,77 @@
-// Splits a mailbox file into messages and decoded attachments.
+// Splits a mailbox file into messages and decoded attachments. Make a Splitter, push the file's
+// bytes through it in chunks of any size, and then call `finish`.
 
 pub module
+
+import ./split/evidence
+import ./split/framer { Framer }
+import ./split/header_probe
+import ./split/scanner
+import ./split/separator
+
+pub type Limit = scanner.Limit
+
+pub type Limits = scanner.Limits
+pub type FromLine = scanner.FromLine
+pub type Evidence = evidence.Evidence
+pub type Shape = separator.Shape
+pub type Lead = evidence.Lead
+pub type HeaderStrength = header_probe.HeaderStrength
+pub type LengthEvidence = evidence.LengthEvidence
+pub type DateOrder = evidence.DateOrder
+pub type MessageEnd = framer.MessageEnd
+pub type Ending = scanner.Ending
+pub type Span = framer.Span
+
+pub data Options { limits: Limits = Limits {} }
+
+export fn default_options() -> Options { Options {} }
+
+// What a Splitter reports. An event, and all that it points to, lasts only until the function that
+// it's passed to returns.
+pub type Event =
+  | message_start(FromLine)
+  | message_end(MessageEnd)
+  // Bytes that are in no message begin at this offset.
+  | debris_start(Int)
+  | debris_end(Span)
+  // The next bytes of the current message or debris, just as they were in the input.
+  | source([u8])
+  // A From line that might have started a message, but was judged not to.
+  | doubt(FromLine)
+
+pub unique type Splitter { framer: Framer }
+
+// A large chunk is taken this much at a time, so that it's never copied whole.
+const bite_size = 64 * 1024
+
+export fn Splitter.new(options: Options) -> Splitter {
+  Splitter { framer: Framer.new(options.limits) }
+}
+
+// Reads the next bytes of the mailbox, and passes `visit` each event that they settle.
+export fn Splitter.push(edit self, chunk: [u8], visit: fn(Event)) {
+  for bite in chunk.chunks(bite_size) {
+    @framer.push(bite)
+    @drain(visit)
+  }
+}
+
+// Ends the mailbox, passes `visit` the remaining events, and frees the splitter.
+export fn Splitter.finish(take self, visit: fn(Event)) {
+  @framer.end_input()
+  @drain(visit)
+}
+
+fn Splitter.drain(edit self, visit: fn(Event)) {
+  while @framer.next() is some(piece) {
+    match piece {
+      :message_start(line) => visit(:message_start(line))
+      :message_end(end) => visit(:message_end(end))
+      :debris_start(offset) => visit(:debris_start(offset))
+      :debris_end(span) => visit(:debris_end(span))
+      :content(bytes) | :filler(bytes) => visit(:source(bytes))
+      :doubt(line) => visit(:doubt(line))
+    }
+  }
+}

@@ -1,0 +1,55 @@
+// Decides whether a part is all there.
+
+import extra/mime
+import ./part { PartKind }
+
+// What ended a part.
+pub type Closure =
+  | sealed  // Its own MIME boundary, or for a part that has none, its message's declared length.
+  | blank_line  // Its message ended in the usual way, which a file that's cut short can imitate.
+  | doubtful  // Its message's end is in doubt.
+  | cut_off  // The boundary or the blank line that should end it never came.
+
+// Every case but the first means that the part is incomplete.
+pub type Completeness =
+  | complete
+  | cut_off          // The boundary or the blank line that should end it never came.
+  | unconfirmed      // It may be whole, but nothing shows that.
+  | damaged          // Its transfer encoding is unknown, is invalid or stops halfway.
+  | fragment         // It's one piece of a message that was sent in several (message/partial).
+  | header_too_long  // Its header is over the limit, so it may have been misread.
+
+pub data Facts {
+  kind: PartKind,
+  closure: Closure,
+  is_header_whole: Bool,
+  is_fragment: Bool = false,
+  encoding: mime.Encoding = :identity,
+  is_decoded: Bool = true,
+  size: Size = 0,
+}
+
+pub fn judge(facts: Facts) -> Completeness {
+  spec is_flawless = facts.is_header_whole and facts.is_decoded and not facts.is_fragment
+
+  // Nothing is called complete if it was cut off, has a flaw or ends in doubt.
+  claim if result == :complete { is_flawless and facts.closure is :sealed | :blank_line }
+
+  // A file may stop just after an attachment's header, or at a blank line of the attachment's own.
+  claim if result == :complete and facts.kind == :attachment and facts.closure != :sealed {
+    facts.size > 0 and facts.encoding is not :identity | :quoted_printable
+  }
+
+  claim if is_flawless and facts.closure == :sealed { result == :complete }
+
+  if not facts.is_header_whole { return :header_too_long }
+  if facts.closure == :cut_off { return :cut_off }
+  if not facts.is_decoded { return :damaged }
+  if facts.is_fragment { return :fragment }
+  if facts.closure == :sealed { return :complete }
+
+  // Base64 has no blank lines of its own, and uuencode has to reach its "end" line.
+  shows_its_end = facts.size > 0 and facts.encoding is :base64 | :uuencode
+  is_believed = facts.closure == :blank_line and (facts.kind == :text or shows_its_end)
+  if is_believed { :complete } else { :unconfirmed }
+}

@@ -1,0 +1,254 @@
+// Goes through the nested parts of one message as its bytes arrive, and decodes them.
+//
+// `mime.Reader` isn't used, because it doesn't say which boundary ended a part. A part that's ended
+// by an outer boundary is unfinished, as when a bounce quotes only the start of a message.
+
+import extra/mime
+import ./completeness { Closure, Completeness, Facts, judge }
+import ./part { Field, Part, PartKind, decode_field, describe }
+
+pub data PartEnd {
+  depth: Size,
+  kind: PartKind,
+  // How many bytes of text or attachment it had, after decoding.
+  size: Size,
+  completeness: Completeness,
+}
+
+// Each part gives a `part_start`, its fields, its bytes or its own parts, and then a `part_end`.
+pub type Content =
+  | part_start(Part)
+  | field(Field)
+  | text([u8])        // The next bytes of a text part, in its own charset.
+  | attachment([u8])  // The next decoded bytes of an attachment.
+  | loose_text([u8])  // Bytes before a multipart's first boundary, or after its last.
+  | part_end(PartEnd)
+
+// An open multipart or attached message.
+type Container { kind: PartKind, is_header_whole: Bool, is_digest: Bool, boundary: List<u8>? }
+
+// An open text or attachment.
+type Leaf {
+  kind: PartKind,
+  is_header_whole: Bool,
+  is_fragment: Bool,
+  encoding: mime.Encoding,
+  decoder: mime.Decoder,
+  size: Size = 0,
+}
+
+type Place = header | body(Leaf) | between_parts
+
+// A boundary line of the container at `depth`.
+type Delimiter { start: Size, end: Size, depth: Size, is_closing: Bool }
+
+// What a search for a delimiter finds: one of them, or how many bytes are surely before any.
+type Search = found(Delimiter) | clear(Size)
+
+// RFC 5322 allows 998 bytes and a line ending. A longer line is no delimiter.
+const max_line_size = 1000
+
+pub type Walker {
+  max_header_bytes: Size,
+  place: Place = :header,
+  containers: List<Container> = [],
+  // The depths of the open multiparts that use each boundary, with the innermost last.
+  depths: Map<List<u8>, List<Size>> = Map(),
+  // Nothing has been read since the last header or delimiter.
+  is_at_start: Bool = true,
+  // The last header ended with a bare LF, so a CR before a delimiter is the part's own.
+  has_bare_line_feeds: Bool = false,
+  decoded: List<u8> = [],
+}
+
+pub fn Walker.new(max_header_bytes: Size) -> Walker { Walker { max_header_bytes } }
+
+// Reads what it can, and returns how many bytes that was. The caller passes the rest again, with
+// more after it. If `is_last`, it reads them all.
+pub fn Walker.read(edit self, bytes: [u8], is_last: Bool, visit: fn(Content)) -> Size {
+  var used = 0
+  loop {
+    rest = bytes[used..]
+    if @place is :header {
+      used += @read_header(rest, is_last, visit) else return used
+      continue
+    }
+
+    match @search(rest, is_last) {
+      :clear(size) => {
+        @read_body(rest[..size], visit)
+        return used + size
+      }
+      :found(delimiter) => {
+        @read_body(rest[..@size_without_line_ending(rest[..delimiter.start])], visit)
+        @pass_delimiter(delimiter, visit)
+        used += delimiter.end
+      }
+    }
+  }
+}
+
+// Ends the message, once all of it has been read. The walker is then ready for another.
+pub fn Walker.end(edit self, closure: Closure, visit: fn(Content)) {
+  @end_parts_from(0, closure, visit)
+  @place = :header
+}
+
+fn Walker.read_header(edit self, bytes: [u8], is_last: Bool, visit: fn(Content)) -> Size? {
+  allowed = bytes.first_items(@max_header_bytes)
+  extent = header_extent(allowed)
+  is_at_limit = extent is none and allowed.size == @max_header_bytes
+  if extent is none and not is_at_limit and not is_last { return none }
+
+  headers = mime.Headers.parse(allowed[..extent else allowed.size])
+  found =
+    describe(headers, @containers.size, is_in_digest: @containers.last()?.is_digest else false)
+  visit(:part_start(found))
+  for field in headers.fields() { visit(:field(decode_field(field, found.charset))) }
+
+  @open_part(found, headers, is_header_whole: not is_at_limit)
+  headers.raw.size
+}
+
+// Returns the furthest that a header can reach, if the bytes show that. It ends with its blank
+// line, or if that was left out, before a line that may be a delimiter.
+fn header_extent(bytes: [u8]) -> Size? {
+  var size = 0
+  while not bytes[size..].starts_with("--") {
+    (line, rest) = bytes[size..].cut('\n')
+    if rest is none { return none }
+    size += line.size + 1
+    if line.is_empty() or line == "\r" { break }
+  }
+
+  size
+}
+
+fn Walker.open_part(edit self, found: Part, headers: mime.Headers, is_header_whole: Bool) {
+  @is_at_start = true
+  @has_bare_line_feeds = headers.raw.ends_with("\n") and not headers.raw.ends_with("\r\n")
+
+  kind = found.kind
+  if kind is :text | :attachment {
+    encoding = headers.transfer_encoding()
+    is_fragment = found.content_type == "message/partial"
+    decoder = mime.Decoder.new(encoding)
+    @place = :body(Leaf { kind, is_header_whole, is_fragment, encoding, decoder })
+    return
+  }
+
+  declared = if kind == :multipart { headers.param_lossy("content-type", "boundary") } else { none }
+  boundary = declared.map(text => copy text.trim_end().bytes)
+  if boundary is some(name) { @depths.get_or_insert(name, []).push(@containers.size) }
+
+  is_digest = found.content_type == "multipart/digest"
+  @containers.push(Container { kind, is_header_whole, is_digest, boundary })
+  @place = if kind == :multipart { :between_parts } else { :header }
+}
+
+fn Walker.search(self, bytes: [u8], is_last: Bool) -> Search {
+  var next: Int? = if @is_at_start and bytes.starts_with("--") { 0 } else { next_dashes(bytes, 0) }
+  while next is some(start) {
+    (line, rest) = bytes[start..].first_items(max_line_size).cut('\n')
+    has_ending = rest is not none
+    if line.size < max_line_size {
+      // The line ending before a delimiter belongs to it, so that has to wait too.
+      if not has_ending and not is_last { return :clear(max(start - "\r\n".size, 0)) }
+      if @delimiter_of(line, start, has_ending) is some(delimiter) { return :found(delimiter) }
+    }
+
+    next = next_dashes(bytes, start)
+  }
+
+  :clear(if is_last { bytes.size } else { max(bytes.size - "\r\n-".size, 0) })
+}
+
+// Returns the start of the first line after `from` that begins with two dashes.
+fn next_dashes(bytes: [u8], from: Size) -> Int? {
+  from + 1 + (try bytes[from..].find_bytes("\n--"))
+}
+
+fn Walker.delimiter_of(self, line: [u8], start: Size, has_ending: Bool) -> Delimiter? {
+  name = line["--".size..].trim_end()
+  end = start + line.size + Int(has_ending)
+
+  // Without its ending, a line may be just the start of a longer one.
+  if has_ending and @depth_of(name) is some(depth) {
+    return Delimiter { start, end, depth, is_closing: false }
+  }
+
+  Delimiter { start, end, depth: try @depth_of(try name.strip_suffix("--")), is_closing: true }
+}
+
+fn Walker.depth_of(self, boundary: [u8]) -> Size? { (try @depths.get(boundary)).last() }
+
+fn Walker.size_without_line_ending(self, bytes: [u8]) -> Size {
+  line = bytes.strip_suffix("\n") else bytes
+  if line.ends_with("\r") and not @has_bare_line_feeds { line.size - 1 } else { line.size }
+}
+
+fn Walker.read_body(edit self, bytes: [u8], visit: fn(Content)) {
+  if bytes.is_empty() { return }
+
+  @is_at_start = false
+  if edit @place is :body(leaf) {
+    leaf.decoder.push(bytes, edit @decoded)
+    leaf.hand_out(edit @decoded, visit)
+  } else {
+    visit(:loose_text(bytes))
+  }
+}
+
+fn Walker.pass_delimiter(edit self, delimiter: Delimiter, visit: fn(Content)) {
+  @end_parts_from(delimiter.depth + 1, :sealed, visit)
+  @is_at_start = true
+  if delimiter.is_closing { @end_container(:sealed, visit) } else { @place = :header }
+}
+
+// Ends the open part at `depth`, and all those inside it.
+fn Walker.end_parts_from(edit self, depth: Size, outer: Closure, visit: fn(Content)) {
+  // A multipart that's still open has lost its end, however well the part around it ends.
+  is_unclosed = @containers[depth..].any(container => container.kind == :multipart)
+  closure: Closure = if is_unclosed { :cut_off } else { outer }
+
+  if edit @place is :body(leaf) { leaf.end(@containers.size, closure, edit @decoded, visit) }
+  @place = :between_parts
+  while @containers.size > depth { @end_container(closure, visit) }
+}
+
+fn Walker.end_container(edit self, closure: Closure, visit: fn(Content)) {
+  Container { kind, is_header_whole, boundary, .. } = @containers.pop() else panic("none is open")
+  if boundary is some(name) {
+    @depths[name].pop()
+    if @depths[name].is_empty() { @depths.swap_remove(name) }
+  }
+
+  verdict = judge(Facts { kind, closure, is_header_whole })
+  visit(:part_end(PartEnd { depth: @containers.size, kind, size: 0, completeness: verdict }))
+}
+
+fn Leaf.hand_out(edit self, edit decoded: List<u8>, visit: fn(Content)) {
+  if decoded.is_empty() { return }
+
+  visit(if @kind == :text { :text(decoded) } else { :attachment(decoded) })
+  @size += decoded.size
+  decoded.clear()
+}
+
+fn Leaf.end(edit self, depth: Size, closure: Closure, edit decoded: List<u8>, visit: fn(Content)) {
+  var is_decoded = true
+  @decoder.end_strict(edit decoded) catch _ { is_decoded = false }
+  @hand_out(edit decoded, visit)
+
+  verdict = judge(Facts {
+    kind: @kind,
+    closure,
+    is_header_whole: @is_header_whole,
+    is_fragment: @is_fragment,
+    encoding: @encoding,
+    is_decoded,
+    size: @size,
+  })
+
+  visit(:part_end(PartEnd { depth, kind: @kind, size: @size, completeness: verdict }))
+}

@@ -1,0 +1,92 @@
+// Returns each part as (kind, what it holds, completeness), and loose text with no brackets.
+fn outline_in_chunks(message: [u8], closure: Closure, chunk_size: Size) -> Text {
+  var walker = Walker.new(200), pending = List<u8>(), out = List<u8>()
+  for chunk in message.chunks(chunk_size) {
+    pending.extend(chunk)
+    used = walker.read(pending, is_last: false, content => write(content, edit out))
+    pending.remove_range(0, used)
+  }
+
+  expect walker.read(pending, is_last: true, content => write(content, edit out)) == pending.size
+  walker.end(closure, content => write(content, edit out))
+  expect walker.depths.size == 0
+  out.utf8_lossy()
+}
+
+fn write(content: Content, edit out: List<u8>) {
+  match content {
+    :part_start(found) => out.extend("({found.kind.name} ")
+    :field(_) => {}
+    :text(bytes) | :attachment(bytes) | :loose_text(bytes) => out.extend(bytes)
+    :part_end(end) => out.extend(" {end.completeness.name})")
+  }
+}
+
+fn outline(message: Str, closure: Closure = :sealed) -> Text {
+  whole = outline_in_chunks(message, closure, 1 << 30)
+  expect outline_in_chunks(message, closure, 1) == whole
+  whole
+}
+
+fn mixed(boundary: Str) -> Text { "Content-Type: multipart/mixed;\n boundary={boundary}\n\n" }
+
+fn pdf(encoding: Str) -> Text {
+  "Content-Type: application/pdf\nContent-Transfer-Encoding: {encoding}\n\n"
+}
+
+const attached = "Content-Type: message/rfc822\n\n"
+
+expect outline("To: a\n\nHello\n") == "(text Hello\n complete)"
+expect outline("To: a\nNo blank line\n") == "(text No blank line\n complete)"
+expect outline(pdf("quoted-printable") + "a=3D=\nb") == "(attachment a=b complete)"
+expect outline(pdf("x-uuencode") + "begin 644 a\n#04)#\n`\nend\n") == "(attachment ABC complete)"
+expect outline(pdf("x-uuencode") + "begin 644 a\n#04)#\n") == "(attachment ABC damaged)"
+expect outline(pdf("base64") + "QUJDR") == "(attachment ABC damaged)"
+expect outline(pdf("rot13") + "nop") == "(attachment nop damaged)"
+expect outline("Content-Type: message/partial\n\nab") == "(attachment ab fragment)"
+
+test "nested parts and attached messages are decoded, with either line ending" {
+  inner = "{mixed("ab")}--ab\n\nHello\n--ab \t\n{pdf("base64")}QU\nJD\n--ab--\n"
+  message = "{mixed("a")}before\n--a\n{attached}{inner}--a\n--a--\nafter"
+  expect outline(message.replace("\n", each("\n", "\r\n")))
+    == "(multipart before(message (multipart (text Hello complete)(attachment ABC complete)"
+      + " complete) complete)(text  complete) complete)after"
+}
+
+test "a line that only resembles a delimiter is the part's own, and so is a last CR" {
+  body = each("--ab", "--a-", "x\n--a--x", "x--a", "x\r", "--a{" ".repeat(1000)}x")
+  expect outline("{mixed("a")}--a\n{pdf("binary")}{body}\n--a--")
+    == "(multipart (attachment {body} complete) complete)"
+}
+
+test "an attachment without its boundary is cut off, however the message ends" {
+  expect outline("{mixed("a")}--a\n\nHi\n--a\n{pdf("base64")}QUJD\n", each(Closure.all))
+    == "(multipart (text Hi complete)(attachment ABC cut_off) cut_off)"
+}
+
+test "an outer boundary doesn't finish an inner attachment" {
+  expect outline(
+    "{mixed("a")}--a\n{attached}{mixed("b")}--b\n{pdf("base64")}QUJD\n--a\n\n--b\n--a--"
+  )
+    == "(multipart (message (multipart (attachment ABC cut_off) cut_off) cut_off)"
+      + "(text --b complete) complete)"
+}
+
+test "a boundary that's used twice belongs to the inner multipart first" {
+  expect outline("{mixed("a")}--a\n{mixed("a")}--a\n\n1\n--a--\n--a\n\n2\n--a--\n")
+    == "(multipart (multipart (text 1 complete) complete)(text 2 complete) complete)"
+}
+
+test "a multipart whose boundary never comes keeps its bytes, as loose text" {
+  expect outline("{mixed("a")}--b\nQUJD") == "(multipart --b\nQUJD cut_off)"
+}
+
+test "a digest's parts are messages" {
+  expect outline("Content-Type: multipart/digest; boundary=a\n--a\n\nTo: b\n\nHi\n--a--\n")
+    == "(multipart (message (text Hi complete) complete) complete)"
+}
+
+test "a header over the limit makes its part incomplete" {
+  expect outline("To: {"a".repeat(194)}\n\nHi") == "(text Hi complete)"
+  expect outline("To: {"a".repeat(198)}\n\nHi") == "(text aa\n\nHi header_too_long)"
+}

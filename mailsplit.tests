@@ -1,3 +1,5 @@
+import codec
+
 // Fragments that, in any order, make mailboxes with every kind of damage and conflict.
 table Fragment     | text: Str {
   monday           | "From ann@example.ae Mon Jan  3 10:00:00 2005\n"
@@ -8,6 +10,14 @@ table Fragment     | text: Str {
   quoted           | ">From here\n"
   length_of_friday | "Content-Length: 61\n\n\n"
   long_length      | "Content-Length: 400\n\n"
+  multipart        | "Content-Type: multipart/mixed; boundary=a\n\n--a\n"
+  attached_message | "Content-Type: message/rfc822\n\n"
+  base64           | "Content-Type: image/png\nContent-Transfer-Encoding: base64\n\n"
+  quoted_printable | "Content-Transfer-Encoding: quoted-printable\n\n"
+  delimiter        | "\n--a"
+  dashes           | "--"
+  equals           | "="
+  space            | " "
   word             | "QUJD"
   line_feed        | "\n"
   carriage_return  | "\r"
@@ -18,7 +28,16 @@ table Fragment     | text: Str {
 const small_options = Options { limits: Limits { max_header_bytes: 200, max_lookahead: 200 } }
 
 // Checks that events account for the input, and lists them in a form that ignores chunking.
-type Audit { source: List<u8> = [], open_since: Int? = none, log: Text = "" }
+type Audit {
+  source: List<u8> = [],
+  open_since: Int? = none,
+  open_parts: List<PartKind> = [],
+  decoded: List<u8> = [],
+  attachments: List<(List<u8>, Completeness)> = [],
+  loose_text: List<u8> = [],
+  log: Text = "",
+  content_log: Text = "",
+}
 
 fn Audit.see(edit self, event: Event) {
   match event {
@@ -42,6 +61,26 @@ fn Audit.see(edit self, event: Event) {
       @source.extend(bytes)
     }
     :doubt(line) => @log.add("doubt {line}\n")
+    :content(content) => @see_content(content)
+  }
+}
+
+fn Audit.see_content(edit self, content: Content) {
+  expect @open_since is not none
+  match content {
+    :part_start(start) => {
+      expect start.depth == @open_parts.size
+      @open_parts.push(start.kind)
+    }
+    :field(field) => @content_log.add("{field.name}: {field.value}\n")
+    :text(bytes) | :attachment(bytes) => @decoded.extend(bytes)
+    :loose_text(bytes) => @loose_text.extend(bytes)
+    :part_end(end) => {
+      (kind, bytes) = (@open_parts.pop(), @decoded.take())
+      expect kind == end.kind and end.depth == @open_parts.size and end.size == bytes.size
+      @content_log.add("{end} {codec.hex(bytes)}\n")
+      if end.kind == :attachment { @attachments.push((bytes, end.completeness)) }
+    }
   }
 }
 
@@ -52,11 +91,12 @@ fn Audit.open(edit self, offset: Int) {
 
 fn Audit.close(edit self, span: Span) {
   expect @open_since == span.start and span.start < span.end and span.end == @source.size
+  expect @open_parts.is_empty()
   @open_since = none
 }
 
-fn audited(input: [u8], chunk_size: Size) -> Audit {
-  var splitter = Splitter.new(small_options), audit = Audit {}
+fn audited(input: [u8], chunk_size: Size, options: Options = small_options) -> Audit {
+  var splitter = Splitter.new(options), audit = Audit {}
   for chunk in input.chunks(chunk_size) { splitter.push(chunk, event => audit.see(event)) }
   splitter.finish(event => audit.see(event))
   expect audit.source == input and audit.open_since is none
@@ -71,4 +111,51 @@ test "every byte has one owner, and chunking changes nothing" (
   whole = audited(input, 1 << 30)
   expect audited(input, 1) == whole
   expect audited(input, Int(chunk_size) + 1) == whole
+}
+
+const letter_top = "From ann@example.ae Mon Jan  3 10:00:00 2005\nMessage-ID: <1>\nTo: bo\n"
+const csv_file = "a,b\n\nFrom x\n--a-b\n\nend\n"
+
+// The ways that `csv_file` can be written in a mailbox.
+table Spelling     | encoding: Str      | body: Str {
+  plain            | "8bit"             | "a,b\n\n>From x\n--a-b\n\nend\n"
+  quoted_printable | "quoted-printable" | "a=2C=\nb\n\n=46rom x\n--a-b\n\nend\n"
+  base64           | "base64"           | "YSxiCgpGcm9tIHgK\nLS1hLWIKCmVuZAo=\n"
+}
+
+test "wherever a file is cut, an attachment is whole or is marked as incomplete" {
+  spelling = each(Spelling.all)
+  var header = "Content-Type: text/csv\nContent-Transfer-Encoding: {spelling.encoding}\n"
+  var body: Text = spelling.body
+  is_nested = each(false, true)
+  if is_nested {
+    body = "--a\n{header}\n{body}\n--a--\n"
+    header = "Content-Type: multipart/mixed; boundary=a\n"
+  }
+
+  has_length = each(false, true)
+  if has_length { header = "Content-Length: {body.size}\n{header}" }
+
+  message = "{letter_top}{header}\n{body}\n"
+  appended = each("", "{letter_top}\nThe next letter.\n\n")
+  for size in 0..=message.size {
+    found = audited(concat([message.bytes[..size], appended]), 1000).attachments
+    for (bytes, verdict) in found { expect bytes == csv_file or verdict != :complete }
+  }
+
+  is_provable = is_nested or has_length or spelling == :base64
+  expect audited(message + appended, 1000).attachments
+    == [(concat([csv_file]), if is_provable { Completeness.complete } else { :unconfirmed })]
+}
+
+test "the line endings after a declared length aren't part of the attachment" {
+  message = "{letter_top}Content-Type: text/csv\nContent-Length: 3\n\na,b"
+  expect audited(message + each("", "\n", "\r\n\r\n"), 1).attachments
+    == [(concat(["a,b"]), Completeness.complete)]
+}
+
+test "a chunk may be larger than the splitter's own buffers" {
+  message = "{letter_top}{Fragment.base64.text}{"QUJD".repeat(50_000)}\n\n"
+  expect audited(message, 1 << 30, default_options()).attachments
+    == [("ABC".repeat(50_000).into_bytes(), Completeness.complete)]
 }

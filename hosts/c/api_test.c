@@ -16,9 +16,20 @@ static const char mailbox[] =
 typedef struct {
   char source[sizeof mailbox];
   size_t source_size;
-  int messages, doubtful, debris;
+  char attachment[16];
+  int messages, doubtful, debris, cut_off_attachments;
   mailsplit_Moment last_date;
 } Seen;
+
+static void see_content(Seen *seen, const mailsplit_Content *content) {
+  if (content->kind == mailsplit_Content_attachment) {
+    assert(strlen(seen->attachment) + content->attachment.size < sizeof seen->attachment);
+    strncat(seen->attachment, (const char *)content->attachment.data, content->attachment.size);
+  } else if (content->kind == mailsplit_Content_part_end) {
+    seen->cut_off_attachments += content->part_end.kind == mailsplit_PartKind_attachment &&
+                                 content->part_end.completeness == mailsplit_Completeness_cut_off;
+  }
+}
 
 static void see(void *context, const mailsplit_Event *event) {
   Seen *seen = context;
@@ -32,6 +43,9 @@ static void see(void *context, const mailsplit_Event *event) {
   case mailsplit_Event_debris_end:
     seen->debris++;
     assert(event->debris_end.start == 0 && event->debris_end.end == 6);
+    break;
+  case mailsplit_Event_content:
+    see_content(seen, &event->content);
     break;
   case mailsplit_Event_source:
     assert(seen->source_size + event->source.size < sizeof seen->source);
@@ -64,6 +78,7 @@ static void test_any_chunk_size_gives_the_same_results(void) {
 
     assert(strcmp(seen.source, mailbox) == 0);
     assert(seen.messages == 2 && seen.doubtful == 1 && seen.debris == 1);
+    assert(strcmp(seen.attachment, "%PDF-1") == 0 && seen.cut_off_attachments == 1);
     assert(seen.last_date == INT64_C(1105092000) * 1000000);
   }
 }
@@ -78,7 +93,19 @@ static void test_a_splitter_can_be_dropped_unfinished(void) {
   assert(seen.messages == 2);
 }
 
+static void test_arabic_text_is_converted(void) {
+  mailsplit_Bytes word = {(const uint8_t *)"\xD1\xCE\xD5\xC9", 4};
+  mailsplit_TextOrUnreadableText text = mailsplit_to_utf8((mailsplit_Str){"windows-1256", 12}, word);
+  assert(text.kind == mailsplit_TextOrUnreadableText_ok);
+  assert(text.ok.size == strlen("رخصة") && memcmp(text.ok.data, "رخصة", text.ok.size) == 0);
+  mailsplit_drop_Text(&text.ok);
+
+  text = mailsplit_to_utf8((mailsplit_Str){"utf-8", 5}, word);
+  assert(text.kind == mailsplit_TextOrUnreadableText_failed);
+}
+
 int main(void) {
   test_any_chunk_size_gives_the_same_results();
   test_a_splitter_can_be_dropped_unfinished();
+  test_arabic_text_is_converted();
 }

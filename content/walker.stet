@@ -4,6 +4,7 @@
 // by an outer boundary is unfinished, as when a bounce quotes only the start of a message.
 
 import extra/mime
+import /split/separator
 import ./completeness { Closure, Completeness, Facts, judge }
 import ./part { Field, Part, PartKind, decode_field, describe }
 
@@ -21,7 +22,7 @@ pub type Content =
   | field(Field)
   | text([u8])        // The next bytes of a text part, in its own charset.
   | attachment([u8])  // The next decoded bytes of an attachment.
-  | loose_text([u8])  // Bytes before a multipart's first boundary, or after its last.
+  | loose_text([u8])  // Bytes that no part holds, such as a multipart's preamble.
   | part_end(PartEnd)
 
 // An open multipart or attached message.
@@ -100,14 +101,25 @@ fn Walker.read_header(edit self, bytes: [u8], is_last: Bool, visit: fn(Content))
   is_at_limit = extent is none and allowed.size == @max_header_bytes
   if extent is none and not is_at_limit and not is_last { return none }
 
-  headers = mime.Headers.parse(allowed[..extent else allowed.size])
+  lines = allowed[..extent else allowed.size]
+  skipped = old_separator_size(lines)
+  if skipped > 0 { visit(:loose_text(lines[..skipped])) }
+
+  headers = mime.Headers.parse(lines[skipped..])
   found =
     describe(headers, @containers.size, is_in_digest: @containers.last()?.is_digest else false)
   visit(:part_start(found))
   for field in headers.fields() { visit(:field(decode_field(field, found.charset))) }
 
   @open_part(found, headers, is_header_whole: not is_at_limit)
-  headers.raw.size
+  skipped + headers.raw.size
+}
+
+// A message that came out of another mailbox may still begin with its separator from there.
+fn old_separator_size(header: [u8]) -> Size {
+  size = 1 + (header.find('\n') else return 0)
+  rest = header[..size].trim_start_chars(">").strip_prefix("From ") else return 0
+  if separator.parse(rest.trim_end()).shape == :dated { size } else { 0 }
 }
 
 // Returns the furthest that a header can reach, if the bytes show that. It ends with its blank

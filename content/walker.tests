@@ -90,3 +90,9 @@ test "a header over the limit makes its part incomplete" {
   expect outline("To: {"a".repeat(194)}\n\nHi") == "(text Hi complete)"
   expect outline("To: {"a".repeat(198)}\n\nHi") == "(text aa\n\nHi header_too_long)"
 }
+
+test "an old separator doesn't hide the header after it" {
+  line = each("", ">") + "From ann Mon Jan  3 10:00:00 2005\n"
+  expect outline("{attached}{line}{pdf("base64")}QUJD")
+    == "(message {line}(attachment ABC complete) complete)"
+}

@@ -42,7 +42,8 @@ pub table Verdict | splits: Bool | is_doubtful: Bool {
 }
 
 pub fn weigh(facts: Evidence) -> Verdict {
-  spec is_proper = facts.shape == :dated and facts.header is :typed | :machine_made
+  spec is_proper = facts.shape == :dated
+    and (facts.header == :machine_made or (facts.header == :typed and facts.lead != :mid_line))
 
   // A sentence never splits a letter, whatever is around it.
   claim if facts.shape == :sentence { not result.splits }
@@ -91,7 +92,8 @@ pub fn weigh(facts: Evidence) -> Verdict {
 // Whether a line would start a message if no length were declared. The weaker the line is, the more
 // it needs from what's around it.
 table looks_like_start(shape: Shape, lead: Lead, header: HeaderStrength) -> Bool {
-  :dated    | _                        | :typed or :machine_made => true
+  :dated    | _                        | :machine_made           => true
+  :dated    | :blank_line or :line_end | :typed                  => true
   :dated    | :blank_line              | :sparse or :cut_off     => true
   :misdated | :blank_line or :line_end | :typed or :machine_made => true
   :bare     | :blank_line or :line_end | :machine_made           => true

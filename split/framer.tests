@@ -59,6 +59,7 @@ test "sentences, memos and quoted separators don't split a letter" {
     "From our meeting on Mon Jan 3 10:00:00 2005\nTo: a\nSubject: b\n",
     "From {"very ".repeat(300)}far\n",
     ">{friday}{header}",
+    "> > {friday}{header}",
     "Mailbox-Line: {friday}{header}",
   )
 
@@ -78,7 +79,8 @@ test "a step back in time is a doubtful boundary" {
 }
 
 test "mail that was appended to an unfinished message is found" {
-  first = monday + each("{header}QUJD\n", "{header}QUJ", "To: a\nSubject: Lic")
+  first = monday
+    + each("{header}QUJD\n", "{header}QUJ", "{header}the ", "{header}<p>", "To: a\nSubject: Lic")
   second = "{friday}{header}two\n\n"
   expect split(first + second) == "[{first}abrupt][?{second}blank_line]"
 }
@@ -165,4 +167,16 @@ test "after a declared end, garbage that starts with padding is debris" {
   junk = "\u{0}\u{7}an old sector\n\n"
   expect split(letter + junk + letter)
     == "[{letter}doubtful_boundary]<{junk}>[{letter}declared_length]"
+}
+
+test "a header may quote an older separator" {
+  old_line = each(">", "X-Mailbox-Line: ") + friday
+  letter = with_length(monday + old_line, 4, "one\n\n")
+  expect split(letter + letter) == "[{letter}declared_length][{letter}declared_length]"
+}
+
+test "a sentence that ends like a separator isn't split, even before a memo's heading" {
+  start = "{monday}{header}It came "
+  letter = "{start}From Ahmed Mon Jan 3 10:00 2005\nTo: a\nSubject: b\n\n"
+  expect split(letter) == "[{letter}blank_line] doubt at {start.size}"
 }

@@ -42,6 +42,12 @@ type Tally {
 // Reads the header at the start of `bytes`.
 pub fn probe(bytes: [u8]) -> Probe {
   var tally = Tally {}, size = 0
+
+  // Mail that was delivered twice keeps its first separator, quoted, at the top of its header.
+  if bytes.starts_with(">From ") {
+    size = 1 + (bytes.find('\n') else return tally.unfinished(0, ran_out: true))
+  }
+
   loop {
     (line, rest) = bytes[size..].cut('\n')
     if rest is not none and (line.is_empty() or line == "\r") {
@@ -69,7 +75,9 @@ pub fn probe(bytes: [u8]) -> Probe {
 // If a program dies while it's writing a header, the next message is appended to that half of a
 // line. The fields after it are then another message's.
 fn ends_in_separator(line: [u8]) -> Bool {
-  line.cut_last_bytes("From ").1 is some(rest) and separator.parse(rest.trim_end()).shape == :dated
+  (before, after) = line.cut_last_bytes("From ")
+  rest = after else return false
+  not separator.is_quoted_after(before) and separator.parse(rest.trim_end()).shape == :dated
 }
 
 fn Tally.add(edit self, name: [u8], value: [u8]) {

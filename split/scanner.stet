@@ -57,7 +57,7 @@ const max_gap = 8
 const line_endings = ascii_set("\r\n")
 
 // The scanner never looks further than this before a From line.
-const look_behind = max_gap
+const look_behind = max(max_gap, separator.quote_context)
 
 // A search covers this much at a time, so that it stays cheap if it has to start again often.
 const search_size = 4096
@@ -224,16 +224,12 @@ fn line_at(input: Window, offset: Offset) -> [u8]? {
   if bytes.size < max_line_size { bytes } else { none }
 }
 
-// Returns none if the "From " after these bytes is quoted, or is a later word of its line.
+// Returns none if the "From " after these bytes is quoted.
 fn lead_of(before: [u8], is_in_debris: Bool) -> Lead? {
   if before.is_empty() or blank_line_size(before) > 0 { return :blank_line }
   if is_in_debris and padding.is_at_end_of(before) { return :blank_line }
-
-  match before[before.size - 1] {
-    '\n' => :line_end
-    '>' | ' ' | '\t' => none
-    else => :mid_line
-  }
+  if before.ends_with("\n") { return :line_end }
+  if separator.is_quoted_after(before) { none } else { :mid_line }
 }
 
 // Returns the size of the blank line that these bytes end with, or 0.

@@ -48,6 +48,17 @@ pub fn parse(rest: [u8]) -> Separator {
   Separator { shape: :sentence }
 }
 
+// How many bytes `is_quoted_after` looks at.
+pub const quote_context = 8
+
+// Whether a "From " after these bytes is indented, is quoted or is a field's value, as it is in
+// "X-Mailbox-Line: From ...".
+pub fn is_quoted_after(before: [u8]) -> Bool {
+  near = before.last_items(quote_context)
+  line = near.cut_last('\n').1 else near
+  line.ends_with(": ") or (not line.is_empty() and line.all(c => c is '>' | ' ' | '\t'))
+}
+
 fn ends_with_punctuation(text: [u8]) -> Bool {
   text.last() is some('.' | ',' | ':' | ';' | '!' | '?')
 }

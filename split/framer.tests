@@ -59,6 +59,7 @@ test "sentences, memos and quoted separators don't split a letter" {
     "From our meeting on Mon Jan 3 10:00:00 2005\nTo: a\nSubject: b\n",
     "From {"very ".repeat(300)}far\n",
     ">{friday}{header}",
+    "Subject: From Dubai Mon Jan 3 10:00 2005\n{header}",
     "> > {friday}{header}",
     "Mailbox-Line: {friday}{header}",
   )
@@ -79,8 +80,14 @@ test "a step back in time is a doubtful boundary" {
 }
 
 test "mail that was appended to an unfinished message is found" {
-  first = monday
-    + each("{header}QUJD\n", "{header}QUJ", "{header}the ", "{header}<p>", "To: a\nSubject: Lic")
+  first = monday + each(
+    "{header}QUJD\n",
+    "{header}QUJ",
+    "{header}the ",
+    "{header}<p>",
+    "{header}Re: ",
+    "To: a\nSubject: Lic",
+  )
   second = "{friday}{header}two\n\n"
   expect split(first + second) == "[{first}abrupt][?{second}blank_line]"
 }
@@ -177,6 +184,6 @@ test "a header may quote an older separator" {
 
 test "a sentence that ends like a separator isn't split, even before a memo's heading" {
   start = "{monday}{header}It came "
-  letter = "{start}From Ahmed Mon Jan 3 10:00 2005\nTo: a\nSubject: b\n\n"
+  letter = "{start}From a@b.ae Mon Jan 3 10:00 2005\nTo: a\nSubject: b\n\n"
   expect split(letter) == "[{letter}blank_line] doubt at {start.size}"
 }

@@ -76,8 +76,7 @@ pub fn probe(bytes: [u8]) -> Probe {
 // line. The fields after it are then another message's.
 fn ends_in_separator(line: [u8]) -> Bool {
   (before, after) = line.cut_last_bytes("From ")
-  rest = after else return false
-  not separator.is_quoted_after(before) and separator.parse(rest.trim_end()).shape == :dated
+  after is some(rest) and separator.is_appended(before, rest.trim_end())
 }
 
 fn Tally.add(edit self, name: [u8], value: [u8]) {

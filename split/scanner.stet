@@ -57,7 +57,7 @@ const max_gap = 8
 const line_endings = ascii_set("\r\n")
 
 // The scanner never looks further than this before a From line.
-const look_behind = max(max_gap, separator.quote_context)
+const look_behind = max(max_gap, separator.context_size)
 
 // A search covers this much at a time, so that it stays cheap if it has to start again often.
 const search_size = 4096
@@ -175,16 +175,15 @@ fn Scanner.is_boundary(self, input: Window, offset: Offset) -> Bool {
 
 // Gathers the evidence about the "From " at `offset`. Returns none if it's plainly just text.
 fn Scanner.inspect(self, input: Window, offset: Offset, is_in_debris: Bool) -> (FromLine, Probe)? {
-  lead = try lead_of(input.behind(offset, look_behind), is_in_debris)
   text = try line_at(input, offset)
   rest = text[from_mark.size..].trim_end()
+  before = input.behind(offset, look_behind)
+  lead = lead_of(before, is_in_debris)
 
-  // In mid-line, only the last "From " can be a separator, and only if it's dated. The header probe
-  // stops at just those lines, so no two candidates read the same header.
-  if lead == :mid_line and rest.contains(from_mark) { return none }
+  // The header probe stops at a line that passes this test, so no header is read twice over.
+  if lead == :mid_line and not separator.is_appended(before, rest) { return none }
+
   words = separator.parse(rest)
-  if lead == :mid_line and words.shape != :dated { return none }
-
   header = header_probe.probe(input.ahead(offset + text.size, @limits.max_header_bytes))
   if header.ran_out {
     input.wait_for(offset + text.size + @limits.max_header_bytes)
@@ -224,12 +223,10 @@ fn line_at(input: Window, offset: Offset) -> [u8]? {
   if bytes.size < max_line_size { bytes } else { none }
 }
 
-// Returns none if the "From " after these bytes is quoted.
-fn lead_of(before: [u8], is_in_debris: Bool) -> Lead? {
+fn lead_of(before: [u8], is_in_debris: Bool) -> Lead {
   if before.is_empty() or blank_line_size(before) > 0 { return :blank_line }
   if is_in_debris and padding.is_at_end_of(before) { return :blank_line }
-  if before.ends_with("\n") { return :line_end }
-  if separator.is_quoted_after(before) { none } else { :mid_line }
+  if before.ends_with("\n") { :line_end } else { :mid_line }
 }
 
 // Returns the size of the blank line that these bytes end with, or 0.

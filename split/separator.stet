@@ -48,15 +48,24 @@ pub fn parse(rest: [u8]) -> Separator {
   Separator { shape: :sentence }
 }
 
-// How many bytes `is_quoted_after` looks at.
-pub const quote_context = 8
+// How many bytes before a "From " `is_appended` looks at.
+pub const context_size = 8
 
-// Whether a "From " after these bytes is indented, is quoted or is a field's value, as it is in
-// "X-Mailbox-Line: From ...".
-pub fn is_quoted_after(before: [u8]) -> Bool {
-  near = before.last_items(quote_context)
+// Some fields keep an old separator as their value, such as X-Mailbox-Line and X-Envelope-From.
+const quoting_fields: [Str; 3] = ["-line: ", "-from: ", "-from_: "]
+
+// Whether a "From " in mid-line, between `before` and `rest`, reads as a separator that was
+// appended to an unfinished line, and not as one that's quoted or as the end of a sentence.
+pub fn is_appended(before: [u8], rest: [u8]) -> Bool {
+  near = before.last_items(context_size)
   line = near.cut_last('\n').1 else near
-  line.ends_with(": ") or (not line.is_empty() and line.all(c => c is '>' | ' ' | '\t'))
+  is_quoted = line.all(c => c is '>' | ' ' | '\t')
+    or quoting_fields.any(field => line.ends_with_no_case_ascii(field))
+  if is_quoted or rest.contains("From ") { return false }
+
+  words = parse(rest)
+  words.shape == :dated
+    and (not line.ends_with(" ") or is_address(words.sender) or words.sender == "-")
 }
 
 fn ends_with_punctuation(text: [u8]) -> Bool {

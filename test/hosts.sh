@@ -10,3 +10,6 @@ compile() {
 
 compile hosts/c/api_test.c -o dist/api_test
 dist/api_test
+
+compile hosts/c/importer.c -o dist/importer
+python3 -B hosts/c/importer_test.py

@@ -1,0 +1,182 @@
+// Splits a mailbox into a new folder, and prints what it found. For the Nth stretch of the input:
+//   N.mbox or N.debris   its exact bytes
+//   N.fields             its decoded header fields, each after the number of its part
+//   N.P.txt or N.P.bin   the text or the attachment that's its part P
+// A part's name ends in .incomplete unless all of it was there, and was written.
+#include "mailsplit.h"
+
+#include <inttypes.h>
+#include <stdio.h>
+#include <stdlib.h>
+#include <sys/stat.h>
+#include <unistd.h>
+
+#define NAMED(type, name) [mailsplit_##type##_##name] = #name
+
+static const char *const endings[] = {
+    NAMED(Ending, declared_length), NAMED(Ending, blank_line), NAMED(Ending, doubtful_boundary),
+    NAMED(Ending, wrong_length),    NAMED(Ending, abrupt),
+};
+
+static const char *const verdicts[] = {
+    NAMED(Completeness, complete),    NAMED(Completeness, cut_off),
+    NAMED(Completeness, unconfirmed), NAMED(Completeness, damaged),
+    NAMED(Completeness, fragment),    NAMED(Completeness, header_too_long),
+};
+
+typedef struct {
+  long stretch_number, part_number;
+  FILE *source, *fields, *body;
+  char body_name[64], draft_name[80];
+} Importer;
+
+static void check(bool succeeded, const char *what) {
+  if (!succeeded) {
+    perror(what);
+    exit(1);
+  }
+}
+
+static FILE *create(const char *name) {
+  FILE *file = fopen(name, "wb");
+  check(file != NULL, name);
+  return file;
+}
+
+static FILE *create_for_stretch(const Importer *importer, const char *extension) {
+  char name[64];
+  snprintf(name, sizeof name, "%ld.%s", importer->stretch_number, extension);
+  return create(name);
+}
+
+static void store(FILE *file, mailsplit_Bytes bytes) {
+  check(fwrite(bytes.data, 1, bytes.size, file) == bytes.size, "write");
+}
+
+static void close_file(FILE *file) { check(!ferror(file) && fclose(file) == 0, "write"); }
+
+// A sender chose this text, so it mustn't be able to start a line or an escape sequence.
+static void print_text(FILE *file, mailsplit_Text text) {
+  for (size_t at = 0; at < text.size; at++) {
+    unsigned char byte = (unsigned char)text.data[at];
+    putc(byte < ' ' || byte == 0x7F ? ' ' : byte, file);
+  }
+}
+
+static void start_part(Importer *importer, const mailsplit_Part *part) {
+  importer->part_number++;
+  bool is_text = part->kind == mailsplit_PartKind_text;
+  if (!is_text && part->kind != mailsplit_PartKind_attachment) return;
+
+  snprintf(importer->body_name, sizeof importer->body_name, "%ld.%ld.%s", importer->stretch_number,
+           importer->part_number, is_text ? "txt" : "bin");
+  snprintf(importer->draft_name, sizeof importer->draft_name, "%s.incomplete", importer->body_name);
+  importer->body = create(importer->draft_name);
+
+  printf("  %s (", importer->body_name);
+  print_text(stdout, part->file_name.size > 0 ? part->file_name : part->content_type);
+  printf(")\n");
+}
+
+static void end_part(Importer *importer, const mailsplit_PartEnd *end) {
+  bool is_complete = end->completeness == mailsplit_Completeness_complete;
+  if (importer->body == NULL) {
+    if (!is_complete) printf("  parts may be missing: %s\n", verdicts[end->completeness]);
+    return;
+  }
+
+  close_file(importer->body);
+  importer->body = NULL;
+  if (is_complete) {
+    check(rename(importer->draft_name, importer->body_name) == 0, importer->body_name);
+  } else {
+    printf("  %s is INCOMPLETE: %s\n", importer->body_name, verdicts[end->completeness]);
+  }
+}
+
+static void import_content(Importer *importer, const mailsplit_Content *content) {
+  switch (content->kind) {
+  case mailsplit_Content_part_start:
+    start_part(importer, &content->part_start);
+    break;
+  case mailsplit_Content_field:
+    fprintf(importer->fields, "%ld %.*s: ", importer->part_number, (int)content->field.name.size,
+            content->field.name.data);
+    print_text(importer->fields, content->field.value);
+    putc('\n', importer->fields);
+    break;
+  case mailsplit_Content_text:
+    store(importer->body, content->text);
+    break;
+  case mailsplit_Content_attachment:
+    store(importer->body, content->attachment);
+    break;
+  case mailsplit_Content_loose_text:  // It's kept in the message's source.
+    break;
+  case mailsplit_Content_part_end:
+    end_part(importer, &content->part_end);
+    break;
+  }
+}
+
+static void import_event(void *context, const mailsplit_Event *event) {
+  Importer *importer = context;
+  switch (event->kind) {
+  case mailsplit_Event_message_start:
+    printf("%ld: message at %" PRId64 "%s\n", ++importer->stretch_number,
+           event->message_start.offset, event->message_start.is_doubtful ? ", DOUBTFUL" : "");
+    importer->part_number = 0;
+    importer->source = create_for_stretch(importer, "mbox");
+    importer->fields = create_for_stretch(importer, "fields");
+    break;
+  case mailsplit_Event_message_end:
+    printf("  ends at %" PRId64 ": %s\n", event->message_end.span.end,
+           endings[event->message_end.ending]);
+    close_file(importer->source);
+    close_file(importer->fields);
+    break;
+  case mailsplit_Event_debris_start:
+    printf("%ld: debris at %" PRId64 "\n", ++importer->stretch_number, event->debris_start);
+    importer->source = create_for_stretch(importer, "debris");
+    break;
+  case mailsplit_Event_debris_end:
+    printf("  ends at %" PRId64 "\n", event->debris_end.end);
+    close_file(importer->source);
+    break;
+  case mailsplit_Event_source:
+    store(importer->source, event->source);
+    break;
+  case mailsplit_Event_doubt:
+    printf("  not split at %" PRId64 ", DOUBTFUL\n", event->doubt.offset);
+    break;
+  case mailsplit_Event_content:
+    import_content(importer, &event->content);
+    break;
+  }
+}
+
+int main(int argc, char **argv) {
+  if (argc != 3) {
+    fputs("usage: importer MAILBOX NEW-FOLDER\n", stderr);
+    return 2;
+  }
+
+  FILE *mailbox = fopen(argv[1], "rb");
+  check(mailbox != NULL, argv[1]);
+  check(mkdir(argv[2], 0700) == 0 && chdir(argv[2]) == 0, argv[2]);
+
+  Importer importer = {0};
+  mailsplit_Options options = mailsplit_default_options();
+  mailsplit_Splitter splitter;
+  mailsplit_Splitter_new(&options, &splitter);
+
+  static uint8_t chunk[1 << 16];
+  for (size_t size; (size = fread(chunk, 1, sizeof chunk, mailbox)) > 0;) {
+    mailsplit_Splitter_push(&splitter, (mailsplit_Bytes){chunk, size}, import_event, &importer);
+  }
+
+  check(!ferror(mailbox), argv[1]);
+  mailsplit_Splitter_finish((mailsplit_SplitterTaken){&splitter}, import_event, &importer);
+  fclose(mailbox);
+  close_file(stdout);
+}

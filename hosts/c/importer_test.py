@@ -1,0 +1,102 @@
+"""Runs the importer on mail that Python's own libraries wrote, and compares it with what went in."""
+
+import email.message
+import mailbox
+import pathlib
+import random
+import subprocess
+import tempfile
+import time
+import unittest
+
+LINES = [
+    "Dear Registrar,",
+    "",
+    "From 1 March we trade from Warehouse 12.",
+    "From Ahmed\nTo: Licensing\nSubject: Visa quota",
+    "نرجو تجديد الرخصة",
+    "-- ",
+]
+
+
+def make_message(rng, bodies, depth=0):
+    """Returns a random message, and adds its texts and attachments to `bodies`."""
+    message = email.message.EmailMessage()
+    message["From"] = "amal@pearl.example"
+    message["Subject"] = "طلب رخصة"
+    text = "".join(line + "\n" for line in rng.choices(LINES, k=8))
+    charset = rng.choice(["utf-8", "windows-1256"])
+    message.set_content(text, charset=charset, cte=rng.choice(["8bit", "base64", "quoted-printable"]))
+    bodies.append(text.encode(charset))
+
+    for _ in range(rng.randrange(4)):
+        if depth < 3 and rng.random() < 0.3:
+            message.add_attachment(make_message(rng, bodies, depth + 1))
+        else:
+            bodies.append(rng.randbytes(rng.choice([0, 1, 2, 57, 1000, 100_000])))
+            message.add_attachment(bodies[-1], "application", "pdf", filename="جواز السفر.pdf")
+    return message
+
+
+def separator(number):
+    return f"From amal@pearl.example {time.asctime(time.gmtime(1e9 + number * 40_000))}\n".encode()
+
+
+class ImporterTest(unittest.TestCase):
+    def setUp(self):
+        self.folder = pathlib.Path(self.enterContext(tempfile.TemporaryDirectory()))
+        self.rng = random.Random(1)
+        self.bodies = [[] for _ in range(100)]
+        self.messages = [make_message(self.rng, bodies).as_bytes() for bodies in self.bodies]
+
+    def run_importer(self, contents):
+        command = ["dist/importer", "/dev/stdin", self.folder / "out"]
+        report = subprocess.run(command, input=contents, stdout=subprocess.PIPE, check=True).stdout
+        self.assertTrue(b"".join(self.stored("*.mbox", "*.debris")) == contents)
+        return report.decode()
+
+    def stored(self, *patterns):
+        paths = [path for pattern in patterns for path in (self.folder / "out").glob(pattern)]
+        paths.sort(key=lambda path: [int(word) for word in path.name.split(".") if word.isdigit()])
+        return [path.read_bytes() for path in paths]
+
+    def check_intact(self, contents):
+        report = self.run_importer(contents)
+        self.assertNotIn("DOUBTFUL", report)
+        self.assertIn("(جواز السفر.pdf)", report)
+        self.assertEqual(len(self.stored("*.mbox")), len(self.messages))
+        for number, bodies in enumerate(self.bodies, 1):
+            self.assertTrue(self.stored(f"{number}.*.txt", f"{number}.*.bin") == bodies, number)
+            self.assertIn("1 Subject: طلب رخصة\n", self.stored(f"{number}.fields")[0].decode())
+
+    def test_a_mailbox_with_quoting_and_no_lengths(self):
+        box = mailbox.mbox(self.folder / "box")
+        for message in self.messages:
+            box.add(message)
+        box.close()
+        self.check_intact((self.folder / "box").read_bytes())
+
+    def test_a_mailbox_with_lengths_and_no_quoting(self):
+        contents = b""
+        for number, message in enumerate(self.messages):
+            length = len(message.split(b"\n\n", 1)[1])
+            contents += separator(number) + b"Content-Length: %d\n%s\n" % (length, message)
+        self.check_intact(contents)
+
+    def test_a_mailbox_whose_messages_were_each_cut_short(self):
+        pieces = []
+        for number, message in enumerate(self.messages):
+            size = self.rng.randrange(message.index(b"\n\n"), len(message))
+            pieces.append(separator(number) + message[:size])
+
+        self.run_importer(b"".join(pieces))
+        self.assertEqual([len(found) for found in self.stored("*.mbox")], list(map(len, pieces)))
+        for number, bodies in enumerate(self.bodies, 1):
+            self.assertTrue(all(body in bodies for body in self.stored(f"{number}.*.bin")), number)
+
+    def test_the_example(self):
+        report = self.run_importer(pathlib.Path("examples/applications.mbox").read_bytes())
+        self.assertEqual(report, pathlib.Path("examples/applications.txt").read_text())
+
+
+unittest.main()

@@ -13,3 +13,6 @@ dist/api_test
 
 compile hosts/c/importer.c -o dist/importer
 python3 -B hosts/c/importer_test.py
+
+compile hosts/c/count.c -o dist/count
+python3 -B hosts/c/size_test.py

@@ -1,0 +1,62 @@
+"""Pipes huge and hostile mailboxes through the library, and checks its counts and its memory.
+
+Each input is large enough that quadratic work would never finish.
+"""
+
+import base64
+import subprocess
+import unittest
+
+MB = 1 << 20
+SEPARATOR = b"From amal@pearl.example Mon Jan  3 10:00:00 2005\n"
+TOP = SEPARATOR + b"Message-ID: <1@pearl.example>\nSubject: License\n"
+MULTIPART = b"Content-Type: multipart/mixed; boundary=next\n\n--next\n"
+PDF = b"Content-Type: application/pdf\nContent-Transfer-Encoding: %s\n\n"
+
+
+class SizeTest(unittest.TestCase):
+    def check(self, pieces, chunk_size=65536, max_mb=100, **expected):
+        command = ["dist/count", str(chunk_size)]
+        with subprocess.Popen(command, stdin=subprocess.PIPE, stdout=subprocess.PIPE) as child:
+            child.stdin.writelines(pieces)
+            report = child.communicate()[0].decode()
+
+        self.assertEqual(child.returncode, 0)
+        counts = {name: int(value) for name, value in (item.split("=") for item in report.split())}
+        self.assertLess(counts.pop("peak_mb"), max_mb)
+        usual = dict(messages=1, debris=0, doubts=0, attached_bytes=0, incomplete=0)
+        self.assertEqual(counts, usual | expected | {"bytes": sum(map(len, pieces))})
+
+    def test_five_gigabytes_of_applications(self):
+        scan = PDF % b"base64" + base64.encodebytes(bytes(range(256)) * 1024)
+        message = TOP + MULTIPART + b"\nFrom March on.\n--next\n" + scan + b"--next--\n\n"
+        self.check([message] * 15_000, messages=15_000, attached_bytes=15_000 * 256 * 1024)
+
+    def test_an_attachment_on_one_line(self):
+        self.check([TOP, PDF % b"base64"] + [b"QUJD" * MB] * 100 + [b"\n\n"], attached_bytes=300 * MB)
+
+    def test_a_long_run_of_zeros(self):
+        letter = TOP + b"Content-Length: 0\n\n"
+        self.check([letter] + [bytes(MB)] * 500 + [letter], max_mb=300, messages=2, debris=1)
+
+    def test_lengths_that_all_point_far_ahead(self):
+        letter = (TOP + b"Content-Length: 60000000\n\n").ljust(9998, b"x") + b"\n\n"
+        self.check([letter] * 50_000, max_mb=300, messages=50_000, doubts=49_999, incomplete=50_000)
+
+    def test_lines_full_of_from(self):
+        self.check([TOP, b"\n", b"From x\n" * MB, b"xFrom " * MB, b"\n\n"])
+
+    def test_fields_that_end_like_separators(self):
+        self.check([TOP, b"\n"] + [b"a:b" + SEPARATOR] * 200_000 + [b"\n"], doubts=200_000)
+
+    def test_deep_nesting(self):
+        self.check([TOP, MULTIPART * 100_000, b"\n", b"--other\n" * MB], incomplete=100_001)
+
+    def test_an_endless_header_a_byte_at_a_time(self):
+        self.check([TOP, b"X-A: b\n" * MB], chunk_size=1, incomplete=1)
+
+    def test_a_body_with_no_blank_line_before_it(self):
+        self.check([TOP, b"just words\n" * 90_000, b"\n"] * 10, messages=10)
+
+
+unittest.main()

@@ -1,4 +1,5 @@
 import codec
+import time
 
 // Fragments that, in any order, make mailboxes with every kind of damage and conflict.
 table Fragment     | text: Str {
@@ -31,6 +32,7 @@ const small_options = Options { limits: Limits { max_header_bytes: 200, max_look
 type Audit {
   source: List<u8> = [],
   open_since: Int? = none,
+  starts: List<(Int, Bool)> = [],
   open_parts: List<PartKind> = [],
   decoded: List<u8> = [],
   attachments: List<(List<u8>, Completeness)> = [],
@@ -43,6 +45,7 @@ fn Audit.see(edit self, event: Event) {
   match event {
     :message_start(line) => {
       @open(line.offset)
+      @starts.push((line.offset, line.is_doubtful))
       expect line.evidence.shape != :sentence
       @log.add("{line}\n")
     }
@@ -158,4 +161,36 @@ test "a chunk may be larger than the splitter's own buffers" {
   message = "{letter_top}{Fragment.base64.text}{"QUJD".repeat(50_000)}\n\n"
   expect audited(message, 1 << 30, default_options()).attachments
     == [("ABC".repeat(50_000).into_bytes(), Completeness.complete)]
+}
+
+test "no mix of the words that people write after From splits a letter" {
+  who = each("today", "next", "Ahmed", "our meeting on", "ann@example.ae I heard on")
+  when = each("", " Mon Jan 3 10:00 2005", " Mon, 3 Jan 2005 10:00", " Monday 3 January 2005")
+  after = each("", "To: Friday\n", "To: Licensing\nDate: today\nSubject: Fees\n\n")
+  length = each("", "Content-Length: 10\n")
+  letter = "{letter_top}{length}\nDear Sir,\n\nFrom {who}{when}{each("", ".", " ASAP")}\n{after}"
+  expect audited(letter, 1000).starts.size == 1
+}
+
+// A letter whose Content-Length, if it has one, is wrong by `error` bytes.
+data Letter { lines: u8, error: i8? }
+
+test "wrong lengths lose no message, and the boundary after each is doubtful" (
+  letters: List<Letter>,
+) {
+  var input = "", expected = List<(Int, Bool)>(), is_doubtful = false
+  for index, letter in letters {
+    // Each is a year newer than the last, so no length may swallow it.
+    day = time.Date { year: 2000 + index, month: 1, day: 1 }
+    weekday = time.format_http(day.start_of_day()).first_bytes(3)
+    body = "From now on.\n".repeat(letter.lines % 4) + "Amal\n"
+    length = letter.error.map(error => "Content-Length: {body.size + error}\n") else ""
+    expected.push((input.size, is_doubtful))
+    input.add("From amal {weekday} Jan  1 00:00:00 {day.year}\nTo: a\nCc: b\n{length}\n{body}\n")
+
+    // A length may leave out the body's last line ending, or count the blank line after it.
+    is_doubtful = letter.error is some(error) and not -1 <= error <= 1
+  }
+
+  expect audited(input, 1000, default_options()).starts == expected
 }

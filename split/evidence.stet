@@ -48,11 +48,13 @@ pub fn weigh(facts: Evidence) -> Verdict {
   // A sentence never splits a letter, whatever is around it.
   claim if facts.shape == :sentence { not result.splits }
 
-  // Nor does a memo's heading, or a separator with no header, unless the letter is declared to end
-  // just there.
-  claim if result.splits and facts.length != :ends_here {
-    facts.header != :absent and (facts.shape is :dated | :misdated or facts.header == :machine_made)
+  // Nor does anything else that a person would type, such as a memo's heading.
+  claim if result.splits {
+    facts.shape is :dated | :misdated or facts.header == :machine_made
   }
+
+  // A separator with no header only splits a letter that's declared to end just there.
+  claim if result.splits and facts.header == :absent { facts.length == :ends_here }
 
   // A proper separator is only overruled by a length that was confirmed.
   claim if is_proper and facts.length != :covers { result.splits }
@@ -71,7 +73,7 @@ pub fn weigh(facts: Evidence) -> Verdict {
     return if facts.header == :machine_made { :doubtful_text } else { :text }
   }
 
-  if facts.length == :ends_here and (facts.shape == :dated or facts.header != :absent) {
+  if facts.length == :ends_here and (facts.shape == :dated or facts.header == :machine_made) {
     return if is_well_formed { :start } else { :doubtful_start }
   }
 
@@ -97,7 +99,7 @@ table looks_like_start(shape: Shape, lead: Lead, header: HeaderStrength) -> Bool
   :dated    | :blank_line              | :sparse or :cut_off     => true
   :misdated | :blank_line or :line_end | :typed or :machine_made => true
   :bare     | :blank_line or :line_end | :machine_made           => true
-  :address  | :blank_line              | :machine_made           => true
+  :partial  | :blank_line              | :machine_made           => true
   _         | _                        | _                       => false
 }
 

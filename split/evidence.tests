@@ -24,8 +24,8 @@ test verdict {
   :misdated, :blank_line, :typed, :undeclared, :unknown       => :doubtful_start
   :bare, :blank_line, :machine_made, :undeclared, :unknown    => :start
   :bare, :blank_line, :typed, :undeclared, :unknown           => :doubtful_text
-  :address, :blank_line, :machine_made, :undeclared, :unknown => :doubtful_start
-  :address, :blank_line, :absent, :ends_here, :unknown        => :text
+  :partial, :blank_line, :machine_made, :undeclared, :unknown => :doubtful_start
+  :partial, :blank_line, :absent, :ends_here, :unknown        => :text
   :sentence, :blank_line, :typed, :undeclared, :unknown       => :text
   :sentence, :blank_line, :machine_made, :ends_here, :unknown => :doubtful_text
 }

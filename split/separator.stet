@@ -5,7 +5,7 @@ import time
 // What a From line looks like by itself.
 pub type Shape =
   | sentence  // Anything that isn't one of the others.
-  | address   // An address, with no date that can be read.
+  | partial   // An address with no readable date, or a plain word and a time with no seconds.
   | bare      // "From " or "From -" and no more, as newer versions of Thunderbird write.
   | misdated  // A sender and a date that's impossible, or has the wrong weekday.
   | dated     // A sender and a real date, and nothing else.
@@ -31,18 +31,27 @@ pub fn parse(rest: [u8]) -> Separator {
 
   (sender, after) = cut_sender(rest)
   words = after.cut_bytes(" remote from ").0.words().list()
-  has_address = is_address(sender)
 
   // People write dates in the style of a Date field too, as in "From next Mon, 3 Jan 2005 10:00".
-  stamp = asctime(words) else if has_address or sender == "-" { field_date(words) } else { none }
+  stamp = asctime(words) else if is_mail_sender(sender) { field_date(words) } else { none }
   if stamp is some(written) {
     date = written.moment()
-    shape: Shape = if date is none { :misdated } else { :dated }
+
+    // A person might write "From next Mon Jan 3 10:00 2005", but wouldn't give the seconds.
+    has_seconds = words.any(word => word.count(c => c == ':') == 2)
+    shape: Shape = if not (has_seconds or is_mail_sender(sender)) {
+      :partial
+    } else if date is none {
+      :misdated
+    } else {
+      :dated
+    }
+
     return Separator { shape, sender: sender.utf8_lossy(), date }
   }
 
-  if has_address and (words.is_empty() or is_foreign_asctime(words)) {
-    return Separator { shape: :address, sender: sender.utf8_lossy() }
+  if is_address(sender) and (words.is_empty() or is_foreign_asctime(words)) {
+    return Separator { shape: :partial, sender: sender.utf8_lossy() }
   }
 
   Separator { shape: :sentence }
@@ -64,8 +73,7 @@ pub fn is_appended(before: [u8], rest: [u8]) -> Bool {
   if is_quoted or rest.contains("From ") { return false }
 
   words = parse(rest)
-  words.shape == :dated
-    and (not line.ends_with(" ") or is_address(words.sender) or words.sender == "-")
+  words.shape == :dated and (not line.ends_with(" ") or is_mail_sender(words.sender))
 }
 
 fn ends_with_punctuation(text: [u8]) -> Bool {
@@ -94,6 +102,9 @@ fn cut_sender(rest: [u8]) -> ([u8], [u8]) {
 fn is_address(sender: [u8]) -> Bool {
   (sender.has('@') and not sender.has(' ')) or sender.equals_no_case_ascii("MAILER-DAEMON")
 }
+
+// Whether a sender can't be a word of prose. Netscape and Thunderbird write "-" for every sender.
+fn is_mail_sender(sender: [u8]) -> Bool { is_address(sender) or sender == "-" }
 
 // Reads "Mon Jan 3 10:00:00 2005", which may have a zone before the year or after it.
 fn asctime(words: [[u8]]) -> Stamp? {

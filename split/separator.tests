@@ -9,7 +9,7 @@ test reading {
   "???@??? Mon Jan 03 10:00:00 2005"         => "dated [???@???] 2005-01-03T10:00:00.000Z"
   "17@xxx Mon Jan 03 10:00:00 +0400 2005"    => "dated [17@xxx] 2005-01-03T06:00:00.000Z"
   "ann Mon Jan 3 10:00:00 2005 -0130"        => "dated [ann] 2005-01-03T11:30:00.000Z"
-  "ann Mon Jan 3 10:00 MET DST 2005"         => "dated [ann] 2005-01-03T10:00:00.000Z"
+  "ann Mon Jan 3 10:00 MET DST 2005"         => "partial [ann] 2005-01-03T10:00:00.000Z"
   "ann Fri Dec 31 9:00:00 99 remote from gulf" => "dated [ann] 1999-12-31T09:00:00.000Z"
   "a@b.ae Mon, 3 Jan 2005 10:00:00 +0400 (GST)" => "dated [a@b.ae] 2005-01-03T06:00:00.000Z"
   "ann at b.ae  Mon Jan  3 10:00:00 2005"    => "dated [ann at b.ae] 2005-01-03T10:00:00.000Z"
@@ -19,8 +19,8 @@ test reading {
   "ann Fri Dec 31 23:59:59 9999"             => "dated [ann] 9999-12-31T23:59:59.000Z"
   "ann Tue Jan 3 10:00:00 2005"              => "misdated [ann] -"
   "ann Wed Feb 30 10:00:00 2005"             => "misdated [ann] -"
-  "a@b.ae lun janv 3 10:00:00 2005"          => "address [a@b.ae] -"
-  "MAILER-DAEMON"                            => "address [MAILER-DAEMON] -"
+  "a@b.ae lun janv 3 10:00:00 2005"          => "partial [a@b.ae] -"
+  "MAILER-DAEMON"                            => "partial [MAILER-DAEMON] -"
   "-"                                        => "bare [] -"
   ""                                         => "bare [] -"
 }

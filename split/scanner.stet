@@ -84,6 +84,12 @@ pub fn Scanner.settled(self) -> Offset { @position - look_behind }
 pub fn Scanner.next(edit self, input: Window) -> Finding? {
   claim if input.is_closed { result is not none }
 
+  // No message starts at a sentence, and one that starts against a declared length is doubtful.
+  claim if result is some(:message(_, line)) {
+    line.evidence.shape != :sentence
+      and (line.is_doubtful or line.evidence.length is :undeclared | :ends_here)
+  }
+
   if input.end() < @retry_at and not input.is_closed { return none }
 
   @search(input) catch NeedMore {} {

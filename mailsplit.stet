@@ -89,7 +89,7 @@ export fn to_utf8(charset: Str, text: [u8]) -> Text fails UnreadableText {
 
 table closure_of(ending: Ending) -> completeness.Closure {
   :declared_length                    => :sealed
-  :blank_line                         => :blank_line
+  :blank_line                         => :plausible
   :doubtful_boundary or :wrong_length => :doubtful
   :abrupt                             => :cut_off
 }

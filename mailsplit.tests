@@ -158,9 +158,9 @@ test "the line endings after a declared length aren't part of the attachment" {
 }
 
 test "a chunk may be larger than the splitter's own buffers" {
-  message = "{letter_top}{Fragment.base64.text}{"QUJD".repeat(50_000)}\n\n"
+  message = "{letter_top}{Fragment.base64.text}{"QUJD".repeat(50_000)}RA==\n\n"
   expect audited(message, 1 << 30, default_options()).attachments
-    == [("ABC".repeat(50_000).into_bytes(), Completeness.complete)]
+    == [(concat(["ABC".repeat(50_000), "D"]), Completeness.complete)]
 }
 
 test "no mix of the words that people write after From splits a letter" {
@@ -193,4 +193,13 @@ test "wrong lengths lose no message, and the boundary after each is doubtful" (
   }
 
   expect audited(input, 1000, default_options()).starts == expected
+}
+
+test "a download that stopped early is incomplete, though it was stored with its blank line" {
+  spelling = each(Spelling.all)
+  top = "{letter_top}Content-Type: text/csv\nContent-Transfer-Encoding: {spelling.encoding}\n\n"
+  for size in 0..spelling.body.size - 1 {
+    found = audited("{top}{spelling.body.first_bytes(size)}\n\n{letter_top}", 1000).attachments
+    expect found.size == 1 and found[0].1 != :complete
+  }
 }

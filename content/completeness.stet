@@ -6,9 +6,10 @@ import ./part { PartKind }
 // What ended a part.
 pub type Closure =
   | sealed  // Its own MIME boundary, or for a part that has none, its message's declared length.
-  | blank_line  // Its message ended in the usual way, which a file that's cut short can imitate.
+  // Its message ended in the usual way, as one that was cut short and then stored does.
+  | plausible
   | doubtful  // Its message's end is in doubt.
-  | cut_off  // The boundary or the blank line that should end it never came.
+  | cut_off   // The boundary or the blank line that should end it never came.
 
 // Every case but the first means that the part is incomplete.
 pub type Completeness =
@@ -33,11 +34,11 @@ pub fn judge(facts: Facts) -> Completeness {
   spec is_flawless = facts.is_header_whole and facts.is_decoded and not facts.is_fragment
 
   // Nothing is called complete if it was cut off, has a flaw or ends in doubt.
-  claim if result == :complete { is_flawless and facts.closure is :sealed | :blank_line }
+  claim if result == :complete { is_flawless and facts.closure is :sealed | :plausible }
 
-  // A file may stop just after an attachment's header, or at a blank line of the attachment's own.
+  // With no boundary or length, only the attachment itself can show that it has ended.
   claim if result == :complete and facts.kind == :attachment and facts.closure != :sealed {
-    facts.size > 0 and facts.encoding is not :identity | :quoted_printable
+    facts.encoding == :uuencode or (facts.encoding == :base64 and facts.size % 3 > 0)
   }
 
   claim if is_flawless and facts.closure == :sealed { result == :complete }
@@ -48,8 +49,12 @@ pub fn judge(facts: Facts) -> Completeness {
   if facts.is_fragment { return :fragment }
   if facts.closure == :sealed { return :complete }
 
-  // Base64 has no blank lines of its own, and uuencode has to reach its "end" line.
-  shows_its_end = facts.size > 0 and facts.encoding is :base64 | :uuencode
-  is_believed = facts.closure == :blank_line and (facts.kind == :text or shows_its_end)
+  shows_its_end = match facts.encoding {
+    :uuencode => true               // It has to reach its "end" line.
+    :base64 => facts.size % 3 != 0  // Then it has to reach its padding.
+    :identity | :quoted_printable | :unknown => false
+  }
+
+  is_believed = facts.closure == :plausible and (facts.kind == :text or shows_its_end)
   if is_believed { :complete } else { :unconfirmed }
 }

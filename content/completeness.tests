@@ -3,12 +3,14 @@ fn judged(kind: PartKind, closure: Closure, encoding: mime.Encoding, size: Size)
 }
 
 test judged {
-  :attachment, :sealed, :identity, 0     => :complete
-  :attachment, :blank_line, :base64, 3   => :complete
-  :attachment, :blank_line, :base64, 0   => :unconfirmed
-  :attachment, :blank_line, :identity, 3 => :unconfirmed
-  :attachment, :doubtful, :base64, 3     => :unconfirmed
-  :attachment, :cut_off, :base64, 3      => :cut_off
-  :text, :blank_line, :identity, 0       => :complete
-  :text, :doubtful, :identity, 3         => :unconfirmed
+  :attachment, :sealed, :identity, 0    => :complete
+  :attachment, :plausible, :base64, 4   => :complete
+  :attachment, :plausible, :uuencode, 3 => :complete
+  :attachment, :plausible, :base64, 57  => :unconfirmed
+  :attachment, :plausible, :base64, 0   => :unconfirmed
+  :attachment, :plausible, :identity, 3 => :unconfirmed
+  :attachment, :doubtful, :base64, 4    => :unconfirmed
+  :attachment, :cut_off, :base64, 3     => :cut_off
+  :text, :plausible, :identity, 0       => :complete
+  :text, :doubtful, :identity, 3        => :unconfirmed
 }

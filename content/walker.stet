@@ -223,7 +223,13 @@ fn Walker.end_parts_from(edit self, depth: Size, outer: Closure, visit: fn(Conte
   is_unclosed = @containers[depth..].any(container => container.kind == :multipart)
   closure: Closure = if is_unclosed { :cut_off } else { outer }
 
-  if edit @place is :body(leaf) { leaf.end(@containers.size, closure, edit @decoded, visit) }
+  if edit @place is :body(leaf) {
+    // An attached message may have been cut short before it was attached.
+    is_whole_message = @containers.last()?.kind == :message
+    own: Closure = if is_whole_message and closure == :sealed { :plausible } else { closure }
+    leaf.end(@containers.size, own, edit @decoded, visit)
+  }
+
   @place = :between_parts
   while @containers.size > depth { @end_container(closure, visit) }
 }

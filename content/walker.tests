@@ -93,6 +93,11 @@ test "a header over the limit makes its part incomplete" {
 
 test "an old separator doesn't hide the header after it" {
   line = each("", ">") + "From ann Mon Jan  3 10:00:00 2005\n"
-  expect outline("{attached}{line}{pdf("base64")}QUJD")
-    == "(message {line}(attachment ABC complete) complete)"
+  expect outline("{attached}{line}{pdf("base64")}QUI=")
+    == "(message {line}(attachment AB complete) complete)"
+}
+
+test "a bounce's boundary doesn't vouch for the attachment that's the whole of its message" {
+  expect outline("{mixed("a")}--a\n{attached}{pdf("base64")}QUJD\n--a--")
+    == "(multipart (message (attachment ABC unconfirmed) complete) complete)"
 }

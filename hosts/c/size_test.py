@@ -33,7 +33,8 @@ class SizeTest(unittest.TestCase):
         self.check([message] * 15_000, messages=15_000, attached_bytes=15_000 * 256 * 1024)
 
     def test_an_attachment_on_one_line(self):
-        self.check([TOP, PDF % b"base64"] + [b"QUJD" * MB] * 100 + [b"\n\n"], attached_bytes=300 * MB)
+        line = [b"QUJD" * MB] * 100 + [b"RA==\n\n"]
+        self.check([TOP, PDF % b"base64"] + line, attached_bytes=300 * MB + 1)
 
     def test_a_long_run_of_zeros(self):
         letter = TOP + b"Content-Length: 0\n\n"

@@ -1,5 +1,17 @@
 # Notes
 
+## Open questions
+- **Is a false alarm better than a missed one?** We took "always marked as incomplete" to mean so.
+  An attachment that's the whole body of its message has no MIME boundary after it. Unless a true
+  Content-Length, base64's padding or uuencode's `end` line shows its end, it's `unconfirmed`, though
+  it's usually whole.
+- **How did each mail program quote its From lines?** A file doesn't say. By default one `>` is removed
+  from `>From `, `>>From ` and so on. If the writer didn't quote, that changes such lines in text and
+  in unencoded attachments, so an importer that knows should set `quoting`.
+- **Should an unquoted, forwarded message be split off if no length covers it?** It is, since it looks
+  just like the next message. That's only marked as doubtful if its date or the line before it
+  tells against it.
+
 ## Rules that must always hold
 1. Every byte of my mailbox is in exactly one message or one reported stretch of debris.
 2. A sentence that merely begins with "From" never splits a letter.
@@ -7,3 +19,21 @@
 4. When a separator line and a declared length disagree, I'm told, whichever of them wins.
 5. An attachment that's called complete has exactly the bytes that were sent.
 6. The results don't depend on how I cut the file into chunks.
+
+## Other rules
+- A message's span runs from its separator through the blank line after it.
+- A declared length may be followed by up to 8 bytes of line endings. A `Lines` field is ignored.
+- Two dates are in order or out of order only if they're over 26 hours apart, as zones can explain less.
+- A step back in time isn't doubtful if the last step was back too, as in a newest-first export.
+- A sender is one word, `Name <address>`, `"quoted"@host` or `name at host`. A separator with any other
+  is read as a sentence. It's reported as a doubt if a mail program's header follows it.
+- A separator in mid-line starts a doubtful message if it's dated and a mail program's header follows.
+  One that's indented, quoted or the value of a field like X-Mailbox-Line is just text.
+- Lines end in LF or CR LF. A file that has only CRs is all debris.
+- A line of over 1,000 bytes is neither a separator nor a MIME boundary.
+- A part is text if it's plain, HTML or enriched text, with no file name, and isn't declared to be an
+  attachment. A uuencoded file that's pasted into text stays in the text.
+- An attached message is opened, unless it has a transfer encoding. Then it's one attachment.
+- A multipart's or an attached message's completeness is about its own end, and not its parts'.
+- A field's unencoded bytes are read as UTF-8, or else in the charset of the same header, or else as
+  Windows-1252.

@@ -15,7 +15,6 @@ import ./split/scanner
 import ./split/separator
 
 pub type Limit = scanner.Limit
-
 pub type Limits = scanner.Limits
 pub type FromLine = scanner.FromLine
 pub type Evidence = evidence.Evidence

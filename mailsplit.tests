@@ -203,3 +203,24 @@ test "a download that stopped early is incomplete, though it was stored with its
     expect found.size == 1 and found[0].1 != :complete
   }
 }
+
+table Unquoting | quoting: Quoting | file: Str {
+  mboxrd        | :mboxrd          | "From a\n>From b\n"
+  mboxo         | :mboxo           | "From a\n>>From b\n"
+  unquoted      | :unquoted        | ">From a\n>>From b\n"
+}
+
+test "the quoting option applies to every message, and is mboxrd by default" {
+  row = each(Unquoting.all)
+  message = "{letter_top}Content-Type: text/csv\nContent-Length: 17\n\n>From a\n>>From b\n\n"
+  expect audited(message + message, each(1, 1000), Options { quoting: row.quoting }).attachments
+    == List.filled(2, (concat([row.file]), Completeness.complete))
+  expect default_options().quoting == :mboxrd
+}
+
+test "the limit on headers applies to parts too" {
+  part = "Content-Type: text/csv\nX-Long: {"a".repeat(300)}\n\na,b"
+  message = "{letter_top}{Fragment.multipart.text}{part}\n--a--\n\n"
+  expect audited(message, 1000, small_options).attachments[0].1 == :header_too_long
+  expect audited(message, 1000, default_options()).attachments[0].1 == :complete
+}

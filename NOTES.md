@@ -34,6 +34,9 @@
 - A part is text if it's plain, HTML or enriched text, with no file name, and isn't declared to be an
   attachment. A uuencoded file that's pasted into text stays in the text.
 - An attached message is opened, unless it has a transfer encoding. Then it's one attachment.
+- An attachment or an attached message is `unconfirmed` if one of its undecoded lines ends with a
+  separator, even a quoted or a bare one, since other mail may have been appended to it. So is a whole
+  mailbox that was attached with no encoding.
 - A multipart's or an attached message's completeness is about its own end, and not its parts'.
 - A field's unencoded bytes are read as UTF-8, or else in the charset of the same header, or else as
   Windows-1252.

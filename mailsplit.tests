@@ -117,38 +117,94 @@ test "every byte has one owner, and chunking changes nothing" (
 }
 
 const letter_top = "From ann@example.ae Mon Jan  3 10:00:00 2005\nMessage-ID: <1>\nTo: bo\n"
-const csv_file = "a,b\n\nFrom x\n--a-b\n\nend\n"
+const csv_file = "a,b\n\nFrom x\n  1\n\t2\n> 3\n--a-b\n\nend\n"
 
 // The ways that `csv_file` can be written in a mailbox.
 table Spelling     | encoding: Str      | body: Str {
-  plain            | "8bit"             | "a,b\n\n>From x\n--a-b\n\nend\n"
-  quoted_printable | "quoted-printable" | "a=2C=\nb\n\n=46rom x\n--a-b\n\nend\n"
-  base64           | "base64"           | "YSxiCgpGcm9tIHgK\nLS1hLWIKCmVuZAo=\n"
+  plain            | "8bit"             | "a,b\n\n>From x\n  1\n\t2\n> 3\n--a-b\n\nend\n"
+  quoted_printable | "quoted-printable" | "a=2C=\nb\n\n=46rom x\n  1\n\t2\n> 3\n--a-b\n\nend\n"
+  base64           | "base64"           | "YSxiCgpGcm9tIHgK\nICAxCgkyCj4gMwotLWEtYgoKZW5kCg==\n"
+  uuencode         | "x-uuencode"       | uuencoded_csv
+}
+
+// Its first line of data has 30 bytes, so it begins with ">".
+const uuencoded_csv =
+  "begin 644 a\n>82QB\"@I&<F]M('@*(\"`Q\"@DR\"CX@,PHM+6$M8@H*\n$96YD\"@``\n`\nend\n"
+
+// Where a message puts its attachment.
+type Layout = whole_body | in_multipart | in_attached_message
+
+// A message that holds `csv_file`. Every one has the same MIME boundary, as some programs' do.
+data Sample { spelling: Spelling, layout: Layout, has_length: Bool, line_ending: Str }
+
+fn Sample.message(self, top: Str = letter_top) -> Text {
+  mixed = "Content-Type: multipart/mixed;\n boundary=a\n"
+  var header =
+    "Content-Type: text/csv;\n name=a.csv\n" + "Content-Transfer-Encoding: {@spelling.encoding}\n"
+  var body: Text = @spelling.body
+  if @layout == :in_attached_message {
+    body = "Content-Type: multipart/mixed; boundary=b\n\n--b\n{header}\n{body}\n--b--\n"
+    header = "Content-Type: message/rfc822\n"
+  }
+
+  if @layout != :whole_body { (header, body) = (mixed, "--a\n{header}\n{body}\n--a--\n") }
+  if @has_length {
+    header = "Content-Length: {body.replace("\n", @line_ending).size}\n{header}"
+  }
+
+  "{top}{header}\n{body}\n".replace("\n", @line_ending)
+}
+
+fn Sample.file(self) -> List<u8> {
+  is_lines = @spelling is :plain | :quoted_printable
+  concat([csv_file.replace("\n", if is_lines { @line_ending } else { "\n" })])
+}
+
+fn each_sample() -> Sample {
+  Sample {
+    spelling: each(Spelling.all),
+    layout: each(Layout.all),
+    has_length: each(false, true),
+    line_ending: each("\n", "\r\n"),
+  }
+}
+
+test "an attachment that's all there has its exact bytes" {
+  sample = each_sample()
+  is_provable =
+    sample.layout != :whole_body or sample.has_length or sample.spelling is :base64 | :uuencode
+  verdict: Completeness = if is_provable { :complete } else { :unconfirmed }
+  expect audited(sample.message().repeat(2), each(1, 1000), default_options()).attachments
+    == List.filled(2, (sample.file(), verdict))
 }
 
 test "wherever a file is cut, an attachment is whole or is marked as incomplete" {
-  spelling = each(Spelling.all)
-  var header = "Content-Type: text/csv\nContent-Transfer-Encoding: {spelling.encoding}\n"
-  var body: Text = spelling.body
-  is_nested = each(false, true)
-  if is_nested {
-    body = "--a\n{header}\n{body}\n--a--\n"
-    header = "Content-Type: multipart/mixed; boundary=a\n"
-  }
+  set_time_limit(120s)
+  sample = each_sample()
+  message = sample.message()
 
-  has_length = each(false, true)
-  if has_length { header = "Content-Length: {body.size}\n{header}" }
+  // In mid-line, the scanner doesn't split at the last two, so they end up inside the cut message.
+  appended = each(
+    "",
+    "{letter_top}\nThe next letter.\n\n",
+    message,
+    sample.message("From \nMessage-ID: <2>\nTo: bo\n"),
+    sample.message("From ann Mon Jan  3 10:00 2005\nTo: bo\n"),
+  )
 
-  message = "{letter_top}{header}\n{body}\n"
-  appended = each("", "{letter_top}\nThe next letter.\n\n")
   for size in 0..=message.size {
-    found = audited(concat([message.bytes[..size], appended]), 1000).attachments
-    for (bytes, verdict) in found { expect bytes == csv_file or verdict != :complete }
+    input = concat([message.bytes[..size], appended])
+    for (bytes, verdict) in audited(input, 1000, default_options()).attachments {
+      expect bytes == sample.file() or verdict != :complete
+    }
   }
+}
 
-  is_provable = is_nested or has_length or spelling == :base64
-  expect audited(message + appended, 1000).attachments
-    == [(concat([csv_file]), if is_provable { Completeness.complete } else { :unconfirmed })]
+test "mail that happens to fill a cut attachment's declared length doesn't complete it" {
+  next = "{letter_top}\nThe next letter.\n"
+  kept = each("a,b\n\n", "a,b\n", "a,")
+  top = "{letter_top}Content-Type: text/csv\nContent-Length: {kept.size + next.size}\n\n"
+  expect audited("{top}{kept}{next}\n", 1000).attachments.map(found => found.1) == [:unconfirmed]
 }
 
 test "the line endings after a declared length aren't part of the attachment" {

@@ -28,10 +28,15 @@ pub data Facts {
   encoding: mime.Encoding = :identity,
   is_decoded: Bool = true,
   size: Size = 0,
+  // There's a separator among its bytes, so its end may be another message's.
+  holds_separator: Bool = false,
 }
 
 pub fn judge(facts: Facts) -> Completeness {
-  spec is_flawless = facts.is_header_whole and facts.is_decoded and not facts.is_fragment
+  spec is_flawless = facts.is_header_whole
+    and facts.is_decoded
+    and not facts.is_fragment
+    and (facts.kind == :text or not facts.holds_separator)
 
   // Nothing is called complete if it was cut off, has a flaw or ends in doubt.
   claim if result == :complete { is_flawless and facts.closure is :sealed | :plausible }
@@ -47,6 +52,7 @@ pub fn judge(facts: Facts) -> Completeness {
   if facts.closure == :cut_off { return :cut_off }
   if not facts.is_decoded { return :damaged }
   if facts.is_fragment { return :fragment }
+  if facts.holds_separator and facts.kind != :text { return :unconfirmed }
   if facts.closure == :sealed { return :complete }
 
   shows_its_end = match facts.encoding {

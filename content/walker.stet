@@ -6,6 +6,7 @@
 import extra/mime
 import /split/separator
 import ./completeness { Closure, Completeness, Facts, judge }
+import ./lookout { Lookout }
 import ./part { Field, Part, PartKind, decode_field, describe }
 
 pub data PartEnd {
@@ -59,6 +60,8 @@ pub type Walker {
   is_at_start: Bool = true,
   // The last header ended with a bare LF, so a CR before a delimiter is the part's own.
   has_bare_line_feeds: Bool = false,
+  // This has seen what the open parts have held since the last delimiter.
+  lookout: Lookout = Lookout.new(),
   decoded: List<u8> = [],
 }
 
@@ -109,7 +112,15 @@ fn Walker.read_header(edit self, bytes: [u8], is_last: Bool, visit: fn(Content))
   found =
     describe(headers, @containers.size, is_in_digest: @containers.last()?.is_digest else false)
   visit(:part_start(found))
-  for field in headers.fields() { visit(:field(decode_field(field, found.charset))) }
+
+  // Fields such as X-Mailbox-Line hold a separator. If one comes before all that describes the
+  // content, then that description and the body are at least the same message's.
+  var is_described = false
+  for field in headers.fields() {
+    visit(:field(decode_field(field, found.charset)))
+    is_described = is_described or field.name.starts_with_no_case_ascii("content-")
+    if is_described { @lookout.push(field.raw) }
+  }
 
   @open_part(found, headers, is_header_whole: not is_at_limit)
   skipped + headers.raw.size
@@ -204,6 +215,7 @@ fn Walker.read_body(edit self, bytes: [u8], visit: fn(Content)) {
 
   @is_at_start = false
   if edit @place is :body(leaf) {
+    @lookout.push(bytes)
     leaf.decoder.push(bytes, edit @decoded)
     leaf.hand_out(edit @decoded, visit)
   } else {
@@ -214,7 +226,11 @@ fn Walker.read_body(edit self, bytes: [u8], visit: fn(Content)) {
 fn Walker.pass_delimiter(edit self, delimiter: Delimiter, visit: fn(Content)) {
   @end_parts_from(delimiter.depth + 1, :sealed, visit)
   @is_at_start = true
-  if delimiter.is_closing { @end_container(:sealed, visit) } else { @place = :header }
+  if delimiter.is_closing {
+    @end_container(:sealed, holds_separator: false, visit)
+  } else {
+    @place = :header
+  }
 }
 
 // Ends the open part at `depth`, and all those inside it.
@@ -222,26 +238,27 @@ fn Walker.end_parts_from(edit self, depth: Size, outer: Closure, visit: fn(Conte
   // A multipart that's still open has lost its end, however well the part around it ends.
   is_unclosed = @containers[depth..].any(container => container.kind == :multipart)
   closure: Closure = if is_unclosed { :cut_off } else { outer }
+  holds_separator = replace(edit @lookout, Lookout.new()).has_seen_separator
 
   if edit @place is :body(leaf) {
     // An attached message may have been cut short before it was attached.
     is_whole_message = @containers.last()?.kind == :message
     own: Closure = if is_whole_message and closure == :sealed { :plausible } else { closure }
-    leaf.end(@containers.size, own, edit @decoded, visit)
+    leaf.end(@containers.size, own, holds_separator, edit @decoded, visit)
   }
 
   @place = :between_parts
-  while @containers.size > depth { @end_container(closure, visit) }
+  while @containers.size > depth { @end_container(closure, holds_separator, visit) }
 }
 
-fn Walker.end_container(edit self, closure: Closure, visit: fn(Content)) {
+fn Walker.end_container(edit self, closure: Closure, holds_separator: Bool, visit: fn(Content)) {
   Container { kind, is_header_whole, boundary, .. } = @containers.pop() else panic("none is open")
   if boundary is some(name) {
     @depths[name].pop()
     if @depths[name].is_empty() { @depths.swap_remove(name) }
   }
 
-  verdict = judge(Facts { kind, closure, is_header_whole })
+  verdict = judge(Facts { kind, closure, is_header_whole, holds_separator })
   visit(:part_end(PartEnd { depth: @containers.size, kind, size: 0, completeness: verdict }))
 }
 
@@ -253,7 +270,14 @@ fn Leaf.hand_out(edit self, edit decoded: List<u8>, visit: fn(Content)) {
   decoded.clear()
 }
 
-fn Leaf.end(edit self, depth: Size, closure: Closure, edit decoded: List<u8>, visit: fn(Content)) {
+fn Leaf.end(
+  edit self,
+  depth: Size,
+  closure: Closure,
+  holds_separator: Bool,
+  edit decoded: List<u8>,
+  visit: fn(Content),
+) {
   var is_decoded = true
   @decoder.end_strict(edit decoded) catch _ { is_decoded = false }
   @hand_out(edit decoded, visit)
@@ -266,6 +290,7 @@ fn Leaf.end(edit self, depth: Size, closure: Closure, edit decoded: List<u8>, vi
     encoding: @encoding,
     is_decoded,
     size: @size,
+    holds_separator,
   })
 
   visit(:part_end(PartEnd { depth, kind: @kind, size: @size, completeness: verdict }))

@@ -101,3 +101,19 @@ test "a bounce's boundary doesn't vouch for the attachment that's the whole of i
   expect outline("{mixed("a")}--a\n{attached}{pdf("base64")}QUJD\n--a--")
     == "(multipart (message (attachment ABC unconfirmed) complete) complete)"
 }
+
+const old_separator = "From ann Mon Jan  3 10:00:00 2005\n"
+
+test "a separator inside an attachment or an attached message puts only that part in doubt" {
+  body = "a\n {old_separator}b"
+  parts = ["{pdf("8bit")}{body}", "{attached}\n{body}", "\n{body}", "{pdf("8bit")}c"]
+  expect outline("{mixed("a")}--a\n{parts.join("\n--a\n")}\n--a--")
+    == "(multipart (attachment {body} unconfirmed)(message (text {body} complete) unconfirmed)"
+      + "(text {body} complete)(attachment c complete) complete)"
+}
+
+test "a field that holds a separator only matters once the content has been described" {
+  field = "X-From-Line: {old_separator}"
+  expect outline("{field}{pdf("8bit")}a") == "(attachment a complete)"
+  expect outline("Content-Type: image/png\n{field}\na") == "(attachment a unconfirmed)"
+}

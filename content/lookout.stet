@@ -1,0 +1,51 @@
+// Watches a part's bytes for a line that ends with a separator.
+//
+// Mail that's appended to a cut file isn't always split off: it may look quoted, or happen to fill
+// the declared length. It can then supply the very boundary or length that the cut part lost.
+
+import /split/separator
+
+// Only this much of the end of a line is read, since a separator is never longer.
+const max_line_size = 1000
+
+pub type Lookout {
+  pub readonly has_seen_separator: Bool = false,
+  // The end of the line that the last bytes left unfinished.
+  unfinished: List<u8> = [],
+}
+
+pub fn Lookout.new() -> Lookout { Lookout {} }
+
+pub fn Lookout.push(edit self, bytes: [u8]) {
+  (first, after) = bytes.cut('\n')
+  @continue_line(first)
+  rest = after else return
+
+  lines = rest[..rest.find_last('\n').map(at => at + 1) else 0]
+  if ends_with_separator(@unfinished) or has_separator(lines) { @has_seen_separator = true }
+  @unfinished.clear()
+  @continue_line(rest[lines.size..])
+}
+
+fn Lookout.continue_line(edit self, bytes: [u8]) {
+  @unfinished.extend(bytes.last_items(max_line_size))
+  if @unfinished.size > 2 * max_line_size {
+    @unfinished.remove_range(0, @unfinished.size - max_line_size)
+  }
+}
+
+fn has_separator(lines: [u8]) -> Bool {
+  var rest = lines
+  while rest.find_bytes("From ") is some(at) {
+    (line, after) = rest[at..].cut('\n')
+    if ends_with_separator(line) { return true }
+    rest = after else []
+  }
+
+  false
+}
+
+fn ends_with_separator(line: [u8]) -> Bool {
+  line.last_items(max_line_size).cut_last_bytes("From ").1 is some(rest)
+    and separator.parse(rest.trim_end()).shape != :sentence
+}

@@ -27,6 +27,8 @@
 - A step back in time isn't doubtful if the last step was back too, as in a newest-first export.
 - A sender is one word, `Name <address>`, `"quoted"@host` or `name at host`. A separator with any other
   is read as a sentence. It's reported as a doubt if a mail program's header follows it.
+- A name has up to 6 words. If it has several and isn't quoted, none begins in lower case, apart from
+  particles like "bin" and "van". After the date there may only be "remote from" and one word.
 - A separator in mid-line starts a doubtful message if it's dated and a mail program's header follows.
   One that's indented, quoted or the value of a field like X-Mailbox-Line is just text.
 - Lines end in LF or CR LF. A file that has only CRs is all debris.

@@ -21,6 +21,14 @@ const months: [Str; 12] = [
   "Jan", "Feb", "Mar", "Apr", "May", "Jun", "Jul", "Aug", "Sep", "Oct", "Nov", "Dec",
 ]
 
+// "Sheikh Mohammed bin Rashid Al Maktoum" has this many.
+const max_name_words = 6
+
+// The words of a name that are written in lower case, alone or before a hyphen.
+const particles: [Str; 14] = [
+  "abu", "al", "bin", "bint", "da", "de", "del", "der", "di", "el", "ibn", "la", "van", "von",
+]
+
 // Reads what follows "From ", which the caller has cut from its line ending and trailing spaces.
 pub fn parse(rest: [u8]) -> Separator {
   // Whatever else it says, a line is a sentence if it ends as one does.
@@ -29,8 +37,10 @@ pub fn parse(rest: [u8]) -> Separator {
   if ends_with_punctuation(rest) { return Separator { shape: :sentence } }
   if rest.is_empty() or rest == "-" { return Separator { shape: :bare } }
 
-  (sender, after) = cut_sender(rest)
-  words = after.cut_bytes(" remote from ").0.words().list()
+  all_words = rest.words().list()
+  stem = without_route(all_words)
+  date_start = if rest.starts_with(" ") { 0 } else { sender_size(stem) }
+  (sender, words) = (stem[..date_start].join(" "), stem[date_start..])
 
   // People write dates in the style of a Date field too, as in "From next Mon, 3 Jan 2005 10:00".
   stamp = asctime(words) else if is_mail_sender(sender) { field_date(words) } else { none }
@@ -80,23 +90,39 @@ fn ends_with_punctuation(text: [u8]) -> Bool {
   text.last() is some('.' | ',' | ':' | ';' | '!' | '?')
 }
 
-// A sender is one word, apart from three forms that prose doesn't use before a date: a name with
-// its address in angle brackets, an address with a quoted part, and Pipermail's "ann at
-// example.ae".
-fn cut_sender(rest: [u8]) -> ([u8], [u8]) {
-  first_space = rest.find_or_end(' ')
-  last_word = if rest.find_bytes("> ") is some(at) and rest[..at].has('<') {
-    at
-  } else if rest.starts_with(`"`) and rest.find_bytes(`"@`) is some(at) {
-    at
-  } else if rest[first_space..].strip_prefix(" at ") is some(host) and host.cut(' ').0.has('.') {
-    rest.size - host.size
-  } else {
-    0
+// UUCP adds "remote from" and one host's name after the date.
+fn without_route(words: [[u8]]) -> [[u8]] {
+  if words.last_items(3) is ["remote", "from", _] { words[..words.size - 3] } else { words }
+}
+
+// Returns how many words the sender has. That's one, apart from three forms that prose doesn't use
+// before a date: a name with its address in angle brackets, an address with a quoted part, and
+// Pipermail's "ann at example.ae".
+fn sender_size(words: [[u8]]) -> Size {
+  first = words.first() else return 0
+  near = words.first_items(max_name_words + 1)
+  if near.find_where(ends_with_address) is some(at) and is_name(words[..at]) { return at + 1 }
+  if first.starts_with(`"`) and near.find_where(word => word.contains(`"@`)) is some(at) {
+    return at + 1
   }
 
-  end = last_word + rest[last_word..].find_or_end(' ')
-  (rest[..end], rest[end..])
+  if words is [_, "at", host, ..] and host.has('.') { 3 } else { 1 }
+}
+
+// Whether a word ends with an address in angle brackets. A bounce's is empty.
+fn ends_with_address(word: [u8]) -> Bool {
+  inside = (word.strip_suffix(">") else return false).cut('<').1 else return false
+  inside.is_empty() or is_address(inside)
+}
+
+// Whether these words read as a name, and not as prose such as "our meeting with Ann".
+fn is_name(words: [[u8]]) -> Bool {
+  is_quoted = words is [first, .., last] and first.starts_with(`"`) and last.ends_with(`"`)
+  words.size <= 1 or is_quoted or words.all(is_part_of_name)
+}
+
+fn is_part_of_name(word: [u8]) -> Bool {
+  word[0] is not 'a'..='z' or particles.any(particle => word.cut('-').0 == particle)
 }
 
 fn is_address(sender: [u8]) -> Bool {

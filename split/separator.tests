@@ -25,6 +25,20 @@ test reading {
   ""                                         => "bare [] -"
 }
 
+test "a name may have particles, quotation marks or no case" {
+  sender = each(
+    "Sheikh Mohammed bin Rashid al-Maktoum Jr <m@b.ae>",
+    `"lee, ann" <a@b.ae>`,
+    "ann <a@b.ae>",
+    "Ann Lee<a@b.ae>",
+    "أمل حسن <a@b.ae>",
+    "Mail Delivery System <>",
+    "Mail Delivery System <MAILER-DAEMON>",
+  )
+
+  expect reading("{sender} Mon Jan 3 10:00:00 2005") == "dated [{sender}] 2005-01-03T10:00:00.000Z"
+}
+
 test "prose is a sentence, even if it has a date or an address in it" {
   rest = each(
     "the desk of the registrar",
@@ -39,6 +53,14 @@ test "prose is a sentence, even if it has a date or an address in it" {
     "Ann Lee <ann@example.ae>",
     "1 January 2005 the fee is AED 1500",
     "دبي مع التحية",
+    "our meeting with Ann <ann@example.ae> Mon Jan 3 10:00:00 2005",
+    "the registrar <ann@example.ae> Mon Jan 3 10:00:00 2005",
+    "NOW ON PLEASE WRITE ONLY TO ANN <ann@example.ae> Mon Jan 3 10:00:00 2005",
+    "Our <b>Meeting</b> Mon Jan 3 10:00:00 2005",
+    `"now on please write only to our ann"@example.ae Mon Jan 3 10:00:00 2005`,
+    "our\tmeeting\ton Mon Jan 3 10:00:00 2005",
+    "Dubai Mon Jan 3 10:00:00 2005 remote from the office we worked",
+    "ann@example.ae remote from the office",
   )
 
   expect parse(rest) == Separator { shape: :sentence }

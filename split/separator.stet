@@ -34,6 +34,9 @@ pub fn parse(rest: [u8]) -> Separator {
   // Whatever else it says, a line is a sentence if it ends as one does.
   claim if rest.last() is some('.' | ',' | ':' | ';' | '!' | '?') { result.shape == :sentence }
 
+  // So is any line with more in it than a separator has room for.
+  claim if result.shape != :sentence { may_be_separator(rest.word_list()) }
+
   if ends_with_punctuation(rest) { return Separator { shape: :sentence } }
   if rest.is_empty() or rest == "-" { return Separator { shape: :bare } }
 
@@ -44,6 +47,7 @@ pub fn parse(rest: [u8]) -> Separator {
 
   // People write dates in the style of a Date field too, as in "From next Mon, 3 Jan 2005 10:00".
   stamp = asctime(words) else if is_mail_sender(sender) { field_date(words) } else { none }
+  prove may_be_sender(stem[..date_start])
   if stamp is some(written) {
     date = written.moment()
 
@@ -66,6 +70,41 @@ pub fn parse(rest: [u8]) -> Separator {
 
   Separator { shape: :sentence }
 }
+
+// The most that a separator may say, written without any of the parser's helpers or limits. Any
+// other words after "From " make a sentence.
+pub spec fn may_be_separator(words: [List<u8>]) -> Bool {
+  has_route =
+    words.size >= 3 and words[words.size - 3] == "remote" and words[words.size - 2] == "from"
+  stem = if has_route { words[..words.size - 3] } else { words }
+  words.is_empty()
+    or (stem.size == 1
+      and (stem[0] == "-" or stem[0].has('@') or stem[0].equals_no_case_ascii("MAILER-DAEMON")))
+    or any at in 0..stem.size { may_be_sender(stem[..at]) and may_be_date(stem[at..]) }
+}
+
+spec fn may_be_sender(words: [List<u8>]) -> Bool {
+  if words.size <= 1 { return true }
+
+  (name, last) = (words[..words.size - 1], words[words.size - 1])
+  is_pipermail = words.size == 3 and words[1] == "at" and last.has('.')
+  is_bracketed = last.has('<') and last.ends_with(">")
+  is_quoted = words[0].starts_with(`"`) and (is_bracketed or last.contains(`"@`))
+  is_named = is_bracketed
+    and (name.size == 1
+      or every word in name { not starts_in_lower_case(word) or word.cut('-').0.size <= 4 })
+
+  is_pipermail or (name.size <= 6 and (is_quoted or is_named))
+}
+
+// Three words, a time of day and a year in either order, and up to two words for a zone.
+spec fn may_be_date(words: [List<u8>]) -> Bool {
+  5 <= words.size <= 7
+    and (words[3].has(':') or words[4].has(':'))
+    and every word in words[3..] { not starts_in_lower_case(word) }
+}
+
+spec fn starts_in_lower_case(word: [u8]) -> Bool { word.size > 0 and 'a' <= word[0] <= 'z' }
 
 // How many bytes before a "From " `is_appended` looks at.
 pub const context_size = 8
@@ -99,6 +138,8 @@ fn without_route(words: [[u8]]) -> [[u8]] {
 // before a date: a name with its address in angle brackets, an address with a quoted part, and
 // Pipermail's "ann at example.ae".
 fn sender_size(words: [[u8]]) -> Size {
+  claim result <= words.size and may_be_sender(words[..result])
+
   first = words.first() else return 0
   near = words.first_items(max_name_words + 1)
   if near.find_where(ends_with_address) is some(at) and is_name(words[..at]) { return at + 1 }
@@ -122,6 +163,8 @@ fn is_name(words: [[u8]]) -> Bool {
 }
 
 fn is_part_of_name(word: [u8]) -> Bool {
+  claim if result { not starts_in_lower_case(word) or word.cut('-').0.size <= 4 }
+
   word[0] is not 'a'..='z' or particles.any(particle => word.cut('-').0 == particle)
 }
 
@@ -134,6 +177,8 @@ fn is_mail_sender(sender: [u8]) -> Bool { is_address(sender) or sender == "-" }
 
 // Reads "Mon Jan 3 10:00:00 2005", which may have a zone before the year or after it.
 fn asctime(words: [[u8]]) -> Stamp? {
+  claim if result is not none { may_be_date(words) }
+
   if not 5 <= words.size <= 7 { return none }
 
   ending = words[4..]
@@ -150,6 +195,8 @@ fn asctime(words: [[u8]]) -> Stamp? {
 
 // Reads "Mon, 3 Jan 2005 10:00:00 +0400".
 fn field_date(words: [[u8]]) -> Stamp? {
+  claim if result is not none { may_be_date(words) }
+
   if not 5 <= words.size <= 7 { return none }
 
   Stamp {
@@ -164,6 +211,8 @@ fn field_date(words: [[u8]]) -> Stamp? {
 
 // Whether this is laid out as asctime does it, perhaps with its names in another language.
 fn is_foreign_asctime(words: [[u8]]) -> Bool {
+  claim if result { may_be_date(words) }
+
   [_, _, day, clock, year] = words else return false
   day.parse_digits(10) is not none and clock_of(clock) is not none and year_of(year) is not none
 }
@@ -174,6 +223,8 @@ fn number_of(word: [u8], names: [Str]) -> Int? {
 }
 
 fn year_of(word: [u8]) -> Int? {
+  claim if result is not none { not starts_in_lower_case(word) }
+
   year = try word.parse_digits(10)
   match word.size {
     4 => year
@@ -183,6 +234,8 @@ fn year_of(word: [u8]) -> Int? {
 }
 
 fn clock_of(word: [u8]) -> time.TimeOfDay? {
+  claim if result is not none { word.has(':') and not starts_in_lower_case(word) }
+
   (hour, rest) = word.cut(':')
   (minute, second) = (try rest).cut(':')
   seconds = if second is some(digits) { try digits.parse_digits(10) } else { 0 }
@@ -192,6 +245,10 @@ fn clock_of(word: [u8]) -> time.TimeOfDay? {
 // Returns how far ahead of UTC these words put a time. Zones' names are ambiguous (GST is both the
 // Gulf and South Georgia), so they count as UTC.
 fn zone_of(words: [[u8]]) -> Duration? {
+  claim if result is not none {
+    every word in words { not starts_in_lower_case(word) }
+  }
+
   var zone = 0s
   for word in words {
     name = word.trim_chars(ascii_set("()"))

@@ -1,7 +1,7 @@
 // Hands out the input as messages and stretches of debris. The scanner only proposes where to cut,
 // so no mistake of its can lose a byte or repeat one.
 
-import ./scanner { Cut, Ending, Finding, FromLine, Limits, Scanner }
+import ./scanner { Cut, Ending, Finding, FromLine, Limits, Scanner, may_start_message }
 import ./window { Offset, Window }
 
 // The input's bytes from `start` up to, but not including, `end`.
@@ -19,14 +19,14 @@ pub type Piece =
   | debris_end(Span)
 
 // What the next byte would belong to, and where that began.
-type Owner = nobody | message(Offset) | debris(Offset)
+pub type Owner = nobody | message(Offset) | debris(Offset)
 
 pub type Framer {
-  input: Window = Window.new(),
+  pub readonly input: Window = Window.new(),
   scanner: Scanner,
   // The finding whose pieces are being handed out.
   finding: Finding? = none,
-  owner: Owner = :nobody,
+  pub readonly owner: Owner = :nobody,
   // Where the current message's separator ends.
   content_start: Offset = 0,
 }
@@ -36,18 +36,22 @@ const max_piece_size = 64 * 1024
 
 pub fn Framer.new(limits: Limits) -> Framer {
   claim result.owner == :nobody and result.input.start == 0 and result.input.held().is_empty()
+  claim result.is_sound() and not result.input.is_closed
 
   Framer { scanner: Scanner.new(limits) }
 }
 
 pub fn Framer.push(edit self, chunk: [u8]) {
+  claim if (old self).is_sound() and not old @input.is_closed { @is_sound() }
   claim @input.held() == (old @input).held() + chunk
   claim @input.start == old @input.start and @owner == old @owner
+  claim @input.is_closed == old @input.is_closed
 
   @input.push(chunk)
 }
 
 pub fn Framer.end_input(edit self) {
+  claim if (old self).is_sound() { @is_sound() }
   claim @input.is_closed and @owner == old @owner and holds_the_same(old self, self)
 
   @input.close()
@@ -56,6 +60,9 @@ pub fn Framer.end_input(edit self) {
 // Returns the next piece, or none if there's no other until more input arrives.
 pub fn Framer.next(edit self) -> Piece? {
   claim accounts_for(old self, result, self)
+  claim if (old self).is_sound() {
+    @is_sound() and if result is some(:message_start(line)) { may_start_message(line, @input) }
+  }
 
   // Once the input has ended, the pieces don't stop until all of it has been reported.
   claim if @input.is_closed and result is none { @input.held().is_empty() and @owner == :nobody }
@@ -82,9 +89,14 @@ pub fn Framer.next(edit self) -> Piece? {
   }
 }
 
+// A message that's waiting to be started is still at a separator.
+pub spec fn Framer.is_sound(self) -> Bool {
+  if @finding is some(:message(_, line)) { may_start_message(line, @input) }
+}
+
 // The bytes go out in order and unchanged, and each has an owner. An owner begins only after the
 // last one has ended, and its span is just the bytes that went out in between.
-spec fn accounts_for(before: Framer, piece: Piece?, after: Framer) -> Bool {
+pub spec fn accounts_for(before: Framer, piece: Piece?, after: Framer) -> Bool {
   at = before.input.start
   is_still = holds_the_same(before, after)
   match piece {

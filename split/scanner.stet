@@ -47,6 +47,23 @@ pub data Cut { gap: Size, ending: Ending }
 
 pub type Finding = kept(FromLine) | message(Cut, FromLine) | debris(Cut, Offset) | input_end(Cut)
 
+// Whether `line` may start a message. The input's own bytes there have to read as a separator up to
+// the end of their line, and it has to be doubtful if a declared length is against it.
+pub spec fn may_start_message(line: FromLine, input: Window) -> Bool {
+  end = line.offset + line.size
+  if line.offset < input.start or end > input.start + input.held().size { return false }
+
+  text = input.held()[line.offset - input.start..end - input.start]
+  is_separator_line(text)
+    and (text.ends_with("\n") or (input.is_closed and end == input.start + input.held().size))
+    and line.evidence.shape != :sentence
+    and (line.is_doubtful or line.evidence.length is :undeclared | :ends_here)
+}
+
+pub spec fn is_separator_line(text: [u8]) -> Bool {
+  text.starts_with("From ") and separator.may_be_separator(text[5..].trim_end())
+}
+
 const from_mark = "From "
 
 // RFC 5322 allows 998 bytes and a line ending. A longer line is no separator.
@@ -85,10 +102,7 @@ pub fn Scanner.next(edit self, input: Window) -> Finding? {
   claim if input.is_closed { result is not none }
 
   // No message starts at a sentence, and one that starts against a declared length is doubtful.
-  claim if result is some(:message(_, line)) {
-    line.evidence.shape != :sentence
-      and (line.is_doubtful or line.evidence.length is :undeclared | :ends_here)
-  }
+  claim if result is some(:message(_, line)) { may_start_message(line, input) }
 
   if input.end() < @retry_at and not input.is_closed { return none }
 

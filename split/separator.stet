@@ -31,11 +31,8 @@ const particles: [Str; 14] = [
 
 // Reads what follows "From ", which the caller has cut from its line ending and trailing spaces.
 pub fn parse(rest: [u8]) -> Separator {
-  // Whatever else it says, a line is a sentence if it ends as one does.
-  claim if rest.last() is some('.' | ',' | ':' | ';' | '!' | '?') { result.shape == :sentence }
-
-  // So is any line with more in it than a separator has room for.
-  claim if result.shape != :sentence { may_be_separator(rest.word_list()) }
+  // A line is a sentence if it ends as one does, or has more in it than a separator has room for.
+  claim if result.shape != :sentence { may_be_separator(rest) }
 
   if ends_with_punctuation(rest) { return Separator { shape: :sentence } }
   if rest.is_empty() or rest == "-" { return Separator { shape: :bare } }
@@ -73,7 +70,11 @@ pub fn parse(rest: [u8]) -> Separator {
 
 // The most that a separator may say, written without any of the parser's helpers or limits. Any
 // other words after "From " make a sentence.
-pub spec fn may_be_separator(words: [List<u8>]) -> Bool {
+pub spec fn may_be_separator(rest: [u8]) -> Bool {
+  opaque
+  if rest.last() is some('.' | ',' | ':' | ';' | '!' | '?') { return false }
+
+  words = rest.word_list()
   has_route =
     words.size >= 3 and words[words.size - 3] == "remote" and words[words.size - 2] == "from"
   stem = if has_route { words[..words.size - 3] } else { words }

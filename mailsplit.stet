@@ -8,6 +8,7 @@ import ./content/part
 import ./content/reader { Reader }
 import ./content/unquote
 import ./content/walker
+import ./ledger { Ledger }
 import ./split/evidence
 import ./split/framer { Framer }
 import ./split/header_probe
@@ -54,12 +55,19 @@ pub type Event =
   // What the current message holds.
   | content(Content)
 
-pub unique type Splitter { framer: Framer, reader: Reader }
+pub unique type Splitter {
+  framer: Framer,
+  reader: Reader,
+  ledger: ProofOnly<Ledger> = proof_only(Ledger {}),
+}
+  claim @ledger.matches(@framer) and not @framer.input.is_closed
 
 // A large chunk is taken this much at a time, so that it's never copied whole.
 const bite_size = 64 * 1024
 
 export fn Splitter.new(options: Options) -> Splitter {
+  claim result.ledger == Ledger {}
+
   Splitter {
     framer: Framer.new(options.limits),
     reader: Reader.new(options.quoting, options.limits.max_header_bytes),
@@ -68,16 +76,30 @@ export fn Splitter.new(options: Options) -> Splitter {
 
 // Reads the next bytes of the mailbox, and passes `visit` each event that they settle.
 export fn Splitter.push(edit self, chunk: [u8], visit: fn(Event)) {
-  for bite in chunk.chunks(bite_size) {
+  claim @ledger.input == old @ledger.input + chunk
+
+  var rest = chunk
+  while not rest.is_empty() {
+    invariant @ledger.input + rest == old @ledger.input + chunk
+    invariant @ledger.matches(@framer) and not @framer.input.is_closed
+
+    bite = rest.first_items(bite_size)
+    rest = rest[bite.size..]
     @framer.push(bite)
-    @drain(visit)
+    @ledger = proof_only(Ledger { ..@ledger, input: @ledger.input + bite })
+    drain(edit @framer, edit @reader, edit @ledger, visit)
   }
 }
 
 // Ends the mailbox, passes `visit` the remaining events, and frees the splitter.
 export fn Splitter.finish(take self, visit: fn(Event)) {
+  // Every byte that was pushed has then come out, and the last message or debris has ended.
+  claim any drain(ledger: final) returned _ {
+    final.given == old @ledger.input and final.owner == :nobody
+  }
+
   @framer.end_input()
-  @drain(visit)
+  drain(edit @framer, edit @reader, edit @ledger, visit)
 }
 
 // Converts the whole of a text part from its charset, such as windows-1256. If `charset` is empty,
@@ -93,22 +115,41 @@ table closure_of(ending: Ending) -> completeness.Closure {
   :abrupt                             => :cut_off
 }
 
-fn Splitter.drain(edit self, visit: fn(Event)) {
-  while @framer.next() is some(piece) {
+fn drain(
+  edit framer: Framer,
+  edit reader: Reader,
+  edit ledger: ProofOnly<Ledger>,
+  visit: fn(Event),
+) {
+  proved require ledger.matches(framer)
+  claim ledger.matches(framer) and ledger.input == old ledger.input
+  claim framer.input.is_closed == old framer.input.is_closed
+  claim if framer.input.is_closed { ledger.given == ledger.input and ledger.owner == :nobody }
+
+  while framer.next() is some(piece) {
     match piece {
-      :message_start(line) => visit(:message_start(line))
+      :message_start(line) => report(:message_start(line), edit ledger, visit)
       :message_end(end) => {
-        @reader.end_message(closure_of(end.ending), content => visit(:content(content)))
-        visit(:message_end(end))
+        reader.end_message(closure_of(end.ending), content => visit(:content(content)))
+        report(:message_end(end), edit ledger, visit)
       }
-      :debris_start(offset) => visit(:debris_start(offset))
-      :debris_end(span) => visit(:debris_end(span))
+      :debris_start(offset) => report(:debris_start(offset), edit ledger, visit)
+      :debris_end(span) => report(:debris_end(span), edit ledger, visit)
       :content(bytes) => {
-        visit(:source(bytes))
-        @reader.push(bytes, content => visit(:content(content)))
+        report(:source(bytes), edit ledger, visit)
+        reader.push(bytes, content => visit(:content(content)))
       }
-      :filler(bytes) => visit(:source(bytes))
-      :doubt(line) => visit(:doubt(line))
+      :filler(bytes) => report(:source(bytes), edit ledger, visit)
+      :doubt(line) => report(:doubt(line), edit ledger, visit)
     }
   }
+}
+
+// Every event but `content` has to go out through here, or the ledger won't see it.
+fn report(event: Event, edit ledger: ProofOnly<Ledger>, visit: fn(Event)) {
+  proved require ledger.allows(event)
+  claim ledger == (old ledger).after(event)
+
+  visit(event)
+  ledger = proof_only(ledger.after(event))
 }

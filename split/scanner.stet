@@ -61,7 +61,9 @@ pub spec fn may_start_message(line: FromLine, input: Window) -> Bool {
 }
 
 pub spec fn is_separator_line(text: [u8]) -> Bool {
-  text.starts_with("From ") and separator.may_be_separator(text[5..].trim_end())
+  text.size <= 1000
+    and text.starts_with("From ")
+    and separator.may_be_separator(text[5..].trim_end())
 }
 
 const from_mark = "From "

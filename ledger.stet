@@ -1,0 +1,53 @@
+// For proofs only: what a caller has pushed and been told, and what it may be told next.
+
+import ./mailsplit { Event }
+import ./split/framer { Framer, Owner }
+import ./split/scanner { FromLine, is_separator_line }
+
+pub spec data Ledger {
+  // All the chunks so far.
+  input: List<u8> = [],
+  // The bytes of all the `source` events so far.
+  given: List<u8> = [],
+  // The message or debris that has started and not yet ended.
+  owner: Owner = :nobody,
+}
+
+// Each byte that was pushed has either come out or is still held by the framer.
+pub spec fn Ledger.matches(self, framer: Framer) -> Bool {
+  @input == @given + framer.input.held()
+    and @given.size == framer.input.start
+    and @owner == framer.owner
+    and framer.is_sound()
+}
+
+pub spec fn Ledger.allows(self, event: Event) -> Bool {
+  at = @given.size
+  match event {
+    :source(bytes) => @owner != :nobody and (@given + bytes).is_prefix_of(@input)
+    :message_start(line) => @owner == :nobody and line.offset == at and @is_fair_start(line)
+    :debris_start(offset) => @owner == :nobody and offset == at
+    :message_end(end) => @owner == :message(end.span.start) and end.span.end == at
+    :debris_end(span) => @owner == :debris(span.start) and span.end == at
+    :doubt(_) | :content(_) => true
+  }
+}
+
+// No message starts at a sentence, and one that starts against a declared length is doubtful.
+spec fn Ledger.is_fair_start(self, line: FromLine) -> Bool {
+  end = line.offset + line.size
+  0 <= line.offset < end <= @input.size
+    and is_separator_line(@input[line.offset..end])
+    and (@input[end - 1] == '\n' or end == @input.size)
+    and (line.is_doubtful or line.evidence.length is :undeclared | :ends_here)
+}
+
+pub spec fn Ledger.after(self, event: Event) -> Ledger {
+  match event {
+    :source(bytes) => Ledger { ..self, given: @given + bytes }
+    :message_start(line) => Ledger { ..self, owner: :message(line.offset) }
+    :debris_start(offset) => Ledger { ..self, owner: :debris(offset) }
+    :message_end(_) | :debris_end(_) => Ledger { ..self, owner: :nobody }
+    :doubt(_) | :content(_) => self
+  }
+}

@@ -66,7 +66,7 @@ pub unique type Splitter {
 const bite_size = 64 * 1024
 
 export fn Splitter.new(options: Options) -> Splitter {
-  claim result.ledger == Ledger {}
+  claim result.ledger == Ledger {} and result.reader.unquoter.quoting == options.quoting
 
   Splitter {
     framer: Framer.new(options.limits),

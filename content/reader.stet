@@ -5,17 +5,19 @@ import ./unquote { Quoting, Unquoter }
 import ./walker { Content, Walker }
 
 pub type Reader {
-  quoting: Quoting,
-  unquoter: Unquoter,
+  pub readonly unquoter: Unquoter,
   walker: Walker,
   // Unquoted bytes that the walker hasn't used yet.
   pending: List<u8> = [],
   // The walker reads pending bytes again on each try, so they have to grow by a share first.
   retry_size: Size = 0,
 }
+  claim every method { @unquoter.quoting == old @unquoter.quoting }
 
 pub fn Reader.new(quoting: Quoting, max_header_bytes: Size) -> Reader {
-  Reader { quoting, unquoter: Unquoter.new(quoting), walker: Walker.new(max_header_bytes) }
+  claim result.unquoter.quoting == quoting
+
+  Reader { unquoter: Unquoter.new(quoting), walker: Walker.new(max_header_bytes) }
 }
 
 pub fn Reader.push(edit self, bytes: [u8], visit: fn(Content)) {
@@ -29,11 +31,10 @@ pub fn Reader.push(edit self, bytes: [u8], visit: fn(Content)) {
 
 // Ends the current message. The next bytes begin another.
 pub fn Reader.end_message(edit self, closure: Closure, visit: fn(Content)) {
-  @unquoter.flush(edit @pending)
+  @unquoter.end_message(edit @pending)
   _ = @walker.read(@pending, is_last: true, visit)
   @walker.end(closure, visit)
 
-  @unquoter = Unquoter.new(@quoting)
   @pending.clear()
   @retry_size = 0
 }

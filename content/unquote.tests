@@ -1,7 +1,7 @@
 fn unquoted(quoting: Quoting, text: Str, chunk_size: Size = 1000) -> Text {
   var unquoter = Unquoter.new(quoting), out = List<u8>()
   for chunk in text.bytes.chunks(chunk_size) { unquoter.push(chunk, edit out) }
-  unquoter.flush(edit out)
+  unquoter.end_message(edit out)
   out.utf8_lossy()
 }
 

@@ -64,12 +64,64 @@ pub type Walker {
   lookout: Lookout = Lookout.new(),
   decoded: List<u8> = [],
 }
+  claim every name, list in @depths {
+    every index, depth in list {
+      depth < @containers.size
+        and @containers[depth].kind == :multipart
+        and @containers[depth].boundary == name
+        and every earlier in 0..index { list[earlier] < depth }
+    }
+  }
+
+// Whether the bytes at `delimiter` are a whole line, and that's a boundary which the open multipart
+// at its depth declared. Only a closing one may be a message's last line and have no ending.
+spec fn Walker.is_delimiter(self, delimiter: Delimiter, bytes: [u8], is_last: Bool) -> Bool {
+  Delimiter { start, end, depth, is_closing } = delimiter
+  if not (start < end <= bytes.size <= Size.max_items() and depth < @containers.size) {
+    return false
+  }
+
+  boundary = @containers[depth].boundary else return false
+  has_ending = bytes[end - 1] == '\n'
+  line = bytes[start..end - Int(has_ending)]
+  @containers[depth].kind == :multipart
+    and (if start == 0 { @is_at_start } else { bytes[start - 1] == '\n' })
+    and (has_ending or (is_closing and is_last and end == bytes.size))
+    and line.starts_with("--")
+    and line[2..].trim_end() == if is_closing { boundary + "--".bytes } else { boundary }
+}
+
+// Whether an end that comes from outside `depth` leaves nothing unfinished at or inside it.
+spec fn Walker.may_be_complete(self, end: PartEnd, depth: Int, outer: Closure) -> Bool {
+  is_leaf = end.depth == @containers.size
+  is_sealed = outer == :sealed and @containers.last()?.kind != :message
+  outer is :sealed | :plausible
+    and (every at in depth..@containers.size { @containers[at].kind != :multipart })
+    and (end.kind == :text or not @lookout.has_seen_separator)
+    and if is_leaf {
+      @place is :body(leaf) and end.kind == leaf.kind and leaf.may_be_complete(end, is_sealed)
+    }
+}
+
+// With no boundary or length of its own, an attachment has to reach its padding or its "end" line.
+spec fn Leaf.may_be_complete(self, end: PartEnd, is_sealed: Bool) -> Bool {
+  shows_its_end = @encoding == :uuencode or (@encoding == :base64 and end.size % 3 > 0)
+  @is_header_whole and not @is_fragment and (@kind != :attachment or is_sealed or shows_its_end)
+}
 
 pub fn Walker.new(max_header_bytes: Size) -> Walker { Walker { max_header_bytes } }
 
 // Reads what it can, and returns how many bytes that was. The caller passes the rest again, with
 // more after it. If `is_last`, it reads them all.
 pub fn Walker.read(edit self, bytes: [u8], is_last: Bool, visit: fn(Content)) -> Size {
+  claim result <= bytes.size and if is_last { result == bytes.size }
+
+  // Until the message ends, only a real boundary ends a part.
+  claim never uses report_end except [Walker.pass_delimiter]
+  claim before Walker.pass_delimiter(walker, delimiter, rest) {
+    bytes.ends_with(rest) and walker.is_delimiter(delimiter, rest, is_last)
+  }
+
   var used = 0
   loop {
     rest = bytes[used..]
@@ -84,8 +136,7 @@ pub fn Walker.read(edit self, bytes: [u8], is_last: Bool, visit: fn(Content)) ->
         return used + size
       }
       :found(delimiter) => {
-        @read_body(rest[..@size_without_line_ending(rest[..delimiter.start])], visit)
-        @pass_delimiter(delimiter, visit)
+        @pass_delimiter(delimiter, rest, visit)
         used += delimiter.end
       }
     }
@@ -94,6 +145,14 @@ pub fn Walker.read(edit self, bytes: [u8], is_last: Bool, visit: fn(Content)) ->
 
 // Ends the message, once all of it has been read. The walker is then ready for another.
 pub fn Walker.end(edit self, closure: Closure, visit: fn(Content)) {
+  claim before report_end(end) {
+    if end.completeness == :complete { (old self).may_be_complete(end, 0, closure) }
+  }
+
+  // No part is left without a verdict.
+  claim report_end.calls.size == (old @containers).size + Int(old @place is :body(_))
+  claim @containers.is_empty() and @place is :header
+
   @end_parts_from(0, closure, visit)
   @place = :header
 }
@@ -170,8 +229,12 @@ fn Walker.open_part(edit self, found: Part, headers: mime.Headers, is_header_who
 }
 
 fn Walker.search(self, bytes: [u8], is_last: Bool) -> Search {
+  claim if result is :found(delimiter) { @is_delimiter(delimiter, bytes, is_last) }
+
   var next: Int? = if @is_at_start and bytes.starts_with("--") { 0 } else { next_dashes(bytes, 0) }
   while next is some(start) {
+    invariant if next is some(at) { @starts_with_dashes(bytes, at) }
+
     (line, rest) = bytes[start..].first_items(max_line_size).cut('\n')
     has_ending = rest is not none
     if line.size < max_line_size {
@@ -184,6 +247,10 @@ fn Walker.search(self, bytes: [u8], is_last: Bool) -> Search {
   }
 
   :clear(if is_last { bytes.size } else { max(bytes.size - "\r\n-".size, 0) })
+}
+
+spec fn Walker.starts_with_dashes(self, bytes: [u8], at: Int) -> Bool {
+  appears_at(bytes, "--".bytes, at) and if at == 0 { @is_at_start } else { bytes[at - 1] == '\n' }
 }
 
 // Returns the start of the first line after `from` that begins with two dashes.
@@ -223,7 +290,19 @@ fn Walker.read_body(edit self, bytes: [u8], visit: fn(Content)) {
   }
 }
 
-fn Walker.pass_delimiter(edit self, delimiter: Delimiter, visit: fn(Content)) {
+fn Walker.pass_delimiter(edit self, delimiter: Delimiter, bytes: [u8], visit: fn(Content)) {
+  require delimiter.depth < @containers.size
+
+  // A boundary completes only its own multipart's part, and the multipart if it's the closing one.
+  claim before report_end(end) {
+    if end.depth <= delimiter.depth {
+      end.depth == delimiter.depth and delimiter.is_closing
+    } else if end.completeness == :complete {
+      (old self).may_be_complete(end, delimiter.depth + 1, :sealed)
+    }
+  }
+
+  @read_body(bytes[..@size_without_line_ending(bytes[..delimiter.start])], visit)
   @end_parts_from(delimiter.depth + 1, :sealed, visit)
   @is_at_start = true
   if delimiter.is_closing {
@@ -235,6 +314,14 @@ fn Walker.pass_delimiter(edit self, delimiter: Delimiter, visit: fn(Content)) {
 
 // Ends the open part at `depth`, and all those inside it.
 fn Walker.end_parts_from(edit self, depth: Size, outer: Closure, visit: fn(Content)) {
+  claim before report_end(end) {
+    end.depth >= depth
+      and if end.completeness == :complete { (old self).may_be_complete(end, depth, outer) }
+  }
+
+  claim report_end.calls.size == (old @containers).size - depth + Int(old @place is :body(_))
+  claim @containers.size == depth and @place is :between_parts
+
   // A multipart that's still open has lost its end, however well the part around it ends.
   is_unclosed = @containers[depth..].any(container => container.kind == :multipart)
   closure: Closure = if is_unclosed { :cut_off } else { outer }
@@ -259,7 +346,7 @@ fn Walker.end_container(edit self, closure: Closure, holds_separator: Bool, visi
   }
 
   verdict = judge(Facts { kind, closure, is_header_whole, holds_separator })
-  visit(:part_end(PartEnd { depth: @containers.size, kind, size: 0, completeness: verdict }))
+  report_end(PartEnd { depth: @containers.size, kind, size: 0, completeness: verdict }, visit)
 }
 
 fn Leaf.hand_out(edit self, edit decoded: List<u8>, visit: fn(Content)) {
@@ -278,6 +365,10 @@ fn Leaf.end(
   edit decoded: List<u8>,
   visit: fn(Content),
 ) {
+  claim before report_end(end) {
+    if end.completeness == :complete { mime.Decoder.end_strict returned _ }
+  }
+
   var is_decoded = true
   @decoder.end_strict(edit decoded) catch _ { is_decoded = false }
   @hand_out(edit decoded, visit)
@@ -293,5 +384,8 @@ fn Leaf.end(
     holds_separator,
   })
 
-  visit(:part_end(PartEnd { depth, kind: @kind, size: @size, completeness: verdict }))
+  report_end(PartEnd { depth, kind: @kind, size: @size, completeness: verdict }, visit)
 }
+
+// Every `part_end` has to go out through here, or the claims won't see it.
+fn report_end(end: PartEnd, visit: fn(Content)) { visit(:part_end(end)) }

@@ -1,7 +1,7 @@
 // Turns the bytes of each message, as a mailbox stores them, into its parts.
 
 import ./completeness { Closure }
-import ./unquote { Quoting, Unquoter }
+import ./unquote { Quoting, Unquoter, without_quoting }
 import ./walker { Content, Walker }
 
 pub type Reader {
@@ -12,6 +12,7 @@ pub type Reader {
   // The walker reads pending bytes again on each try, so they have to grow by a share first.
   retry_size: Size = 0,
 }
+  claim @walker.consumed + @pending == @unquoter.written()
   claim every method { @unquoter.quoting == old @unquoter.quoting }
 
 pub fn Reader.new(quoting: Quoting, max_header_bytes: Size) -> Reader {
@@ -21,6 +22,8 @@ pub fn Reader.new(quoting: Quoting, max_header_bytes: Size) -> Reader {
 }
 
 pub fn Reader.push(edit self, bytes: [u8], visit: fn(Content)) {
+  claim @unquoter.seen == old @unquoter.seen + bytes
+
   @unquoter.push(bytes, edit @pending)
   if @pending.size < @retry_size { return }
 
@@ -31,6 +34,14 @@ pub fn Reader.push(edit self, bytes: [u8], visit: fn(Content)) {
 
 // Ends the current message. The next bytes begin another.
 pub fn Reader.end_message(edit self, closure: Closure, visit: fn(Content)) {
+  // In whatever chunks the message came, the walker has read exactly its unquoted bytes.
+  claim before Walker.end(walker, passed) {
+    walker.consumed == without_quoting(old @unquoter.quoting, old @unquoter.seen)
+      and passed == closure
+  }
+
+  claim Walker.end called and @unquoter.seen.is_empty()
+
   @unquoter.end_message(edit @pending)
   _ = @walker.read(@pending, is_last: true, visit)
   @walker.end(closure, visit)

@@ -37,6 +37,9 @@ type Leaf {
   encoding: mime.Encoding,
   decoder: mime.Decoder,
   size: Size = 0,
+  // The message's bytes through this part's header, and those that its decoder has been given.
+  preceding: ProofOnly<List<u8>>,
+  fed: ProofOnly<List<u8>> = proof_only([]),
 }
 
 type Place = header | body(Leaf) | between_parts
@@ -63,7 +66,13 @@ pub type Walker {
   // This has seen what the open parts have held since the last delimiter.
   lookout: Lookout = Lookout.new(),
   decoded: List<u8> = [],
+  // All of the current message that has been read.
+  pub readonly consumed: ProofOnly<List<u8>> = proof_only([]),
 }
+  // The open part's decoder has had every byte since its header, once and in order.
+  claim if @place is :body(leaf) { leaf.preceding + leaf.fed == @consumed }
+  // No decoded byte is left over for another part.
+  claim @decoded.is_empty()
   claim every name, list in @depths {
     every index, depth in list {
       depth < @containers.size
@@ -109,12 +118,17 @@ spec fn Leaf.may_be_complete(self, end: PartEnd, is_sealed: Bool) -> Bool {
   @is_header_whole and not @is_fragment and (@kind != :attachment or is_sealed or shows_its_end)
 }
 
-pub fn Walker.new(max_header_bytes: Size) -> Walker { Walker { max_header_bytes } }
+pub fn Walker.new(max_header_bytes: Size) -> Walker {
+  claim result.consumed.is_empty()
+
+  Walker { max_header_bytes }
+}
 
 // Reads what it can, and returns how many bytes that was. The caller passes the rest again, with
 // more after it. If `is_last`, it reads them all.
 pub fn Walker.read(edit self, bytes: [u8], is_last: Bool, visit: fn(Content)) -> Size {
   claim result <= bytes.size and if is_last { result == bytes.size }
+  claim @consumed == old @consumed + bytes[..result]
 
   // Until the message ends, only a real boundary ends a part.
   claim never uses report_end except [Walker.pass_delimiter]
@@ -124,6 +138,8 @@ pub fn Walker.read(edit self, bytes: [u8], is_last: Bool, visit: fn(Content)) ->
 
   var used = 0
   loop {
+    invariant used <= bytes.size and @consumed == old @consumed + bytes[..used]
+
     rest = bytes[used..]
     if @place is :header {
       used += @read_header(rest, is_last, visit) else return used
@@ -151,13 +167,18 @@ pub fn Walker.end(edit self, closure: Closure, visit: fn(Content)) {
 
   // No part is left without a verdict.
   claim report_end.calls.size == (old @containers).size + Int(old @place is :body(_))
-  claim @containers.is_empty() and @place is :header
+  claim @containers.is_empty() and @place is :header and @consumed.is_empty()
 
   @end_parts_from(0, closure, visit)
+  @consumed = proof_only([])
   @place = :header
 }
 
 fn Walker.read_header(edit self, bytes: [u8], is_last: Bool, visit: fn(Content)) -> Size? {
+  proved require @place is :header
+  claim if result is some(size) { size <= bytes.size } else { not is_last }
+  claim @consumed == old @consumed + bytes[..result else 0]
+
   allowed = bytes.first_items(@max_header_bytes)
   extent = header_extent(allowed)
   is_at_limit = extent is none and allowed.size == @max_header_bytes
@@ -181,8 +202,10 @@ fn Walker.read_header(edit self, bytes: [u8], is_last: Bool, visit: fn(Content))
     if is_described { @lookout.push(field.raw) }
   }
 
+  size = skipped + headers.raw.size
+  @consumed = proof_only(@consumed + bytes[..size])
   @open_part(found, headers, is_header_whole: not is_at_limit)
-  skipped + headers.raw.size
+  size
 }
 
 // A message that came out of another mailbox may still begin with its separator from there.
@@ -215,7 +238,8 @@ fn Walker.open_part(edit self, found: Part, headers: mime.Headers, is_header_who
     encoding = headers.transfer_encoding()
     is_fragment = found.content_type == "message/partial"
     decoder = mime.Decoder.new(encoding)
-    @place = :body(Leaf { kind, is_header_whole, is_fragment, encoding, decoder })
+    @place =
+      :body(Leaf { kind, is_header_whole, is_fragment, encoding, decoder, preceding: @consumed })
     return
   }
 
@@ -278,20 +302,33 @@ fn Walker.size_without_line_ending(self, bytes: [u8]) -> Size {
 }
 
 fn Walker.read_body(edit self, bytes: [u8], visit: fn(Content)) {
+  claim @consumed == old @consumed + bytes
+
   if bytes.is_empty() { return }
 
   @is_at_start = false
   if edit @place is :body(leaf) {
     @lookout.push(bytes)
-    leaf.decoder.push(bytes, edit @decoded)
-    leaf.hand_out(edit @decoded, visit)
+    leaf.feed(bytes, edit @decoded, visit)
   } else {
     visit(:loose_text(bytes))
   }
+
+  @consumed = proof_only(@consumed + bytes)
 }
 
 fn Walker.pass_delimiter(edit self, delimiter: Delimiter, bytes: [u8], visit: fn(Content)) {
   require delimiter.depth < @containers.size
+  proved require delimiter.start <= delimiter.end <= bytes.size
+  proved require delimiter.start == 0 or bytes[delimiter.start - 1] == '\n'
+  claim @consumed == old @consumed + bytes[..delimiter.end]
+
+  // The part loses only the line ending before the boundary, and keeps a CR if lines have none.
+  claim before Leaf.end(leaf) {
+    body = bytes[..delimiter.start]
+    is_crlf = body.ends_with("\r\n") and not old @has_bare_line_feeds
+    leaf.preceding + leaf.fed == old @consumed + body[..max(body.size - 1 - Int(is_crlf), 0)]
+  }
 
   // A boundary completes only its own multipart's part, and the multipart if it's the closing one.
   claim before report_end(end) {
@@ -302,8 +339,10 @@ fn Walker.pass_delimiter(edit self, delimiter: Delimiter, bytes: [u8], visit: fn
     }
   }
 
-  @read_body(bytes[..@size_without_line_ending(bytes[..delimiter.start])], visit)
+  size = @size_without_line_ending(bytes[..delimiter.start])
+  @read_body(bytes[..size], visit)
   @end_parts_from(delimiter.depth + 1, :sealed, visit)
+  @consumed = proof_only(@consumed + bytes[size..delimiter.end])
   @is_at_start = true
   if delimiter.is_closing {
     @end_container(:sealed, holds_separator: false, visit)
@@ -347,6 +386,16 @@ fn Walker.end_container(edit self, closure: Closure, holds_separator: Bool, visi
 
   verdict = judge(Facts { kind, closure, is_header_whole, holds_separator })
   report_end(PartEnd { depth: @containers.size, kind, size: 0, completeness: verdict }, visit)
+}
+
+fn Leaf.feed(edit self, bytes: [u8], edit decoded: List<u8>, visit: fn(Content)) {
+  claim @fed == old @fed + bytes
+  claim mime.Decoder.push.calls.size == 1
+  claim before mime.Decoder.push(_, chunk) { chunk == bytes }
+
+  @decoder.push(bytes, edit decoded)
+  @fed = proof_only(@fed + bytes)
+  @hand_out(edit decoded, visit)
 }
 
 fn Leaf.hand_out(edit self, edit decoded: List<u8>, visit: fn(Content)) {

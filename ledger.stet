@@ -1,8 +1,9 @@
 // For proofs only: what a caller has pushed and been told, and what it may be told next.
 
+import ./content/reader { Reader }
 import ./mailsplit { Event }
 import ./split/framer { Framer, Owner }
-import ./split/scanner { FromLine, is_separator_line }
+import ./split/scanner { FromLine, is_line_endings, is_separator_line }
 
 pub spec data Ledger {
   // All the chunks so far.
@@ -13,12 +14,24 @@ pub spec data Ledger {
   owner: Owner = :nobody,
 }
 
-// Each byte that was pushed has either come out or is still held by the framer.
-pub spec fn Ledger.matches(self, framer: Framer) -> Bool {
+// Each byte that was pushed has either come out or is still held by the framer, and the reader has
+// had the current message's content.
+pub spec fn Ledger.matches(self, framer: Framer, reader: Reader) -> Bool {
   @input == @given + framer.input.held()
     and @given.size == framer.input.start
     and @owner == framer.owner
     and framer.is_sound()
+    and @has_content(reader.unquoter.seen, framer.content_start, framer.is_at_cut())
+}
+
+// Whether `content` is all that has come out of the current message since its separator ended at
+// `start`. Once the message has no more bytes, a few line endings may be left off.
+pub spec fn Ledger.has_content(self, content: [u8], start: Int, is_at_cut: Bool) -> Bool {
+  if @owner is not :message(_) or @given.size <= start { return content.is_empty() }
+  if not appears_at(@given, content, start) { return false }
+
+  gap = @given[start + content.size..]
+  gap.is_empty() or (is_at_cut and gap.size <= 8 and is_line_endings(gap))
 }
 
 pub spec fn Ledger.allows(self, event: Event) -> Bool {

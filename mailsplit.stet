@@ -60,7 +60,7 @@ pub unique type Splitter {
   reader: Reader,
   ledger: ProofOnly<Ledger> = proof_only(Ledger {}),
 }
-  claim @ledger.matches(@framer) and not @framer.input.is_closed
+  claim @ledger.matches(@framer, @reader) and not @framer.input.is_closed
 
 // A large chunk is taken this much at a time, so that it's never copied whole.
 const bite_size = 64 * 1024
@@ -81,7 +81,7 @@ export fn Splitter.push(edit self, chunk: [u8], visit: fn(Event)) {
   var rest = chunk
   while not rest.is_empty() {
     invariant @ledger.input + rest == old @ledger.input + chunk
-    invariant @ledger.matches(@framer) and not @framer.input.is_closed
+    invariant @ledger.matches(@framer, @reader) and not @framer.input.is_closed
 
     bite = rest.first_items(bite_size)
     rest = rest[bite.size..]
@@ -121,15 +121,19 @@ fn drain(
   edit ledger: ProofOnly<Ledger>,
   visit: fn(Event),
 ) {
-  proved require ledger.matches(framer)
-  claim ledger.matches(framer) and ledger.input == old ledger.input
+  proved require ledger.matches(framer, reader)
+  claim ledger.matches(framer, reader) and ledger.input == old ledger.input
   claim framer.input.is_closed == old framer.input.is_closed
   claim if framer.input.is_closed { ledger.given == ledger.input and ledger.owner == :nobody }
 
   while framer.next() is some(piece) {
+    invariant ledger.matches(framer, reader)
+
     match piece {
       :message_start(line) => report(:message_start(line), edit ledger, visit)
       :message_end(end) => {
+        // The reader has had the whole message, and no byte of any other.
+        prove ledger.has_content(reader.unquoter.seen, framer.content_start, true)
         reader.end_message(closure_of(end.ending), content => visit(:content(content)))
         report(:message_end(end), edit ledger, visit)
       }

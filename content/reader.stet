@@ -16,7 +16,7 @@ pub type Reader {
   claim every method { @unquoter.quoting == old @unquoter.quoting }
 
 pub fn Reader.new(quoting: Quoting, max_header_bytes: Size) -> Reader {
-  claim result.unquoter.quoting == quoting
+  claim result.unquoter.quoting == quoting and result.unquoter.seen.is_empty()
 
   Reader { unquoter: Unquoter.new(quoting), walker: Walker.new(max_header_bytes) }
 }

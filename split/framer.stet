@@ -1,7 +1,9 @@
 // Hands out the input as messages and stretches of debris. The scanner only proposes where to cut,
 // so no mistake of its can lose a byte or repeat one.
 
-import ./scanner { Cut, Ending, Finding, FromLine, Limits, Scanner, may_start_message }
+import ./scanner {
+  Cut, Ending, Finding, FromLine, Limits, Scanner, is_line_endings, may_start_message,
+}
 import ./window { Offset, Window }
 
 // The input's bytes from `start` up to, but not including, `end`.
@@ -28,7 +30,7 @@ pub type Framer {
   finding: Finding? = none,
   pub readonly owner: Owner = :nobody,
   // Where the current message's separator ends.
-  content_start: Offset = 0,
+  pub readonly content_start: Offset = 0,
 }
 
 // A long lookahead is handed out in pieces of this size, so that it's never in memory twice.
@@ -45,7 +47,7 @@ pub fn Framer.push(edit self, chunk: [u8]) {
   claim if (old self).is_sound() and not old @input.is_closed { @is_sound() }
   claim @input.held() == (old @input).held() + chunk
   claim @input.start == old @input.start and @owner == old @owner
-  claim @input.is_closed == old @input.is_closed
+  claim @input.is_closed == old @input.is_closed and @content_start == old @content_start
 
   @input.push(chunk)
 }
@@ -60,6 +62,7 @@ pub fn Framer.end_input(edit self) {
 // Returns the next piece, or none if there's no other until more input arrives.
 pub fn Framer.next(edit self) -> Piece? {
   claim accounts_for(old self, result, self)
+  claim if (old self).is_sound() { keeps_content(old self, result, self) }
   claim if (old self).is_sound() {
     @is_sound() and if result is some(:message_start(line)) { may_start_message(line, @input) }
   }
@@ -89,9 +92,35 @@ pub fn Framer.next(edit self) -> Piece? {
   }
 }
 
-// A message that's waiting to be started is still at a separator.
+// A finding that's waiting to be handed out is still true of the input.
 pub spec fn Framer.is_sound(self) -> Bool {
-  if @finding is some(:message(_, line)) { may_start_message(line, @input) }
+  if @finding is some(finding) { finding.is_sound(@input) }
+}
+
+// Whether the current message or debris has no more bytes.
+pub spec fn Framer.is_at_cut(self) -> Bool {
+  match @finding {
+    some(:message(_, line)) => line.offset == @input.start
+    some(:debris(_, offset)) => offset == @input.start
+    some(:input_end(_)) => @input.is_closed and @input.held().is_empty()
+    some(:kept(_)) | none => false
+  }
+}
+
+// All of a message is content, apart from its separator and a few line endings at its very end.
+pub spec fn keeps_content(before: Framer, piece: Piece?, after: Framer) -> Bool {
+  if piece is some(:message_start(line)) { return after.content_start == line.offset + line.size }
+  if after.content_start != before.content_start { return false }
+  if before.owner is not :message(_) { return piece is not some(:content(_)) }
+  if before.is_at_cut() { return piece is some(:message_end(_)) }
+
+  is_past_separator = before.input.start >= before.content_start
+  match piece {
+    some(:content(_)) => is_past_separator
+    some(:filler(bytes)) => after.input.start <= after.content_start
+      or (is_past_separator and after.is_at_cut() and bytes.size <= 8 and is_line_endings(bytes))
+    else => true
+  }
 }
 
 // The bytes go out in order and unchanged, and each has an owner. An owner begins only after the

@@ -66,6 +66,27 @@ pub spec fn is_separator_line(text: [u8]) -> Bool {
     and separator.may_be_separator(text[5..].trim_end())
 }
 
+// Whether a cut at `offset` takes no more than a few line endings from the message before it.
+pub spec fn may_cut(cut: Cut, offset: Offset, input: Window) -> Bool {
+  end = offset - input.start
+  0 <= end <= input.held().size
+    and cut.gap <= 8
+    and is_line_endings(input.held()[max(end - cut.gap, 0)..end])
+}
+
+pub spec fn is_line_endings(bytes: [u8]) -> Bool {
+  every byte in bytes { byte is '\r' | '\n' }
+}
+
+pub spec fn Finding.is_sound(self, input: Window) -> Bool {
+  match self {
+    :kept(_) => true
+    :message(cut, line) => may_start_message(line, input) and may_cut(cut, line.offset, input)
+    :debris(cut, offset) => may_cut(cut, offset, input)
+    :input_end(cut) => input.is_closed and may_cut(cut, input.start + input.held().size, input)
+  }
+}
+
 const from_mark = "From "
 
 // RFC 5322 allows 998 bytes and a line ending. A longer line is no separator.
@@ -104,7 +125,7 @@ pub fn Scanner.next(edit self, input: Window) -> Finding? {
   claim if input.is_closed { result is not none }
 
   // No message starts at a sentence, and one that starts against a declared length is doubtful.
-  claim if result is some(:message(_, line)) { may_start_message(line, input) }
+  claim if result is some(finding) { finding.is_sound(input) }
 
   if input.end() < @retry_at and not input.is_closed { return none }
 
@@ -259,6 +280,14 @@ fn blank_line_size(bytes: [u8]) -> Size {
 }
 
 fn Scanner.cut_at(self, input: Window, offset: Offset, is_doubtful: Bool) -> Cut {
+  claim may_cut(result, offset, input)
+
+  // Only a length that's exactly right confirms an end, and no end that it contradicts is usual.
+  claim if result.ending == :declared_length { @declared_end == :at(offset - result.gap) }
+  claim if result.ending == :blank_line {
+    @declared_end == :undeclared and result.gap > 0 and not is_doubtful
+  }
+
   if @declared_end.gap_before(input, offset) is some(gap) {
     return Cut { gap, ending: :declared_length }
   }

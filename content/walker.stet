@@ -3,6 +3,8 @@
 // `mime.Reader` isn't used, because it doesn't say which boundary ended a part. A part that's ended
 // by an outer boundary is unfinished, as when a bounce quotes only the start of a message.
 
+part proofs/walker
+
 import extra/mime
 import /split/separator
 import ./completeness { Closure, Completeness, Facts, judge }
@@ -73,6 +75,10 @@ pub type Walker {
   claim if @place is :body(leaf) { leaf.preceding + leaf.fed == @consumed }
   // No decoded byte is left over for another part.
   claim @decoded.is_empty()
+  // `depths` lists just the open boundaries.
+  claim every depth, container in @containers {
+    if container.boundary is some(name) { @depths.get(name) is some(list) and list.has(depth) }
+  }
   claim every name, list in @depths {
     every index, depth in list {
       depth < @containers.size
@@ -255,9 +261,23 @@ fn Walker.open_part(edit self, found: Part, headers: mime.Headers, is_header_who
 fn Walker.search(self, bytes: [u8], is_last: Bool) -> Search {
   claim if result is :found(delimiter) { @is_delimiter(delimiter, bytes, is_last) }
 
+  // No delimiter is passed over, and nor is the line ending before one that has yet to arrive.
+  claim match result {
+    :found(delimiter) => @reading_at(bytes, delimiter.start, is_last) == :delimiter(delimiter)
+      and @is_clear_before(bytes, delimiter.start, is_last)
+    :clear(size) if is_last => size == bytes.size and @is_clear_before(bytes, size, is_last)
+    :clear(size) =>
+      size == 0 or (size + 3 <= bytes.size and @is_clear_before(bytes, size + 2, is_last))
+  }
+
+  claim if result is :clear(_) {
+    every at in 0..bytes.size { @reading_at(bytes, at, is_last) is not :delimiter(_) }
+  }
+
   var next: Int? = if @is_at_start and bytes.starts_with("--") { 0 } else { next_dashes(bytes, 0) }
   while next is some(start) {
     invariant if next is some(at) { @starts_with_dashes(bytes, at) }
+    invariant @is_clear_before(bytes, next else bytes.size, is_last)
 
     (line, rest) = bytes[start..].first_items(max_line_size).cut('\n')
     has_ending = rest is not none
@@ -273,16 +293,51 @@ fn Walker.search(self, bytes: [u8], is_last: Bool) -> Search {
   :clear(if is_last { bytes.size } else { max(bytes.size - "\r\n-".size, 0) })
 }
 
-spec fn Walker.starts_with_dashes(self, bytes: [u8], at: Int) -> Bool {
-  appears_at(bytes, "--".bytes, at) and if at == 0 { @is_at_start } else { bytes[at - 1] == '\n' }
+// What a search says about the first `size` bytes stays true when the rest arrive.
+pub proof fn search_ignores_chunks(walker: Walker, bytes: [u8], size: Size, is_last: Bool) {
+  require size <= bytes.size <= Size.max_items()
+  claim match (walker.search(bytes[..size], false), walker.search(bytes, is_last)) {
+    (:found(early), late) => late == :found(early)
+    (:clear(body_size), :found(late)) => body_size == 0 or body_size + "\r\n".size <= late.start
+    (:clear(_), :clear(_)) => true
+  }
+
+  prove every at in 0..size - 1 {
+    walker.reading_at(bytes[..size], at, false) is :unknown
+      or walker.reading_at(bytes, at, is_last) == walker.reading_at(bytes[..size], at, false)
+  } by {
+    readings_stay(walker, bytes, size, at, is_last)
+  }
 }
 
 // Returns the start of the first line after `from` that begins with two dashes.
 fn next_dashes(bytes: [u8], from: Size) -> Int? {
+  claim if result is some(at) {
+    at > from and appears_at(bytes, "--".bytes, at) and bytes[at - 1] == '\n'
+  }
+
+  claim every at in from + 1..(result else bytes.size) {
+    not (appears_at(bytes, "--".bytes, at) and bytes[at - 1] == '\n')
+  }
+
+  prove every at in from + 1..bytes.size {
+    if appears_at(bytes, "--".bytes, at) and bytes[at - 1] == '\n' {
+      appears_at(bytes[from..], "\n--".bytes, at - 1 - from)
+    }
+  }
+
   from + 1 + (try bytes[from..].find_bytes("\n--"))
 }
 
 fn Walker.delimiter_of(self, line: [u8], start: Size, has_ending: Bool) -> Delimiter? {
+  // No open multipart's boundary is missed.
+  claim every container in @containers {
+    if result is none and container.boundary is some(boundary) {
+      line[2..].trim_end() != boundary + "--".bytes
+        and not (has_ending and line[2..].trim_end() == boundary)
+    }
+  }
+
   name = line["--".size..].trim_end()
   end = start + line.size + Int(has_ending)
 

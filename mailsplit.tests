@@ -15,6 +15,11 @@ table Fragment     | text: Str {
   attached_message | "Content-Type: message/rfc822\n\n"
   base64           | "Content-Type: image/png\nContent-Transfer-Encoding: base64\n\n"
   quoted_printable | "Content-Transfer-Encoding: quoted-printable\n\n"
+  uuencode         | "Content-Transfer-Encoding: x-uuencode\n\nbegin 644 a\n#04)#\n"
+  uuencode_end     | "`\nend\n"
+  attachment       | "Content-Type: text/csv\r\n\r\n"
+  closing          | "\r\n--a--\r\n"
+  quote            | ">"
   delimiter        | "\n--a"
   dashes           | "--"
   equals           | "="
@@ -99,11 +104,24 @@ fn Audit.close(edit self, span: Span) {
 }
 
 fn audited(input: [u8], chunk_size: Size, options: Options = small_options) -> Audit {
+  audited_chunks(input.chunks(chunk_size).list(), options)
+}
+
+fn audited_chunks(chunks: [[u8]], options: Options = small_options) -> Audit {
   var splitter = Splitter.new(options), audit = Audit {}
-  for chunk in input.chunks(chunk_size) { splitter.push(chunk, event => audit.see(event)) }
+  for chunk in chunks { splitter.push(chunk, event => audit.see(event)) }
   splitter.finish(event => audit.see(event))
-  expect audit.source == input and audit.open_since is none
+  expect audit.source == concat(chunks) and audit.open_since is none
   audit
+}
+
+// Small chunks don't do this job, since the scanner and the reader wait for several before they try
+// again. Here they have to try at each place where a chunk could end.
+fn check_every_two_chunks(input: [u8], options: Options = small_options) {
+  whole = audited(input, 1 << 30, options)
+  for size in 0..input.size {
+    expect audited_chunks([input[..size], input[size..]], options) == whole
+  }
 }
 
 test "every byte has one owner, and chunking changes nothing" (
@@ -114,6 +132,31 @@ test "every byte has one owner, and chunking changes nothing" (
   whole = audited(input, 1 << 30)
   expect audited(input, 1) == whole
   expect audited(input, Int(chunk_size) + 1) == whole
+}
+
+type FewFragments = List<Fragment> where it.size <= 16
+
+test "nothing changes with where the first chunk ends" (fragments: FewFragments) {
+  set_time_limit(120s)
+  check_every_two_chunks(letter_top + fragments.map(fragment => fragment.text).join(""))
+}
+
+const example: [u8] = embed "examples/applications.mbox"
+
+test "nor does it for the example, or for an attachment in any spelling" {
+  set_time_limit(120s)
+  check_every_two_chunks(
+    if each(true, false) { concat([example]) } else { concat([each_sample().message()]) },
+    default_options(),
+  )
+}
+
+test "nor for a length that ends at or near a separator, padding or the end" {
+  set_time_limit(120s)
+  enclosed = "{letter_top}\nold\n"
+  after = each("", "\r\n\r\n", "\n".repeat(9)) + each("", "x", "From me\n", "\u{FEFF}", "\u{0}\n")
+  top = "{letter_top}Content-Length: {enclosed.size + 3}\n\na\n\n"
+  check_every_two_chunks(top + enclosed + after + each("", enclosed))
 }
 
 const letter_top = "From ann@example.ae Mon Jan  3 10:00:00 2005\nMessage-ID: <1>\nTo: bo\n"
@@ -176,6 +219,65 @@ test "an attachment that's all there has its exact bytes" {
   verdict: Completeness = if is_provable { :complete } else { :unconfirmed }
   expect audited(sample.message().repeat(2), each(1, 1000), default_options()).attachments
     == List.filled(2, (sample.file(), verdict))
+}
+
+// The bytes that mean something to a mailbox, to MIME or to an encoding.
+table Awkward     | bytes: Str {
+  line_feed       | "\n"
+  carriage_return | "\r"
+  from_word       | "From x."
+  quote           | ">"
+  dashes          | "--"
+  near_boundary   | "--ab"
+  equals          | "="
+  space           | " "
+  zero            | "\u{0}"
+  byte_order_mark | "\u{FEFF}"
+}
+
+type Transfer = binary | quoted_printable | base64
+
+data File { pieces: List<Awkward>, transfer: Transfer }
+
+fn File.bytes(self) -> Text { @pieces.map(piece => piece.bytes).join("") }
+
+fn File.part(self, ending: Str) -> Text {
+  body = match @transfer {
+    :binary => @bytes()
+    :quoted_printable =>
+      @bytes().bytes.map(byte => "={Int(byte).hex(2).upper_ascii()}=").join(ending)
+    :base64 => codec.base64(@bytes()).bytes.chunks(6).map(line => line.utf8_lossy()).join(ending)
+  }
+
+  encoding = @transfer.name.replace("_", "-")
+  "Content-Type: image/png{ending}Content-Transfer-Encoding: {encoding}{ending}{ending}{body}"
+}
+
+fn with_mboxrd_quoting(text: Str) -> Text {
+  text.split('\n')
+    .map(line => if line.trim_start_chars(">").starts_with("From ") { ">{line}" } else { "{line}" })
+    .join("\n")
+}
+
+test "any files that are attached and stored come back complete and exact" (
+  files: List<File>,
+  is_crlf: Bool,
+  chunk_size: u8,
+) {
+  ending = if is_crlf { "\r\n" } else { "\n" }
+  parts = files.map(file => "--a{ending}{file.part(ending)}{ending}").join("")
+  top = "{letter_top}Content-Type: multipart/mixed; boundary=a\n\n".replace("\n", ending)
+  message = "{top}{with_mboxrd_quoting(parts)}--a--{ending}{ending}"
+  expect audited(message.repeat(2), Int(chunk_size) + 1, default_options()).attachments
+    == (files + files).map(file => (concat([file.bytes()]), Completeness.complete))
+}
+
+test "zeros that fill the lookahead are debris, and the attachment that they end is cut off" {
+  file = "\u{0}\u{0}{"\n".repeat(197)}"
+  message = "{letter_top}{Fragment.multipart.text}Content-Type: image/png\n\n{file}\n--a--\n\n"
+  expect audited(message, 1, small_options).attachments.map(found => found.1) == [:cut_off]
+  expect audited(message, 1, default_options()).attachments
+    == [(concat([file]), Completeness.complete)]
 }
 
 test "wherever a file is cut, an attachment is whole or is marked as incomplete" {

@@ -1,5 +1,7 @@
 // Looks at the lines after a From line, to see how much they look like a message's header.
 
+part proofs/header_probe
+
 import ./separator
 
 // How much the lines after a From line look like a header.
@@ -70,6 +72,16 @@ pub fn probe(bytes: [u8]) -> Probe {
 
     size += line.size + 1
   }
+}
+
+// Unless a probe says that the bytes ran out, more of them change nothing.
+pub proof fn probe_ignores_more(bytes: [u8], size: Size) {
+  require size <= bytes.size <= Size.max_items()
+  claim if probe(bytes[..size]) returns early and not early.ran_out {
+    if probe(bytes) returns late { late == early }
+  }
+
+  probes_end_alike(bytes, size)
 }
 
 // If a program dies while it's writing a header, the next message is appended to that half of a

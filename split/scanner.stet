@@ -3,6 +3,8 @@
 // An answer depends only on the input's bytes, and never on how many of them have arrived: whatever
 // looks ahead fails with NeedMore until it has seen all that could change its answer.
 
+part proofs/scanner
+
 import ./evidence { Evidence, Lead, LengthEvidence, Timeline, weigh }
 import ./header_probe { Probe }
 import ./padding
@@ -255,6 +257,31 @@ fn Scanner.inspect(self, input: Window, offset: Offset, is_in_debris: Bool) -> (
   }
 
   (line, header)
+}
+
+// Whether `late` is `early` with more of the input, and perhaps its end.
+spec fn continues(early: Window, late: Window) -> Bool {
+  not early.is_closed and early.start == late.start and early.held().is_prefix_of(late.held())
+}
+
+// The evidence about a From line doesn't depend on how much of the input has arrived.
+pub proof fn evidence_ignores_chunks(
+  scanner: Scanner,
+  early: Window,
+  late: Window,
+  offset: Offset,
+  is_in_debris: Bool,
+) {
+  require continues(early, late)
+  claim if scanner.inspect(early, offset, is_in_debris) returns found {
+    if scanner.inspect(late, offset, is_in_debris) returns again { again == found }
+  }
+
+  line_stays(early, late, offset)
+  length_check_stays(scanner, early, late, offset)
+  if line_at(early, offset) returns some(text) and late.end() returns _ {
+    header_stays(scanner, early, late, offset + text.size)
+  }
 }
 
 // Returns the line at `offset` with its ending, or none if it's too long.

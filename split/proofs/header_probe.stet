@@ -1,0 +1,80 @@
+part of header_probe
+
+// The two probes read the same whole lines, and then stop at the same one.
+proof fn probes_end_alike(bytes: [u8], size: Size) {
+  require size <= bytes.size <= Size.max_items()
+  claim if probe(bytes[..size]) returns early and not early.ran_out {
+    if probe(bytes) returns late { late == early }
+  }
+
+  if probe(bytes[..size]) returns early and not early.ran_out and probe(bytes) returns _ {
+    passes = probe.given(bytes[..size]).passes()
+    probes_keep_step(bytes, size, passes)
+    at = probe.given(bytes[..size]).after(passes).size
+    prove at <= size
+    (line, rest) = bytes[..size][at..].cut('\n')
+    (longer, later) = bytes[at..].cut('\n')
+    if rest is none {
+      prove line.is_prefix_of(longer)
+      prove line.skip(0, name_bytes) < line.size and line != "\r"
+      prove longer.skip(0, name_bytes) == line.skip(0, name_bytes)
+      prove line.skip(0, name_bytes) == 0 or line[line.skip(0, name_bytes)] != ':'
+      prove at == 0 or line[0] is not ' ' | '\t'
+      prove longer != "\r" and longer.size > 0
+      prove not probe.given(bytes).reaches(passes + 1)
+      stops_after(bytes, passes)
+      tally = probe.given(bytes).after(passes).tally
+      prove early == tally.unfinished(at, ran_out: false)
+      prove probe(bytes) == tally.unfinished(at, ran_out: false)
+    } else {
+      prove longer == line and later is not none
+      prove not probe.given(bytes).reaches(passes + 1)
+      stops_after(bytes, passes)
+      prove probe(bytes) == early
+    }
+  }
+}
+
+proof fn stops_after(bytes: [u8], n: Int) {
+  spec passes = probe.given(bytes).passes()
+
+  require 0 <= n, bytes.size <= Size.max_items(), probe(bytes) returns _
+  require probe.given(bytes).reaches(n), not probe.given(bytes).reaches(n + 1)
+
+  claim passes == n
+
+  reaches_less(bytes, n)
+  if passes >= 0 { reaches_less(bytes, passes) }
+}
+
+proof fn reaches_less(bytes: [u8], n: Int) {
+  require 0 <= n, bytes.size <= Size.max_items()
+  claim if probe.given(bytes).reaches(n) {
+    every k in 0..n + 1 { probe.given(bytes).reaches(k) }
+  }
+
+  decreases n
+
+  if n > 0 { reaches_less(bytes, n - 1) }
+}
+
+proof fn probes_keep_step(bytes: [u8], size: Size, n: Int) {
+  spec start = bytes[..size]
+
+  require size <= bytes.size <= Size.max_items(), 0 <= n
+  require probe(start) returns _, not probe(start).ran_out
+  require probe.given(start).reaches(n)
+
+  claim probe.given(bytes).reaches(n)
+  claim probe.given(bytes).after(n).size == probe.given(start).after(n).size
+  claim probe.given(bytes).after(n).tally == probe.given(start).after(n).tally
+
+  decreases n
+
+  if n > 0 {
+    probes_keep_step(bytes, size, n - 1)
+    at = probe.given(start).after(n - 1).size
+    prove bytes[at..].find('\n') == start[at..].find('\n')
+    prove bytes[at..].cut('\n').0 == start[at..].cut('\n').0
+  }
+}

@@ -81,7 +81,6 @@ export fn Splitter.push(edit self, chunk: [u8], visit: fn(Event)) {
   var rest = chunk
   while not rest.is_empty() {
     invariant @ledger.input + rest == old @ledger.input + chunk
-    invariant @ledger.matches(@framer, @reader) and not @framer.input.is_closed
 
     bite = rest.first_items(bite_size)
     rest = rest[bite.size..]

@@ -85,8 +85,9 @@ pub fn Unquoter.push(edit self, bytes: [u8], edit out: List<u8>) {
 
   var rest = bytes
   while rest.first() is some(byte) {
-    invariant describes(@quoting, @seen, @matched) and @quoting == old @quoting
     invariant @seen + rest == old @seen + bytes
+
+    // What's been appended is the unquoted form of what's been seen, less the bytes held back.
     invariant (old out).is_prefix_of(out)
       and @written() == (old self).written() + out[(old out).size..]
 

@@ -305,8 +305,6 @@ pub proof fn search_ignores_chunks(walker: Walker, bytes: [u8], size: Size, is_l
   prove every at in 0..size - 1 {
     walker.reading_at(bytes[..size], at, false) is :unknown
       or walker.reading_at(bytes, at, is_last) == walker.reading_at(bytes[..size], at, false)
-  } by {
-    readings_stay(walker, bytes, size, at, is_last)
   }
 }
 

@@ -44,7 +44,6 @@ pub fn parse(rest: [u8]) -> Separator {
 
   // People write dates in the style of a Date field too, as in "From next Mon, 3 Jan 2005 10:00".
   stamp = asctime(words) else if is_mail_sender(sender) { field_date(words) } else { none }
-  prove may_be_sender(stem[..date_start])
   if stamp is some(written) {
     date = written.moment()
 

@@ -47,10 +47,7 @@ proof fn run_is_unchanged(quoting: Quoting, text: [u8], run: [u8]) {
   claim if run.last() != '\n' { is_settled(quoting, text + run) }
   decreases run.size
 
-  if run.last() is some(last) {
-    run_is_unchanged(quoting, text, run[..run.size - 1])
-    one_more_byte(quoting, text + run[..run.size - 1], last)
-  }
+  if not run.is_empty() { run_is_unchanged(quoting, text, run[..run.size - 1]) }
 }
 
 proof fn quoting_keeps_ending(text: [u8]) {

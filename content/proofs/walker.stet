@@ -23,11 +23,3 @@ spec fn Walker.reading_at(self, bytes: [u8], at: Size, is_last: Bool) -> LineRea
 spec fn Walker.is_clear_before(self, bytes: [u8], end: Int, is_last: Bool) -> Bool {
   every at in 0..min(end, bytes.size) { @reading_at(bytes, at, is_last) is :ordinary }
 }
-
-proof fn readings_stay(walker: Walker, bytes: [u8], size: Size, at: Size, is_last: Bool) {
-  spec early = walker.reading_at(bytes[..size], at, false)
-
-  require at + 2 <= size <= bytes.size <= Size.max_items()
-
-  claim early is :unknown or walker.reading_at(bytes, at, is_last) == early
-}

@@ -42,20 +42,6 @@ proof fn stops_after(bytes: [u8], n: Int) {
   require probe.given(bytes).reaches(n), not probe.given(bytes).reaches(n + 1)
 
   claim passes == n
-
-  reaches_less(bytes, n)
-  if passes >= 0 { reaches_less(bytes, passes) }
-}
-
-proof fn reaches_less(bytes: [u8], n: Int) {
-  require 0 <= n, bytes.size <= Size.max_items()
-  claim if probe.given(bytes).reaches(n) {
-    every k in 0..n + 1 { probe.given(bytes).reaches(k) }
-  }
-
-  decreases n
-
-  if n > 0 { reaches_less(bytes, n - 1) }
 }
 
 proof fn probes_keep_step(bytes: [u8], size: Size, n: Int) {

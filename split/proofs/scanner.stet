@@ -29,7 +29,6 @@ proof fn header_stays(scanner: Scanner, early: Window, late: Window, at: Offset)
 
   if early.ahead(at, limit) returns start and late.ahead(at, limit) returns bytes {
     prove start == bytes[..start.size]
-    prove if early.start + early.held().size >= at + limit { start == bytes }
     header_probe.probe_ignores_more(bytes, start.size)
   }
 }

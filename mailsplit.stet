@@ -114,6 +114,13 @@ table closure_of(ending: Ending) -> completeness.Closure {
   :abrupt                             => :cut_off
 }
 
+// Only a true length seals a message, and one that's against its length or cut short isn't
+// believed.
+claim every ending: Ending {
+  (closure_of(ending) == :sealed) == (ending == :declared_length)
+    and (closure_of(ending) == :plausible) == (ending == :blank_line)
+}
+
 fn drain(
   edit framer: Framer,
   edit reader: Reader,

@@ -38,6 +38,7 @@ type Audit {
   source: List<u8> = [],
   open_since: Int? = none,
   starts: List<(Int, Bool)> = [],
+  doubts: List<Int> = [],
   open_parts: List<PartKind> = [],
   decoded: List<u8> = [],
   attachments: List<(List<u8>, Completeness)> = [],
@@ -68,7 +69,11 @@ fn Audit.see(edit self, event: Event) {
       expect @open_since is not none
       @source.extend(bytes)
     }
-    :doubt(line) => @log.add("doubt {line}\n")
+    :doubt(line) => {
+      @doubts.push(line.offset)
+      expect line.is_doubtful
+      @log.add("doubt {line}\n")
+    }
     :content(content) => @see_content(content)
   }
 }
@@ -351,6 +356,29 @@ test "wrong lengths lose no message, and the boundary after each is doubtful" (
   }
 
   expect audited(input, 1000, default_options()).starts == expected
+}
+
+test "the caller is told of a separator that a length overrules, or that has no header" {
+  separator = "{Fragment.monday.text}{each("Message-ID: <0>\nTo: ann\n\n", "")}Old words.\n"
+  error = if separator.contains("To: ") { 0 } else { each(-separator.size - 5, 0, 50) }
+  top = "{letter_top}Content-Length: {12 + separator.size + error}\n\nSee below.\n\n"
+  audit = audited("{top}{separator}\n", 1000)
+  expect audit.starts == [(0, false)] and audit.doubts == [top.size]
+}
+
+// The verdict on a padded base64 attachment that's the whole body of a message.
+fn verdict_before(length: Str, after: Str) -> Completeness {
+  audited("{letter_top}{length}{Fragment.base64.text}QQ==\n{after}", 1000).attachments[0].1
+}
+
+test verdict_before {
+  "", "\n"                      => :complete
+  "Content-Length: 5\n", ""     => :complete
+  "Content-Length: 900\n", "\n" => :unconfirmed
+  "Content-Length: 2\n", "\n"   => :unconfirmed
+  "", "\n\u{0}\u{0}"            => :unconfirmed
+  "", ""                        => :cut_off
+  "Content-Length: 900\n", ""   => :cut_off
 }
 
 test "a download that stopped early is incomplete, though it was stored with its blank line" {

@@ -163,6 +163,19 @@ fn distance_to_mark(block: [u8]) -> Int {
 }
 
 fn Scanner.judge_from_line(edit self, input: Window) -> Finding? {
+  // A proper separator that disagrees with the declared length is reported, whichever wins.
+  claim if succeeds
+      and (old self).inspect(input, old @position, not old @is_in_message) returns some((line, _)) {
+    facts = line.evidence
+    if facts.shape == :dated
+        and facts.header == :machine_made
+        and facts.length is not :undeclared | :ends_here {
+      result is some(:kept(told) | :message(_, told))
+        and told.offset == old @position
+        and told.is_doubtful
+    }
+  }
+
   candidate = @inspect(input, @position, is_in_debris: not @is_in_message)
   @position += from_mark.size
 

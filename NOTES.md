@@ -30,7 +30,8 @@
 - A name has up to 6 words. If it has several and isn't quoted, none begins in lower case, apart from
   particles like "bin" and "van". After the date there may only be "remote from" and one word.
 - A separator in mid-line starts a doubtful message if it's dated and a mail program's header follows.
-  One that's indented, quoted or the value of a field like X-Mailbox-Line is just text.
+  One that's indented, quoted or the value of a field like X-Mailbox-Line is just text. So mail that
+  was appended to a cut line of only spaces or ">" stays in the cut message, with no doubt.
 - Lines end in LF or CR LF. A file that has only CRs is all debris.
 - A line of over 1,000 bytes is neither a separator nor a MIME boundary.
 - A part is text if it's plain, HTML or enriched text, with no file name, and isn't declared to be an
@@ -38,7 +39,8 @@
 - An attached message is opened, unless it has a transfer encoding. Then it's one attachment.
 - An attachment or an attached message is `unconfirmed` if one of its undecoded lines ends with a
   separator, even a quoted or a bare one, since other mail may have been appended to it. So is a whole
-  mailbox that was attached with no encoding.
+  mailbox that was attached with no encoding. In a header, that only counts from the first Content-
+  field on.
 - A multipart's or an attached message's completeness is about its own end, and not its parts'.
 - A field's unencoded bytes are read as UTF-8, or else in the charset of the same header, or else as
   Windows-1252.

@@ -84,17 +84,54 @@ of memory. It holds more of the input while it checks a disputed length or a run
 
 ## What's proved
 
-- The stage that cuts the input hands out every byte once, unchanged and in order, inside one message or
-  one stretch of debris, whose span is just those bytes. Passing its results on to C is only tested.
-- The scanner starts no message at a line that was read as a sentence, and words that end in `.`, `,`,
-  `:`, `;`, `!` or `?` are always read as one. Telling other sentences from separators is only tested.
-- Given the evidence, a split against a declared length is always doubtful, and so is a proper separator
-  that a length overrules. Gathering the evidence is only tested.
-- Given how a part ended, it's never called complete if it was cut off, is damaged or ends in doubt, and
-  a sound part that reached its boundary always is. Finding out how it ended is only tested, by cutting
-  messages at every byte.
+**Every byte has one owner.** `push` and `finish` report each byte once, unchanged and in order, inside
+one message or one stretch of debris, whose span is just those bytes. After `finish`, none is left. The
+proof follows the events that go through `report` in mailsplit.stet, which today is all but `content`.
+The generated glue between Stet and C is only tested.
 
-Decoding, independence of chunk sizes, and the absence of hangs and panics are only tested: on generated
-mailboxes, on mail that Python's library wrote, and on hostile inputs and a 5 GB one. Indexes and sums
-are checked at run time. The library doesn't look inside files, so it can't tell that one was already cut
-short when its boundary or length was written.
+**A sentence doesn't split a letter.** A message starts only where the input's own bytes read "From ",
+and the rest of that line doesn't end in `.`, `,`, `:`, `;`, `!` or `?` and is one of these:
+
+- nothing, "-", "MAILER-DAEMON" or one word with an "@" in it
+- a sender, and then a date of 5 to 7 words. The sender is at most one word, "name at host", or up to six
+  words and an address in angle brackets or with a quoted part. The date's fourth or fifth word has a
+  colon, and from the fourth on none begins in lower case.
+
+"remote from" and one word may follow. Finer points are only tested: that the date names a real day, that
+a name isn't a few words of prose, and that real separators are accepted. A line that a person types in
+exactly a separator's form, with a header after it, does split the letter.
+
+**Disagreements are marked.** Given the evidence, a split against a declared length is always reported as
+doubtful, and the scanner raises a doubt at a dated separator with a mail program's header that a length
+overrules. Gathering the evidence, and passing that doubt on to the caller, are only tested.
+
+**An unfinished attachment isn't complete.** Inside a multipart, an attachment is complete only if it was
+ended by a line that's a boundary of that very multipart. One that's a message's whole body needs the
+message's exact declared length, or else an undoubted end, with uuencode or base64 of a size that needs
+padding. Either way its decoder found no fault, and no separator was seen inside it. Every part that's
+open when its message ends gets a verdict. Only tested, by cutting messages at every byte and appending
+other mail:
+
+- reading the boundary, the encoding and the length from a header
+- that the decoders notice a missing padding or `end` line, and that a separator inside a part is seen
+- passing how a message ended from the scanner to its parts
+- that a whole attachment is called complete, which is proved only of the final decision
+
+**An attachment has its exact bytes, up to decoding.** In whatever chunks it came, all of a message is
+read, apart from its separator and at most 8 bytes of line endings at its end. Each quoted From line loses
+one ">" by the `quoting` that you chose, nothing else changes, and mboxrd's quoting is undone exactly. A
+part's decoder then gets just the bytes between its header and the end of the message, or the line ending
+before its boundary. Finding a header's end and decoding are done by extra/mime. They're only tested, and
+so is handing out what was decoded.
+
+**Chunks don't matter to three steps:** unquoting, the evidence about a From line, and the search for a
+MIME boundary, which passes over none. That they don't matter to the whole, including padding and the
+parts' headers, is only tested, with generated mailboxes and with a chunk that ends at each byte.
+
+The proofs are about calls that return. The absence of hangs and panics is only tested: on generated
+mailboxes, on mail that Python's library wrote, and on hostile inputs and a 5 GB one. Indexes and sums are
+checked at run time.
+
+The library doesn't look inside files. So it can't tell that one was already cut short when its boundary
+or length was written, or that zeros or line endings have exactly filled the rest of its declared length.
+Nor can it see that mail was appended inside a part, if that mail's separator reads as a sentence.

@@ -314,6 +314,11 @@ test "mail that happens to fill a cut attachment's declared length doesn't compl
   expect audited("{top}{kept}{next}\n", 1000).attachments.map(found => found.1) == [:unconfirmed]
 }
 
+test "zeros that a crash left in place of an attachment's end don't complete it" {
+  top = "{letter_top}Content-Type: text/csv\nContent-Length: 8\n\n"
+  expect audited("{top}a,b\n{"\u{0}".repeat(4)}", 1000).attachments[0].1 == :unconfirmed
+}
+
 test "the line endings after a declared length aren't part of the attachment" {
   message = "{letter_top}Content-Type: text/csv\nContent-Length: 3\n\na,b"
   expect audited(message + each("", "\n", "\r\n\r\n"), 1).attachments

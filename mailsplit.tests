@@ -307,6 +307,21 @@ test "wherever a file is cut, an attachment is whole or is marked as incomplete"
   }
 }
 
+test "wherever zeros overwrite a file, an attachment is whole or is marked as incomplete" {
+  set_time_limit(120s)
+  sample = each_sample()
+  mailbox = sample.message().repeat(2).bytes
+
+  // The longest run goes from the middle of one message to the same place in the next.
+  size = each(1, 20, mailbox.size / 2)
+  for start in 0..mailbox.size / 2 {
+    input = concat([mailbox[..start], "\u{0}".repeat(size), mailbox[start + size..]])
+    for (bytes, verdict) in audited(input, 1000, default_options()).attachments {
+      expect bytes == sample.file() or verdict != :complete
+    }
+  }
+}
+
 test "mail that happens to fill a cut attachment's declared length doesn't complete it" {
   next = "{letter_top}\nThe next letter.\n"
   kept = each("a,b\n\n", "a,b\n", "a,")

@@ -41,6 +41,8 @@
   separator, even a quoted or a bare one, since other mail may have been appended to it. So is a whole
   mailbox that was attached with no encoding. In a header, that only counts from the first Content-
   field on.
+- A text or an attachment is `unconfirmed` if it has a zero byte in its header, or in its undecoded
+  body unless its transfer encoding is `binary`.
 - A multipart's or an attached message's completeness is about its own end, and not its parts'.
 - A field's unencoded bytes are read as UTF-8, or else in the charset of the same header, or else as
   Windows-1252.

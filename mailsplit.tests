@@ -279,7 +279,8 @@ test "any files that are attached and stored come back complete and exact" (
 
 test "zeros that fill the lookahead are debris, and the attachment that they end is cut off" {
   file = "\u{0}\u{0}{"\n".repeat(197)}"
-  message = "{letter_top}{Fragment.multipart.text}Content-Type: image/png\n\n{file}\n--a--\n\n"
+  header = "Content-Type: image/png\nContent-Transfer-Encoding: binary\n\n"
+  message = "{letter_top}{Fragment.multipart.text}{header}{file}\n--a--\n\n"
   expect audited(message, 1, small_options).attachments.map(found => found.1) == [:cut_off]
   expect audited(message, 1, default_options()).attachments
     == [(concat([file]), Completeness.complete)]

@@ -30,11 +30,14 @@ pub data Facts {
   size: Size = 0,
   // There's a separator among its bytes, so its end may be another message's.
   holds_separator: Bool = false,
+  // It could be decoded, but has bytes that its encoding doesn't allow.
+  looks_damaged: Bool = false,
 }
 
 pub fn judge(facts: Facts) -> Completeness {
   spec is_flawless = facts.is_header_whole
     and facts.is_decoded
+    and not facts.looks_damaged
     and not facts.is_fragment
     and (facts.kind == :text or not facts.holds_separator)
 
@@ -52,6 +55,7 @@ pub fn judge(facts: Facts) -> Completeness {
   if facts.closure == :cut_off { return :cut_off }
   if not facts.is_decoded { return :damaged }
   if facts.is_fragment { return :fragment }
+  if facts.looks_damaged { return :unconfirmed }
   if facts.holds_separator and facts.kind != :text { return :unconfirmed }
   if facts.closure == :sealed { return :complete }
 

@@ -8,6 +8,7 @@ part proofs/walker
 import extra/mime
 import /split/separator
 import ./completeness { Closure, Completeness, Facts, judge }
+import ./inspector { Inspector }
 import ./lookout { Lookout }
 import ./part { Field, Part, PartKind, decode_field, describe }
 
@@ -38,6 +39,7 @@ type Leaf {
   is_fragment: Bool,
   encoding: mime.Encoding,
   decoder: mime.Decoder,
+  inspector: Inspector,
   size: Size = 0,
   // The message's bytes through this part's header, and those that its decoder has been given.
   preceding: ProofOnly<List<u8>>,
@@ -121,7 +123,10 @@ spec fn Walker.may_be_complete(self, end: PartEnd, depth: Int, outer: Closure) -
 // With no boundary or length of its own, an attachment has to reach its padding or its "end" line.
 spec fn Leaf.may_be_complete(self, end: PartEnd, is_sealed: Bool) -> Bool {
   shows_its_end = @encoding == :uuencode or (@encoding == :base64 and end.size % 3 > 0)
-  @is_header_whole and not @is_fragment and (@kind != :attachment or is_sealed or shows_its_end)
+  @is_header_whole
+    and not @is_fragment
+    and not @inspector.has_seen_damage
+    and (@kind != :attachment or is_sealed or shows_its_end)
 }
 
 pub fn Walker.new(max_header_bytes: Size) -> Walker {
@@ -242,10 +247,16 @@ fn Walker.open_part(edit self, found: Part, headers: mime.Headers, is_header_who
   kind = found.kind
   if kind is :text | :attachment {
     encoding = headers.transfer_encoding()
-    is_fragment = found.content_type == "message/partial"
-    decoder = mime.Decoder.new(encoding)
-    @place =
-      :body(Leaf { kind, is_header_whole, is_fragment, encoding, decoder, preceding: @consumed })
+    @place = :body(Leaf {
+      kind,
+      is_header_whole,
+      is_fragment: found.content_type == "message/partial",
+      encoding,
+      decoder: mime.Decoder.new(encoding),
+      inspector: Inspector.new(headers),
+      preceding: @consumed,
+    })
+
     return
   }
 
@@ -446,6 +457,7 @@ fn Leaf.feed(edit self, bytes: [u8], edit decoded: List<u8>, visit: fn(Content))
   claim mime.Decoder.push.calls.size == 1
   claim before mime.Decoder.push(_, chunk) { chunk == bytes }
 
+  @inspector.push(bytes)
   @decoder.push(bytes, edit decoded)
   @fed = proof_only(@fed + bytes)
   @hand_out(edit decoded, visit)
@@ -484,6 +496,7 @@ fn Leaf.end(
     is_decoded,
     size: @size,
     holds_separator,
+    looks_damaged: @inspector.has_seen_damage,
   })
 
   report_end(PartEnd { depth, kind: @kind, size: @size, completeness: verdict }, visit)

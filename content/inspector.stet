@@ -1,0 +1,22 @@
+// Watches a text or an attachment for signs of damage that its decoder would let through.
+
+import extra/mime
+
+pub type Inspector {
+  pub readonly has_seen_damage: Bool,
+  // A crash leaves zeros in place of what it lost. Only a binary body may have any of its own.
+  allows_zeros: Bool,
+}
+
+pub fn Inspector.new(headers: mime.Headers) -> Inspector {
+  declared = headers.get("content-transfer-encoding") else []
+  Inspector {
+    has_seen_damage: headers.raw.has(0),
+    allows_zeros: declared.starts_with_no_case_ascii("binary"),
+  }
+}
+
+// Reads the next bytes of the part's body, before they're decoded.
+pub fn Inspector.push(edit self, bytes: [u8]) {
+  if not @allows_zeros and bytes.find(0) is not none { @has_seen_damage = true }
+}

@@ -77,6 +77,13 @@ test "a boundary that's used twice belongs to the inner multipart first" {
     == "(multipart (multipart (text 1 complete) complete)(text 2 complete) complete)"
 }
 
+test "a boundary that may be an outer multipart's doesn't finish an inner attachment" {
+  // The outer multipart's closing line is one of the inner one's boundaries too.
+  inner = each("a", "a--")
+  cut_short = "{attached}{mixed(inner)}--{inner}\n{pdf("base64")}QUJD"
+  expect outline("{mixed("a")}--a\n{cut_short}\n--a--\n").contains("(attachment ABC unconfirmed)")
+}
+
 test "a multipart whose boundary never comes keeps its bytes, as loose text" {
   expect outline("{mixed("a")}--b\nQUJD") == "(multipart --b\nQUJD cut_off)"
 }

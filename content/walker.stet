@@ -108,6 +108,14 @@ spec fn Walker.is_delimiter(self, delimiter: Delimiter, bytes: [u8], is_last: Bo
     and line[2..].trim_end() == if is_closing { boundary + "--".bytes } else { boundary }
 }
 
+// Whether a multipart around the one at `depth` could have written one of its boundary lines.
+spec fn Walker.is_ambiguous(self, depth: Size) -> Bool {
+  name = @containers.get(depth)?.boundary else return false
+  any at in 0..depth {
+    @containers[at].boundary is some(outer) and (name == outer or name == outer + "--".bytes)
+  }
+}
+
 // Whether an end that comes from outside `depth` leaves nothing unfinished at or inside it.
 spec fn Walker.may_be_complete(self, end: PartEnd, depth: Int, outer: Closure) -> Bool {
   is_leaf = end.depth == @containers.size
@@ -395,11 +403,13 @@ fn Walker.pass_delimiter(edit self, delimiter: Delimiter, bytes: [u8], visit: fn
   }
 
   // A boundary completes only its own multipart's part, and the multipart if it's the closing one.
+  // It doesn't vouch for an attachment if it may be another multipart's.
   claim before report_end(end) {
     if end.depth <= delimiter.depth {
       end.depth == delimiter.depth and delimiter.is_closing
     } else if end.completeness == :complete {
-      (old self).may_be_complete(end, delimiter.depth + 1, :sealed)
+      best: Closure = if (old self).is_ambiguous(delimiter.depth) { :plausible } else { :sealed }
+      (old self).may_be_complete(end, delimiter.depth + 1, best)
     }
   }
 

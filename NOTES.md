@@ -43,6 +43,8 @@
   field on.
 - A text or an attachment is `unconfirmed` if it has a zero byte in its header, or in its undecoded
   body unless its transfer encoding is `binary`.
+- A boundary that an outer multipart uses too is the inner one's, but an attachment before it has to
+  show its own end, by base64's padding or uuencode's `end` line.
 - A multipart's or an attached message's completeness is about its own end, and not its parts'.
 - A field's unencoded bytes are read as UTF-8, or else in the charset of the same header, or else as
   Windows-1252.

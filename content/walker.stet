@@ -413,9 +413,10 @@ fn Walker.pass_delimiter(edit self, delimiter: Delimiter, bytes: [u8], visit: fn
     }
   }
 
+  closure = @closure_by_boundary(delimiter.depth)
   size = @size_without_line_ending(bytes[..delimiter.start])
   @read_body(bytes[..size], visit)
-  @end_parts_from(delimiter.depth + 1, :sealed, visit)
+  @end_parts_from(delimiter.depth + 1, closure, visit)
   @consumed = proof_only(@consumed + bytes[size..delimiter.end])
   @is_at_start = true
   if delimiter.is_closing {
@@ -423,6 +424,17 @@ fn Walker.pass_delimiter(edit self, delimiter: Delimiter, bytes: [u8], visit: fn
   } else {
     @place = :header
   }
+}
+
+// Some programs give every message the same boundary. If one of those was cut short and attached to
+// another, the line that ends its last part is the outer message's.
+fn Walker.closure_by_boundary(self, depth: Size) -> Closure {
+  claim result == :plausible or (result == :sealed and not @is_ambiguous(depth))
+
+  name = @containers[depth].boundary else panic("a delimiter's multipart has a boundary")
+  is_reused = @depths[name][0] < depth
+  closes_another = name.strip_suffix("--") is some(outer) and @depths.has(outer)
+  if is_reused or closes_another { :plausible } else { :sealed }
 }
 
 // Ends the open part at `depth`, and all those inside it.

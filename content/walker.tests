@@ -45,6 +45,11 @@ expect outline(pdf("base64") + "QUJDR") == "(attachment ABC damaged)"
 expect outline(pdf("rot13") + "nop") == "(attachment nop damaged)"
 expect outline("Content-Type: message/partial\n\nab") == "(attachment ab fragment)"
 
+test "base64 that goes on after its padding isn't complete" {
+  expect outline("{pdf("base64")}QQ==\nQUJD\n", :plausible) == "(attachment AABC unconfirmed)"
+  expect outline("{pdf("base64")}QQ==\n\nMessage truncated\n").ends_with(" unconfirmed)")
+}
+
 test "nested parts and attached messages are decoded, with either line ending" {
   inner = "{mixed("ab")}--ab\n\nHello\n--ab \t\n{pdf("base64")}QU\nJD\n--ab--\n"
   message = "{mixed("a")}before\n--a\n{attached}{inner}--a\n--a--\nafter"

@@ -50,6 +50,32 @@ test "base64 that goes on after its padding isn't complete" {
   expect outline("{pdf("base64")}QQ==\n\nMessage truncated\n").ends_with(" unconfirmed)")
 }
 
+table Base64Piece | text: Str {
+  group           | "QUJD"
+  one_byte        | "QQ=="
+  two_bytes       | "QUI="
+  letter          | "Q"
+  pad             | "="
+  line_feed       | "\n"
+  space           | " "
+}
+
+type FewPieces = List<Base64Piece> where it.size <= 8
+
+test "base64 is complete only if it's one file's encoding, and unsealed only if it's padded" (
+  pieces: FewPieces,
+  closure: Closure,
+) {
+  body = pieces.map(piece => piece.text).join("")
+  if not outline(pdf("base64") + body, closure).ends_with(" complete)") { return }
+
+  // Padding that's too long adds no byte, and so does no harm.
+  digits = body.words().list().join("")
+  unpadded = digits.trim_end_chars("=")
+  expect not unpadded.has('=') and unpadded.size % 4 != 1
+  expect closure == :sealed or digits.ends_with("=")
+}
+
 test "nested parts and attached messages are decoded, with either line ending" {
   inner = "{mixed("ab")}--ab\n\nHello\n--ab \t\n{pdf("base64")}QU\nJD\n--ab--\n"
   message = "{mixed("a")}before\n--a\n{attached}{inner}--a\n--a--\nafter"

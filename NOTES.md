@@ -42,7 +42,7 @@
   mailbox that was attached with no encoding. In a header, that only counts from the first Content-
   field on.
 - A text or an attachment is `unconfirmed` if it has a zero byte in its header, or in its undecoded
-  body unless its transfer encoding is `binary`.
+  body unless its transfer encoding is `binary`. So is base64 that goes on after its padding.
 - A boundary that an outer multipart uses too is the inner one's, but an attachment before it has to
   show its own end, by base64's padding or uuencode's `end` line.
 - A multipart's or an attached message's completeness is about its own end, and not its parts'.

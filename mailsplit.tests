@@ -330,6 +330,13 @@ test "mail that happens to fill a cut attachment's declared length doesn't compl
   expect audited("{top}{kept}{next}\n", 1000).attachments.map(found => found.1) == [:unconfirmed]
 }
 
+test "mail whose separator reads as a sentence doesn't complete a cut attachment" {
+  next =
+    "From ann lee <a@b.ae> Mon Jan  3 10:00:00 2005\nTo: bo\n{Fragment.multipart.text}\n--a--\n"
+  cut_short = "{letter_top}{Fragment.multipart.text}Content-Type: text/csv\n\na,b\n"
+  expect audited(cut_short + next, 1000).attachments.map(found => found.1) == [:unconfirmed]
+}
+
 test "zeros that a crash left in place of an attachment's end don't complete it" {
   top = "{letter_top}Content-Type: text/csv\nContent-Length: 8\n\n"
   expect audited("{top}a,b\n{"\u{0}".repeat(4)}", 1000).attachments[0].1 == :unconfirmed

@@ -286,19 +286,30 @@ test "zeros that fill the lookahead are debris, and the attachment that they end
     == [(concat([file]), Completeness.complete)]
 }
 
+// Separators as different programs write them. The last few read as sentences.
+table Habit     | line: Str {
+  usual         | "From ann@example.ae Mon Jan  3 10:00:00 2005"
+  local_sender  | "From ann Mon Jan  3 10:00:00 2005"
+  no_seconds    | "From ann Mon Jan  3 10:00 2005"
+  wrong_weekday | "From ann Tue Jan  3 10:00:00 2005"
+  bare          | "From "
+  plain_name    | "From ann lee <a@b.ae> Mon Jan  3 10:00:00 2005"
+  comment       | "From a@b.ae (Ann Lee) Mon, 3 Jan 2005 10:00:00 +0400"
+  year_2000_bug | "From a@b.ae Mon Jan  3 10:00:00 105"
+}
+
+fn Habit.top(self) -> Text { "{@line}\nMessage-ID: <2>\nTo: bo\n" }
+
 test "wherever a file is cut, an attachment is whole or is marked as incomplete" {
   set_time_limit(120s)
   sample = each_sample()
   message = sample.message()
 
-  // In mid-line, the scanner doesn't split at the last two, so they end up inside the cut message.
-  appended = each(
-    "",
-    "{letter_top}\nThe next letter.\n\n",
-    message,
-    sample.message("From \nMessage-ID: <2>\nTo: bo\n"),
-    sample.message("From ann Mon Jan  3 10:00 2005\nTo: bo\n"),
-  )
+  // The scanner doesn't split at all of these, so some end up inside the cut message.
+  var followers: List<Text> = Habit.all.map(habit => sample.message(habit.top()))
+  followers.push(sample.message("{Habit.no_seconds.line}\nTo: bo\n"))
+  followers.extend(["", "{letter_top}\nThe next letter.\n\n"])
+  appended = each(followers)
 
   for size in 0..=message.size {
     input = concat([message.bytes[..size], appended])

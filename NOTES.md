@@ -38,9 +38,9 @@
   attachment. A uuencoded file that's pasted into text stays in the text.
 - An attached message is opened, unless it has a transfer encoding. Then it's one attachment.
 - An attachment or an attached message is `unconfirmed` if one of its undecoded lines ends with a
-  separator, even a quoted or a bare one, since other mail may have been appended to it. So is a whole
-  mailbox that was attached with no encoding. In a header, that only counts from the first Content-
-  field on.
+  separator, even a quoted or a bare one, since other mail may have been appended to it. "From ", any
+  words and a weekday, month and time count too. So a whole mailbox that was attached with no encoding
+  is `unconfirmed`. In a header, that only counts from the first Content- field on.
 - A text or an attachment is `unconfirmed` if it has a zero byte in its header, or in its undecoded
   body unless its transfer encoding is `binary`. So is base64 that goes on after its padding.
 - A boundary that an outer multipart uses too is the inner one's, but an attachment before it has to

@@ -47,5 +47,5 @@ fn has_separator(lines: [u8]) -> Bool {
 
 fn ends_with_separator(line: [u8]) -> Bool {
   line.last_items(max_line_size).cut_last_bytes("From ").1 is some(rest)
-    and separator.parse(rest.trim_end()).shape != :sentence
+    and separator.resembles(rest.trim_end())
 }

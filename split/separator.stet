@@ -106,6 +106,22 @@ spec fn may_be_date(words: [List<u8>]) -> Bool {
 
 spec fn starts_in_lower_case(word: [u8]) -> Bool { word.size > 0 and 'a' <= word[0] <= 'z' }
 
+// Whether what follows "From " is a separator, or may be one in a form that we don't know. That's
+// no reason to split, but it is one to doubt.
+pub fn resembles(rest: [u8]) -> Bool { parse(rest).shape != :sentence or ends_with_date(rest) }
+
+fn ends_with_date(rest: [u8]) -> Bool {
+  // In a Received field, which some programs begin with "From", a semicolon comes before the date.
+  if ends_with_punctuation(rest) or rest.has(';') { return false }
+
+  all_words = rest.words().list()
+  words = without_route(all_words).last_items(7)
+  words.any(word => number_of(word.trim_end_chars(","), weekdays) is not none)
+    and words.any(word => number_of(word, months) is not none)
+    and words.any(word => clock_of(word) is not none)
+    and words[words.size - 1][0] is not 'a'..='z'
+}
+
 // How many bytes before a "From " `is_appended` looks at.
 pub const context_size = 8
 

@@ -65,3 +65,13 @@ test "prose is a sentence, even if it has a date or an address in it" {
 
   expect parse(rest) == Separator { shape: :sentence }
 }
+
+test resembles {
+  "ann Mon Jan 3 10:00:00 2005"                         => true
+  "ann lee <a@b.ae> Mon Jan 3 10:00:00 2005"            => true
+  "a@b.ae (Ann) Mon, 3 Jan 2005 10:00 remote from gulf" => true
+  "Dubai Mon Jan 3 10:00:00 2005 onwards"               => false
+  "our meeting on Mon Jan 3 10:00:00 2005."             => false
+  "1 Jan 2005 00:00 To 31 Jan 2005 23:59"               => false
+  "a.ae by b.ae; Mon, 3 Jan 2005 10:00:00 +0400"        => false
+}

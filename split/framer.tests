@@ -92,6 +92,12 @@ test "mail that was appended to an unfinished message is found" {
   expect split(first + second) == "[{first}abrupt][?{second}blank_line]"
 }
 
+test "mail that was appended after a space is reported, even if it isn't split off" {
+  first = "{monday}{header}We enclose the "
+  input = "{first}From bo Fri Jan  7 10:00:00 2005\n{header}two\n\n"
+  expect split(input) == "[{input}blank_line] doubt at {first.size}"
+}
+
 test "a file that stops just after a separator ends with a doubtful message" {
   first = "{monday}{header}one\n\n"
   expect split("{first}{friday}Mess") == "[{first}doubtful_boundary][?{friday}Messabrupt]"

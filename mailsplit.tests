@@ -319,6 +319,20 @@ test "wherever a file is cut, an attachment is whole or is marked as incomplete"
   }
 }
 
+test "wherever a letter is cut, the mail that follows starts a message or raises a doubt" {
+  letter =
+    "{letter_top}Received: by a\n\twith b\nSubject: Our lease\n\nWe sent it,\n> > as\n  asked.\n"
+  next = "{each(Habit.all).top()}\nThe next letter.\n\n"
+  chunk_size = each(1, 1000)
+  for size in Fragment.monday.text.size..=letter.size {
+    // This makes ">From ", which is just how a mailbox stores a letter's own From line.
+    if letter.bytes[..size].ends_with("\n>") { continue }
+
+    audit = audited(letter.first_bytes(size) + next, chunk_size, default_options())
+    expect audit.doubts.has(size) or audit.starts.any(start => start.0 == size)
+  }
+}
+
 test "wherever zeros overwrite a file, an attachment is whole or is marked as incomplete" {
   set_time_limit(120s)
   sample = each_sample()

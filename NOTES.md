@@ -30,8 +30,9 @@
 - A name has up to 6 words. If it has several and isn't quoted, none begins in lower case, apart from
   particles like "bin" and "van". After the date there may only be "remote from" and one word.
 - A separator in mid-line starts a doubtful message if it's dated and a mail program's header follows.
-  One that's indented, quoted or the value of a field like X-Mailbox-Line is just text. So mail that
-  was appended to a cut line of only spaces or ">" stays in the cut message, with no doubt.
+  It's only a doubt if it has no full date, is indented or quoted, or comes after a space and has a
+  sender that could be a word, unless a declared length ends there. Only the first such doubt in a header
+  is raised. `>From `, an address with no date, and the value of a field like X-Mailbox-Line are just text.
 - Lines end in LF or CR LF. A file that has only CRs is all debris.
 - A line of over 1,000 bytes is neither a separator nor a MIME boundary.
 - A part is text if it's plain, HTML or enriched text, with no file name, and isn't declared to be an

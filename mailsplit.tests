@@ -6,6 +6,7 @@ table Fragment     | text: Str {
   monday           | "From ann@example.ae Mon Jan  3 10:00:00 2005\n"
   friday           | "From bo Fri Jan  7 10:00:00 2005\r\nMessage-ID: <1>\r\nTo: ann\r\n"
   bare             | "From \nReceived: x\nTo: bo\n"
+  undated          | "From \n"
   empty_message    | "\nFrom bo Fri Jan  7 10:00:00 2005\nTo: ann\nContent-Length: 0\n\n"
   sentence         | "From today, no fee is due\n"
   quoted           | ">From here\n"

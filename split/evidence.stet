@@ -8,6 +8,7 @@ pub type Lead =
   | blank_line  // A blank line, the start of the input, or the end of some padding.
   | line_end    // A line of text.
   | mid_line    // An unfinished line, as when mail is appended to a file that was cut short.
+  | unclear     // The same, but the From line could as well be quoted, or be part of that line.
 
 // Where the current message's Content-Length puts its end, compared with a From line.
 pub type LengthEvidence =
@@ -43,6 +44,7 @@ pub table Verdict | splits: Bool | is_doubtful: Bool {
 
 pub fn weigh(facts: Evidence) -> Verdict {
   spec is_proper = facts.shape == :dated
+    and facts.lead != :unclear
     and (facts.header == :machine_made or (facts.header == :typed and facts.lead != :mid_line))
 
   // A sentence never splits a letter, whatever is around it.
@@ -63,13 +65,17 @@ pub fn weigh(facts: Evidence) -> Verdict {
   claim if is_proper and facts.length is not :undeclared | :ends_here { result.is_doubtful }
   claim if result == :start { facts.length is :undeclared | :ends_here }
 
+  // If a mail program's header follows, the line is never passed over in silence.
+  claim if facts.header == :machine_made { result != :text }
+
   // If all the evidence agrees, there's no doubt.
   claim if is_proper and facts.length == :ends_here { result == :start }
 
   has_full_header = facts.header is :typed | :machine_made
   is_well_formed = facts.shape is :dated | :bare and has_full_header
-  if facts.shape == :sentence {
-    // This may be a separator in a form that we don't know, so someone should look at it.
+  is_declared_start = facts.length == :ends_here and facts.header == :machine_made
+  if facts.shape == :sentence or (facts.lead == :unclear and not is_declared_start) {
+    // This may be a separator in a form or a place that we don't know, so someone should look.
     return if facts.header == :machine_made { :doubtful_text } else { :text }
   }
 

@@ -59,13 +59,21 @@ test "sentences, memos and quoted separators don't split a letter" {
     "From our meeting on Mon Jan 3 10:00:00 2005\nTo: a\nSubject: b\n",
     "From {"very ".repeat(300)}far\n",
     ">{friday}{header}",
-    "Subject: From Dubai Mon Jan 3 10:00 2005\n{header}",
-    "> > {friday}{header}",
+    "Subject: Message From ann@example.ae\n{header}",
+    "Received: From a.ae by b.ae; Mon, 3 Jan 2005 10:00:00 +0400\n{header}",
+    "> {friday}> Message-ID: <1>\n> To: ann\n",
     "Mailbox-Line: {friday}{header}",
   )
 
   letter = "{monday}{header}Dear Sir,\n\n{text}\n"
   expect split(letter) == "[{letter}blank_line]"
+}
+
+test "a separator that may be quoted doesn't split a letter, but a header after it is reported" {
+  (lead, line) = each(("> > ", friday), ("Subject: ", "From Dubai Mon Jan 3 10:00 2005\n"))
+  start = "{monday}{header}Dear Sir,\n\n{lead}"
+  letter = "{start}{line}{header}\n"
+  expect split(letter) == "[{letter}blank_line] doubt at {start.size}"
 }
 
 test "a separator with no header stays in the letter, and is reported" {
@@ -118,6 +126,12 @@ test "a true length confirms a boundary, with or without blank lines after it" {
   first = with_length(friday, 3, "one") + each("", "\n", "\n\n", "\r\n\r\n")
   second = with_length(monday, 0, "\n")
   expect split(first + second) == "[{first}declared_length][{second}declared_length]"
+}
+
+test "a true length confirms a separator that comes in mid-line" {
+  first = with_length(monday, 4, each("one.", "one ", "on\n\t"))
+  second = each(friday, "From \n") + "{header}two\n\n"
+  expect split(first + second) == "[{first}declared_length][{second}blank_line]"
 }
 
 test "a true length keeps older mail inside the letter that forwards it" {

@@ -88,7 +88,7 @@ pub proof fn probe_ignores_more(bytes: [u8], size: Size) {
 // line. The fields after it are then another message's.
 fn ends_in_separator(line: [u8]) -> Bool {
   (before, after) = line.cut_last_bytes("From ")
-  after is some(rest) and separator.is_appended(before, rest.trim_end())
+  after is some(rest) and separator.place_in_line(before, rest.trim_end()) == :appended
 }
 
 fn Tally.add(edit self, name: [u8], value: [u8]) {

@@ -113,6 +113,8 @@ pub type Scanner {
   // The scanner won't try again until the input reaches here.
   retry_at: Offset = 0,
   is_in_message: Bool = false,
+  // The end of the header that followed the last unclear From line.
+  probed_until: Offset = 0,
   declared_end: DeclaredEnd = :undeclared,
   timeline: Timeline = Timeline.new(),
 }
@@ -180,14 +182,16 @@ fn Scanner.judge_from_line(edit self, input: Window) -> Finding? {
   @position += from_mark.size
 
   (line, header) = try candidate
+  body_start = line.offset + line.size + header.size
+  if line.evidence.lead == :unclear { @probed_until = body_start }
+
   verdict = weigh(line.evidence)
   if not verdict.splits {
     return if verdict.is_doubtful { :kept(line) } else { none }
   }
 
   cut = @cut_at(input, line.offset, line.is_doubtful)
-  body_start = line.offset + line.size + header.size
-  @position = body_start - 1  // The header's last line feed may begin a mark of padding.
+  @position = line.offset + line.size - 1  // Its line feed may begin a mark of padding.
   @is_in_message = true
   @timeline.add(line.date)
   @declared_end = match header.length {
@@ -236,10 +240,10 @@ fn Scanner.inspect(self, input: Window, offset: Offset, is_in_debris: Bool) -> (
   text = try line_at(input, offset)
   rest = text[from_mark.size..].trim_end()
   before = input.behind(offset, look_behind)
-  lead = lead_of(before, is_in_debris)
+  lead = try lead_of(before, rest, is_in_debris)
 
-  // The header probe stops at a line that passes this test, so no header is read twice over.
-  if lead == :mid_line and not separator.is_appended(before, rest) { return none }
+  // The header probe stops at any other From line that gets this far, so the work stays linear.
+  if lead == :unclear and offset < @probed_until { return none }
 
   words = separator.parse(rest)
   header = header_probe.probe(input.ahead(offset + text.size, @limits.max_header_bytes))
@@ -306,10 +310,17 @@ fn line_at(input: Window, offset: Offset) -> [u8]? {
   if bytes.size < max_line_size { bytes } else { none }
 }
 
-fn lead_of(before: [u8], is_in_debris: Bool) -> Lead {
+// Returns none for a "From " in mid-line that's plainly just text.
+fn lead_of(before: [u8], rest: [u8], is_in_debris: Bool) -> Lead? {
   if before.is_empty() or blank_line_size(before) > 0 { return :blank_line }
   if is_in_debris and padding.is_at_end_of(before) { return :blank_line }
-  if before.ends_with("\n") { :line_end } else { :mid_line }
+  if before.ends_with("\n") { return :line_end }
+
+  match separator.place_in_line(before, rest) {
+    :text => none
+    :unclear => :unclear
+    :appended => :mid_line
+  }
 }
 
 // Returns the size of the blank line that these bytes end with, or 0.

@@ -122,23 +122,32 @@ fn ends_with_date(rest: [u8]) -> Bool {
     and words[words.size - 1][0] is not 'a'..='z'
 }
 
-// How many bytes before a "From " `is_appended` looks at.
+// How many bytes before a "From " `place_in_line` looks at.
 pub const context_size = 8
 
 // Some fields keep an old separator as their value, such as X-Mailbox-Line and X-Envelope-From.
 const quoting_fields: [Str; 3] = ["-line: ", "-from: ", "-from_: "]
 
-// Whether a "From " in mid-line, between `before` and `rest`, reads as a separator that was
-// appended to an unfinished line, and not as one that's quoted or as the end of a sentence.
-pub fn is_appended(before: [u8], rest: [u8]) -> Bool {
+// What a "From " in mid-line reads as.
+pub type Placement =
+  | text      // Words, or a separator that was stored as ">From " or as a field's value.
+  | unclear   // A separator that may have been appended, or else quoted or mentioned.
+  | appended  // A separator that was appended to an unfinished line.
+
+// Reads a "From " in mid-line, which comes between `before` and `rest`.
+pub fn place_in_line(before: [u8], rest: [u8]) -> Placement {
   near = before.last_items(context_size)
   line = near.cut_last('\n').1 else near
-  is_quoted = line.all(c => c is '>' | ' ' | '\t')
-    or quoting_fields.any(field => line.ends_with_no_case_ascii(field))
-  if is_quoted or rest.contains("From ") { return false }
+  is_stored =
+    line.all(c => c == '>') or quoting_fields.any(field => line.ends_with_no_case_ascii(field))
+
+  // A subject often ends with an address alone, as in "Message From ann@example.ae".
+  if is_stored or rest.contains("From ") or is_address(rest) or not resembles(rest) { return :text }
 
   words = parse(rest)
-  words.shape == :dated and (not line.ends_with(" ") or is_mail_sender(words.sender))
+  may_be_quoted = line.all(c => c is '>' | ' ' | '\t')
+  may_be_prose = line.ends_with(" ") and not is_mail_sender(words.sender)
+  if words.shape != :dated or may_be_quoted or may_be_prose { :unclear } else { :appended }
 }
 
 fn ends_with_punctuation(text: [u8]) -> Bool {

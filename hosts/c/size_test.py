@@ -50,6 +50,10 @@ class SizeTest(unittest.TestCase):
     def test_fields_that_end_like_separators(self):
         self.check([TOP, b"\n"] + [b"a:b" + SEPARATOR] * 200_000 + [b"\n"], doubts=200_000)
 
+    def test_headers_full_of_unclear_separators(self):
+        header = b"a: bFrom \n" * 100_000 + b"\n"
+        self.check([TOP, b"\n"] + [header] * 10)
+
     def test_deep_nesting(self):
         self.check([TOP, MULTIPART * 100_000, b"\n", b"--other\n" * MB], incomplete=100_001)
 

@@ -46,6 +46,11 @@ test "a mailbox is cut at its separators, with either line ending" {
   expect split(first + second) == "[{first}blank_line][{second}blank_line]"
 }
 
+test "a separator may give Dubai's zone as the date command does" {
+  letter = "From ann@example.ae Mon Jan  3 10:00:00 +04 2022\n{header}one\n\n"
+  expect split(letter + letter) == "[{letter}blank_line][{letter}blank_line]"
+}
+
 test "what comes before the first message is debris" {
   letter = "{monday}{header}one\n\n"
   expect split("QUJD\n\n{letter}") == "<QUJD\n\n>[{letter}blank_line]"

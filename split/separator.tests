@@ -25,6 +25,20 @@ test reading {
   ""                                         => "bare [] -"
 }
 
+test "every zone's offset is read, however it's spelled and wherever it comes" {
+  (hours, minutes, sign) = (each(0..=14), each(0, 30, 45), each("+", "-"))
+  rest = minutes.zero_pad(2)
+  offset = hours.zero_pad(2) + each(rest, ":{rest}", if minutes == 0 { "" } else { rest })
+  zone = each("", "GMT", "UTC") + sign + offset
+  date = each(
+    "Mon Jan 3 10:00:00 {zone} 2005",
+    "Mon Jan 3 10:00:00 2005 {zone}",
+    "Mon, 3 Jan 2005 10:00:00 {zone}",
+  )
+  ahead = (1h * hours + 1m * minutes) * (if sign == "+" { 1 } else { -1 })
+  expect parse("a@b.ae {date}").date == Moment.from_seconds(1_104_746_400) - ahead
+}
+
 test "a name may have particles, quotation marks or no case" {
   sender = each(
     "Sheikh Mohammed bin Rashid al-Maktoum Jr <m@b.ae>",

@@ -29,6 +29,7 @@
   is read as a sentence. It's reported as a doubt if a mail program's header follows it.
 - A name has up to 6 words. If it has several and isn't quoted, none begins in lower case, apart from
   particles like "bin" and "van". After the date there may only be "remote from" and one word.
+- A zone is a name in capitals, which counts as UTC, or an offset such as +0400, +04 or GMT+04:00.
 - A separator in mid-line starts a doubtful message if it's dated and a mail program's header follows.
   It's only a doubt if it has no full date, is indented or quoted, or comes after a space and has a
   sender that could be a word, unless a declared length ends there. Only the first such doubt in a header

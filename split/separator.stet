@@ -283,12 +283,20 @@ fn zone_of(words: [[u8]]) -> Duration? {
   zone
 }
 
+// Reads "+0400", "+04:00" or "+04", which may have "GMT" or "UTC" before it.
 fn offset_of(word: [u8]) -> Duration? {
-  if word.size != 5 or word[0] is not '+' | '-' { return none }
+  claim if result is not none { not starts_in_lower_case(word) }
+
+  offset = word.strip_prefix("GMT") else word.strip_prefix("UTC") else word
+  minute_digits: [u8] = match offset {
+    ['+' | '-', _, _] => "00"
+    ['+' | '-', _, _, _, _] | ['+' | '-', _, _, ':', _, _] => offset.last_items(2)
+    else => return none
+  }
 
   minutes =
-    (try word[1..3].parse_digits_max(10, 23)) * 60 + (try word[3..].parse_digits_max(10, 59))
-  1m * (if word[0] == '+' { minutes } else { -minutes })
+    (try offset[1..3].parse_digits_max(10, 23)) * 60 + (try minute_digits.parse_digits_max(10, 59))
+  1m * (if offset[0] == '+' { minutes } else { -minutes })
 }
 
 fn Stamp.moment(self) -> Moment? {

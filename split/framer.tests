@@ -207,6 +207,12 @@ test "a header may quote an older separator" {
   expect split(letter + letter) == "[{letter}declared_length][{letter}declared_length]"
 }
 
+test "an old separator further down a header hides neither the message nor its length" {
+  first = "{monday}{header}one\n\n"
+  second = with_length("From - \nX-Account-Key: a\n>{friday}", 900, "two\n\n")
+  expect split(first + second) == "[{first}blank_line][{second}wrong_length]"
+}
+
 test "a sentence that ends like a separator isn't split, even before a memo's heading" {
   start = "{monday}{header}It came "
   letter = "{start}From a@b.ae Mon Jan 3 10:00 2005\nTo: a\nSubject: b\n\n"

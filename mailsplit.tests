@@ -412,6 +412,34 @@ test "wrong lengths lose no message, and the boundary after each is doubtful" (
   expect audited(input, 1000, default_options()).starts == expected
 }
 
+// Lines that real headers have, though they aren't fields as RFC 5322 writes them.
+table OddLine        | text: Str                              | may_be_first: Bool {
+  old_separator      | ">From ann Mon Jan  3 10:00:00 2005\n" | true
+  older_separator    | ">>From - \n"                          | true
+  space_after_name   | "Subject : Lease\n"                    | true
+  wrapped_value      | "for licensing; Mon, 3 Jan 2005\n"     | false
+  wrapped_and_folded | "and so\n on\n"                        | false
+}
+
+test "odd lines in a header change nothing about its message, its length or its attachment" {
+  (odd, error) = (each(OddLine.all), each(0, 500))
+  var lines: List<Text> = [
+    "X-Account-Key: a\n",
+    "Message-ID: <2>\n",
+    "Content-Type: image/png\n",
+    "Content-Length: {5 + error}\n",
+    "Content-Transfer-Encoding: base64\n",
+  ]
+
+  lines.insert(each(Int(not odd.may_be_first)..lines.size), odd.text.repeat(each(1..=3)))
+  first = "{letter_top}\nHello\n\n"
+  second = "{each(Habit.usual, Habit.bare).line}\n{lines.join("")}\nQUJD\n\n"
+  audit = audited(first + second + first, each(1, 1000), default_options())
+  expect audit.starts == [(0, false), (first.size, false), (first.size + second.size, error != 0)]
+  expect audit.attachments
+    == [(concat(["ABC"]), if error == 0 { Completeness.complete } else { :unconfirmed })]
+}
+
 test "the caller is told of a separator that a length overrules, or that has no header" {
   separator = "{Fragment.monday.text}{each("Message-ID: <0>\nTo: ann\n\n", "")}Old words.\n"
   error = if separator.contains("To: ") { 0 } else { each(-separator.size - 5, 0, 50) }

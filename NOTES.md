@@ -34,6 +34,7 @@
   It's only a doubt if it has no full date, is indented or quoted, or comes after a space and has a
   sender that could be a word, unless a declared length ends there. Only the first such doubt in a header
   is raised. `>From `, an address with no date, and the value of a field like X-Mailbox-Line are just text.
+- A header may have up to 8 lines in a row that are quoted separators, or values wrapped with no indent.
 - Lines end in LF or CR LF. A file that has only CRs is all debris.
 - A line of over 1,000 bytes is neither a separator nor a MIME boundary.
 - A part is text if it's plain, HTML or enriched text, with no file name, and isn't declared to be an

@@ -421,7 +421,7 @@ table OddLine        | text: Str                              | may_be_first: Bo
   wrapped_and_folded | "and so\n on\n"                        | false
 }
 
-test "odd lines in a header change nothing about its message, its length or its attachment" {
+test "odd lines in a header hide neither its message, its length nor its attachment" {
   (odd, error) = (each(OddLine.all), each(0, 500))
   var lines: List<Text> = [
     "X-Account-Key: a\n",
@@ -431,13 +431,17 @@ test "odd lines in a header change nothing about its message, its length or its 
     "Content-Transfer-Encoding: base64\n",
   ]
 
-  lines.insert(each(Int(not odd.may_be_first)..lines.size), odd.text.repeat(each(1..=3)))
+  place = each(Int(not odd.may_be_first)..lines.size)
+  lines.insert(place, odd.text.repeat(each(1..=3)))
   first = "{letter_top}\nHello\n\n"
   second = "{each(Habit.usual, Habit.bare).line}\n{lines.join("")}\nQUJD\n\n"
   audit = audited(first + second + first, each(1, 1000), default_options())
   expect audit.starts == [(0, false), (first.size, false), (first.size + second.size, error != 0)]
-  expect audit.attachments
-    == [(concat(["ABC"]), if error == 0 { Completeness.complete } else { :unconfirmed })]
+
+  // A separator after the first Content- field may be that of appended mail.
+  is_in_doubt = error != 0 or (odd is :old_separator | :older_separator and place > 2)
+  verdict: Completeness = if is_in_doubt { :unconfirmed } else { :complete }
+  expect audit.attachments == [(concat(["ABC"]), verdict)]
 }
 
 test "the caller is told of a separator that a length overrules, or that has no header" {

@@ -204,7 +204,7 @@ fn Walker.read_header(edit self, bytes: [u8], is_last: Bool, visit: fn(Content))
   if extent is none and not is_at_limit and not is_last { return none }
 
   lines = allowed[..extent else allowed.size]
-  skipped = old_separator_size(lines)
+  skipped = old_separators_size(lines)
   if skipped > 0 { visit(:loose_text(lines[..skipped])) }
 
   headers = mime.Headers.parse(lines[skipped..])
@@ -227,11 +227,16 @@ fn Walker.read_header(edit self, bytes: [u8], is_last: Bool, visit: fn(Content))
   size
 }
 
-// A message that came out of another mailbox may still begin with its separator from there.
-fn old_separator_size(header: [u8]) -> Size {
-  size = 1 + (header.find('\n') else return 0)
-  rest = header[..size].trim_start_chars(">").strip_prefix("From ") else return 0
-  if separator.parse(rest.trim_end()).shape == :dated { size } else { 0 }
+// A message that came out of other mailboxes may still begin with its separators from there.
+fn old_separators_size(header: [u8]) -> Size {
+  var size = 0
+  while header[size..].find('\n') is some(last) {
+    rest = header[size..][..last].trim_start_chars(">").strip_prefix("From ") else break
+    if not separator.resembles(rest.trim_end()) { break }
+    size += last + 1
+  }
+
+  size
 }
 
 // Returns the furthest that a header can reach, if the bytes show that. It ends with its blank

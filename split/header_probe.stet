@@ -21,7 +21,7 @@ pub data Probe {
   // The size of the header, with its blank line if it has one.
   size: Size,
   length: DeclaredLength,
-  // The bytes ran out inside the header, so more of them could change the answer.
+  // The bytes ran out before the header's end was clear, so more of them could change the answer.
   ran_out: Bool,
 }
 
@@ -35,42 +35,29 @@ const machine_fields: [Str; 14] = [
 
 const name_bytes = ascii_set_where(c => c is '!'..='~' and c != ':')
 
+const blanks = ascii_set(" \t")
+
+// A header may have this many lines in a row that aren't fields. More than that are its body.
+const max_stray_lines = 8
+
 type Tally {
   known: Size = 0,
   has_machine_field: Bool = false,
   length: DeclaredLength = :undeclared,
+  // Where the last field ends, and how many other lines have come since.
+  size: Size = 0,
+  stray_lines: Size = 0,
 }
 
 // Reads the header at the start of `bytes`.
 pub fn probe(bytes: [u8]) -> Probe {
-  var tally = Tally {}, size = 0
-
-  // Mail that was delivered twice keeps its first separator, quoted, at the top of its header.
-  if bytes.starts_with(">From ") {
-    size = 1 + (bytes.find('\n') else return tally.unfinished(0, ran_out: true))
-  }
-
+  var tally = Tally {}, at = 0
   loop {
-    (line, rest) = bytes[size..].cut('\n')
-    if rest is not none and (line.is_empty() or line == "\r") {
-      size += line.size + 1
-      return Probe { strength: tally.strength(), size, length: tally.length, ran_out: false }
-    }
+    (line, rest) = bytes[at..].cut('\n')
+    if rest is none { return tally.run_out_in(line) }
 
-    name_size = line.skip(0, name_bytes)
-    is_field = name_size > 0 and line.get(name_size) == ':'
-    is_folded = size > 0 and line.first() is some(' ' | '\t')
-    may_become_field = rest is none and (name_size == line.size or line == "\r")
-    if is_field { tally.add(line[..name_size], line[name_size + 1..]) }
-    if rest is none {
-      return tally.unfinished(size, ran_out: is_field or is_folded or may_become_field)
-    }
-
-    if not (is_field or is_folded) or ends_in_separator(line) {
-      return tally.unfinished(size, ran_out: false)
-    }
-
-    size += line.size + 1
+    at += line.size + 1
+    if tally.read_line(line, end: at) is some(found) { return found }
   }
 }
 
@@ -89,6 +76,39 @@ pub proof fn probe_ignores_more(bytes: [u8], size: Size) {
 fn ends_in_separator(line: [u8]) -> Bool {
   (before, after) = line.cut_last_bytes("From ")
   after is some(rest) and separator.place_in_line(before, rest.trim_end()) == :appended
+}
+
+// Reads a whole line, without its line feed. Returns the answer if the header goes no further.
+fn Tally.read_line(edit self, line: [u8], end: Size) -> Probe? {
+  if line.is_empty() or line == "\r" {
+    if @stray_lines > 0 { return @unfinished() }
+    return Probe { strength: @strength(), size: end, length: @length, ran_out: false }
+  }
+
+  is_part_of_field = @read_field(line)
+  if ends_in_separator(line) or not (is_part_of_field or @may_skip(line)) { return @unfinished() }
+
+  if is_part_of_field { (@size, @stray_lines) = (end, 0) } else { @stray_lines += 1 }
+  none
+}
+
+// Returns whether the line begins a field or continues one.
+fn Tally.read_field(edit self, line: [u8]) -> Bool {
+  name_size = line.skip(0, name_bytes)
+  colon = line.skip(name_size, blanks)
+  if name_size == 0 { return colon > 0 and @size > 0 and @stray_lines == 0 }
+  if line.get(colon) != ':' or line.starts_with("From ") { return false }
+
+  @add(line[..name_size], line[colon + 1..])
+  true
+}
+
+// Mail that was delivered twice keeps its old separators, quoted, and some programs wrap a value
+// with no indent. Such a line is only part of the header if a field comes after it.
+fn Tally.may_skip(self, line: [u8]) -> Bool {
+  is_old_separator = line.starts_with(">") and line.trim_start_chars(">").starts_with("From ")
+  may_be_wrapped = @size > 0 and not line.starts_with("--") and not line.contains("From ")
+  @stray_lines < max_stray_lines and (is_old_separator or may_be_wrapped)
 }
 
 fn Tally.add(edit self, name: [u8], value: [u8]) {
@@ -116,11 +136,17 @@ fn Tally.strength(self) -> HeaderStrength {
 }
 
 // Describes a header that has no blank line.
-fn Tally.unfinished(self, size: Size, ran_out: Bool) -> Probe {
-  Probe {
-    strength: if ran_out and @known < 2 { :cut_off } else { @strength() },
-    size,
-    length: if @length == :undeclared { :undeclared } else { :unusable },
-    ran_out,
-  }
+fn Tally.unfinished(self) -> Probe {
+  length: DeclaredLength = if @length == :undeclared { :undeclared } else { :unusable }
+  Probe { strength: @strength(), size: @size, length, ran_out: false }
+}
+
+// Describes a header whose bytes stop in the middle of `line`.
+fn Tally.run_out_in(edit self, line: [u8]) -> Probe {
+  claim result.ran_out
+
+  may_become_field = line.skip(0, name_bytes) == line.size or line == "\r"
+  is_in_header = @read_field(line) or (may_become_field and @stray_lines == 0)
+  strength: HeaderStrength = if is_in_header and @known < 2 { :cut_off } else { @strength() }
+  Probe { ..@unfinished(), strength, ran_out: true }
 }

@@ -11,6 +11,9 @@ test strength_of {
   "X-Odd: 1\n more"                       => :cut_off
   "Subject: a\n\nTo: b\n"                 => :sparse
   "To: a\nSubject: b\nDear Sir,\n"        => :typed
+  "X-Odd: 1\nFrom x\nTo: a\nCc: b\n\n"    => :absent
+  "X-Odd: 1\n{"a\n".repeat(8)}To: a\n\n"  => :sparse
+  "X-Odd: 1\n{"a\n".repeat(9)}To: a\n\n"  => :absent
   "X-Odd: 1\r\nRECEIVED: a\r\n\tb\r\nto: c\r\n\r\n" => :machine_made
   "Subject: reFrom b Mon Jan 3 10:00:00 2005\nReceived: a\n\n" => :sparse
 }
@@ -25,6 +28,7 @@ test length_of {
   "Content-Length: -1\n\n"                                      => :unusable
   "Content-Length: 9223372036854775807\n\n"                     => :unusable
   "Content-Length: 99999999999999999999\n\n"                    => :unusable
+  "Content-Length: 5\nDear Sir,\n\n"                            => :unusable
   "Content-Length: 5\nDear Sir,\n"                              => :unusable
 }
 

@@ -10,28 +10,15 @@ proof fn probes_end_alike(bytes: [u8], size: Size) {
   if probe(bytes[..size]) returns early and not early.ran_out and probe(bytes) returns _ {
     passes = probe.given(bytes[..size]).passes()
     probes_keep_step(bytes, size, passes)
-    at = probe.given(bytes[..size]).after(passes).size
+    at = probe.given(bytes[..size]).after(passes).at
     prove at <= size
     (line, rest) = bytes[..size][at..].cut('\n')
     (longer, later) = bytes[at..].cut('\n')
-    if rest is none {
-      prove line.is_prefix_of(longer)
-      prove line.skip(0, name_bytes) < line.size and line != "\r"
-      prove longer.skip(0, name_bytes) == line.skip(0, name_bytes)
-      prove line.skip(0, name_bytes) == 0 or line[line.skip(0, name_bytes)] != ':'
-      prove at == 0 or line[0] is not ' ' | '\t'
-      prove longer != "\r" and longer.size > 0
-      prove not probe.given(bytes).reaches(passes + 1)
-      stops_after(bytes, passes)
-      tally = probe.given(bytes).after(passes).tally
-      prove early == tally.unfinished(at, ran_out: false)
-      prove probe(bytes) == tally.unfinished(at, ran_out: false)
-    } else {
-      prove longer == line and later is not none
-      prove not probe.given(bytes).reaches(passes + 1)
-      stops_after(bytes, passes)
-      prove probe(bytes) == early
-    }
+    prove rest is not none
+    prove longer == line and later is not none
+    prove not probe.given(bytes).reaches(passes + 1)
+    stops_after(bytes, passes)
+    prove probe(bytes) == early
   }
 }
 
@@ -52,14 +39,14 @@ proof fn probes_keep_step(bytes: [u8], size: Size, n: Int) {
   require probe.given(start).reaches(n)
 
   claim probe.given(bytes).reaches(n)
-  claim probe.given(bytes).after(n).size == probe.given(start).after(n).size
+  claim probe.given(bytes).after(n).at == probe.given(start).after(n).at
   claim probe.given(bytes).after(n).tally == probe.given(start).after(n).tally
 
   decreases n
 
   if n > 0 {
     probes_keep_step(bytes, size, n - 1)
-    at = probe.given(start).after(n - 1).size
+    at = probe.given(start).after(n - 1).at
     prove bytes[at..].find('\n') == start[at..].find('\n')
     prove bytes[at..].cut('\n').0 == start[at..].cut('\n').0
   }

@@ -92,6 +92,14 @@ test "a step back in time is a doubtful boundary" {
   expect split(first + second) == "[{first}doubtful_boundary][?{second}blank_line]"
 }
 
+test "a step back of a second doesn't excuse a step back of days" {
+  first = "{friday}{header}one\n\n"
+  second = first.replace("10:00:00", "09:59:59")
+  forwarded = "{monday}{header}old\n\n"
+  expect split(first + second + forwarded)
+    == "[{first}blank_line][{second}doubtful_boundary][?{forwarded}blank_line]"
+}
+
 test "mail that was appended to an unfinished message is found" {
   first = monday + each(
     "{header}QUJD\n",

@@ -44,3 +44,16 @@ test "dates are compared with an allowance for time zones" {
   timeline.add(noon - 1h)
   expect timeline.order_of(noon - 100h) == :earlier_again
 }
+
+test "a step back is only excused once the mailbox has clearly run backward" (steps: List<i8>) {
+  var timeline = Timeline.new(), date = Moment.epoch(), has_run_backward = false
+  timeline.add(date)
+  for hours in steps {
+    date += 1h * Int(hours)
+    timeline.add(date)
+    if hours < -26 { has_run_backward = true }
+    if hours > 0 { has_run_backward = false }
+    expect timeline.order_of(date - 100h)
+      == if has_run_backward { :earlier_again } else { :earlier }
+  }
+}

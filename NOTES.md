@@ -24,7 +24,8 @@
 - A message's span runs from its separator through the blank line after it.
 - A declared length may be followed by up to 8 bytes of line endings. A `Lines` field is ignored.
 - Two dates are in order or out of order only if they're over 26 hours apart, as zones can explain less.
-- A step back in time isn't doubtful if the last step was back too, as in a newest-first export.
+- A step back in time isn't doubtful if there's been one already and no date since has gone forward at
+  all, as in a newest-first export.
 - A sender is one word, `Name <address>`, `"quoted"@host` or `name at host`. A separator with any other
   is read as a sentence. It's reported as a doubt if a mail program's header follows it.
 - A name has up to 6 words. If it has several and isn't quoted, none begins in lower case, apart from

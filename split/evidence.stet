@@ -23,7 +23,7 @@ pub type LengthEvidence =
 pub type DateOrder =
   | unknown
   | earlier
-  | earlier_again  // The current message was a step back too, as in a newest-first export.
+  | earlier_again  // The dates were already running backward, as in a newest-first export.
   | close          // They're near enough that time zones could explain the difference.
   | later
 
@@ -125,6 +125,13 @@ pub fn Timeline.order_of(self, date: Moment?) -> DateOrder {
 }
 
 pub fn Timeline.add(edit self, date: Moment?) {
-  @is_running_backward = date is some(new) and @latest is some(previous) and new < previous
+  // Any mailbox has small steps back, so those can only continue a run.
+  is_forward = date is some(new) and @latest is some(previous) and new > previous
+  @is_running_backward = match @order_of(date) {
+    :earlier | :earlier_again => true
+    :close => @is_running_backward and not is_forward
+    :later | :unknown => false
+  }
+
   @latest = date
 }

@@ -42,6 +42,9 @@ test "dates are compared with an allowance for time zones" {
   expect timeline.order_of(noon - 27h) == :earlier
 
   timeline.add(noon - 1h)
+  expect timeline.order_of(noon - 100h) == :earlier
+
+  timeline.add(noon - 28h)
   expect timeline.order_of(noon - 100h) == :earlier_again
 }
 

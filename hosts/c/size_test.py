@@ -27,6 +27,11 @@ class SizeTest(unittest.TestCase):
         usual = dict(messages=1, debris=0, doubts=0, attached_bytes=0, incomplete=0)
         self.assertEqual(counts, usual | expected | {"bytes": sum(map(len, pieces))})
 
+    def check_is_quick(self, mailbox):
+        """A megabyte takes under a second, and minutes if the work is quadratic."""
+        command = ["dist/count", "65536"]
+        subprocess.run(command, input=mailbox, stdout=subprocess.DEVNULL, check=True, timeout=20)
+
     def test_five_gigabytes_of_applications(self):
         scan = PDF % b"base64" + base64.encodebytes(bytes(range(256)) * 1024)
         message = TOP + MULTIPART + b"\nFrom March on.\n--next\n" + scan + b"--next--\n\n"
@@ -53,6 +58,13 @@ class SizeTest(unittest.TestCase):
     def test_headers_full_of_unclear_separators(self):
         header = b"a: bFrom \n" * 100_000 + b"\n"
         self.check([TOP, b"\n"] + [header] * 10)
+
+    def test_a_long_charset_and_many_fields(self):
+        content_type = b"Content-Type: text/plain; charset=" + b"a" * 400_000 + b"\n"
+        self.check_is_quick(TOP + content_type + b"a:\xe9\n" * 150_000 + b"\n")
+
+    def test_debris_of_fields_with_zeros_before_from(self):
+        self.check_is_quick(b"a:\0From x\n" * 100_000)
 
     def test_deep_nesting(self):
         self.check([TOP, MULTIPART * 100_000, b"\n", b"--other\n" * MB], incomplete=100_001)

@@ -4,6 +4,7 @@ Each input is large enough that quadratic work would never finish.
 """
 
 import base64
+import itertools
 import subprocess
 import unittest
 
@@ -65,6 +66,23 @@ class SizeTest(unittest.TestCase):
 
     def test_debris_of_fields_with_zeros_before_from(self):
         self.check_is_quick(b"a:\0From x\n" * 100_000)
+
+    def test_any_from_line_repeated_in_what_may_be_a_header(self):
+        places = [b"", TOP + b"\n"]
+        starts = [b"", b"a:", b">", b" "]
+        leads = [b"", b" ", b"\0", b"\x1a", b"\xef\xbb\xbf", b"From "]
+        lines = [b"From x\n", b"From \n", SEPARATOR]
+        for place, *unit in itertools.product(places, starts, leads, lines, [b"", b"a:b\n"]):
+            with self.subTest(place=place, unit=unit):
+                self.check_is_quick(place + b"".join(unit) * (MB // len(b"".join(unit))))
+
+    def test_any_long_value_with_many_fields(self):
+        values = [b"Content-Type: a/", b"Content-Transfer-Encoding: ", b"Content-Disposition: "]
+        values += [b"Content-Type: multipart/a; %s=" % name for name in [b"charset", b"name", b"boundary"]]
+        for value, field in itertools.product(values, [b"a:\xe9\n", b"a:=?a?q?b?=\n"]):
+            with self.subTest(value=value, field=field):
+                fields = field * (600_000 // len(field))
+                self.check_is_quick(TOP + value + b"a" * 400_000 + b"\n" + fields + b"\n")
 
     def test_deep_nesting(self):
         self.check([TOP, MULTIPART * 100_000, b"\n", b"--other\n" * MB], incomplete=100_001)

@@ -81,8 +81,12 @@ pub fn decode_field(field: mime.Field, charset: Str) -> Field {
   Field { name: field.name, value: mime.decode_header_text(value), raw_value: field.value }
 }
 
+// The longest name that IANA lists has 45 bytes.
+const max_charset_size = 45
+
 // Converts the whole of a text part to UTF-8. If `charset` is empty, it has to be UTF-8 already.
 pub fn to_utf8(charset: Str, text: [u8]) -> Text fails UnreadableText {
+  if charset.size > max_charset_size { fail UnreadableText {} }
   if not charset.bytes.all(c => c is '!'..='~' and c is not '"' | '\\') { fail UnreadableText {} }
 
   label = if charset.is_empty() { "utf-8" } else { charset }

@@ -2,6 +2,7 @@
 
 part proofs/header_probe
 
+import ./padding
 import ./separator
 
 // How much the lines after a From line look like a header.
@@ -73,9 +74,10 @@ pub proof fn probe_ignores_more(bytes: [u8], size: Size) {
 
 // If a program dies while it's writing a header, the next message is appended to that half of a
 // line. The fields after it are then another message's.
-fn ends_in_separator(line: [u8]) -> Bool {
+fn may_hold_separator(line: [u8]) -> Bool {
   (before, after) = line.cut_last_bytes("From ")
-  after is some(rest) and separator.place_in_line(before, rest.trim_end()) == :appended
+  rest = after else return false
+  separator.place_in_line(before, rest.trim_end()) == :appended or padding.comes_before_from(line)
 }
 
 // Reads a whole line, without its line feed. Returns the answer if the header goes no further.
@@ -86,7 +88,7 @@ fn Tally.read_line(edit self, line: [u8], end: Size) -> Probe? {
   }
 
   is_part_of_field = @read_field(line)
-  if ends_in_separator(line) or not (is_part_of_field or @may_skip(line)) { return @unfinished() }
+  if may_hold_separator(line) or not (is_part_of_field or @may_skip(line)) { return @unfinished() }
 
   if is_part_of_field { (@size, @stray_lines) = (end, 0) } else { @stray_lines += 1 }
   none

@@ -12,6 +12,17 @@ pub fn starts_with_mark(bytes: [u8]) -> Bool { marks.any(mark => bytes.starts_wi
 
 pub fn is_at_end_of(bytes: [u8]) -> Bool { kinds.any(kind => bytes.ends_with(kind)) }
 
+// Whether a line has a "From " just after padding, where in debris a message could start.
+pub fn comes_before_from(line: [u8]) -> Bool {
+  var rest = line
+  while rest.find_bytes("From ") is some(at) {
+    if is_at_end_of(rest[..at]) { return true }
+    rest = rest[at + 1..]
+  }
+
+  false
+}
+
 // Returns the size of the padding that `bytes` start with, including any line endings in it.
 pub fn run_size(bytes: [u8]) -> Size {
   var size = bytes.skip(0, single_bytes)

@@ -10,7 +10,25 @@
   in unencoded attachments, so an importer that knows should set `quoting`.
 - **Should an unquoted, forwarded message be split off if no length covers it?** It is, since it looks
   just like the next message. That's only marked as doubtful if its date or the line before it
-  tells against it.
+  tells against it. If it was an attached message, the letter is marked as cut off, and its later
+  attachments end up undecoded in the forwarded message. An open multipart could count against a split.
+- **Should files that were pasted into a letter count as attachments?** A uuencoded file in plain text,
+  or one in Sun's X-sun-attachment format, stays in the text. It isn't decoded, and the text can be
+  `complete` though the file is cut short. If your senders did that, it needs building.
+- **Should a doubtful separator split more often?** One with an unknown sender, such as
+  `ann lee <a@b.ae>`, or one that was appended after an indent, leaves its message inside the one
+  before. You get a `doubt` if a mail program's header follows. You get nothing if that header has only
+  fields like To and Subject, or if the cut line was only ">", since that's how quoting looks. Splitting
+  there would break some letters, and a doubt at `>From ` would flag properly quoted forwards.
+- **May a length be trusted to the last line ending?** It is, if only line endings follow it. So if a
+  writer counted the blank line after the body, or counted before it quoted a From line, an unencoded
+  attachment that's the whole body is `complete` with a line ending too many or too few. Allowing just
+  one blank line would catch the second, but would doubt the writers that put several.
+- **Should zeros in a `binary` attachment be doubted?** They aren't, since most such files have some. So
+  one is `complete` even if a crash put zeros in place of its bytes.
+- **Should unencoded Arabic be assumed to be windows-1256?** A multipart's header and most attachments'
+  name no charset, so such a subject or file name is read as Windows-1252, and comes out garbled. An
+  importer can convert a field's `raw_value` with `to_utf8`. An option could set the charset.
 
 ## Rules that must always hold
 1. Every byte of my mailbox is in exactly one message or one reported stretch of debris.
@@ -32,14 +50,18 @@
   particles like "bin" and "van". After the date there may only be "remote from" and one word.
 - A zone is a name in capitals, which counts as UTC, or an offset such as +0400, +04 or GMT+04:00.
 - A separator in mid-line starts a doubtful message if it's dated and a mail program's header follows.
-  It's only a doubt if it has no full date, is indented or quoted, or comes after a space and has a
-  sender that could be a word, unless a declared length ends there. Only the first such doubt in a header
-  is raised. `>From `, an address with no date, and the value of a field like X-Mailbox-Line are just text.
+- One in mid-line is only a doubt if it has no full date, is indented or quoted, or comes after a space
+  and has a sender that could be a word. It does split if a declared length ends there. A header gets
+  one such doubt at most.
+- In mid-line, `>From `, an address with no date, and the value of a field like X-Mailbox-Line are text.
 - A header may have up to 8 lines in a row that are quoted separators, or values wrapped with no indent.
 - Lines end in LF or CR LF. A file that has only CRs is all debris.
 - A line of over 1,000 bytes is neither a separator nor a MIME boundary.
+- A multipart whose boundary has bytes outside ASCII, or is written as an encoded word, may be `cut_off`,
+  with its parts as loose text.
+- If a part's header ends in a bare LF, a CR before its boundary is one of its own bytes.
 - A part is text if it's plain, HTML or enriched text, with no file name, and isn't declared to be an
-  attachment. A uuencoded file that's pasted into text stays in the text.
+  attachment.
 - An attached message is opened, unless it has a transfer encoding. Then it's one attachment.
 - An attachment or an attached message is `unconfirmed` if one of its undecoded lines ends with a
   separator, even a quoted or a bare one, since other mail may have been appended to it. "From ", any

@@ -75,6 +75,7 @@ int main(void) {
 | It's inside a Content-Length that ends at a later separator or at the end of the file | No split, and a `doubt` |
 | The same, but it's newer than the letter that would enclose it | A doubtful split |
 | It has no date | A split only if its header has a field that people don't type |
+| It's in mid-line, with a mail program's header after it | A doubtful split, or a `doubt` if it may be quoted or has no date |
 
 Debris is whatever comes before the first message, and zeros, Ctrl-Z or byte order marks between messages.
 
@@ -106,14 +107,16 @@ doubtful, and the scanner raises a doubt at a dated separator with a mail progra
 overrules. Gathering the evidence, and passing that doubt on to the caller, are only tested.
 
 **An unfinished attachment isn't complete.** Inside a multipart, an attachment is complete only if it was
-ended by a line that's a boundary of that very multipart. One that's a message's whole body needs the
-message's exact declared length, or else an undoubted end, with uuencode or base64 of a size that needs
-padding. Either way its decoder found no fault, and no separator was seen inside it. Every part that's
-open when its message ends gets a verdict. Only tested, by cutting messages at every byte and appending
-other mail:
+ended by a line that's a boundary of that very multipart. If an outer one could have written that line,
+it also has to show its own end, by being uuencode or base64 of a size that needs padding. One that's a
+message's whole body needs the message's exact declared length, or else to show its own end where the
+message's isn't doubted. Either way its decoder found no fault, and no separator or damage was seen inside
+it. Every part that's open when its message ends gets a verdict. Only tested, by cutting messages at every
+byte, appending other mail and overwriting them with zeros:
 
 - reading the boundary, the encoding and the length from a header
-- that the decoders notice a missing padding or `end` line, and that a separator inside a part is seen
+- that the decoders notice a missing padding or `end` line
+- that a separator inside a part is seen, and so are zeros, and base64 that goes on after its padding
 - passing how a message ended from the scanner to its parts
 - that a whole attachment is called complete, which is proved only of the final decision
 
@@ -133,5 +136,6 @@ mailboxes, on mail that Python's library wrote, and on hostile inputs and a 5 GB
 checked at run time.
 
 The library doesn't look inside files. So it can't tell that one was already cut short when its boundary
-or length was written, or that zeros or line endings have exactly filled the rest of its declared length.
-Nor can it see that mail was appended inside a part, if that mail's separator reads as a sentence.
+or length was written, that line endings have exactly filled the rest of its declared length, or that zeros
+have replaced some of a part that's declared `binary`. Nor can it see that mail was appended inside a part,
+if that mail's separator reads as a sentence and doesn't end with a weekday, month and time in English.

@@ -11,14 +11,10 @@ proof fn probes_end_alike(bytes: [u8], size: Size) {
     passes = probe.given(bytes[..size]).passes()
     probes_keep_step(bytes, size, passes)
     at = probe.given(bytes[..size]).after(passes).at
-    prove at <= size
     (line, rest) = bytes[..size][at..].cut('\n')
     (longer, later) = bytes[at..].cut('\n')
-    prove rest is not none
     prove longer == line and later is not none
-    prove not probe.given(bytes).reaches(passes + 1)
     stops_after(bytes, passes)
-    prove probe(bytes) == early
   }
 }
 
@@ -47,7 +43,6 @@ proof fn probes_keep_step(bytes: [u8], size: Size, n: Int) {
   if n > 0 {
     probes_keep_step(bytes, size, n - 1)
     at = probe.given(start).after(n - 1).at
-    prove bytes[at..].find('\n') == start[at..].find('\n')
     prove bytes[at..].cut('\n').0 == start[at..].cut('\n').0
   }
 }

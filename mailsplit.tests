@@ -39,10 +39,12 @@ type Audit {
   source: List<u8> = [],
   open_since: Int? = none,
   starts: List<(Int, Bool)> = [],
+  endings: List<Ending> = [],
   doubts: List<Int> = [],
   open_parts: List<PartKind> = [],
   decoded: List<u8> = [],
   attachments: List<(List<u8>, Completeness)> = [],
+  multiparts: List<Completeness> = [],
   loose_text: List<u8> = [],
   log: Text = "",
   content_log: Text = "",
@@ -58,6 +60,7 @@ fn Audit.see(edit self, event: Event) {
     }
     :message_end(end) => {
       @close(end.span)
+      @endings.push(end.ending)
       expect @source[end.span.start..].starts_with("From ")
       @log.add("{end}\n")
     }
@@ -94,6 +97,7 @@ fn Audit.see_content(edit self, content: Content) {
       expect kind == end.kind and end.depth == @open_parts.size and end.size == bytes.size
       @content_log.add("{end} {codec.hex(bytes)}\n")
       if end.kind == :attachment { @attachments.push((bytes, end.completeness)) }
+      if end.kind == :multipart { @multiparts.push(end.completeness) }
     }
   }
 }
@@ -495,4 +499,28 @@ test "the limit on headers applies to parts too" {
   message = "{letter_top}{Fragment.multipart.text}{part}\n--a--\n\n"
   expect audited(message, 1000, small_options).attachments[0].1 == :header_too_long
   expect audited(message, 1000, default_options()).attachments[0].1 == :complete
+}
+
+const license_fields = "Message-ID: <1@x>\nFrom: ali@pearl.example\nSubject: License\n"
+const license_top = "From ali@pearl.example Mon Jan  3 10:00:00 2005\n{license_fields}"
+const second_letter = "From bo@pearl.example Fri Jan  7 10:00:00 2005\n{license_fields}\nSecond\n\n"
+const mixed_field = "Content-Type: multipart/mixed; boundary=b\n"
+
+fn Audit.are_doubtful(self) -> List<Bool> { @starts.map(start => start.1) }
+
+test "a split at an attached message's own separator is doubtful" {
+  attached = "--b\nContent-Type: message/rfc822\n\n{license_top}\nolder\n"
+  pdf = "--b\nContent-Type: application/pdf\nContent-Transfer-Encoding: base64\n\nJVBERg==\n"
+  input = "{license_top}{mixed_field}\n{attached}{pdf}--b--\n\n{second_letter}"
+  audit = audited(input, 1000)
+  expect audit.are_doubtful() == [false, true, false]
+  expect audit.endings == [:doubtful_boundary, :blank_line, :blank_line]
+  expect audit.multiparts == [:cut_off]
+  check_every_two_chunks(input)
+}
+
+test "a split is sure after a multipart that's closed, never opened or ended by its length" {
+  rest = each("\n--b\n\nhi\n--b--\n\n", "\nhi\n\n", "Content-Length: 8\n\n--b\n\nhi\n\n")
+  audit = audited("{license_top}{mixed_field}{rest}{second_letter}", each(1, 1000))
+  expect audit.are_doubtful() == [false, false]
 }

@@ -8,10 +8,6 @@
 - **How did each mail program quote its From lines?** A file doesn't say. By default one `>` is removed
   from `>From `, `>>From ` and so on. If the writer didn't quote, that changes such lines in text and
   in unencoded attachments, so an importer that knows should set `quoting`.
-- **Should an unquoted, forwarded message be split off if no length covers it?** It is, since it looks
-  just like the next message. That's only marked as doubtful if its date or the line before it
-  tells against it. If it was an attached message, the letter is marked as cut off, and its later
-  attachments end up undecoded in the forwarded message. An open multipart could count against a split.
 - **Should files that were pasted into a letter count as attachments?** A uuencoded file in plain text,
   or one in Sun's X-sun-attachment format, stays in the text. It isn't decoded, and the text can be
   `complete` though the file is cut short. If your senders did that, it needs building.
@@ -37,10 +33,13 @@
 4. When a separator line and a declared length disagree, I'm told, whichever of them wins.
 5. An attachment that's called complete has exactly the bytes that were sent.
 6. The results don't depend on how I cut the file into chunks.
+7. I'm told of every split that leaves a letter's multipart open, unless its declared length ends there.
 
 ## Other rules
 - A message's span runs from its separator through the blank line after it.
 - A declared length may be followed by up to 8 bytes of line endings. A `Lines` field is ignored.
+- A letter with a multipart open makes the next message doubtful even if debris comes between them, unless
+  its declared length ends it. It doesn't change how the file's last letter ends.
 - Two dates are in order or out of order only if they're over 26 hours apart, as zones can explain less.
 - A step back in time isn't doubtful if there's been one already and no date since has gone forward at
   all, as in a newest-first export.
@@ -58,7 +57,7 @@
 - Lines end in LF or CR LF. A file that has only CRs is all debris.
 - A line of over 1,000 bytes is neither a separator nor a MIME boundary.
 - A multipart whose boundary has bytes outside ASCII, or is written as an encoded word, may be `cut_off`,
-  with its parts as loose text.
+  with its parts as loose text. Its boundaries then aren't seen, so it doesn't count as open.
 - If a part's header ends in a bare LF, a CR before its boundary is one of its own bytes.
 - A part is text if it's plain, HTML or enriched text, with no file name, and isn't declared to be an
   attachment.

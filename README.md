@@ -72,10 +72,15 @@ int main(void) {
 | It's dated, with a blank line before it and a header after it | A split |
 | It's dated, with a header after it, just where a Content-Length ends | A split |
 | It's dated and has a header, but a missing blank line, an older date or a wrong length tells against it | A doubtful split |
+| It would be a split, but the letter before it has a multipart open, and no Content-Length ends there | A doubtful split |
 | It's inside a Content-Length that ends at a later separator or at the end of the file | No split, and a `doubt` |
 | The same, but it's newer than the letter that would enclose it | A doubtful split |
 | It has no date | A split only if its header has a field that people don't type |
 | It's in mid-line, with a mail program's header after it | A doubtful split, or a `doubt` if it may be quoted or has no date |
+
+A multipart is open once one of its boundaries has come, until its closing boundary or an outer one ends it.
+So an attached message with its own unquoted separator is split off, with a doubt, and takes the rest of
+the letter with it as text.
 
 Debris is whatever comes before the first message, and zeros, Ctrl-Z or byte order marks between messages.
 
@@ -105,6 +110,10 @@ exactly a separator's form, with a header after it, does split the letter.
 **Disagreements are marked.** Given the evidence, a split against a declared length is always reported as
 doubtful, and the scanner raises a doubt at a dated separator with a mail program's header that a length
 overrules. Gathering the evidence, and passing that doubt on to the caller, are only tested.
+
+**A split that leaves a multipart open is doubtful,** and its evidence says so, unless the letter ended by
+its declared length. That's given the multiparts that were found open once the whole letter had been read.
+Finding just the right ones, and how that letter ends, are only tested.
 
 **An unfinished attachment isn't complete.** Inside a multipart, an attachment is complete only if it was
 ended by a line that's a boundary of that very multipart. If an outer one could have written that line,

@@ -3,7 +3,7 @@
 import ./content/reader { Reader }
 import ./mailsplit { Event }
 import ./split/framer { Framer, Owner }
-import ./split/scanner { FromLine, is_line_endings, is_separator_line }
+import ./split/scanner { Ending, FromLine, is_line_endings, is_separator_line }
 
 pub spec data Ledger {
   // All the chunks so far.
@@ -12,6 +12,13 @@ pub spec data Ledger {
   given: List<u8> = [],
   // The message or debris that has started and not yet ended.
   owner: Owner = :nobody,
+  // How the last message ended, and whether it then had a multipart open.
+  last_ending: Ending? = none,
+  had_open_multipart: Bool = false,
+}
+
+spec fn Ledger.is_multipart_left_open(self) -> Bool {
+  @had_open_multipart and @last_ending is not some(:declared_length)
 }
 
 // Each byte that was pushed has either come out or is still held by the framer, and the reader has
@@ -20,6 +27,7 @@ pub spec fn Ledger.matches(self, framer: Framer, reader: Reader) -> Bool {
   @input == @given + framer.input.held()
     and @given.size == framer.input.start
     and @owner == framer.owner
+    and @is_multipart_left_open() == framer.is_multipart_left_open
     and framer.is_sound()
     and @has_content(reader.unquoter.seen, framer.content_start, framer.is_at_cut())
 }
@@ -46,13 +54,15 @@ pub spec fn Ledger.allows(self, event: Event) -> Bool {
   }
 }
 
-// No message starts at a sentence, and one that starts against a declared length is doubtful.
+// No message starts at a sentence, and one that starts against a declared length is doubtful. So is
+// one that leaves a multipart open.
 spec fn Ledger.is_fair_start(self, line: FromLine) -> Bool {
   end = line.offset + line.size
   0 <= line.offset < end <= @input.size
     and is_separator_line(@input[line.offset..end])
     and (@input[end - 1] == '\n' or end == @input.size)
     and (line.is_doubtful or line.evidence.length is :undeclared | :ends_here)
+    and if @is_multipart_left_open() { line.is_doubtful and line.evidence.leaves_multipart_open }
 }
 
 pub spec fn Ledger.after(self, event: Event) -> Ledger {
@@ -60,7 +70,8 @@ pub spec fn Ledger.after(self, event: Event) -> Ledger {
     :source(bytes) => Ledger { ..self, given: @given + bytes }
     :message_start(line) => Ledger { ..self, owner: :message(line.offset) }
     :debris_start(offset) => Ledger { ..self, owner: :debris(offset) }
-    :message_end(_) | :debris_end(_) => Ledger { ..self, owner: :nobody }
+    :message_end(end) => Ledger { ..self, owner: :nobody, last_ending: end.ending }
+    :debris_end(_) => Ledger { ..self, owner: :nobody }
     :doubt(_) | :content(_) => self
   }
 }

@@ -140,8 +140,11 @@ fn drain(
       :message_end(end) => {
         // The reader has had the whole message, and no byte of any other.
         prove ledger.has_content(reader.unquoter.seen, framer.content_start, true)
-        reader.end_message(closure_of(end.ending), content => visit(:content(content)))
-        report(:message_end(end), edit ledger, visit)
+
+        // An open multipart may change the ending, but its parts are cut off whatever that is.
+        is_open = reader.end_message(closure_of(end.ending), content => visit(:content(content)))
+        ledger = proof_only(Ledger { ..ledger, had_open_multipart: is_open })
+        report(:message_end(framer.settle_end(end, is_open)), edit ledger, visit)
       }
       :debris_start(offset) => report(:debris_start(offset), edit ledger, visit)
       :debris_end(span) => report(:debris_end(span), edit ledger, visit)

@@ -516,6 +516,7 @@ test "a split at an attached message's own separator is doubtful" {
   expect audit.are_doubtful() == [false, true, false]
   expect audit.endings == [:doubtful_boundary, :blank_line, :blank_line]
   expect audit.multiparts == [:cut_off]
+  expect audit.log.count("leaves_multipart_open: true") == 1
   check_every_two_chunks(input)
 }
 

@@ -32,8 +32,9 @@ pub fn Reader.push(edit self, bytes: [u8], visit: fn(Content)) {
   @retry_size = @pending.size + @pending.size / 8
 }
 
-// Ends the current message. The next bytes begin another.
-pub fn Reader.end_message(edit self, closure: Closure, visit: fn(Content)) {
+// Ends the current message, and returns whether it had a multipart open. The next bytes begin
+// another.
+pub fn Reader.end_message(edit self, closure: Closure, visit: fn(Content)) -> Bool {
   // In whatever chunks the message came, the walker has read exactly its unquoted bytes.
   claim before Walker.end(walker, passed) {
     walker.consumed == without_quoting(old @unquoter.quoting, old @unquoter.seen)
@@ -41,11 +42,14 @@ pub fn Reader.end_message(edit self, closure: Closure, visit: fn(Content)) {
   }
 
   claim Walker.end called and @unquoter.seen.is_empty()
+  claim any Walker.read(walker) returned _ { result == walker.has_open_multipart() }
 
   @unquoter.end_message(edit @pending)
   _ = @walker.read(@pending, is_last: true, visit)
+  has_open_multipart = @walker.has_open_multipart()
   @walker.end(closure, visit)
 
   @pending.clear()
   @retry_size = 0
+  has_open_multipart
 }

@@ -30,7 +30,13 @@ pub type Content =
   | part_end(PartEnd)
 
 // An open multipart or attached message.
-type Container { kind: PartKind, is_header_whole: Bool, is_digest: Bool, boundary: List<u8>? }
+type Container {
+  kind: PartKind,
+  is_header_whole: Bool,
+  is_digest: Bool,
+  boundary: List<u8>?,
+  has_seen_boundary: Bool = false,
+}
 
 // An open text or attachment.
 type Leaf {
@@ -176,6 +182,11 @@ pub fn Walker.read(edit self, bytes: [u8], is_last: Bool, visit: fn(Content)) ->
       }
     }
   }
+}
+
+// Whether a multipart has had one of its boundaries, and no boundary has ended it.
+pub fn Walker.has_open_multipart(self) -> Bool {
+  @containers.any(container => container.has_seen_boundary)
 }
 
 // Ends the message, once all of it has been read. The walker is then ready for another.
@@ -399,6 +410,7 @@ fn Walker.pass_delimiter(edit self, delimiter: Delimiter, bytes: [u8], visit: fn
   proved require delimiter.start <= delimiter.end <= bytes.size
   proved require delimiter.start == 0 or bytes[delimiter.start - 1] == '\n'
   claim @consumed == old @consumed + bytes[..delimiter.end]
+  claim delimiter.is_closing or @has_open_multipart()
 
   // The part loses only the line ending before the boundary, and keeps a CR if lines have none.
   claim before Leaf.end(leaf) {
@@ -427,6 +439,7 @@ fn Walker.pass_delimiter(edit self, delimiter: Delimiter, bytes: [u8], visit: fn
   if delimiter.is_closing {
     @end_container(:sealed, holds_separator: false, visit)
   } else {
+    @containers[delimiter.depth].has_seen_boundary = true
     @place = :header
   }
 }

@@ -33,6 +33,10 @@ pub data Evidence {
   header: HeaderStrength,
   length: LengthEvidence,
   order: DateOrder,
+  // The line starts a message, and the one before it ended with a multipart open, and not by its
+  // Content-Length. That makes any split doubtful. It never prevents one, so it's only looked for
+  // once the rest has been weighed, and it's false in a `doubt`.
+  leaves_multipart_open: Bool = false,
 }
 
 pub table Verdict | splits: Bool | is_doubtful: Bool {

@@ -31,6 +31,9 @@ pub type Framer {
   pub readonly owner: Owner = :nobody,
   // Where the current message's separator ends.
   pub readonly content_start: Offset = 0,
+  // The last message left a multipart open. This outlasts any debris, since an attached message may
+  // begin with a byte order mark.
+  pub readonly is_multipart_left_open: Bool = false,
 }
 
 // A long lookahead is handed out in pieces of this size, so that it's never in memory twice.
@@ -38,7 +41,7 @@ const max_piece_size = 64 * 1024
 
 pub fn Framer.new(limits: Limits) -> Framer {
   claim result.owner == :nobody and result.input.start == 0 and result.input.held().is_empty()
-  claim result.is_sound() and not result.input.is_closed
+  claim result.is_sound() and not result.input.is_closed and not result.is_multipart_left_open
 
   Framer { scanner: Scanner.new(limits) }
 }
@@ -67,6 +70,11 @@ pub fn Framer.next(edit self) -> Piece? {
     @is_sound() and if result is some(:message_start(line)) { may_start_message(line, @input) }
   }
 
+  // A split that leaves a multipart open is doubtful, and its evidence says so.
+  claim if result is some(:message_start(line)) and @is_multipart_left_open {
+    line.is_doubtful and line.evidence.leaves_multipart_open
+  }
+
   // Once the input has ended, the pieces don't stop until all of it has been reported.
   claim if @input.is_closed and result is none { @input.held().is_empty() and @owner == :nobody }
   claim @input.is_closed == old @input.is_closed
@@ -89,6 +97,17 @@ pub fn Framer.next(edit self) -> Piece? {
     :message(_, line) => @open_message(line)
     :debris(_, _) => @open_debris()
     :input_end(_) => none
+  }
+}
+
+// Returns how a message ends, now that its parts have been read. Call this after each
+// `message_end`, before asking for the next piece.
+pub fn Framer.settle_end(edit self, end: MessageEnd, has_open_multipart: Bool) -> MessageEnd {
+  @is_multipart_left_open = has_open_multipart and end.ending != :declared_length
+  if has_open_multipart and end.ending == :blank_line and @finding is some(:message(_, _)) {
+    MessageEnd { ..end, ending: :doubtful_boundary }
+  } else {
+    end
   }
 }
 
@@ -153,6 +172,11 @@ spec fn holds_the_same(before: Framer, after: Framer) -> Bool {
 
 fn Framer.open_message(edit self, take line: FromLine) -> Piece {
   require line.offset == @input.start
+
+  if @is_multipart_left_open {
+    line.evidence.leaves_multipart_open = true
+    line.is_doubtful = true
+  }
 
   @owner = :message(line.offset)
   @content_start = line.offset + line.size

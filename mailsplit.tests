@@ -585,3 +585,31 @@ test "a proper separator is doubtful just if it leaves a multipart open, with no
   // The end of the file is no split.
   expect audited(letter, Int(chunk_size) + 1).endings == [usual]
 }
+
+fn csv_letter(length: Int, body: Str) -> Text {
+  "{license_top}Content-Type: text/csv\nContent-Length: {length}\n\n{body}"
+}
+
+test "line endings that fill a cut file's declared length don't complete it" {
+  audit = audited(csv_letter(9, "fee,150\n\n") + second_letter, each(1, 1000))
+  expect audit.attachments == [(concat(["fee,150\n\n"]), Completeness.unconfirmed)]
+  expect audit.endings[0] == :declared_length and audit.are_doubtful() == [false, false]
+}
+
+fn verdict_by_length(body: Str, length: Size) -> Completeness {
+  found = audited(csv_letter(length, body), 1).attachments
+  expect found == audited(csv_letter(length, body) + second_letter, 1000).attachments
+  expect found[0].0 == body.bytes[..length]
+  found[0].1
+}
+
+test verdict_by_length {
+  "a,b\n1,2\n\n", 7 => :unconfirmed
+  "a,b\n1,2\n\n", 8 => :complete
+  "a,b\n1,2\n\n", 9 => :unconfirmed
+  "a,b\r\n\r\n", 3  => :unconfirmed
+  "a,b\r\n\r\n", 4  => :unconfirmed
+  "a,b\r\n\r\n", 5  => :complete
+  "a,b\r\n\r\n", 6  => :unconfirmed
+  "a,b\r\n\r\n", 7  => :unconfirmed
+}

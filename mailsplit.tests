@@ -44,7 +44,7 @@ type Audit {
   open_parts: List<PartKind> = [],
   decoded: List<u8> = [],
   attachments: List<(List<u8>, Completeness)> = [],
-  multiparts: List<Completeness> = [],
+  top_parts: List<Completeness> = [],
   loose_text: List<u8> = [],
   log: Text = "",
   content_log: Text = "",
@@ -97,7 +97,7 @@ fn Audit.see_content(edit self, content: Content) {
       expect kind == end.kind and end.depth == @open_parts.size and end.size == bytes.size
       @content_log.add("{end} {codec.hex(bytes)}\n")
       if end.kind == :attachment { @attachments.push((bytes, end.completeness)) }
-      if end.kind == :multipart { @multiparts.push(end.completeness) }
+      if end.depth == 0 { @top_parts.push(end.completeness) }
     }
   }
 }
@@ -515,7 +515,7 @@ test "a split at an attached message's own separator is doubtful" {
   audit = audited(input, 1000)
   expect audit.are_doubtful() == [false, true, false]
   expect audit.endings == [:doubtful_boundary, :blank_line, :blank_line]
-  expect audit.multiparts == [:cut_off]
+  expect audit.top_parts == [:cut_off, :complete, :complete]
   expect audit.log.count("leaves_multipart_open: true") == 1
   check_every_two_chunks(input)
 }
@@ -612,4 +612,49 @@ test verdict_by_length {
   "a,b\r\n\r\n", 5  => :complete
   "a,b\r\n\r\n", 6  => :unconfirmed
   "a,b\r\n\r\n", 7  => :unconfirmed
+}
+
+test "whatever length is declared, a file that's called complete has its exact bytes" {
+  sample = Sample {
+    spelling: each(Spelling.plain, Spelling.quoted_printable),
+    layout: :whole_body,
+    has_length: false,
+    line_ending: each("\n", "\r\n"),
+  }
+
+  after = each("", second_letter, "\u{0}\u{0}")
+  for length in 0..sample.message().size {
+    input = sample.message("{letter_top}Content-Length: {length}\n") + after
+    [(bytes, verdict)] = audited(input, 1000).attachments else panic("there's one attachment")
+    expect bytes == sample.file() or verdict != :complete
+  }
+}
+
+// Bodies that a declared length can end, and whether it takes one line ending to confirm that.
+table Counted      | type_name: Str   | encoding: Str      | body: Str         | needs_ending: Bool {
+  unencoded        | "text/csv"       | "8bit"             | "a,b"             | true
+  binary           | "image/png"      | "binary"           | "a"               | true
+  quoted_printable | "text/csv"       | "quoted-printable" | "a=2Cb"           | true
+  base64           | "text/csv"       | "base64"           | "QUJD"            | false
+  uuencode         | "text/csv"       | "x-uuencode"       | uuencoded_csv     | false
+  text             | "text/plain"     | "8bit"             | "Hello"           | false
+  attached_message | "message/rfc822" | "8bit"             | "To: bo\n\nHello" | false
+}
+
+test "among any line endings, a length only confirms a file that has exactly one after it" {
+  row = each(Counted.all)
+  var endings = List<Str>()
+  for _ in 0..each(0..=3) { endings.push(each("\n", "\r\n")) }
+  half = each("", "\r")
+  body = row.body + endings.join("") + half
+  exact = if half.is_empty() { endings.last().map(last => body.size - last.size) } else { none }
+
+  top = "{letter_top}Content-Type: {row.type_name}\nContent-Transfer-Encoding: {row.encoding}\n"
+  after = each("", second_letter)
+  for length in row.body.size..=body.size {
+    audit = audited("{top}Content-Length: {length}\n\n{body}{after}", 1)
+    is_confirmed = length == exact or not row.needs_ending
+    expect audit.endings[0] == :declared_length
+    expect audit.top_parts[0] == if is_confirmed { :complete } else { :unconfirmed }
+  }
 }

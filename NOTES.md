@@ -16,10 +16,6 @@
   before. You get a `doubt` if a mail program's header follows. You get nothing if that header has only
   fields like To and Subject, or if the cut line was only ">", since that's how quoting looks. Splitting
   there would break some letters, and a doubt at `>From ` would flag properly quoted forwards.
-- **May a length be trusted to the last line ending?** It is, if only line endings follow it. So if a
-  writer counted the blank line after the body, or counted before it quoted a From line, an unencoded
-  attachment that's the whole body is `complete` with a line ending too many or too few. Allowing just
-  one blank line would catch the second, but would doubt the writers that put several.
 - **Should zeros in a `binary` attachment be doubted?** They aren't, since most such files have some. So
   one is `complete` even if a crash put zeros in place of its bytes.
 - **Should unencoded Arabic be assumed to be windows-1256?** A multipart's header and most attachments'
@@ -38,6 +34,7 @@
 ## Other rules
 - A message's span runs from its separator through the blank line after it.
 - A declared length may be followed by up to 8 bytes of line endings. A `Lines` field is ignored.
+- A length that ends between a CR and an LF leaves half a line ending, even if the other lines have no CR.
 - A letter with a multipart open makes the next message doubtful even if debris comes between them, unless
   its declared length ends it. It doesn't change how the file's last letter ends.
 - Two dates are in order or out of order only if they're over 26 hours apart, as zones can explain less.

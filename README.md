@@ -82,6 +82,9 @@ A multipart is open once one of its boundaries has come, until its closing bound
 So an attached message with its own unquoted separator is split off, with a doubt, and takes the rest of
 the letter with it as text.
 
+An unencoded or quoted-printable attachment that only a Content-Length ends is `unconfirmed`, unless exactly
+one whole line ending, LF or CR LF, lies between the declared end and its message's end.
+
 Debris is whatever comes before the first message, and zeros, Ctrl-Z or byte order marks between messages.
 
 On one core it reads about 1.3 GB a second of mail with attachments, or 100,000 short letters, in 2 MB
@@ -119,9 +122,10 @@ Finding just the right ones, and how that letter ends, are only tested.
 ended by a line that's a boundary of that very multipart. If an outer one could have written that line,
 it also has to show its own end, by being uuencode or base64 of a size that needs padding. One that's a
 message's whole body needs the message's exact declared length, or else to show its own end where the
-message's isn't doubted. Either way its decoder found no fault, and no separator or damage was seen inside
-it. Every part that's open when its message ends gets a verdict. Only tested, by cutting messages at every
-byte, appending other mail and overwriting them with zeros:
+message's isn't doubted. Unless it's base64 or uuencode, that length has to leave one whole line ending.
+Either way its decoder found no fault, and no separator or damage was seen inside it. Every part that's open
+when its message ends gets a verdict. Only tested, by cutting messages at every byte, declaring every
+length, appending other mail and overwriting them with zeros:
 
 - reading the boundary, the encoding and the length from a header
 - that the decoders notice a missing padding or `end` line

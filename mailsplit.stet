@@ -107,18 +107,21 @@ export fn to_utf8(charset: Str, text: [u8]) -> Text fails UnreadableText {
   part.to_utf8(charset, text)
 }
 
-table closure_of(ending: Ending) -> completeness.Closure {
-  :declared_length                    => :sealed
-  :blank_line                         => :plausible
-  :doubtful_boundary or :wrong_length => :doubtful
-  :abrupt                             => :cut_off
+table closure_of(ending: Ending, length_fits: Bool) -> completeness.Closure {
+  :declared_length                    | true  => :sealed
+  :declared_length                    | false => :roughly_sealed
+  :blank_line                         | _     => :plausible
+  :doubtful_boundary or :wrong_length | _     => :doubtful
+  :abrupt                             | _     => :cut_off
 }
 
 // Only a true length seals a message, and one that's against its length or cut short isn't
 // believed.
-claim every ending: Ending {
-  (closure_of(ending) == :sealed) == (ending == :declared_length)
-    and (closure_of(ending) == :plausible) == (ending == :blank_line)
+claim every ending: Ending, length_fits: Bool {
+  closure = closure_of(ending, length_fits)
+  (closure is :sealed | :roughly_sealed) == (ending == :declared_length)
+    and (closure == :sealed) == (ending == :declared_length and length_fits)
+    and (closure == :plausible) == (ending == :blank_line)
 }
 
 fn drain(
@@ -137,14 +140,16 @@ fn drain(
 
     match piece {
       :message_start(line) => report(:message_start(line), edit ledger, visit)
-      :message_end(end) => {
+      :message_end(span, cut) => {
         // The reader has had the whole message, and no byte of any other.
         prove ledger.has_content(reader.unquoter.seen, framer.content_start, true)
 
         // An open multipart may change the ending, but its parts are cut off whatever that is.
-        is_open = reader.end_message(closure_of(end.ending), content => visit(:content(content)))
+        closure = closure_of(cut.ending, cut.length_fits)
+        is_open = reader.end_message(closure, content => visit(:content(content)))
         ledger = proof_only(Ledger { ..ledger, had_open_multipart: is_open })
-        report(:message_end(framer.settle_end(end, is_open)), edit ledger, visit)
+        ending = framer.settle_end(cut.ending, is_open)
+        report(:message_end(MessageEnd { span, ending }), edit ledger, visit)
       }
       :debris_start(offset) => report(:debris_start(offset), edit ledger, visit)
       :debris_end(span) => report(:debris_end(span), edit ledger, visit)

@@ -374,8 +374,9 @@ test "zeros that a crash left in place of an attachment's end don't complete it"
 
 test "the line endings after a declared length aren't part of the attachment" {
   message = "{letter_top}Content-Type: text/csv\nContent-Length: 3\n\na,b"
-  expect audited(message + each("", "\n", "\r\n\r\n"), 1).attachments
-    == [(concat(["a,b"]), Completeness.complete)]
+  gap = each("", "\n", "\r\n\r\n")
+  verdict: Completeness = if gap == "\n" { :complete } else { :unconfirmed }
+  expect audited(message + gap, 1).attachments == [(concat(["a,b"]), verdict)]
 }
 
 test "a chunk may be larger than the splitter's own buffers" {

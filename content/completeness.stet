@@ -6,6 +6,9 @@ import ./part { PartKind }
 // What ended a part.
 pub type Closure =
   | sealed  // Its own MIME boundary, or for a part that has none, its message's declared length.
+  // A declared length with no line ending after it, several or half of one. It may be off by a line
+  // ending, or have been filled by the mailbox's own.
+  | roughly_sealed
   // Its message ended in the usual way, as one that was cut short and then stored does.
   | plausible
   | doubtful  // Its message's end is in doubt.
@@ -42,14 +45,22 @@ pub fn judge(facts: Facts) -> Completeness {
     and (facts.kind == :text or not facts.holds_separator)
 
   // Nothing is called complete if it was cut off, has a flaw or ends in doubt.
-  claim if result == :complete { is_flawless and facts.closure is :sealed | :plausible }
+  claim if result == :complete {
+    is_flawless and facts.closure is :sealed | :roughly_sealed | :plausible
+  }
 
   // With no boundary or length, only the attachment itself can show that it has ended.
-  claim if result == :complete and facts.kind == :attachment and facts.closure != :sealed {
+  claim if result == :complete and facts.kind == :attachment and facts.closure == :plausible {
     facts.encoding == :uuencode or (facts.encoding == :base64 and facts.size % 3 > 0)
   }
 
   claim if is_flawless and facts.closure == :sealed { result == :complete }
+
+  // A rough length will do, except where a line ending would be part of a file.
+  claim if is_flawless and facts.closure == :roughly_sealed {
+    is_safe = facts.kind != :attachment or facts.encoding is :base64 | :uuencode
+    result == if is_safe { :complete } else { :unconfirmed }
+  }
 
   if not facts.is_header_whole { return :header_too_long }
   if facts.closure == :cut_off { return :cut_off }
@@ -58,6 +69,10 @@ pub fn judge(facts: Facts) -> Completeness {
   if facts.looks_damaged { return :unconfirmed }
   if facts.holds_separator and facts.kind != :text { return :unconfirmed }
   if facts.closure == :sealed { return :complete }
+  if facts.closure == :roughly_sealed {
+    keeps_line_endings = facts.encoding is :identity | :quoted_printable | :unknown
+    return if facts.kind == :attachment and keeps_line_endings { :unconfirmed } else { :complete }
+  }
 
   shows_its_end = match facts.encoding {
     :uuencode => true               // It has to reach its "end" line.

@@ -125,17 +125,18 @@ spec fn Walker.is_ambiguous(self, depth: Size) -> Bool {
 // Whether an end that comes from outside `depth` leaves nothing unfinished at or inside it.
 spec fn Walker.may_be_complete(self, end: PartEnd, depth: Int, outer: Closure) -> Bool {
   is_leaf = end.depth == @containers.size
-  is_sealed = outer == :sealed and @containers.last()?.kind != :message
-  outer is :sealed | :plausible
+  own: Closure = if @containers.last()?.kind == :message { :plausible } else { outer }
+  outer is :sealed | :roughly_sealed | :plausible
     and (every at in depth..@containers.size { @containers[at].kind != :multipart })
     and (end.kind == :text or not @lookout.has_seen_separator)
     and if is_leaf {
-      @place is :body(leaf) and end.kind == leaf.kind and leaf.may_be_complete(end, is_sealed)
+      @place is :body(leaf) and end.kind == leaf.kind and leaf.may_be_complete(end, own)
     }
 }
 
 // With no boundary or length of its own, an attachment has to reach its padding or its "end" line.
-spec fn Leaf.may_be_complete(self, end: PartEnd, is_sealed: Bool) -> Bool {
+spec fn Leaf.may_be_complete(self, end: PartEnd, closure: Closure) -> Bool {
+  is_sealed = closure == :sealed or (closure == :roughly_sealed and @encoding == :base64)
   shows_its_end = @encoding == :uuencode or (@encoding == :base64 and end.size % 3 > 0)
   @is_header_whole
     and not @is_fragment
@@ -473,7 +474,8 @@ fn Walker.end_parts_from(edit self, depth: Size, outer: Closure, visit: fn(Conte
   if edit @place is :body(leaf) {
     // An attached message may have been cut short before it was attached.
     is_whole_message = @containers.last()?.kind == :message
-    own: Closure = if is_whole_message and closure == :sealed { :plausible } else { closure }
+    is_sealed = closure is :sealed | :roughly_sealed
+    own: Closure = if is_whole_message and is_sealed { :plausible } else { closure }
     leaf.end(@containers.size, own, holds_separator, edit @decoded, visit)
   }
 

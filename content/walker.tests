@@ -73,7 +73,7 @@ test "base64 is complete only if it's one file's encoding, and unsealed only if 
   digits = body.words().list().join("")
   unpadded = digits.trim_end_chars("=")
   expect not unpadded.has('=') and unpadded.size % 4 != 1
-  expect closure == :sealed or digits.ends_with("=")
+  expect closure is :sealed | :roughly_sealed or digits.ends_with("=")
 }
 
 test "nested parts and attached messages are decoded, with either line ending" {

@@ -17,7 +17,7 @@ pub type Piece =
   | content(List<u8>)  // Bytes of a message's header or body.
   | filler(List<u8>)   // Bytes of a separator, of the blank line before one, or of debris.
   | doubt(FromLine)
-  | message_end(MessageEnd)
+  | message_end(Span, Cut)
   | debris_end(Span)
 
 // What the next byte would belong to, and where that began.
@@ -102,13 +102,10 @@ pub fn Framer.next(edit self) -> Piece? {
 
 // Returns how a message ends, now that its parts have been read. Call this after each
 // `message_end`, before asking for the next piece.
-pub fn Framer.settle_end(edit self, end: MessageEnd, has_open_multipart: Bool) -> MessageEnd {
-  @is_multipart_left_open = has_open_multipart and end.ending != :declared_length
-  if has_open_multipart and end.ending == :blank_line and @finding is some(:message(_, _)) {
-    MessageEnd { ..end, ending: :doubtful_boundary }
-  } else {
-    end
-  }
+pub fn Framer.settle_end(edit self, ending: Ending, has_open_multipart: Bool) -> Ending {
+  @is_multipart_left_open = has_open_multipart and ending != :declared_length
+  is_split_in_doubt = has_open_multipart and @finding is some(:message(_, _))
+  if is_split_in_doubt and ending == :blank_line { :doubtful_boundary } else { ending }
 }
 
 // A finding that's waiting to be handed out is still true of the input.
@@ -131,7 +128,7 @@ pub spec fn keeps_content(before: Framer, piece: Piece?, after: Framer) -> Bool 
   if piece is some(:message_start(line)) { return after.content_start == line.offset + line.size }
   if after.content_start != before.content_start { return false }
   if before.owner is not :message(_) { return piece is not some(:content(_)) }
-  if before.is_at_cut() { return piece is some(:message_end(_)) }
+  if before.is_at_cut() { return piece is some(:message_end(_, _)) }
 
   is_past_separator = before.input.start >= before.content_start
   match piece {
@@ -156,7 +153,7 @@ pub spec fn accounts_for(before: Framer, piece: Piece?, after: Framer) -> Bool {
       is_still and line.offset == at and before.owner == :nobody and after.owner == :message(at)
     some(:debris_start(start)) =>
       is_still and start == at and before.owner == :nobody and after.owner == :debris(at)
-    some(:message_end(MessageEnd { span, .. })) => is_still
+    some(:message_end(span, _)) => is_still
       and span.end == at
       and before.owner == :message(span.start)
       and after.owner == :nobody
@@ -190,9 +187,7 @@ fn Framer.open_debris(edit self) -> Piece {
 
 // Returns the next piece of what comes before a cut, or none if that has all been reported.
 fn Framer.close_at(edit self, end: Offset, cut: Cut) -> Piece? {
-  @release_until(end - cut.gap)
-    else @release_until(end, is_filler: true)
-    else @end_owner(cut.ending)
+  @release_until(end - cut.gap) else @release_until(end, is_filler: true) else @end_owner(cut)
 }
 
 fn Framer.release_until(edit self, end: Offset, is_filler: Bool = false) -> Piece? {
@@ -205,11 +200,11 @@ fn Framer.release_until(edit self, end: Offset, is_filler: Bool = false) -> Piec
   if is_filler or @owner is :debris(_) { :filler(bytes) } else { :content(bytes) }
 }
 
-fn Framer.end_owner(edit self, ending: Ending) -> Piece? {
+fn Framer.end_owner(edit self, cut: Cut) -> Piece? {
   end = @input.start
   match replace(edit @owner, :nobody) {
     :nobody => none
-    :message(start) => :message_end(MessageEnd { span: Span { start, end }, ending })
+    :message(start) => :message_end(Span { start, end }, cut)
     :debris(start) => :debris_end(Span { start, end })
   }
 }

@@ -45,7 +45,12 @@ pub type Ending =
   | abrupt             // Neither a length nor a blank line.
 
 // How a message ends. Its last `gap` bytes are line endings that the mailbox put after it.
-pub data Cut { gap: Size, ending: Ending }
+pub data Cut {
+  gap: Size,
+  ending: Ending,
+  // Its Content-Length leaves exactly one whole line ending as the gap.
+  length_fits: Bool = false,
+}
 
 pub type Finding = kept(FromLine) | message(Cut, FromLine) | debris(Cut, Offset) | input_end(Cut)
 
@@ -339,11 +344,19 @@ fn Scanner.cut_at(self, input: Window, offset: Offset, is_doubtful: Bool) -> Cut
     @declared_end == :undeclared and result.gap > 0 and not is_doubtful
   }
 
-  if @declared_end.gap_before(input, offset) is some(gap) {
-    return Cut { gap, ending: :declared_length }
+  // A length fits if it leaves just a CR LF, or an LF that isn't the second half of one.
+  claim if result.ending == :declared_length and input.behind(offset, 2) returns last {
+    result.length_fits
+      == if last == "\r\n" { result.gap == 2 } else { result.gap == 1 and last.ends_with("\n") }
   }
 
-  gap = blank_line_size(input.behind(offset, look_behind))
+  before = input.behind(offset, look_behind)
+  if @declared_end.gap_before(input, offset) is some(gap) {
+    length_fits = before.ends_with("\n") and gap == 1 + Int(before.ends_with("\r\n"))
+    return Cut { gap, ending: :declared_length, length_fits }
+  }
+
+  gap = blank_line_size(before)
   if gap == 0 { return Cut { gap, ending: :abrupt } }
   if @declared_end != :undeclared { return Cut { gap, ending: :wrong_length } }
   Cut { gap, ending: if is_doubtful { :doubtful_boundary } else { :blank_line } }

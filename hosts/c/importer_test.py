@@ -49,8 +49,8 @@ class ImporterTest(unittest.TestCase):
         self.bodies = [[] for _ in range(100)]
         self.messages = [make_message(self.rng, bodies).as_bytes() for bodies in self.bodies]
 
-    def run_importer(self, contents):
-        command = ["dist/importer", "/dev/stdin", self.folder / "out"]
+    def run_importer(self, contents, *charset):
+        command = ["dist/importer", "/dev/stdin", self.folder / "out", *charset]
         report = subprocess.run(command, input=contents, stdout=subprocess.PIPE, check=True).stdout
         self.assertTrue(b"".join(self.stored("*.mbox", "*.debris")) == contents)
         return report.decode()
@@ -93,6 +93,22 @@ class ImporterTest(unittest.TestCase):
         self.assertEqual([len(found) for found in self.stored("*.mbox")], list(map(len, pieces)))
         for number, bodies in enumerate(self.bodies, 1):
             self.assertTrue(all(body in bodies for body in self.stored(f"{number}.*.bin")), number)
+
+    def test_unencoded_arabic_is_read_in_the_given_charset(self):
+        letter = (
+            "Message-ID: <1@x>\nSubject: رخصة\nContent-Type: multipart/mixed; boundary=b\n\n"
+            '--b\nContent-Type: application/pdf; name="رخصة.pdf"\n\nx\n--b--\n\n'
+        )
+        report = self.run_importer(separator(0) + letter.encode("cp1256"), "windows-1256")
+        self.assertIn("(رخصة.pdf)", report)
+        self.assertIn("1 Subject: رخصة\n", self.stored("1.fields")[0].decode())
+
+    def test_an_unknown_charset_is_refused_before_the_folder_is_made(self):
+        command = ["dist/importer", "examples/applications.mbox", self.folder / "out", "x-nonsense"]
+        run = subprocess.run(command, capture_output=True, text=True)
+        self.assertEqual((run.returncode, run.stdout), (2, ""))
+        self.assertEqual(run.stderr, "x-nonsense: unknown charset\n")
+        self.assertFalse((self.folder / "out").exists())
 
     def test_the_example(self):
         report = self.run_importer(pathlib.Path("examples/applications.mbox").read_bytes())

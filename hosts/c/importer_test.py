@@ -1,9 +1,11 @@
 """Runs the importer on mail that Python's own libraries wrote, and compares it with what went in."""
 
 import email.message
+import itertools
 import mailbox
 import pathlib
 import random
+import re
 import subprocess
 import tempfile
 import time
@@ -102,6 +104,27 @@ class ImporterTest(unittest.TestCase):
         report = self.run_importer(separator(0) + letter.encode("cp1256"), "windows-1256")
         self.assertIn("(رخصة.pdf)", report)
         self.assertIn("1 Subject: رخصة\n", self.stored("1.fields")[0].decode())
+
+    def test_a_name_is_read_as_it_was_written_in_any_field_at_any_depth(self):
+        # Windows-1252 has no letter for this word's first byte in cp1256, nor for its last in UTF-8.
+        word = "پرخصة ملف"
+        unusable = ["", "; charset=US-ASCII", "; charset=utf-8", "; charset=x-nonsense"]
+        writings = [(word, codec, declared) for codec in ["cp1256", "utf-8"] for declared in unusable]
+        writings += [("Café", "latin-1", "; charset=iso-8859-1"), ("Дубай", "koi8-r", "; charset=koi8-r")]
+        namings = ['; name="%s.pdf"', ';\n name*0="%s"; name*1=".pdf"']
+        namings += ['\nContent-Disposition: attachment; filename="../%s.pdf"']
+        multipart = "Content-Type: multipart/mixed; boundary=b; charset=koi8-r\n\n--b\n"
+        nestings = ["", multipart, multipart + "Content-Type: message/rfc822\n\n"]
+
+        contents, names = b"", []
+        for (name, codec, declared), naming, nesting in itertools.product(writings, namings, nestings):
+            part = f"Subject: {name}\nContent-Type: application/pdf{declared}{naming % name}\n\nx\n\n"
+            contents += separator(0) + f"Message-ID: <1>\n{nesting}{part}".encode(codec)
+            names.append(name)
+
+        report = self.run_importer(contents, "windows-1256")
+        self.assertEqual(re.findall(r"\((.*)\.pdf\)", report), names)
+        self.assertEqual(re.findall("Subject: (.*)", b"".join(self.stored("*.fields")).decode()), names)
 
     def test_an_unknown_charset_is_refused_before_the_folder_is_made(self):
         command = ["dist/importer", "examples/applications.mbox", self.folder / "out", "x-nonsense"]

@@ -18,9 +18,6 @@
   there would break some letters, and a doubt at `>From ` would flag properly quoted forwards.
 - **Should zeros in a `binary` attachment be doubted?** They aren't, since most such files have some. So
   one is `complete` even if a crash put zeros in place of its bytes.
-- **Should unencoded Arabic be assumed to be windows-1256?** A multipart's header and most attachments'
-  name no charset, so such a subject or file name is read as Windows-1252, and comes out garbled. An
-  importer can convert a field's `raw_value` with `to_utf8`. An option could set the charset.
 
 ## Rules that must always hold
 1. Every byte of my mailbox is in exactly one message or one reported stretch of debris.
@@ -68,5 +65,6 @@
 - A boundary that an outer multipart uses too is the inner one's, but an attachment before it has to
   show its own end, by base64's padding or uuencode's `end` line.
 - A multipart's or an attached message's completeness is about its own end, and not its parts'.
-- A field's unencoded bytes are read as UTF-8, or else in the charset of the same header, or else as
-  Windows-1252.
+- Unencoded bytes that the fallback charset can't read either are read as Windows-1252. An empty
+  fallback means UTF-8, as it does for `to_utf8`, so it reads nothing more.
+- A part doesn't inherit a charset from the multipart around it.

@@ -13,7 +13,8 @@ out/importer examples/applications.mbox out/applications
 ```
 
 The [importer](hosts/c/importer.c) stores each message and part in that new folder, and prints
-[this report](examples/applications.txt).
+[this report](examples/applications.txt). An optional third argument, such as `windows-1256`, is the
+fallback charset. If that's unknown, the importer says so, makes no folder and exits with 2.
 
 ## Call it
 
@@ -61,6 +62,10 @@ int main(void) {
   Don't use the splitter from inside that function.
 - `source`, `doubt` and `content` each come in order, but how they interleave depends on your chunks.
 - Text comes in its own charset. `mailsplit_to_utf8` converts it, from windows-1256 for example.
+- A field's or a file name's unencoded bytes are read as UTF-8, or else in the charset that the same header
+  names, or else in the fallback charset. That's Windows-1252, unless you make the splitter with
+  `mailsplit_Splitter_with_fallback(&options, charset)`, as the importer does. It returns a failure, and no
+  splitter, for a charset that `to_utf8` doesn't know.
 - out/mailsplit.h describes every type and option. A limit under 200 bytes, or a lack of memory, aborts
   the process unless you make the call in `mailsplit_TRY`.
 

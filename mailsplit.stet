@@ -65,12 +65,37 @@ pub unique type Splitter {
 // A large chunk is taken this much at a time, so that it's never copied whole.
 const bite_size = 64 * 1024
 
+pub data UnknownCharset {}
+
+UnknownCharset is Shown {
+  fn text(self) -> Text { "the fallback charset is unknown" }
+}
+
+// Makes a splitter whose fallback charset is Windows-1252.
 export fn Splitter.new(options: Options) -> Splitter {
   claim result.ledger == Ledger {} and result.reader.unquoter.quoting == options.quoting
 
+  new_splitter(options, "windows-1252")
+}
+
+// Makes a splitter that reads a field's or a file name's unencoded bytes in `charset`, such as
+// windows-1256, if they aren't UTF-8 and their own header names no charset that can read them. It
+// fails if `to_utf8` doesn't know that charset. Its name is bytes, since a Str that isn't UTF-8
+// would abort the process.
+export fn Splitter.with_fallback(options: Options, charset: [u8]) -> Splitter fails UnknownCharset {
+  claim if succeeds {
+    result.ledger == Ledger {} and result.reader.unquoter.quoting == options.quoting
+  }
+
+  name = charset.utf8() else fail UnknownCharset {}
+  _ = to_utf8(name, []) catch UnreadableText {} { fail UnknownCharset {} }
+  new_splitter(options, name)
+}
+
+fn new_splitter(options: Options, fallback_charset: Str) -> Splitter {
   Splitter {
     framer: Framer.new(options.limits),
-    reader: Reader.new(options.quoting, options.limits.max_header_bytes),
+    reader: Reader.new(options.quoting, options.limits.max_header_bytes, fallback_charset),
   }
 }
 

@@ -659,3 +659,36 @@ test "among any line endings, a length only confirms a file that has exactly one
     expect audit.top_parts[0] == if is_confirmed { :complete } else { :unconfirmed }
   }
 }
+
+// Returns the subject, its raw value and the file name of a letter that has `word` in both.
+fn names_read(take splitter: Splitter, word: [u8]) -> List<List<u8>> {
+  pdf = "--b\nContent-Type: application/pdf; name=\"%.pdf\"\n\nx\n--b--\n\n"
+  var names = List<List<u8>>()
+  splitter.push(
+    "{letter_top}Subject: %\n{mixed_field}\n{pdf}".bytes.replace("%", word),
+    event => note_names(event, edit names),
+  )
+  splitter.finish(event => note_names(event, edit names))
+  names
+}
+
+fn note_names(event: Event, edit names: List<List<u8>>) {
+  if event is :content(:field(field)) and field.name == "Subject" {
+    names.extend([concat([field.value]), concat([field.raw_value.trim()])])
+  }
+
+  if event is :content(:part_start(found)) and found.kind == :attachment {
+    names.push(concat([found.file_name]))
+  }
+}
+
+test "the fallback charset reads a subject and a file name, and is Windows-1252 by default" {
+  in_cp1256: List<u8> = [0xD1, 0xCE, 0xD5, 0xC9]
+  word = each(in_cp1256, concat(["رخصة"]))
+  expect names_read(Splitter.with_fallback(default_options(), "windows-1256"), word)
+    == [concat(["رخصة"]), word, concat(["رخصة.pdf"])]
+  expect names_read(Splitter.new(default_options()), in_cp1256)
+    == [concat(["ÑÎÕÉ"]), in_cp1256, concat(["ÑÎÕÉ.pdf"])]
+}
+
+expect Splitter.with_fallback(default_options(), "x-nonsense") fails UnknownCharset {}

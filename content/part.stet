@@ -34,7 +34,8 @@ UnreadableText is Shown {
   fn text(self) -> Text { "the charset is unknown, or the bytes aren't valid in it" }
 }
 
-pub fn describe(headers: mime.Headers, depth: Size, is_in_digest: Bool) -> Part {
+// `fallback` is the charset for unencoded bytes that neither UTF-8 nor the header's own can read.
+pub fn describe(headers: mime.Headers, depth: Size, is_in_digest: Bool, fallback: Str) -> Part {
   is_digest_entry = is_in_digest and headers.get("content-type") is none
   content_type: Text = if is_digest_entry { "message/rfc822" } else { headers.content_type() }
   Part {
@@ -42,7 +43,7 @@ pub fn describe(headers: mime.Headers, depth: Size, is_in_digest: Bool) -> Part 
     kind: kind_of(headers, content_type),
     content_type,
     charset: headers.param_lossy("content-type", "charset") else "",
-    file_name: headers.file_name() else "",
+    file_name: file_name_of(headers, fallback) else "",
   }
 }
 
@@ -69,16 +70,76 @@ fn has_param(headers: mime.Headers, field: Str, wanted: Str) -> Bool {
 }
 
 // Older programs write a subject or a name unencoded, in the charset of the text.
-pub fn decode_field(field: mime.Field, charset: Str) -> Field {
+pub fn decode_field(field: mime.Field, charset: Str, fallback: Str) -> Field {
   from field
 
   var value = field.unfolded_value()
   if value.utf8() is none {
-    // If that charset doesn't fit either, `decode_header_text` falls back on Windows-1252.
-    { value = to_utf8(charset, value).into_bytes() } catch UnreadableText {} {}
+    // If neither charset fits, `decode_header_text` reads the bytes as Windows-1252.
+    value = to_utf8(charset, value).into_bytes() catch UnreadableText {} {
+      convert_unencoded(value, bytes => converted(fallback, bytes))
+    }
   }
 
   Field { name: field.name, value: mime.decode_header_text(value), raw_value: field.value }
+}
+
+fn file_name_of(headers: mime.Headers, fallback: Str) -> Text? {
+  name = try headers.file_name()
+  if headers.raw.utf8() is not none { return name }
+
+  // extra/mime doesn't say whether it had to guess Windows-1252. It did if making that guess for it
+  // changes nothing. Otherwise the name is UTF-8 or has a charset of its own, which may not fit.
+  is_guess = file_name_after(headers, bytes => mime.decode_header_text(bytes).into_bytes()) == name
+  if not (is_guess or name.contains("\u{FFFD}")) { return name }
+  file_name_after(headers, bytes => converted(fallback, bytes))
+}
+
+// Returns the file name once the bytes that the header's own charset can't read are converted.
+fn file_name_after(headers: mime.Headers, convert: fn([u8]) -> List<u8>) -> Text? {
+  var lines = List<u8>()
+  for name in ["content-type", "content-disposition"] {
+    value = headers.get(name) else continue
+    lines.append(concat(["{name}: ", convert_unencoded(value, convert), "\n"]))
+  }
+
+  mime.Headers.parse(lines).file_name()
+}
+
+// Converts each stretch between encoded words that isn't UTF-8. The words have their own charsets,
+// which also cover any bytes that a careless program left unescaped in them.
+fn convert_unencoded(value: [u8], convert: fn([u8]) -> List<u8>) -> List<u8> {
+  var out = List<u8>(), rest = value
+  while not rest.is_empty() {
+    (start, end) = find_encoded_word(rest) else (rest.size, rest.size)
+    stretch = rest[..start]
+    if stretch.utf8() is none { out.append(convert(stretch)) } else { out.extend(stretch) }
+    out.extend(rest[start..end])
+    rest = rest[end..]
+  }
+
+  out
+}
+
+// Returns where the first word such as "=?utf-8?Q?a?=" starts and ends.
+fn find_encoded_word(value: [u8]) -> (Size, Size)? {
+  var at = 0
+  while value[at..].find_bytes("=?") is some(distance) {
+    start = at + distance
+    at = start + "=?".size
+    rest = try value[at..].cut('?').1
+    if rest is ['B' | 'b' | 'Q' | 'q', '?', ..] {
+      after = try rest[2..].cut('?').1
+      if after.starts_with("=") { return (start, value.size - after.size + 1) }
+    }
+  }
+
+  none
+}
+
+// Returns the bytes in UTF-8, or as they are if `charset` can't read them.
+fn converted(charset: Str, bytes: [u8]) -> List<u8> {
+  to_utf8(charset, bytes).into_bytes() catch UnreadableText {} { copy bytes }
 }
 
 // The longest name that IANA lists has 45 bytes.

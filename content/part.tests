@@ -1,5 +1,5 @@
 fn summary(header: Str) -> Text {
-  found = describe(mime.Headers.parse("{header}\n\n"), 0, is_in_digest: false)
+  found = describe(mime.Headers.parse("{header}\n\n"), 0, is_in_digest: false, "windows-1252")
   "{found.kind.name} {found.content_type} [{found.charset}] [{found.file_name}]"
 }
 
@@ -18,7 +18,7 @@ expect summary("Content-Disposition: inline; filename*=windows-1256''%D1%CE%D5%C
 expect summary("Content-Type: message/rfc822\nContent-Transfer-Encoding: base64")
   == "attachment message/rfc822 [] []"
 
-expect describe(mime.Headers.parse("\n"), 1, is_in_digest: true).kind == :message
+expect describe(mime.Headers.parse("\n"), 1, is_in_digest: true, "windows-1252").kind == :message
 
 const license_in_cp1256: [u8; 4] = [0xD1, 0xCE, 0xD5, 0xC9]
 
@@ -30,7 +30,63 @@ test "a field is decoded, however its Arabic was written" {
   )
 
   headers = mime.Headers.parse(concat(["Subject: ", written, "\r\n\r\n"]))
-  expect decode_field(headers.fields()[0], "windows-1256").value == "رخصة"
+  expect decode_field(headers.fields()[0], "windows-1256", "windows-1252").value == "رخصة"
+}
+
+// Reads a Content-Type's parameters, in which each @ stands for `license_in_cp1256`.
+fn headers_with(params: Str) -> mime.Headers {
+  mime.Headers.parse("Content-Type: a/b; {params}\n\n".bytes.replace("@", license_in_cp1256))
+}
+
+fn name_by(fallback: Str, params: Str) -> Text {
+  describe(headers_with(params), 0, is_in_digest: false, fallback).file_name
+}
+
+test name_by {
+  "windows-1256", `name="@.pdf"`                     => "رخصة.pdf"
+  "windows-1256", `name="@.pdf"; charset=us-ascii`   => "رخصة.pdf"
+  "windows-1256", `name="@.pdf"; charset=iso-8859-1` => "ÑÎÕÉ.pdf"
+  "windows-1256", `name="@.pdf"; charset=iso-8859-8` => "رخصة.pdf"
+  "windows-1256", `name="ملف"; other=@`              => "ملف"
+  "windows-1256", `name="=?iso-8859-1?Q?=D1?= @"`    => "Ñ رخصة"
+  "windows-1256", `name="=?koi8-r?Q?@?= @"`          => "януи رخصة"
+  "windows-1256", `name*=koi8-r''@`                  => "януи"
+  "windows-1256", `name*=utf-8''@`                   => "رخصة"
+  "windows-1256", `name=@; name*=iso-8859-1''%D1`    => "Ñ"
+  "iso-8859-8", `name=@`                             => "ÑÎÕÉ"
+}
+
+fn value_by(fallback: Str, params: Str) -> Text {
+  decode_field(headers_with(params).fields()[0], "", fallback).value.trim_prefix("a/b; ")
+}
+
+test value_by {
+  "windows-1256", "@ =?iso-8859-1?Q?=D1?= ملف" => "رخصة Ñ ملف"
+  "windows-1256", "=?=?koi8-r?q?@?=@"          => "=?януиرخصة"
+  "windows-1256", "=?koi8-r?Q?@"               => "=?koi8-r?Q?رخصة"
+  "iso-8859-8", "@"                            => "ÑÎÕÉ"
+}
+
+table ParamPiece | text: Str {
+  plain_name     | "; name="
+  extended_name  | "; name*=koi8-r''"
+  other          | "; other="
+  quote          | "\""
+  space          | " "
+  unencoded      | "@"
+  in_utf8        | "ملف"
+  word_start     | "=?koi8-r?Q?"
+  word_end       | "?="
+}
+
+test "with Windows-1252 as the fallback, a header reads as extra/mime reads it" (
+  pieces: List<ParamPiece>,
+) {
+  params = pieces.map(piece => piece.text).join("")
+  headers = headers_with(params)
+  expect name_by("windows-1252", params) == (headers.file_name() else "")
+  expect decode_field(headers.fields()[0], "", "windows-1252").value
+    == headers.get_text("content-type")
 }
 
 expect to_utf8("windows-1256", license_in_cp1256) == "رخصة"

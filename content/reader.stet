@@ -15,10 +15,10 @@ pub type Reader {
   claim @walker.consumed + @pending == @unquoter.written()
   claim every method { @unquoter.quoting == old @unquoter.quoting }
 
-pub fn Reader.new(quoting: Quoting, max_header_bytes: Size) -> Reader {
+pub fn Reader.new(quoting: Quoting, max_header_bytes: Size, fallback_charset: Str) -> Reader {
   claim result.unquoter.quoting == quoting and result.unquoter.seen.is_empty()
 
-  Reader { unquoter: Unquoter.new(quoting), walker: Walker.new(max_header_bytes) }
+  Reader { unquoter: Unquoter.new(quoting), walker: Walker.new(max_header_bytes, fallback_charset) }
 }
 
 pub fn Reader.push(edit self, bytes: [u8], visit: fn(Content)) {

@@ -65,6 +65,7 @@ const max_line_size = 1000
 
 pub type Walker {
   max_header_bytes: Size,
+  fallback_charset: Text,
   place: Place = :header,
   containers: List<Container> = [],
   // The depths of the open multiparts that use each boundary, with the innermost last.
@@ -144,10 +145,10 @@ spec fn Leaf.may_be_complete(self, end: PartEnd, closure: Closure) -> Bool {
     and (@kind != :attachment or is_sealed or shows_its_end)
 }
 
-pub fn Walker.new(max_header_bytes: Size) -> Walker {
+pub fn Walker.new(max_header_bytes: Size, fallback_charset: Str) -> Walker {
   claim result.consumed.is_empty()
 
-  Walker { max_header_bytes }
+  Walker { max_header_bytes, fallback_charset }
 }
 
 // Reads what it can, and returns how many bytes that was. The caller passes the rest again, with
@@ -220,15 +221,15 @@ fn Walker.read_header(edit self, bytes: [u8], is_last: Bool, visit: fn(Content))
   if skipped > 0 { visit(:loose_text(lines[..skipped])) }
 
   headers = mime.Headers.parse(lines[skipped..])
-  found =
-    describe(headers, @containers.size, is_in_digest: @containers.last()?.is_digest else false)
+  is_in_digest = @containers.last()?.is_digest else false
+  found = describe(headers, @containers.size, is_in_digest, @fallback_charset)
   visit(:part_start(found))
 
   // Fields such as X-Mailbox-Line hold a separator. If one comes before all that describes the
   // content, then that description and the body are at least the same message's.
   var is_described = false
   for field in headers.fields() {
-    visit(:field(decode_field(field, found.charset)))
+    visit(:field(decode_field(field, found.charset, @fallback_charset)))
     is_described = is_described or field.name.starts_with_no_case_ascii("content-")
     if is_described { @lookout.push(field.raw) }
   }

@@ -8,6 +8,7 @@
 #include <inttypes.h>
 #include <stdio.h>
 #include <stdlib.h>
+#include <string.h>
 #include <sys/stat.h>
 #include <unistd.h>
 
@@ -155,9 +156,27 @@ static void import_event(void *context, const mailsplit_Event *event) {
   }
 }
 
+// Returns false if the charset is unknown.
+static bool make_splitter(const char *charset, mailsplit_Splitter *splitter) {
+  mailsplit_Bytes name = {(const uint8_t *)charset, strlen(charset)};
+  mailsplit_Options options = mailsplit_default_options();
+  mailsplit_SplitterOrUnknownCharset made = mailsplit_Splitter_with_fallback(&options, name);
+  if (made.kind != mailsplit_SplitterOrUnknownCharset_ok) return false;
+
+  *splitter = made.ok;
+  return true;
+}
+
 int main(int argc, char **argv) {
-  if (argc != 3) {
-    fputs("usage: importer MAILBOX NEW-FOLDER\n", stderr);
+  if (argc != 3 && argc != 4) {
+    fputs("usage: importer MAILBOX NEW-FOLDER [FALLBACK-CHARSET]\n", stderr);
+    return 2;
+  }
+
+  const char *charset = argc == 4 ? argv[3] : "windows-1252";
+  mailsplit_Splitter splitter;
+  if (!make_splitter(charset, &splitter)) {
+    fprintf(stderr, "%s: unknown charset\n", charset);
     return 2;
   }
 
@@ -166,10 +185,6 @@ int main(int argc, char **argv) {
   check(mkdir(argv[2], 0700) == 0 && chdir(argv[2]) == 0, argv[2]);
 
   Importer importer = {0};
-  mailsplit_Options options = mailsplit_default_options();
-  mailsplit_Splitter splitter;
-  mailsplit_Splitter_new(&options, &splitter);
-
   static uint8_t chunk[1 << 16];
   for (size_t size; (size = fread(chunk, 1, sizeof chunk, mailbox)) > 0;) {
     mailsplit_Splitter_push(&splitter, (mailsplit_Bytes){chunk, size}, import_event, &importer);

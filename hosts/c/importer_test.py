@@ -127,11 +127,12 @@ class ImporterTest(unittest.TestCase):
         self.assertEqual(re.findall("Subject: (.*)", b"".join(self.stored("*.fields")).decode()), names)
 
     def test_an_unknown_charset_is_refused_before_the_folder_is_made(self):
-        command = ["dist/importer", "examples/applications.mbox", self.folder / "out", "x-nonsense"]
-        run = subprocess.run(command, capture_output=True, text=True)
-        self.assertEqual((run.returncode, run.stdout), (2, ""))
-        self.assertEqual(run.stderr, "x-nonsense: unknown charset\n")
-        self.assertFalse((self.folder / "out").exists())
+        for charset in [b"x-nonsense", b"\xff", b"a" * 1000]:
+            command = ["dist/importer", "examples/applications.mbox", self.folder / "out", charset]
+            run = subprocess.run(command, capture_output=True)
+            self.assertEqual((run.returncode, run.stdout), (2, b""))
+            self.assertEqual(run.stderr, charset + b": unknown charset\n")
+            self.assertFalse((self.folder / "out").exists())
 
     def test_the_example(self):
         report = self.run_importer(pathlib.Path("examples/applications.mbox").read_bytes())

@@ -84,6 +84,12 @@ class SizeTest(unittest.TestCase):
                 fields = field * (600_000 // len(field))
                 self.check_is_quick(TOP + value + b"a" * 400_000 + b"\n" + fields + b"\n")
 
+    def test_a_long_name_of_unencoded_bytes_and_pieces_of_encoded_words(self):
+        for piece in [b"", b"=?", b"=?a?q?", b"=?a?q?b?=", b"=?utf-8?q?b?="]:
+            with self.subTest(piece=piece):
+                name = (piece + b"\xe9") * (900_000 // (len(piece) + 1))
+                self.check_is_quick(TOP + b'Content-Type: a/b; name="' + name + b'"\n\n')
+
     def test_deep_nesting(self):
         self.check([TOP, MULTIPART * 100_000, b"\n", b"--other\n" * MB], incomplete=100_001)
 

@@ -692,3 +692,16 @@ test "the fallback charset reads a subject and a file name, and is Windows-1252 
 }
 
 expect Splitter.with_fallback(default_options(), "x-nonsense") fails UnknownCharset {}
+
+test "a separator may have the year 105 or 19105, or a leap second" {
+  (written, meant) = each(
+    ("Fri Jan  7 10:00:00 105", "2005-01-07T10:00:00"),
+    ("Fri Jan  7 10:00:00 19105", "2005-01-07T10:00:00"),
+    ("Sat Dec 31 23:59:60 2005", "2005-12-31T23:59:59"),
+  )
+
+  letter = "From bo@pearl.example {written}\n{license_fields}\nx\n\n"
+  audit = audited(letter + letter, each(1, 1000))
+  expect audit.starts == [(0, false), (letter.size, false)] and audit.doubts.is_empty()
+  expect audit.log.count(meant) == 2
+}

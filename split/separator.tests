@@ -39,6 +39,24 @@ test "every zone's offset is read, however it's spelled and wherever it comes" {
   expect parse("a@b.ae {date}").date == Moment.from_seconds(1_104_746_400) - ahead
 }
 
+test "a date is read however C's fields for its year and its second were printed" {
+  (year, second) = (each(1970..=2099), each(0, 59, 60))
+  meant = time.Date { year, month: 12, day: 31 }.start_of_day() + 23h + 59m + 1s * min(second, 59)
+  weekday = time.format_http(meant).first_bytes(3)
+  written = each("{year}", "{year - 1900}", "19{year - 1900}")
+  date = each(
+    "{weekday} Dec 31 23:59:{second.zero_pad(2)} {written}",
+    "{weekday}, 31 Dec {written} 19:59:{second.zero_pad(2)} -0400",
+  )
+
+  expect parse("a@b.ae {date}") == Separator { shape: :dated, sender: "a@b.ae", date: meant }
+}
+
+test "no other number is such a year, or a second" {
+  ending = each("00 099", "00 200", "00 19099", "00 19200", "00 00105", "00 20105", "61 2005")
+  expect parse("a@b.ae Fri Jan 7 10:00:{ending}").shape == :sentence
+}
+
 test "a name may have particles, quotation marks or no case" {
   sender = each(
     "Sheikh Mohammed bin Rashid al-Maktoum Jr <m@b.ae>",

@@ -83,6 +83,9 @@ int main(void) {
 | It has no date | A split only if its header has a field that people don't type |
 | It's in mid-line, with a mail program's header after it | A doubtful split, or a `doubt` if it may be quoted or has no date |
 
+In a separator's date, a year from 100 to 199, with or without "19" before it, is 1900 plus that number.
+Second 60 counts as 59.
+
 A multipart is open once one of its boundaries has come, until its closing boundary or an outer one ends it.
 So an attached message with its own unquoted separator is split off, with a doubt, and takes the rest of
 the letter with it as text.

@@ -297,10 +297,11 @@ table Habit     | line: Str {
   local_sender  | "From ann Mon Jan  3 10:00:00 2005"
   no_seconds    | "From ann Mon Jan  3 10:00 2005"
   wrong_weekday | "From ann Tue Jan  3 10:00:00 2005"
+  year_2000_bug | "From a@b.ae Mon Jan  3 10:00:00 105"
   bare          | "From "
   plain_name    | "From ann lee <a@b.ae> Mon Jan  3 10:00:00 2005"
   comment       | "From a@b.ae (Ann Lee) Mon, 3 Jan 2005 10:00:00 +0400"
-  year_2000_bug | "From a@b.ae Mon Jan  3 10:00:00 105"
+  unknown_year  | "From a@b.ae Mon Jan  3 10:00:00 205"
 }
 
 fn Habit.top(self) -> Text { "{@line}\nMessage-ID: <2>\nTo: bo\n" }

@@ -254,6 +254,9 @@ fn year_of(word: [u8]) -> Int? {
   match word.size {
     4 => year
     2 => if year < 70 { 2000 + year } else { 1900 + year }
+    // C counts years from 1900, and some programs printed that number, alone or after "19".
+    3 if 100 <= year <= 199 => 1900 + year
+    5 if 19_100 <= year <= 19_199 => 1900 + year - 19_000
     else => none
   }
 }
@@ -263,7 +266,8 @@ fn clock_of(word: [u8]) -> time.TimeOfDay? {
 
   (hour, rest) = word.cut(':')
   (minute, second) = (try rest).cut(':')
-  seconds = if second is some(digits) { try digits.parse_digits(10) } else { 0 }
+  written = if second is some(digits) { try digits.parse_digits(10) } else { 0 }
+  seconds = if written == 60 { 59 } else { written }  // That's a leap second.
   time.TimeOfDay.of(try hour.parse_digits(10), try minute.parse_digits(10), seconds)
 }
 

@@ -706,3 +706,18 @@ test "a separator may have the year 105 or 19105, or a leap second" {
   expect audit.starts == [(0, false), (letter.size, false)] and audit.doubts.is_empty()
   expect audit.log.count(meant) == 2
 }
+
+// Returns the doubts about a letter that has this line and these fields after it.
+fn doubts_after(line: Str, fields: Str) -> List<Int> {
+  audit = audited("{license_top}\nhi\n\n{line}\n{fields}\nx\n\n", 1)
+  expect audit.starts == [(0, false)]
+  audit.doubts
+}
+
+const typed_fields = "From: bo@pearl.example\nTo: licensing@zone.example\nSubject: Lease\n"
+
+test doubts_after {
+  "From Ali Hassan Fri Jan  7 10:00:00 2005", typed_fields       => [112]
+  "From Ali Hassan Fri Jan  7 10:00:00 2005", "Subject: Lease\n" => []
+  "From the applicant we got this", typed_fields                 => []
+}

@@ -721,3 +721,21 @@ test doubts_after {
   "From Ali Hassan Fri Jan  7 10:00:00 2005", "Subject: Lease\n" => []
   "From the applicant we got this", typed_fields                 => []
 }
+
+test "a dated From line before any two known fields is reported, whatever its sender" {
+  sender = each("ali", "Ali Hassan", "ali hassan <a@b.ae>", "a@b.ae (Ali)", "me; From Ali Hassan")
+  date = each(
+    "Fri Jan  7 10:00:00 2005",
+    "Fri Jan 7 10:00 205",
+    "Sat, 31 Dec 2005 23:59:60 +0400",
+    "Fri Jan 7 10:00:00 2005 remote from gulf",
+  )
+
+  fields = each("To: a\nSubject: b\n", "From: a\nDate: b\n", "To: a\nMessage-ID: <2>\n")
+  ending = each("\n", "\r\n")
+  before = each("", "{letter_top}\nhi\n", "{letter_top}\nhi\n\n", csv_letter(2, "hi\n"))
+    .replace("\n", ending)
+  next = "From {sender} {date}\n{fields}\nx\n\n".replace("\n", ending)
+  audit = audited(before + next, each(1, 1000))
+  expect audit.doubts.has(before.size) or audit.starts.any(start => start.0 == before.size)
+}

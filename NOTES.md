@@ -11,11 +11,6 @@
 - **Should files that were pasted into a letter count as attachments?** A uuencoded file in plain text,
   or one in Sun's X-sun-attachment format, stays in the text. It isn't decoded, and the text can be
   `complete` though the file is cut short. If your senders did that, it needs building.
-- **Should a doubtful separator split more often?** One with an unknown sender, such as
-  `ann lee <a@b.ae>`, or one that was appended after an indent, leaves its message inside the one
-  before. You get a `doubt` if a mail program's header follows. You get nothing if that header has only
-  fields like To and Subject, or if the cut line was only ">", since that's how quoting looks. Splitting
-  there would break some letters, and a doubt at `>From ` would flag properly quoted forwards.
 - **Should zeros in a `binary` attachment be doubted?** They aren't, since most such files have some. So
   one is `complete` even if a crash put zeros in place of its bytes.
 
@@ -38,7 +33,7 @@
 - A step back in time isn't doubtful if there's been one already and no date since has gone forward at
   all, as in a newest-first export.
 - A sender is one word, `Name <address>`, `"quoted"@host` or `name at host`. A separator with any other
-  is read as a sentence. It's reported as a doubt if a mail program's header follows it.
+  is read as a sentence.
 - A name has up to 6 words. If it has several and isn't quoted, none begins in lower case, apart from
   particles like "bin" and "van". After the date there may only be "remote from" and one word.
 - A zone is a name in capitals, which counts as UTC, or an offset such as +0400, +04 or GMT+04:00.

@@ -73,7 +73,8 @@ int main(void) {
 
 | A From line | Result |
 |-|-|
-| It reads as a sentence | Never a split |
+| It reads as a sentence | Never a split, but a `doubt` if a mail program's header follows |
+| The same, but it begins its line and ends with a weekday, month and time | A `doubt` if several known fields follow, even ones that people type |
 | It's dated, with a blank line before it and a header after it | A split |
 | It's dated, with a header after it, just where a Content-Length ends | A split |
 | It's dated and has a header, but a missing blank line, an older date or a wrong length tells against it | A doubtful split |

@@ -33,6 +33,8 @@ pub data Evidence {
   header: HeaderStrength,
   length: LengthEvidence,
   order: DateOrder,
+  // The line reads as a sentence, but it ends with a weekday, month and time, as a separator does.
+  is_dated_sentence: Bool = false,
   // The line starts a message, and the one before it ended with a multipart open, and not by its
   // Content-Length. That makes any split doubtful. It never prevents one, so it's only looked for
   // once the rest has been weighed, and it's false in a `doubt`.
@@ -72,6 +74,11 @@ pub fn weigh(facts: Evidence) -> Verdict {
   // If a mail program's header follows, the line is never passed over in silence.
   claim if facts.header == :machine_made { result != :text }
 
+  // Nor is a whole line that ends with a date, if several known fields follow.
+  claim if facts.lead is :blank_line | :line_end and facts.header == :typed {
+    (result == :text) == (facts.shape == :sentence and not facts.is_dated_sentence)
+  }
+
   // If all the evidence agrees, there's no doubt.
   claim if is_proper and facts.length == :ends_here { result == :start }
 
@@ -80,7 +87,9 @@ pub fn weigh(facts: Evidence) -> Verdict {
   is_declared_start = facts.length == :ends_here and facts.header == :machine_made
   if facts.shape == :sentence or (facts.lead == :unclear and not is_declared_start) {
     // This may be a separator in a form or a place that we don't know, so someone should look.
-    return if facts.header == :machine_made { :doubtful_text } else { :text }
+    is_dated_line = facts.is_dated_sentence and facts.lead is :blank_line | :line_end
+    is_suspect = facts.header == :machine_made or (is_dated_line and has_full_header)
+    return if is_suspect { :doubtful_text } else { :text }
   }
 
   if facts.length == :ends_here and (facts.shape == :dated or facts.header == :machine_made) {

@@ -61,7 +61,8 @@ test "sentences, memos and quoted separators don't split a letter" {
   text = each(
     "From 1 March the fee is higher.\n",
     "From Ahmed\nTo: Licensing\nDate: 3 January 2005\nSubject: Renewal\n",
-    "From our meeting on Mon Jan 3 10:00:00 2005\nTo: a\nSubject: b\n",
+    "From our meeting on Mon Jan 3 10:00:00 2005.\nTo: a\nSubject: b\n",
+    "> From our meeting on Mon Jan 3 10:00:00 2005\nTo: a\nSubject: b\n",
     "From {"very ".repeat(300)}far\n",
     ">{friday}{header}",
     "Subject: Message From ann@example.ae\n{header}",
@@ -72,6 +73,12 @@ test "sentences, memos and quoted separators don't split a letter" {
 
   letter = "{monday}{header}Dear Sir,\n\n{text}\n"
   expect split(letter) == "[{letter}blank_line]"
+}
+
+test "a sentence that ends with a date doesn't split a letter, but a memo after it is reported" {
+  start = "{monday}{header}Dear Sir,\n\n"
+  letter = "{start}From our meeting on Mon Jan 3 10:00:00 2005\nTo: a\nSubject: b\n\n"
+  expect split(letter) == "[{letter}blank_line] doubt at {start.size}"
 }
 
 test "a separator that may be quoted doesn't split a letter, but a header after it is reported" {

@@ -262,6 +262,7 @@ fn Scanner.inspect(self, input: Window, offset: Offset, is_in_debris: Bool) -> (
     header: header.strength,
     length: @declared_end.compare(input, offset),
     order: @timeline.order_of(words.date),
+    is_dated_sentence: words.shape == :sentence and separator.line_ends_with_date(text),
   }
 
   // Looking ahead costs memory, so it's only done if it could prevent a split.

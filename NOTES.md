@@ -1,25 +1,15 @@
 # Notes
 
 ## Open questions
-- **Is a false alarm better than a missed one?** We took "always marked as incomplete" to mean so.
-  An attachment that's the whole body of its message has no MIME boundary after it. Unless a true
-  Content-Length, base64's padding or uuencode's `end` line shows its end, it's `unconfirmed`, though
-  it's usually whole.
-- **How did each mail program quote its From lines?** A file doesn't say. By default one `>` is removed
-  from `>From `, `>>From ` and so on. If the writer didn't quote, that changes such lines in text and
-  in unencoded attachments, so an importer that knows should set `quoting`.
-- **Should files that were pasted into a letter count as attachments?** A uuencoded file in plain text,
-  or one in Sun's X-sun-attachment format, stays in the text. It isn't decoded, and the text can be
-  `complete` though the file is cut short. If your senders did that, it needs building.
-- **Should zeros in a `binary` attachment be doubted?** They aren't, since most such files have some. So
-  one is `complete` even if a crash put zeros in place of its bytes.
+None.
 
 ## Rules that must always hold
 1. Every byte of my mailbox is in exactly one message or one reported stretch of debris.
 2. A sentence that merely begins with "From" never splits a letter.
 3. An unfinished attachment is always marked as incomplete.
 4. When a separator line and a declared length disagree, I'm told, whichever of them wins.
-5. An attachment that's called complete has exactly the bytes that were sent.
+5. An attachment that's called complete has exactly the bytes that were sent, where `quoting` matches
+   the writer's.
 6. The results don't depend on how I cut the file into chunks.
 7. I'm told of every split that leaves a letter's multipart open, unless its declared length ends there.
 

@@ -121,7 +121,9 @@ exactly a separator's form, with a header after it, does split the letter.
 
 **Disagreements are marked.** Given the evidence, a split against a declared length is always reported as
 doubtful, and the scanner raises a doubt at a dated separator with a mail program's header that a length
-overrules. Gathering the evidence, and passing that doubt on to the caller, are only tested.
+overrules. A From line that begins its line and ends with a date, with several known fields after it, is
+judged to be a split or a doubt. Gathering the evidence, and passing a doubt on to the caller, are only
+tested.
 
 **A split that leaves a multipart open is doubtful,** and its evidence says so, unless the letter ended by
 its declared length. That's given the multiparts that were found open once the whole letter had been read.
@@ -147,7 +149,7 @@ read, apart from its separator and at most 8 bytes of line endings at its end. E
 one ">" by the `quoting` that you chose, nothing else changes, and mboxrd's quoting is undone exactly. A
 part's decoder then gets just the bytes between its header and the end of the message, or the line ending
 before its boundary. Finding a header's end and decoding are done by extra/mime. They're only tested, and
-so is handing out what was decoded.
+so are handing out what was decoded, and reading fields and file names in their charsets.
 
 **Chunks don't matter to three steps:** unquoting, the evidence about a From line, and the search for a
 MIME boundary, which passes over none. That they don't matter to the whole, including padding and the
@@ -157,7 +159,20 @@ The proofs are about calls that return. The absence of hangs and panics is only 
 mailboxes, on mail that Python's library wrote, and on hostile inputs and a 5 GB one. Indexes and sums are
 checked at run time.
 
-The library doesn't look inside files. So it can't tell that one was already cut short when its boundary
-or length was written, that line endings have exactly filled the rest of its declared length, or that zeros
-have replaced some of a part that's declared `binary`. Nor can it see that mail was appended inside a part,
-if that mail's separator reads as a sentence and doesn't end with a weekday, month and time in English.
+## Limits
+
+- **A false alarm is better than a missed one.** An attachment that's the whole body of its message is
+  `unconfirmed`, though it's usually whole, unless a Content-Length, base64's padding or uuencode's `end`
+  line shows its end.
+- **A file doesn't say how its From lines were quoted.** The default is mboxrd, which takes one ">" from
+  ">From ", ">>From " and so on. Set `quoting` to match the writer's, or such lines may come out wrong in
+  text and in unencoded attachments, even `complete` ones.
+- **Mail that was appended after a lone ">" raises no doubt,** since that's how quoting looks.
+- **Zeros in a `binary` part aren't doubted,** even if a crash put them in place of its bytes.
+- **A length that a cut file fills by chance is believed,** if one line ending comes after it.
+- **Files that were pasted into a letter stay in its text,** as uuencode or in Sun's format. They aren't
+  decoded, and the text can be `complete` though such a file is cut short.
+- **The library doesn't look inside files,** so it can't tell that one was already cut short when its
+  boundary or length was written.
+- **Mail that was appended inside a part isn't seen there** if its separator reads as a sentence and doesn't
+  end with a weekday, month and time in English.

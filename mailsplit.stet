@@ -75,7 +75,7 @@ UnknownCharset is Shown {
 export fn Splitter.new(options: Options) -> Splitter {
   claim result.ledger == Ledger {} and result.reader.unquoter.quoting == options.quoting
 
-  new_splitter(options, "windows-1252")
+  new_splitter(options, part.default_fallback)
 }
 
 // Makes a splitter that reads a field's or a file name's unencoded bytes in `charset`, such as

@@ -34,6 +34,9 @@ UnreadableText is Shown {
   fn text(self) -> Text { "the charset is unknown, or the bytes aren't valid in it" }
 }
 
+// extra/mime falls back on this charset by itself, so nothing has to be converted for it.
+pub const default_fallback = "windows-1252"
+
 // `fallback` is the charset for unencoded bytes that neither UTF-8 nor the header's own can read.
 pub fn describe(headers: mime.Headers, depth: Size, is_in_digest: Bool, fallback: Str) -> Part {
   is_digest_entry = is_in_digest and headers.get("content-type") is none
@@ -77,7 +80,11 @@ pub fn decode_field(field: mime.Field, charset: Str, fallback: Str) -> Field {
   if value.utf8() is none {
     // If neither charset fits, `decode_header_text` reads the bytes as Windows-1252.
     value = to_utf8(charset, value).into_bytes() catch UnreadableText {} {
-      convert_unencoded(value, bytes => converted(fallback, bytes))
+      if fallback == default_fallback {
+        value
+      } else {
+        convert_unencoded(value, bytes => converted(fallback, bytes))
+      }
     }
   }
 
@@ -86,12 +93,15 @@ pub fn decode_field(field: mime.Field, charset: Str, fallback: Str) -> Field {
 
 fn file_name_of(headers: mime.Headers, fallback: Str) -> Text? {
   name = try headers.file_name()
-  if headers.raw.utf8() is not none { return name }
+  is_garbled = name.contains("\u{FFFD}")
+  if (fallback == default_fallback and not is_garbled) or headers.raw.utf8() is not none {
+    return name
+  }
 
   // extra/mime doesn't say whether it had to guess Windows-1252. It did if making that guess for it
   // changes nothing. Otherwise the name is UTF-8 or has a charset of its own, which may not fit.
   is_guess = file_name_after(headers, bytes => mime.decode_header_text(bytes).into_bytes()) == name
-  if not (is_guess or name.contains("\u{FFFD}")) { return name }
+  if not (is_guess or is_garbled) { return name }
   file_name_after(headers, bytes => converted(fallback, bytes))
 }
 

@@ -79,14 +79,14 @@ table ParamPiece | text: Str {
   word_end       | "?="
 }
 
+// By another name than the default's, it's converted like any other fallback.
 test "with Windows-1252 as the fallback, a header reads as extra/mime reads it" (
   pieces: List<ParamPiece>,
 ) {
   params = pieces.map(piece => piece.text).join("")
   headers = headers_with(params)
-  expect name_by("windows-1252", params) == (headers.file_name() else "")
-  expect decode_field(headers.fields()[0], "", "windows-1252").value
-    == headers.get_text("content-type")
+  expect name_by("cp1252", params) == (headers.file_name() else "")
+  expect decode_field(headers.fields()[0], "", "cp1252").value == headers.get_text("content-type")
 }
 
 expect to_utf8("windows-1256", license_in_cp1256) == "رخصة"

@@ -117,7 +117,7 @@ pub fn line_ends_with_date(line: [u8]) -> Bool {
 
 fn ends_with_date(rest: [u8]) -> Bool {
   // In a Received field, which some programs begin with "From", a semicolon comes before the date.
-  if ends_with_punctuation(rest) or rest.has(';') { return false }
+  if ends_with_punctuation(rest) or rest.has(';') or not rest.has(':') { return false }
 
   all_words = rest.words().list()
   words = without_route(all_words).last_items(7)

@@ -176,3 +176,5 @@ checked at run time.
   boundary or length was written.
 - **Mail that was appended inside a part isn't seen there** if its separator reads as a sentence and doesn't
   end with a weekday, month and time in English.
+- **A MIME boundary may be missed** if it has bytes outside ASCII, or is written as an encoded word. Its
+  multipart is then `cut_off`, but doesn't count as open, so the split after it may be sure.

@@ -6,12 +6,14 @@ None.
 ## Rules that must always hold
 1. Every byte of my mailbox is in exactly one message or one reported stretch of debris.
 2. A sentence that merely begins with "From" never splits a letter.
-3. An unfinished attachment is always marked as incomplete.
+3. An unfinished attachment is always marked as incomplete, a pasted one too.
 4. When a separator line and a declared length disagree, I'm told, whichever of them wins.
 5. An attachment that's called complete has exactly the bytes that were sent, where `quoting` matches
-   the writer's.
+   the writer's. The one exception is a pasted file that lost whole lines, which nothing shows.
 6. The results don't depend on how I cut the file into chunks.
 7. I'm told of every split that leaves a letter's multipart open, unless its declared length ends there.
+8. Every line of a letter's text is either given to me unchanged and in order, or belongs to exactly one
+   pasted file.
 
 ## Other rules
 - A message's span runs from its separator through the blank line after it.
@@ -53,3 +55,8 @@ None.
 - Unencoded bytes that the fallback charset can't read either are read as Windows-1252. An empty
   fallback means UTF-8, as it does for `to_utf8`, so it reads nothing more.
 - A part doesn't inherit a charset from the multipart around it.
+- A pasted file's name is trimmed of ASCII whitespace, and is blank if that's all it has. Quotes around it
+  are part of it.
+- A CR with no LF after it is one of its line's characters, even at the end of a text.
+- A pasted file is at best `unconfirmed` if its begin line has a zero byte with only data characters after
+  it, since a crash may have overwritten its first lines (rule 5).

@@ -116,6 +116,31 @@ fn file_name_after(headers: mime.Headers, convert: fn([u8]) -> List<u8>) -> Text
   mime.Headers.parse(lines).file_name()
 }
 
+// Describes a file that was pasted into `text`. Its name is read as one in that text's header would
+// be.
+pub fn describe_pasted(name: [u8], text: Part, fallback: Str) -> Part {
+  charset = if text.charset.size <= max_charset_size { text.charset.bytes } else { [] }
+  header = concat(["Name: ", name, "\nContent-Type: text/plain; charset=", quoted(charset), "\n"])
+  value = mime.Headers.parse(header).get("name") else panic("the header begins with that field")
+
+  // It's converted before it's quoted, since a character of Shift JIS may end in a backslash's
+  // byte.
+  param = quoted(convert_unencoded(value, bytes => converted(fallback, bytes)))
+  file_name =
+    mime.Headers.parse(concat(["Content-Type: text/plain; name=", param, "\n"])).file_name()
+  Part {
+    depth: text.depth + 1,
+    kind: :attachment,
+    content_type: "application/octet-stream",
+    charset: "",
+    file_name: file_name else "",
+  }
+}
+
+fn quoted(value: [u8]) -> List<u8> {
+  concat(["\"", value.replace("\\", "\\\\").replace("\"", "\\\""), "\""])
+}
+
 // Converts each stretch between encoded words that isn't UTF-8. The words have their own charsets,
 // which also cover any bytes that a careless program left unescaped in them.
 fn convert_unencoded(value: [u8], convert: fn([u8]) -> List<u8>) -> List<u8> {

@@ -89,6 +89,65 @@ test "with Windows-1252 as the fallback, a header reads as extra/mime reads it" 
   expect decode_field(headers.fields()[0], "", "cp1252").value == headers.get_text("content-type")
 }
 
+fn pasted_in(params: Str, name: [u8], fallback: Str = "windows-1252") -> Part {
+  text = describe(headers_with(params), 1, is_in_digest: false, fallback)
+  describe_pasted(name.replace("@", license_in_cp1256), text, fallback)
+}
+
+expect pasted_in("charset=windows-1256", `C:\docs\@.pdf`) == Part {
+  depth: 2,
+  kind: :attachment,
+  content_type: "application/octet-stream",
+  charset: "",
+  file_name: "رخصة.pdf",
+}
+
+fn pasted_name(name: Str) -> Text { pasted_in("", name).file_name }
+
+test pasted_name {
+  "@.pdf"                        => "ÑÎÕÉ.pdf"
+  "../../etc/a b"                => "a b"
+  `a"; name="b`                  => `a"; name="b`
+  `a\"b`                         => `"b`
+  "=?windows-1256?Q?=D1=CE?=.gz" => "رخ.gz"
+  "=?utf-8?Q?a=2Fb?="            => "b"
+  `docs\`                        => ""
+  ".."                           => ""
+  "a\rb"                         => ""
+}
+
+test "a pasted name may have a character whose second byte is a backslash's" {
+  name: List<u8> = [0x95, 0x5C, '.', 0x95, 0x5C]
+  expect pasted_in("charset=shift_jis", name).file_name == "表.表"
+  expect pasted_in("", name, "shift_jis").file_name == "表.表"
+}
+
+// The pieces of a name, as a begin line has them and as a header's quoted string does.
+table NamePiece | pasted: Str   | in_header: Str {
+  letter        | "a"           | "a"
+  unencoded     | "@"           | "@"
+  in_utf8       | "ملف"         | "ملف"
+  word_start    | "=?koi8-r?Q?" | "=?koi8-r?Q?"
+  utf8_start    | "=?utf-8?Q?"  | "=?utf-8?Q?"
+  escaped       | "=D1"         | "=D1"
+  word_end      | "?="          | "?="
+  punctuation   | "; (\t"       | "; (\t"
+  slash         | "/"           | "/"
+  backslash     | `\`           | `\\`
+  quote         | `"`           | `\"`
+}
+
+test "a pasted name reads as it would in the text's own header" (pieces: List<NamePiece>) {
+  pasted = pieces.map(piece => piece.pasted).join("") + "z"
+  in_header = pieces.map(piece => piece.in_header).join("") + "z"
+  for charset in ["", "utf-8", "us-ascii", "koi8-r", "iso-8859-8", "utf-16", " cp1256 ", "x-a;b"] {
+    for fallback in ["windows-1252", "windows-1256", "iso-8859-8", ""] {
+      expect pasted_in("charset=\"{charset}\"", pasted, fallback).file_name
+        == name_by(fallback, "charset=\"{charset}\"; name=\"{in_header}\"")
+    }
+  }
+}
+
 expect to_utf8("windows-1256", license_in_cp1256) == "رخصة"
 expect to_utf8("", "رخصة") == "رخصة"
 expect to_utf8("", license_in_cp1256) fails UnreadableText {}

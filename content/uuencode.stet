@@ -12,8 +12,6 @@ pub data Line {
   size: Size,
 }
 
-pub const begin_mark = "begin "
-
 // A begin line may be this long, and a file's other lines are shorter.
 const max_line_size = 1000
 
@@ -33,7 +31,7 @@ pub fn file_start(text: [u8], is_last: Bool) -> (Line, [u8])? {
 }
 
 fn name_in(chars: [u8]) -> [u8]? {
-  rest = try chars.strip_prefix(begin_mark)
+  rest = try chars.strip_prefix("begin ")
   digits = rest.skip(0, octal_digits)
   name = (try rest[digits..].strip_prefix(" ")).trim()
   if digits is 3 | 4 and not name.is_empty() { name } else { none }

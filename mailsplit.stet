@@ -36,7 +36,13 @@ pub type PartEnd = walker.PartEnd
 pub type Completeness = completeness.Completeness
 pub type UnreadableText = part.UnreadableText
 
-pub data Options { limits: Limits = Limits {}, quoting: Quoting = :mboxrd }
+pub data Options {
+  limits: Limits = Limits {},
+  quoting: Quoting = :mboxrd,
+  // Whether to take each file that was pasted as uuencode out of a plain text. It then comes as an
+  // attachment inside that text part, between the text before it and the text after.
+  extract_pasted_files: Bool = false,
+}
 
 export fn default_options() -> Options { Options {} }
 
@@ -95,7 +101,10 @@ export fn Splitter.with_fallback(options: Options, charset: [u8]) -> Splitter fa
 fn new_splitter(options: Options, fallback_charset: Str) -> Splitter {
   Splitter {
     framer: Framer.new(options.limits),
-    reader: Reader.new(options.quoting, options.limits.max_header_bytes, fallback_charset),
+    reader: Reader.new(
+      options.quoting, options.limits.max_header_bytes, fallback_charset,
+      options.extract_pasted_files,
+    ),
   }
 }
 

@@ -41,8 +41,10 @@ type Audit {
   starts: List<(Int, Bool)> = [],
   endings: List<Ending> = [],
   doubts: List<Int> = [],
-  open_parts: List<PartKind> = [],
-  decoded: List<u8> = [],
+  // Each open part, with the bytes that it has given.
+  open_parts: List<(PartKind, List<u8>)> = [],
+  // The starts, bytes and ends of the parts, in order.
+  outline: List<u8> = [],
   attachments: List<(List<u8>, Completeness)> = [],
   top_parts: List<Completeness> = [],
   loose_text: List<u8> = [],
@@ -87,15 +89,22 @@ fn Audit.see_content(edit self, content: Content) {
   match content {
     :part_start(start) => {
       expect start.depth == @open_parts.size
-      @open_parts.push(start.kind)
+      @open_parts.push((start.kind, []))
+      @outline.extend("({start.kind.name}[{start.file_name}] ")
     }
     :field(field) => @content_log.add("{field.name}: {field.value}\n")
-    :text(bytes) | :attachment(bytes) => @decoded.extend(bytes)
+    :text(bytes) | :attachment(bytes) => {
+      edit innermost = @open_parts[@open_parts.size - 1]
+      expect innermost.0 == if content is :text(_) { :text } else { :attachment }
+      innermost.1.extend(bytes)
+      @outline.extend(bytes)
+    }
     :loose_text(bytes) => @loose_text.extend(bytes)
     :part_end(end) => {
-      (kind, bytes) = (@open_parts.pop(), @decoded.take())
+      (kind, bytes) = @open_parts.pop() else panic("no part is open")
       expect kind == end.kind and end.depth == @open_parts.size and end.size == bytes.size
       @content_log.add("{end} {codec.hex(bytes)}\n")
+      @outline.extend(" {end.completeness.name})")
       if end.kind == :attachment { @attachments.push((bytes, end.completeness)) }
       if end.depth == 0 { @top_parts.push(end.completeness) }
     }
@@ -738,4 +747,135 @@ test "a dated From line before any two known fields is reported, whatever its se
   next = "From {sender} {date}\n{fields}\nx\n\n".replace("\n", ending)
   audit = audited(before + next, each(1, 1000))
   expect audit.doubts.has(before.size) or audit.starts.any(start => start.0 == before.size)
+}
+
+const extracting = Options { extract_pasted_files: true }
+const full_line = "M{"86%A".repeat(15)}\n"
+const full_bytes = "a".repeat(45)
+const pasted_lease = "See below.\nbegin 644 lease.pdf\n{full_line}#0V%T\n`\nend\nAli\n"
+
+// Returns the parts of a letter that has `rest` after its usual fields, with pasted files
+// extracted.
+fn extracted(rest: Str) -> Text {
+  check_every_two_chunks(license_top + rest, extracting)
+  audited(license_top + rest, 1, extracting).outline.utf8_lossy()
+}
+
+test "a pasted file is an attachment inside its text, with either line ending" {
+  ending = each("\n", "\r\n")
+  letter = "{license_top}\n{pasted_lease}\n".replace("\n", ending)
+  file = "(attachment[lease.pdf] {full_bytes}Cat complete)"
+  expect audited(letter, each(1, 1000), extracting).outline
+    == "(text[] See below.{ending}{file}Ali{ending} complete)"
+}
+
+test "a pasted file stays in its text by default" {
+  expect pasted_lease.size == 109
+  expect audited("{license_top}\n{pasted_lease}\n", 1000, default_options()).outline
+    == "(text[] {pasted_lease} complete)"
+}
+
+test "a line that isn't a pasted file's cuts it off, and is text or begins another" {
+  files = "begin 644 a.pdf\n{full_line}begin 0600 b.pdf\n#9F5E\nend\nbegin 644 c.pdf\n{full_line}"
+  expect extracted("\n{files}ALI\n\nRegards\n\n")
+    == "(text[] (attachment[a.pdf] {full_bytes} cut_off)(attachment[b.pdf] fee complete)"
+      + "(attachment[c.pdf] {full_bytes} cut_off)ALI\n\nRegards\n complete)"
+}
+
+test "a pasted file has its own verdict when the mailbox ends early" {
+  (lines, file) = each(("M86%A", "aaa{"\u{0}".repeat(42)} cut_off"), ("#0V%T\nend", "Cat complete"))
+  rest = "\nbegin 644 a.pdf\n{lines}"
+  expect extracted(rest) == "(text[] (attachment[a.pdf] {file}) cut_off)"
+  expect audited(license_top + rest, 1000, extracting).endings == [:abrupt]
+}
+
+test "a pasted file may have a short line, a checksum or no data" {
+  (lines, file) = each(
+    ("{full_line}#0P\n\nend\n", "{full_bytes}C\u{0}\u{0} unconfirmed"),
+    ("#0V%TX\n \nend\n", "Cat complete"),
+    ("`\nend\n", " complete"),
+  )
+
+  expect extracted("\nbegin 644 a.pdf\n{lines}\n") == "(text[] (attachment[a.pdf] {file}) complete)"
+}
+
+test "nothing is extracted from lines that only resemble a file, or from anything but plain text" {
+  rest = each(
+    "\nbegin 100 days after signing\nTHE LEASE\nthat we sent.\nend\n\n",
+    "\n> begin 644 a.pdf\n> #0V%T\n> end\n\n",
+    "\nbegin 648 a.pdf\n#0V%T\nend\n\n",
+    "\nbegin 644 a.pdf\n#0V%TXX\nend\n\n",
+    "Content-Type: text/html\n\n{pasted_lease}\n",
+    "Content-Type: text/enriched\n\n{pasted_lease}\n",
+    "Content-Type: text/plain; name=a.uue\n\n{pasted_lease}\n",
+    "{mixed_field}\n{pasted_lease}--b--\n{pasted_lease}\n",
+  )
+
+  expect audited(license_top + rest, each(1, 1000), extracting)
+    == audited(license_top + rest, 1000, default_options())
+}
+
+test "a pasted file is found after transfer decoding, and named in its text's charset or the fallback" {
+  (declared, fallback, name) = each(
+    ("; charset=windows-1256", "windows-1252", "رخصة"),
+    ("", "windows-1252", "ÑÎÕÉ"),
+    ("", "windows-1256", "رخصة"),
+  )
+
+  in_cp1256: List<u8> = [0xD1, 0xCE, 0xD5, 0xC9]
+  body = codec.base64(concat(["begin 644 C:\\docs\\", in_cp1256, ".pdf\n#0V%T\nend"]))
+  header = "Content-Type: text/plain{declared}\nContent-Transfer-Encoding: base64\n"
+  var splitter = Splitter.with_fallback(extracting, fallback), audit = Audit {}
+  splitter.push(
+    "{license_top}{mixed_field}\n--b\n{header}\n{body}\n--b--\n\n",
+    event => audit.see(event),
+  )
+  splitter.finish(event => audit.see(event))
+  expect audit.outline
+    == "(multipart[] (text[] (attachment[{name}.pdf] Cat complete) complete) complete)"
+}
+
+test "a pasted file ends with its own text, at any depth" {
+  attached = "--b\n{Fragment.attached_message.text}\n>From Ali\nbegin 644 a\n#0V%T\n"
+  expect extracted("{mixed_field}\n{attached}--b\n\nend\n--b--\n\n")
+    == "(multipart[] (message[] (text[] From Ali\n(attachment[a] Cat cut_off) complete) complete)"
+      + "(text[] end complete) complete)"
+}
+
+type Pasting = other(Fragment) | file_start | data_line | short_line | closing
+
+fn Pasting.text(self) -> Str {
+  match self {
+    :other(fragment) => fragment.text
+    :file_start => "\nbegin 644 a\n#0V%T\n"
+    :data_line => full_line
+    :short_line => "#0P\n"
+    :closing => "`\r\nend\n"
+  }
+}
+
+test "extracting changes no split, doubt, ending or letter's verdict, and chunks change nothing" (
+  pieces: List<Pasting>,
+  chunk_size: u8,
+) {
+  input = letter_top + pieces.map(piece => piece.text()).join("")
+  options = Options { ..small_options, extract_pasted_files: true }
+  (off, on) = (audited(input, 1 << 30), audited(input, 1 << 30, options))
+  expect on.log == off.log and on.top_parts == off.top_parts and on.loose_text == off.loose_text
+  expect audited(input, 1, options) == on
+  expect audited(input, Int(chunk_size) + 1, options) == on
+}
+
+test "wherever a letter is cut, a pasted file is whole or is marked as incomplete" {
+  letter = "{license_top}\n{pasted_lease}\n".replace("\n", each("\n", "\r\n"))
+  appended = each(["", "\n\n"] + Habit.all.map(habit => "{habit.top()}\n{pasted_lease}\n"))
+  for size in 0..=letter.size {
+    for (bytes, verdict) in audited(
+      letter.first_bytes(size) + appended,
+      1000,
+      extracting,
+    ).attachments {
+      expect bytes == "{full_bytes}Cat" or verdict != :complete
+    }
+  }
 }

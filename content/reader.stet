@@ -15,10 +15,16 @@ pub type Reader {
   claim @walker.consumed + @pending == @unquoter.written()
   claim every method { @unquoter.quoting == old @unquoter.quoting }
 
-pub fn Reader.new(quoting: Quoting, max_header_bytes: Size, fallback_charset: Str) -> Reader {
+pub fn Reader.new(
+  quoting: Quoting,
+  max_header_bytes: Size,
+  fallback_charset: Str,
+  extract_pasted_files: Bool,
+) -> Reader {
   claim result.unquoter.quoting == quoting and result.unquoter.seen.is_empty()
 
-  Reader { unquoter: Unquoter.new(quoting), walker: Walker.new(max_header_bytes, fallback_charset) }
+  walker = Walker.new(max_header_bytes, fallback_charset, extract_pasted_files)
+  Reader { unquoter: Unquoter.new(quoting), walker }
 }
 
 pub fn Reader.push(edit self, bytes: [u8], visit: fn(Content)) {

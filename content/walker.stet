@@ -8,6 +8,7 @@ part proofs/walker
 import extra/mime
 import /split/separator
 import ./completeness { Closure, Completeness, Facts, judge }
+import ./extractor { Extractor }
 import ./inspector { Inspector }
 import ./lookout { Lookout }
 import ./part { Field, Part, PartKind, decode_field, describe }
@@ -15,12 +16,13 @@ import ./part { Field, Part, PartKind, decode_field, describe }
 pub data PartEnd {
   depth: Size,
   kind: PartKind,
-  // How many bytes of text or attachment it had, after decoding.
+  // How many bytes of text or attachment it had, after decoding. A text's pasted files don't count.
   size: Size,
   completeness: Completeness,
 }
 
 // Each part gives a `part_start`, its fields, its bytes or its own parts, and then a `part_end`.
+// A text's own parts are its pasted files, which come among its bytes.
 pub type Content =
   | part_start(Part)
   | field(Field)
@@ -46,6 +48,8 @@ type Leaf {
   encoding: mime.Encoding,
   decoder: mime.Decoder,
   inspector: Inspector,
+  // This is none unless the part is searched for pasted files.
+  extractor: Extractor?,
   size: Size = 0,
   // The message's bytes through this part's header, and those that its decoder has been given.
   preceding: ProofOnly<List<u8>>,
@@ -66,6 +70,7 @@ const max_line_size = 1000
 pub type Walker {
   max_header_bytes: Size,
   fallback_charset: Text,
+  extract_pasted_files: Bool,
   place: Place = :header,
   containers: List<Container> = [],
   // The depths of the open multiparts that use each boundary, with the innermost last.
@@ -145,10 +150,14 @@ spec fn Leaf.may_be_complete(self, end: PartEnd, closure: Closure) -> Bool {
     and (@kind != :attachment or is_sealed or shows_its_end)
 }
 
-pub fn Walker.new(max_header_bytes: Size, fallback_charset: Str) -> Walker {
+pub fn Walker.new(
+  max_header_bytes: Size,
+  fallback_charset: Str,
+  extract_pasted_files: Bool,
+) -> Walker {
   claim result.consumed.is_empty()
 
-  Walker { max_header_bytes, fallback_charset }
+  Walker { max_header_bytes, fallback_charset, extract_pasted_files }
 }
 
 // Reads what it can, and returns how many bytes that was. The caller passes the rest again, with
@@ -273,6 +282,7 @@ fn Walker.open_part(edit self, found: Part, headers: mime.Headers, is_header_who
   kind = found.kind
   if kind is :text | :attachment {
     encoding = headers.transfer_encoding()
+    is_searched = @extract_pasted_files and kind == :text and found.content_type == "text/plain"
     @place = :body(Leaf {
       kind,
       is_header_whole,
@@ -280,6 +290,7 @@ fn Walker.open_part(edit self, found: Part, headers: mime.Headers, is_header_who
       encoding,
       decoder: mime.Decoder.new(encoding),
       inspector: Inspector.new(headers),
+      extractor: if is_searched { Extractor.new(found, @fallback_charset) } else { none },
       preceding: @consumed,
     })
 
@@ -503,14 +514,18 @@ fn Leaf.feed(edit self, bytes: [u8], edit decoded: List<u8>, visit: fn(Content))
   @inspector.push(bytes)
   @decoder.push(bytes, edit decoded)
   @fed = proof_only(@fed + bytes)
-  @hand_out(edit decoded, visit)
+  @hand_out(edit decoded, is_last: false, visit)
 }
 
-fn Leaf.hand_out(edit self, edit decoded: List<u8>, visit: fn(Content)) {
-  if decoded.is_empty() { return }
+fn Leaf.hand_out(edit self, edit decoded: List<u8>, is_last: Bool, visit: fn(Content)) {
+  if edit @extractor is some(extractor) {
+    extractor.push(decoded, is_last, visit)
+    @size = extractor.text_size
+  } else if not decoded.is_empty() {
+    visit(if @kind == :text { :text(decoded) } else { :attachment(decoded) })
+    @size += decoded.size
+  }
 
-  visit(if @kind == :text { :text(decoded) } else { :attachment(decoded) })
-  @size += decoded.size
   decoded.clear()
 }
 
@@ -528,7 +543,7 @@ fn Leaf.end(
 
   var is_decoded = true
   @decoder.end_strict(edit decoded) catch _ { is_decoded = false }
-  @hand_out(edit decoded, visit)
+  @hand_out(edit decoded, is_last: true, visit)
 
   verdict = judge(Facts {
     kind: @kind,
@@ -545,5 +560,6 @@ fn Leaf.end(
   report_end(PartEnd { depth, kind: @kind, size: @size, completeness: verdict }, visit)
 }
 
-// Every `part_end` has to go out through here, or the claims won't see it.
+// Every `part_end` has to go out through here, or the claims won't see it. Only a pasted file's
+// doesn't, as its verdict is the extractor's.
 fn report_end(end: PartEnd, visit: fn(Content)) { visit(:part_end(end)) }

@@ -1,6 +1,7 @@
 // Returns each part as (kind, what it holds, completeness), and loose text with no brackets.
 fn outline_in_chunks(message: [u8], closure: Closure, chunk_size: Size) -> Text {
-  var walker = Walker.new(200, "windows-1252"), pending = List<u8>(), out = List<u8>()
+  var walker = Walker.new(200, "windows-1252", extract_pasted_files: false)
+  var pending = List<u8>(), out = List<u8>()
   for chunk in message.chunks(chunk_size) {
     pending.extend(chunk)
     used = walker.read(pending, is_last: false, content => write(content, edit out))

@@ -58,5 +58,5 @@ None.
 - A pasted file's name is trimmed of ASCII whitespace, and is blank if that's all it has. Quotes around it
   are part of it.
 - A CR with no LF after it is one of its line's characters, even at the end of a text.
-- A pasted file is at best `unconfirmed` if its begin line has a zero byte with only data characters after
+- A pasted file is at best `unconfirmed` if its begin line's last zero byte has only data characters after
   it, since a crash may have overwritten its first lines (rule 5).

@@ -879,3 +879,14 @@ test "wherever a letter is cut, a pasted file is whole or is marked as incomplet
     }
   }
 }
+
+test "wherever zeros overwrite a letter, a pasted file is whole or is marked as incomplete" {
+  letter = "{license_top}\n{pasted_lease}\n".replace("\n", each("\n", "\r\n")).bytes
+  size = each(1, 2, 20, 70)
+  for start in 0..=letter.size - size {
+    input = concat([letter[..start], "\u{0}".repeat(size), letter[start + size..]])
+    for (bytes, verdict) in audited(input, 1000, extracting).attachments {
+      expect bytes == "{full_bytes}Cat" or verdict != :complete
+    }
+  }
+}

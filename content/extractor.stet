@@ -8,7 +8,7 @@ import ./uuencode { Line }
 import ./walker { Content, PartEnd }
 
 // A pasted file that has started and not yet ended.
-type File { size: Size = 0, is_in_doubt: Bool = false }
+type File { size: Size = 0, is_in_doubt: Bool }
 
 type Place = line_start | mid_line | in_file(File)
 
@@ -81,7 +81,7 @@ fn Extractor.follow(edit self, step: Step, text: [u8], visit: fn(Content)) -> Si
     }
     :begin_line(line, name) => {
       visit(:part_start(describe_pasted(name, @part, @fallback_charset)))
-      @place = :in_file(File {})
+      @place = :in_file(File { is_in_doubt: uuencode.may_hide_data(line.chars) })
       line.size
     }
     :data_line(line) => {

@@ -43,6 +43,8 @@ expect outline(["Hi\nbegin 644 a\n#0V%T\n`\nend\nAli"]) == "Hi\n(a 436174 comple
 expect outline(["begin 644 a\n#0V%T\n`\nAli"]) == "(a 436174 cut_off)`\nAli"
 expect outline(["begin 644 a\n#0P\nend"]) == "(a 430000 unconfirmed)"
 expect outline(["begin 644 a\nbegin 644 b\nend\nend"]) == "begin 644 a\n(b  complete)end"
+expect outline(["begin 644 a\u{0}\u{0}V%T\n#0V%T\nend"]) == "( 436174 unconfirmed)"
+expect outline(["begin 644 a\u{0}.pdf\n#0V%T\nend"]) == "( 436174 complete)"
 
 // A slow version of the ticket's rules, which has the whole text and shares nothing with the code.
 fn model(text: Str) -> Text {

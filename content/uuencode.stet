@@ -37,6 +37,12 @@ fn name_in(chars: [u8]) -> [u8]? {
   if digits is 3 | 4 and not name.is_empty() { name } else { none }
 }
 
+// Zeros that a crash left in place of a begin line's ending make the first data lines part of its
+// name.
+pub fn may_hide_data(begin_line: [u8]) -> Bool {
+  begin_line.cut_last(0).1 is some(rest) and rest.skip(0, data_chars) == rest.size
+}
+
 // Returns the first line, if it counts as a data line.
 pub fn data_line(text: [u8], is_last: Bool) -> Line? {
   line = try first_line(text, is_last)

@@ -2,6 +2,7 @@
 //   N.mbox or N.debris   its exact bytes
 //   N.fields             its decoded header fields, each after the number of its part
 //   N.P.txt or N.P.bin   the text or the attachment that's its part P
+// A file that was pasted into a text is a part of its own, and the text stays in one file.
 // A part's name ends in .incomplete unless all of it was there, and was written.
 #include "mailsplit.h"
 
@@ -25,10 +26,16 @@ static const char *const verdicts[] = {
     NAMED(Completeness, fragment),    NAMED(Completeness, header_too_long),
 };
 
+// A text or an attachment that's being stored.
+typedef struct {
+  FILE *file;
+  char name[64], draft_name[80];
+} Body;
+
 typedef struct {
   long stretch_number, part_number;
-  FILE *source, *fields, *body;
-  char body_name[64], draft_name[80];
+  FILE *source, *fields;
+  Body text, attachment;  // Both are open during a pasted file.
 } Importer;
 
 static void check(bool succeeded, const char *what) {
@@ -64,34 +71,40 @@ static void print_text(FILE *file, mailsplit_Text text) {
   }
 }
 
+// Returns NULL for a multipart or an attached message, which has no bytes of its own.
+static Body *body_of(Importer *importer, mailsplit_PartKind kind) {
+  if (kind == mailsplit_PartKind_text) return &importer->text;
+  return kind == mailsplit_PartKind_attachment ? &importer->attachment : NULL;
+}
+
 static void start_part(Importer *importer, const mailsplit_Part *part) {
   importer->part_number++;
-  bool is_text = part->kind == mailsplit_PartKind_text;
-  if (!is_text && part->kind != mailsplit_PartKind_attachment) return;
+  Body *body = body_of(importer, part->kind);
+  if (body == NULL) return;
 
-  snprintf(importer->body_name, sizeof importer->body_name, "%ld.%ld.%s", importer->stretch_number,
-           importer->part_number, is_text ? "txt" : "bin");
-  snprintf(importer->draft_name, sizeof importer->draft_name, "%s.incomplete", importer->body_name);
-  importer->body = create(importer->draft_name);
+  snprintf(body->name, sizeof body->name, "%ld.%ld.%s", importer->stretch_number,
+           importer->part_number, part->kind == mailsplit_PartKind_text ? "txt" : "bin");
+  snprintf(body->draft_name, sizeof body->draft_name, "%s.incomplete", body->name);
+  body->file = create(body->draft_name);
 
-  printf("  %s (", importer->body_name);
+  printf("  %s (", body->name);
   print_text(stdout, part->file_name.size > 0 ? part->file_name : part->content_type);
   printf(")\n");
 }
 
 static void end_part(Importer *importer, const mailsplit_PartEnd *end) {
   bool is_complete = end->completeness == mailsplit_Completeness_complete;
-  if (importer->body == NULL) {
+  Body *body = body_of(importer, end->kind);
+  if (body == NULL) {
     if (!is_complete) printf("  parts may be missing: %s\n", verdicts[end->completeness]);
     return;
   }
 
-  close_file(importer->body);
-  importer->body = NULL;
+  close_file(body->file);
   if (is_complete) {
-    check(rename(importer->draft_name, importer->body_name) == 0, importer->body_name);
+    check(rename(body->draft_name, body->name) == 0, body->name);
   } else {
-    printf("  %s is INCOMPLETE: %s\n", importer->body_name, verdicts[end->completeness]);
+    printf("  %s is INCOMPLETE: %s\n", body->name, verdicts[end->completeness]);
   }
 }
 
@@ -107,10 +120,10 @@ static void import_content(Importer *importer, const mailsplit_Content *content)
     putc('\n', importer->fields);
     break;
   case mailsplit_Content_text:
-    store(importer->body, content->text);
+    store(importer->text.file, content->text);
     break;
   case mailsplit_Content_attachment:
-    store(importer->body, content->attachment);
+    store(importer->attachment.file, content->attachment);
     break;
   case mailsplit_Content_loose_text:  // It's kept in the message's source.
     break;
@@ -160,6 +173,7 @@ static void import_event(void *context, const mailsplit_Event *event) {
 static bool make_splitter(const char *charset, mailsplit_Splitter *splitter) {
   mailsplit_Bytes name = {(const uint8_t *)charset, strlen(charset)};
   mailsplit_Options options = mailsplit_default_options();
+  options.extract_pasted_files = true;
   mailsplit_SplitterOrUnknownCharset made = mailsplit_Splitter_with_fallback(&options, name);
   if (made.kind != mailsplit_SplitterOrUnknownCharset_ok) return false;
 

@@ -1,5 +1,6 @@
 """Runs the importer on mail that Python's own libraries wrote, and compares it with what went in."""
 
+import binascii
 import email.message
 import itertools
 import mailbox
@@ -42,6 +43,15 @@ def make_message(rng, bodies, depth=0):
 
 def separator(number):
     return f"From amal@pearl.example {time.asctime(time.gmtime(1e9 + number * 40_000))}\n".encode()
+
+
+def pasted(name, contents, backtick):
+    lines = [contents[at : at + 45] for at in range(0, len(contents), 45)] + [b""]
+    encoded = b"".join(binascii.b2a_uu(line, backtick=backtick) for line in lines)
+    return f"begin 644 {name}\n{encoded.decode()}end\n"
+
+
+FULL_LINE = b"M" + b"86%A" * 15 + b"\n"
 
 
 class ImporterTest(unittest.TestCase):
@@ -133,6 +143,50 @@ class ImporterTest(unittest.TestCase):
             self.assertEqual((run.returncode, run.stdout), (2, b""))
             self.assertEqual(run.stderr, charset + b": unknown charset\n")
             self.assertFalse((self.folder / "out").exists())
+
+    def import_letter(self, body):
+        """Returns the report on a letter's parts, and the files that hold them."""
+        report = self.run_importer(separator(0) + b"Message-ID: <1@x>\nSubject: License\n\n" + body)
+        paths = (self.folder / "out").glob("1.[0-9]*")
+        return report.splitlines()[1:-1], {path.name: path.read_bytes() for path in paths}
+
+    def test_a_text_stays_in_one_file_around_a_pasted_one(self):
+        body = b"See below.\nbegin 644 lease.pdf\n" + FULL_LINE + b"#0V%T\n`\nend\nAli\n\n"
+        report, files = self.import_letter(body)
+        self.assertEqual(report, ["  1.1.txt (text/plain)", "  1.2.bin (lease.pdf)"])
+        self.assertEqual(files, {"1.1.txt": b"See below.\nAli\n", "1.2.bin": b"a" * 45 + b"Cat"})
+
+    def test_each_pasted_file_has_its_own_verdict(self):
+        body = b"begin 644 a.pdf\n" + FULL_LINE + b"begin 0600 b.pdf\n#9F5E\nend\n"
+        report, files = self.import_letter(body + b"begin 644 c.pdf\n" + FULL_LINE + b"ALI\n\nRegards\n\n")
+        self.assertEqual(
+            [line for line in report if "INCOMPLETE" in line],
+            ["  1.2.bin is INCOMPLETE: cut_off", "  1.4.bin is INCOMPLETE: cut_off"],
+        )
+        whole = {"1.1.txt": b"ALI\n\nRegards\n", "1.3.bin": b"fee"}
+        self.assertEqual(files, whole | {f"1.{part}.bin.incomplete": b"a" * 45 for part in [2, 4]})
+
+    def test_a_whole_file_in_a_text_that_is_cut_off(self):
+        report, files = self.import_letter(b"begin 644 a.pdf\n#0V%T\nend")
+        self.assertEqual(report[-1], "  1.1.txt is INCOMPLETE: cut_off")
+        self.assertEqual(files, {"1.1.txt.incomplete": b"", "1.2.bin": b"Cat"})
+
+    def test_files_that_python_encoded_come_back_exactly_from_any_transfer_encoding(self):
+        files = [self.rng.randbytes(size) for size in [*range(92), 200_000]]
+        text = "".join(f"{len(file)}:\n" + pasted("رخصة.pdf", file, len(file) % 2) for file in files)
+        contents = b""
+        for encoding in ["8bit", "base64", "quoted-printable"]:
+            message = email.message.EmailMessage()
+            message["Message-ID"] = "<1@x>"
+            message.set_content(text, charset="windows-1256", cte=encoding)
+            message.add_attachment(b"last", "application", "pdf")
+            contents += separator(0) + message.as_bytes() + b"\n"
+
+        report = self.run_importer(contents)
+        self.assertEqual(report.count("(رخصة.pdf)"), 3 * len(files))
+        self.assertEqual(self.stored("*.txt"), [b"".join(b"%d:\n" % len(file) for file in files)] * 3)
+        self.assertTrue(self.stored("*.bin") == (files + [b"last"]) * 3)
+        self.assertIn(b"\n96 Content-Type: application/pdf\n", self.stored("1.fields")[0])
 
     def test_the_example(self):
         report = self.run_importer(pathlib.Path("examples/applications.mbox").read_bytes())

@@ -1,9 +1,11 @@
 // Counts what's in a mailbox on standard input, which it pushes in chunks of the given size. It
-// stores nothing, so it shows the library's own speed and memory.
+// stores nothing, so it shows the library's own speed and memory. With --pasted, it extracts
+// pasted files.
 #include "mailsplit.h"
 
 #include <stdio.h>
 #include <stdlib.h>
+#include <string.h>
 #include <sys/resource.h>
 
 typedef struct {
@@ -26,14 +28,16 @@ static void count(void *context, const mailsplit_Event *event) {
 
 int main(int argc, char **argv) {
   static uint8_t chunk[1 << 16];
-  size_t chunk_size = argc == 2 ? strtoul(argv[1], NULL, 10) : 0;
+  bool extracts = argc == 3 && strcmp(argv[2], "--pasted") == 0;
+  size_t chunk_size = argc == 2 || extracts ? strtoul(argv[1], NULL, 10) : 0;
   if (chunk_size < 1 || chunk_size > sizeof chunk) {
-    fputs("usage: count CHUNK-SIZE < MAILBOX, with a size from 1 to 65536\n", stderr);
+    fputs("usage: count CHUNK-SIZE [--pasted] < MAILBOX, with a size from 1 to 65536\n", stderr);
     return 2;
   }
 
   Counts counts = {0};
   mailsplit_Options options = mailsplit_default_options();
+  if (extracts) options.extract_pasted_files = true;
   mailsplit_Splitter splitter;
   mailsplit_Splitter_new(&options, &splitter);
   for (size_t size; (size = fread(chunk, 1, chunk_size, stdin)) > 0;) {

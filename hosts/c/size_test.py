@@ -16,21 +16,24 @@ PDF = b"Content-Type: application/pdf\nContent-Transfer-Encoding: %s\n\n"
 
 
 class SizeTest(unittest.TestCase):
-    def check(self, pieces, chunk_size=65536, max_mb=100, **expected):
-        command = ["dist/count", str(chunk_size)]
+    def check(self, pieces, chunk_size=65536, max_mb=100, flags=(), **expected):
+        """Returns the peak memory, in megabytes."""
+        command = ["dist/count", str(chunk_size), *flags]
         with subprocess.Popen(command, stdin=subprocess.PIPE, stdout=subprocess.PIPE) as child:
             child.stdin.writelines(pieces)
             report = child.communicate()[0].decode()
 
         self.assertEqual(child.returncode, 0)
         counts = {name: int(value) for name, value in (item.split("=") for item in report.split())}
-        self.assertLess(counts.pop("peak_mb"), max_mb)
+        peak_mb = counts.pop("peak_mb")
+        self.assertLess(peak_mb, max_mb)
         usual = dict(messages=1, debris=0, doubts=0, attached_bytes=0, incomplete=0)
         self.assertEqual(counts, usual | expected | {"bytes": sum(map(len, pieces))})
+        return peak_mb
 
-    def check_is_quick(self, mailbox):
+    def check_is_quick(self, mailbox, flags=()):
         """A megabyte takes under a second, and minutes if the work is quadratic."""
-        command = ["dist/count", "65536"]
+        command = ["dist/count", "65536", *flags]
         subprocess.run(command, input=mailbox, stdout=subprocess.DEVNULL, check=True, timeout=20)
 
     def test_five_gigabytes_of_applications(self):
@@ -89,6 +92,24 @@ class SizeTest(unittest.TestCase):
             with self.subTest(piece=piece):
                 name = (piece + b"\xe9") * (900_000 // (len(piece) + 1))
                 self.check_is_quick(TOP + b'Content-Type: a/b; name="' + name + b'"\n\n')
+
+    def check_streams(self, body, attached_bytes):
+        """With pasted files extracted, a letter takes hardly more memory than a tiny one."""
+        tiny = [TOP, b"\nbegin 644 a\n#0V%T\nend\n\n"]
+        max_mb = self.check(tiny, flags=["--pasted"], attached_bytes=3) + 4
+        letter = [TOP, b"\n", *body, b"\n"]
+        self.check(letter, max_mb=max_mb, flags=["--pasted"], attached_bytes=attached_bytes)
+
+    def test_a_huge_pasted_file(self):
+        lines = [(b"M" + b"86%A" * 15 + b"\n") * 1000] * 20_000
+        self.check_streams([b"begin 644 scan.tif\n", *lines, b"`\nend\n"], 900_000_000)
+
+    def test_a_huge_line_that_begins_like_a_pasted_file(self):
+        self.check_streams([b"begin 644 ", *[b"a" * 100_000] * 9000, b"\n"], 0)
+
+    def test_a_long_charset_and_many_pasted_files(self):
+        content_type = b"Content-Type: text/plain; charset=" + b"a" * 900_000 + b"\n\n"
+        self.check_is_quick(TOP + content_type + b"begin 644 \xe9\nend\n" * 100_000, ["--pasted"])
 
     def test_deep_nesting(self):
         self.check([TOP, MULTIPART * 100_000, b"\n", b"--other\n" * MB], incomplete=100_001)

@@ -31,20 +31,21 @@ pub type Extractor {
   pub readonly text_size: Size = 0,
 }
 
-pub fn Extractor.new(part: Part, fallback_charset: Str) -> Extractor {
+pub fn Extractor.new(take part: Part, fallback_charset: Str) -> Extractor {
   Extractor { part, fallback_charset }
 }
 
 // Reads the next bytes of the text. If `is_last`, it holds none back, and leaves no file open.
 pub fn Extractor.push(edit self, bytes: [u8], is_last: Bool, visit: fn(Content)) {
-  text = concat([@held, bytes])
-  var rest = text[..]
-  while not rest.is_empty() or @place is :in_file(_) {
-    step = next_step(@place, rest, is_last) catch NeedMore {} { break }
-    rest = rest[@follow(step, rest, visit)..]
+  var text = @held.take(), used = 0
+  text.extend(bytes)
+  while used < text.size or @place is :in_file(_) {
+    step = next_step(@place, text[used..], is_last) catch NeedMore {} { break }
+    used += @follow(step, text[used..], visit)
   }
 
-  @held = copy rest
+  text.remove_range(0, used)
+  @held = text
   @hand_out(visit)
 }
 

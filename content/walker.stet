@@ -275,7 +275,7 @@ fn header_extent(bytes: [u8]) -> Size? {
   size
 }
 
-fn Walker.open_part(edit self, found: Part, headers: mime.Headers, is_header_whole: Bool) {
+fn Walker.open_part(edit self, take found: Part, headers: mime.Headers, is_header_whole: Bool) {
   @is_at_start = true
   @has_bare_line_feeds = headers.raw.ends_with("\n") and not headers.raw.ends_with("\r\n")
 

@@ -29,6 +29,22 @@ pub type Extractor {
   decoded: List<u8> = [],
   // How many bytes have been given as text.
   pub readonly text_size: Size = 0,
+  // The bytes that have been given as text or taken as a file's lines, in order.
+  pub readonly settled: ProofOnly<List<u8>> = proof_only([]),
+}
+
+// Whether a step may be taken at the start of `text`. Nothing is text while a file is open, and a
+// file takes only whole lines of its own kinds.
+spec fn Place.allows(self, step: Step, text: [u8], is_last: Bool) -> Bool {
+  match step {
+    :text(size) => self is not :in_file(_) and 1 <= size <= text.size
+    :begin_line(line, _) =>
+      self is :line_start and line.is_first_of(text, is_last) and line.chars.starts_with("begin ")
+    :data_line(line) =>
+      self is :in_file(_) and line.is_first_of(text, is_last) and line.may_be_data()
+    :closing(size) => self is :in_file(_) and uuencode.is_closing(text, size, is_last)
+    :cut => self is :in_file(_)
+  }
 }
 
 pub fn Extractor.new(take part: Part, fallback_charset: Str) -> Extractor {
@@ -37,9 +53,20 @@ pub fn Extractor.new(take part: Part, fallback_charset: Str) -> Extractor {
 
 // Reads the next bytes of the text. If `is_last`, it holds none back, and leaves no file open.
 pub fn Extractor.push(edit self, bytes: [u8], is_last: Bool, visit: fn(Content)) {
+  // Each byte is settled once and in order. At the end none is left, and every file has its
+  // verdict.
+  claim @settled + @held == old @settled + old @held + bytes
+  claim if is_last { @held.is_empty() and @place is not :in_file(_) }
+  claim before Extractor.follow(extractor, step, rest) {
+    extractor.settled + rest == old @settled + old @held + bytes
+      and extractor.place.allows(step, rest, is_last)
+  }
+
   var text = @held.take(), used = 0
   text.extend(bytes)
   while used < text.size or @place is :in_file(_) {
+    invariant used <= text.size and @settled == old @settled + text[..used]
+
     step = next_step(@place, text[used..], is_last) catch NeedMore {} { break }
     used += @follow(step, text[used..], visit)
   }
@@ -51,6 +78,16 @@ pub fn Extractor.push(edit self, bytes: [u8], is_last: Bool, visit: fn(Content))
 
 fn next_step(place: Place, text: [u8], is_last: Bool) -> Step {
   from text
+  claim if is_last { succeeds }
+  claim if succeeds and (not text.is_empty() or place is :in_file(_)) {
+    place.allows(result, text, is_last)
+  }
+
+  // No later line that may be a begin line is passed over, whatever comes after `text`.
+  claim if succeeds and result is :text(size) {
+    (is_last or size + "begin ".size <= text.size)
+      and every at in 0..size - 1 { not appears_at(text, "\nbegin ".bytes, at) }
+  }
 
   if place is :in_file(_) {
     if uuencode.data_line(text, is_last) is some(line) { return :data_line(line) }
@@ -71,17 +108,64 @@ fn next_step(place: Place, text: [u8], is_last: Bool) -> Step {
 
 const next_begin = "\nbegin "
 
+// A step that's taken on the first `size` bytes is still the right one when the rest arrive, except
+// that a stretch of text may turn out to be longer.
+pub proof fn steps_ignore_chunks(extractor: Extractor, text: [u8], size: Size, is_last: Bool) {
+  require size <= text.size <= Size.max_items()
+  claim if next_step(extractor.place, text[..size], false) returns early {
+    if next_step(extractor.place, text, is_last) returns late {
+      if early is :text(least) { late is :text(all) and least <= all } else { late == early }
+    }
+  }
+
+  uuencode.lines_ignore_chunks(text, size, is_last)
+  prove every at in 0..size - 6 {
+    appears_at(text[..size], next_begin.bytes, at) == appears_at(text, next_begin.bytes, at)
+  }
+}
+
 // Does what a step calls for, and returns how many bytes of `text` that used.
 fn Extractor.follow(edit self, step: Step, text: [u8], visit: fn(Content)) -> Size {
-  match step {
+  proved require @place.allows(step, text, true)
+  claim result <= text.size and @settled == old @settled + text[..result]
+
+  // Text goes out unchanged, and only a begin line starts a file.
+  claim if step is :text(_) | :begin_line(_, _) { report.calls.size == 1 }
+  claim before report(content) {
+    match content {
+      :text(bytes) => step is :text(size) and bytes == text[..size]
+      :part_start(_) => step is :begin_line(_, _)
+      :attachment(_) => old @place is :in_file(_)
+      :part_end(end) => old @place is :in_file(file) and match end.completeness {
+        :complete => step is :closing(_) and not file.is_in_doubt
+        :unconfirmed => step is :closing(_) and file.is_in_doubt
+        else => step is :cut and end.completeness == :cut_off
+      }
+      :field(_) | :loose_text(_) => false
+    }
+  }
+
+  // A file stays open until its verdict is given, and a short line is never forgotten.
+  claim match step {
+    :text(size) => result == size and (@place is :line_start) == text[..size].ends_with("\n")
+    :begin_line(line, _) => result == line.size and @place is :in_file(_)
+    :data_line(line) => result == line.size
+      and if old @place is :in_file(before) and line.may_be_data() {
+        @place is :in_file(file) and file.is_in_doubt == (before.is_in_doubt or line.lacks_bytes())
+      }
+    :closing(size) => result == size and any report(content) returned _ { content is :part_end(_) }
+    :cut => result == 0 and any report(content) returned _ { content is :part_end(_) }
+  }
+
+  used = match step {
     :text(size) => {
-      visit(:text(text[..size]))
+      report(:text(text[..size]), visit)
       @text_size += size
       @place = if text[..size].ends_with("\n") { :line_start } else { :mid_line }
       size
     }
     :begin_line(line, name) => {
-      visit(:part_start(describe_pasted(name, @part, @fallback_charset)))
+      report(:part_start(describe_pasted(name, @part, @fallback_charset)), visit)
       @place = :in_file(File { is_in_doubt: uuencode.may_hide_data(line.chars) })
       line.size
     }
@@ -99,11 +183,14 @@ fn Extractor.follow(edit self, step: Step, text: [u8], visit: fn(Content)) -> Si
       0
     }
   }
+
+  @settled = proof_only(@settled + text[..used])
+  used
 }
 
 fn Extractor.hand_out(edit self, visit: fn(Content)) {
   if edit @place is :in_file(file) and not @decoded.is_empty() {
-    visit(:attachment(@decoded))
+    report(:attachment(@decoded), visit)
     file.size += @decoded.size
     @decoded.clear()
   }
@@ -113,12 +200,8 @@ fn Extractor.end_file(edit self, has_closing: Bool, visit: fn(Content)) {
   @hand_out(visit)
   :in_file(file) = replace(edit @place, :line_start) else panic("no file is open")
   completeness = verdict(has_closing, file.is_in_doubt)
-  visit(:part_end(PartEnd {
-    depth: @part.depth + 1,
-    kind: :attachment,
-    size: file.size,
-    completeness,
-  }))
+  end = PartEnd { depth: @part.depth + 1, kind: :attachment, size: file.size, completeness }
+  report(:part_end(end), visit)
 }
 
 table verdict(has_closing: Bool, is_in_doubt: Bool) -> Completeness {
@@ -126,3 +209,6 @@ table verdict(has_closing: Bool, is_in_doubt: Bool) -> Completeness {
   true  | true  => :unconfirmed
   false | _     => :cut_off
 }
+
+// Everything has to go out through here, or the claims won't see it.
+fn report(content: Content, visit: fn(Content)) { visit(content) }

@@ -410,7 +410,8 @@ fn Walker.read_body(edit self, bytes: [u8], visit: fn(Content)) {
   @is_at_start = false
   if edit @place is :body(leaf) {
     @lookout.push(bytes)
-    leaf.feed(bytes, edit @decoded, visit)
+    leaf.feed(bytes, edit @decoded)
+    leaf.hand_out(edit @decoded, is_last: false, visit)
   } else {
     visit(:loose_text(bytes))
   }
@@ -506,7 +507,7 @@ fn Walker.end_container(edit self, closure: Closure, holds_separator: Bool, visi
   report_end(PartEnd { depth: @containers.size, kind, size: 0, completeness: verdict }, visit)
 }
 
-fn Leaf.feed(edit self, bytes: [u8], edit decoded: List<u8>, visit: fn(Content)) {
+fn Leaf.feed(edit self, bytes: [u8], edit decoded: List<u8>) {
   claim @fed == old @fed + bytes
   claim mime.Decoder.push.calls.size == 1
   claim before mime.Decoder.push(_, chunk) { chunk == bytes }
@@ -514,10 +515,20 @@ fn Leaf.feed(edit self, bytes: [u8], edit decoded: List<u8>, visit: fn(Content))
   @inspector.push(bytes)
   @decoder.push(bytes, edit decoded)
   @fed = proof_only(@fed + bytes)
-  @hand_out(edit decoded, is_last: false, visit)
+}
+
+// Returns whether the decoder found no fault.
+fn Leaf.end_decoding(edit self, edit decoded: List<u8>) -> Bool {
+  claim if result { mime.Decoder.end_strict returned _ }
+
+  @decoder.end_strict(edit decoded) catch _ { return false }
+  true
 }
 
 fn Leaf.hand_out(edit self, edit decoded: List<u8>, is_last: Bool, visit: fn(Content)) {
+  claim Extractor.push.calls.size == Int(old @extractor is not none)
+  claim before Extractor.push(_, text) { text == old decoded }
+
   if edit @extractor is some(extractor) {
     extractor.push(decoded, is_last, visit)
     @size = extractor.text_size
@@ -538,11 +549,15 @@ fn Leaf.end(
   visit: fn(Content),
 ) {
   claim before report_end(end) {
-    if end.completeness == :complete { mime.Decoder.end_strict returned _ }
+    if end.completeness == :complete { Leaf.end_decoding returned true }
   }
 
-  var is_decoded = true
-  @decoder.end_strict(edit decoded) catch _ { is_decoded = false }
+  // A text gives up the lines that it held back, and ends its last pasted file, before its own end.
+  claim before report_end(_) {
+    old @extractor is none or Extractor.push(is_last: true) returned _
+  }
+
+  is_decoded = @end_decoding(edit decoded)
   @hand_out(edit decoded, is_last: true, visit)
 
   verdict = judge(Facts {

@@ -119,9 +119,6 @@ pub proof fn steps_ignore_chunks(extractor: Extractor, text: [u8], size: Size, i
   }
 
   uuencode.lines_ignore_chunks(text, size, is_last)
-  prove every at in 0..size - 6 {
-    appears_at(text[..size], next_begin.bytes, at) == appears_at(text, next_begin.bytes, at)
-  }
 }
 
 // Does what a step calls for, and returns how many bytes of `text` that used.

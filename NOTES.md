@@ -1,7 +1,9 @@
 # Notes
 
 ## Open questions
-None.
+- Should a pasted file be `unconfirmed` if its text's base64 is damaged? The decoder skips what's invalid, so
+  the file may lose bytes and still have well-formed lines. Today that's treated like lost lines: the file's
+  verdict is its own, and only the text is marked.
 
 ## Rules that must always hold
 1. Every byte of my mailbox is in exactly one message or one reported stretch of debris.
@@ -9,7 +11,7 @@ None.
 3. An unfinished attachment is always marked as incomplete, a pasted one too.
 4. When a separator line and a declared length disagree, I'm told, whichever of them wins.
 5. An attachment that's called complete has exactly the bytes that were sent, where `quoting` matches
-   the writer's. The one exception is a pasted file that lost whole lines, which nothing shows.
+   the writer's. The one exception is a pasted file that lost whole lines, which its text doesn't show.
 6. The results don't depend on how I cut the file into chunks.
 7. I'm told of every split that leaves a letter's multipart open, unless its declared length ends there.
 8. Every line of a letter's text is either given to me unchanged and in order, or belongs to exactly one
@@ -43,11 +45,11 @@ None.
 - A part is text if it's plain, HTML or enriched text, with no file name, and isn't declared to be an
   attachment.
 - An attached message is opened, unless it has a transfer encoding. Then it's one attachment.
-- An attachment or an attached message is `unconfirmed` if one of its undecoded lines ends with a
+- A MIME attachment or an attached message is `unconfirmed` if one of its undecoded lines ends with a
   separator, even a quoted or a bare one, since other mail may have been appended to it. "From ", any
   words and a weekday, month and time count too. So a whole mailbox that was attached with no encoding
   is `unconfirmed`. In a header, that only counts from the first Content- field on.
-- A text or an attachment is `unconfirmed` if it has a zero byte in its header, or in its undecoded
+- A text or a MIME attachment is `unconfirmed` if it has a zero byte in its header, or in its undecoded
   body unless its transfer encoding is `binary`. So is base64 that goes on after its padding.
 - A boundary that an outer multipart uses too is the inner one's, but an attachment before it has to
   show its own end, by base64's padding or uuencode's `end` line.

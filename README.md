@@ -12,7 +12,7 @@ cc -O2 -iquote out hosts/c/importer.c out/mailsplit_rt.c out/libmailsplit.a -pth
 out/importer examples/applications.mbox out/applications
 ```
 
-The [importer](hosts/c/importer.c) stores each message and part in that new folder, and prints
+The [importer](hosts/c/importer.c) stores each message, part and pasted file in that new folder, and prints
 [this report](examples/applications.txt). An optional third argument, such as `windows-1256`, is the
 fallback charset. If that's unknown, the importer says so, makes no folder and exits with 2.
 
@@ -66,6 +66,8 @@ int main(void) {
   names, or else in the fallback charset. That's Windows-1252, unless you make the splitter with
   `mailsplit_Splitter_with_fallback(&options, charset)`, as the importer does. It returns a failure, and no
   splitter, for a charset that `to_utf8` doesn't know.
+- Set `options.extract_pasted_files` to get [pasted files](#pasted-files) as attachments. It's off by
+  default, since a text part may then have parts inside it.
 - out/mailsplit.h describes every type and option. A limit under 200 bytes, or a lack of memory, aborts
   the process unless you make the call in `mailsplit_TRY`.
 
@@ -100,6 +102,29 @@ On one core it reads about 1.3 GB a second of mail with attachments, or 100,000 
 of memory. It holds more of the input while it checks a disputed length or a run of zeros, looking up to
 64 MiB ahead by default, and a little for each level of nesting.
 
+## Pasted files
+
+With `extract_pasted_files`, each plain text part is searched for uuencode, after unquoting and transfer
+decoding. HTML, enriched text, attachments and loose text aren't. A line ends in LF or CR LF, or with the text.
+
+| Line | What it is |
+|-|-|
+| Begin line | `begin`, a space, 3 or 4 octal digits, a space and a name, in at most 1,000 bytes with its ending |
+| Data line | Characters from space to backtick: a count of 1 to 45 bytes, four for each three bytes, and perhaps one that's ignored |
+| Short line | A data line with too few characters. It counts only if it begins with `M` or a closing follows, and is filled out with spaces |
+| Closing | `end`, perhaps after one line that's a backtick, a space or empty |
+
+A file starts at a begin line that a data line or a closing follows, and takes every data line after it. With
+a closing it's `complete`, or `unconfirmed` if it had a short line or zeros may hide its first lines. Any other
+line, or the text's end, leaves it `cut_off`. How its text or its message ends makes no difference.
+
+It comes as an application/octet-stream attachment with no charset or fields, one level deeper than its text,
+between the text before it and the text after. Its name is read as one in the text's own header would be. The
+text loses just the file's lines and keeps its verdict, and its size counts what's left.
+
+Files are decoded at about 500 MB a second, in the same 2 MB. The search adds 5 to 15% to the time for mail
+that's all plain text.
+
 ## What's proved
 
 **Every byte has one owner.** `push` and `finish` report each byte once, unchanged and in order, inside
@@ -129,7 +154,7 @@ tested.
 its declared length. That's given the multiparts that were found open once the whole letter had been read.
 Finding just the right ones, and how that letter ends, are only tested.
 
-**An unfinished attachment isn't complete.** Inside a multipart, an attachment is complete only if it was
+**An unfinished MIME attachment isn't complete.** Inside a multipart, one is complete only if it was
 ended by a line that's a boundary of that very multipart. If an outer one could have written that line,
 it also has to show its own end, by being uuencode or base64 of a size that needs padding. One that's a
 message's whole body needs the message's exact declared length, or else to show its own end where the
@@ -151,9 +176,19 @@ part's decoder then gets just the bytes between its header and the end of the me
 before its boundary. Finding a header's end and decoding are done by extra/mime. They're only tested, and
 so are handing out what was decoded, and reading fields and file names in their charsets.
 
-**Chunks don't matter to three steps:** unquoting, the evidence about a From line, and the search for a
-MIME boundary, which passes over none. That they don't matter to the whole, including padding and the
-parts' headers, is only tested, with generated mailboxes and with a chunk that ends at each byte.
+**Each line of a searched text is text or one pasted file's.** Every decoded byte is either given as text,
+unchanged and in order, or taken by the one file that's open. A file takes only whole lines: one that begins
+with "begin ", lines of data characters, and a closing. When the text ends, no byte is held back.
+
+**An unfinished pasted file isn't complete.** Each gets its verdict before its text does, and that's `complete`
+only if it took a whole closing and no short line. Only tested, against a slow model and Python's uuencode:
+which parts are searched, that just the right lines start a file and go into it, its bytes, name and size, the
+text's size, and the doubt about zeros.
+
+**Chunks don't matter to four steps:** unquoting, the evidence about a From line, the search for a MIME
+boundary, which passes over none, and telling a pasted file's next line from text. That they don't matter to
+the whole, including padding and the parts' headers, is only tested, with generated mailboxes and with a
+chunk that ends at each byte.
 
 The proofs are about calls that return. The absence of hangs and panics is only tested: on generated
 mailboxes, on mail that Python's library wrote, and on hostile inputs and a 5 GB one. Indexes and sums are
@@ -170,8 +205,12 @@ checked at run time.
 - **Mail that was appended after a lone ">" raises no doubt,** since that's how quoting looks.
 - **Zeros in a `binary` part aren't doubted,** even if a crash put them in place of its bytes.
 - **A length that a cut file fills by chance is believed,** if one line ending comes after it.
-- **Files that were pasted into a letter stay in its text,** as uuencode or in Sun's format. They aren't
-  decoded, and the text can be `complete` though such a file is cut short.
+- **A pasted file stays in the text** if `extract_pasted_files` is off, or if it's cut before it has a data
+  line. The text can then be `complete` though the file is cut short.
+- **Whole lines that were lost from a pasted file's middle aren't noticed.** Nor is damage to a text's own
+  transfer encoding that happens to leave well-formed lines. Only the text's verdict may show that.
+- **A pasted file that was sent over several letters isn't joined.**
+- **Sun's format and BinHex aren't opened.**
 - **The library doesn't look inside files,** so it can't tell that one was already cut short when its
   boundary or length was written.
 - **Mail that was appended inside a part isn't seen there** if its separator reads as a sentence and doesn't

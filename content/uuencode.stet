@@ -79,7 +79,7 @@ fn name_in(chars: [u8]) -> [u8]? {
 // Zeros that a crash left in place of a begin line's ending make the first data lines part of its
 // name.
 pub fn may_hide_data(begin_line: [u8]) -> Bool {
-  begin_line.cut_last(0).1 is some(rest) and rest.skip(0, data_chars) == rest.size
+  begin_line.cut_last(0).1 is some(rest) and is_all_data(rest)
 }
 
 // Returns the first line, if it counts as a data line.
@@ -90,7 +90,7 @@ pub fn data_line(text: [u8], is_last: Bool) -> Line? {
 
   line = try first_line(text, is_last)
   chars = line.chars
-  if chars.first() is not some('!'..='M') or chars.skip(0, data_chars) < chars.size { return none }
+  if chars.first() is not some('!'..='M') or not is_all_data(chars) { return none }
 
   // Some programs add a character as a checksum.
   if chars.size > needed_size(chars) + 1 { return none }
@@ -134,6 +134,8 @@ pub proof fn lines_ignore_chunks(text: [u8], size: Size, is_last: Bool) {
   }
 }
 
+fn is_all_data(chars: [u8]) -> Bool { chars.skip(0, data_chars) == chars.size }
+
 // Whether a data line has too few characters for its count.
 pub fn is_short(chars: [u8]) -> Bool { chars.size < needed_size(chars) }
 
@@ -141,6 +143,8 @@ fn needed_size(chars: [u8]) -> Int { 1 + 4 * value_at(chars, 0).ceil_div(3) }
 
 // Appends the bytes that a data line stands for.
 pub fn decode(chars: [u8], edit out: List<u8>) {
+  require is_all_data(chars)
+
   end = out.size + value_at(chars, 0)
   for at in 1..needed_size(chars) by 4 {
     var bits = 0

@@ -122,7 +122,7 @@ It comes as an application/octet-stream attachment with no charset or fields, on
 between the text before it and the text after. Its name is read as one in the text's own header would be. The
 text loses just the file's lines and keeps its verdict, and its size counts what's left.
 
-Files are decoded at about 500 MB a second, in the same 2 MB. The search adds 5 to 15% to the time for mail
+Files are decoded at 300 to 500 MB a second, in the same 2 MB. The search adds 5 to 15% to the time for mail
 that's all plain text.
 
 ## What's proved

@@ -1,9 +1,9 @@
 # Notes
 
 ## Open questions
-- Should a pasted file be `unconfirmed` if its text's base64 is damaged? The decoder skips what's invalid, so
-  the file may lose bytes and still have well-formed lines. Today that's treated like lost lines: the file's
-  verdict is its own, and only the text is marked.
+- Is a `doubt` inside a skipped letter's debris welcome? The ticket wants only its source bytes, but rules 4
+  and 7 need some doubts, and a From line with a header after it may begin a live letter (rule 9). Today those
+  are reported, and no others. The alternative is not to skip such a letter at all.
 
 ## Rules that must always hold
 1. Every byte of my mailbox is in exactly one message or one reported stretch of debris.
@@ -11,11 +11,13 @@
 3. An unfinished attachment is always marked as incomplete, a pasted one too.
 4. When a separator line and a declared length disagree, I'm told, whichever of them wins.
 5. An attachment that's called complete has exactly the bytes that were sent, where `quoting` matches
-   the writer's. The one exception is a pasted file that lost whole lines, which its text doesn't show.
+   the writer's. One exception is a pasted file that lost whole lines, which its text doesn't show. The other
+   is a pasted file whose text's transfer encoding is damaged: its verdict stays its own, as the text is marked.
 6. The results don't depend on how I cut the file into chunks.
 7. I'm told of every split that leaves a letter's multipart open, unless its declared length ends there.
 8. Every line of a letter's text is either given to me unchanged and in order, or belongs to exactly one
-   pasted file.
+   pasted file, unless the letter is skipped as deleted.
+9. Only a letter whose own header marks it as deleted is skipped, and only if I asked for that.
 
 ## Other rules
 - A message's span runs from its separator through the blank line after it.
@@ -62,3 +64,11 @@
 - A CR with no LF after it is one of its line's characters, even at the end of a text.
 - A pasted file is at best `unconfirmed` if its begin line's last zero byte has only data characters after
   it, since a crash may have overwritten its first lines (rule 5).
+- A mark of deletion needs its line ending, and doesn't count if an indented line adds to its value. It may
+  have spaces or tabs before its colon.
+- A mark doesn't count if its line would be given as text, as in a body with no blank line before it.
+- Nor does it after a line that begins with padding or "From ", or ends with what may be an appended
+  separator, since the fields from there on may be another letter's (rule 9).
+- A skipped letter's own separator is a `doubt` if it's against a declared length or leaves a multipart open
+  (rules 4 and 7). A doubt inside it is reported if it's against a length, or any header follows.
+- Skipping a letter changes nothing about the others. The next is still doubtful if it left a multipart open.

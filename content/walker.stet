@@ -249,6 +249,13 @@ fn Walker.read_header(edit self, bytes: [u8], is_last: Bool, visit: fn(Content))
   size
 }
 
+// Returns how many of these bytes `read_header` would read, if there were no more.
+pub fn header_size(bytes: [u8]) -> Size {
+  lines = bytes[..header_extent(bytes) else bytes.size]
+  skipped = old_separators_size(lines)
+  skipped + mime.Headers.parse(lines[skipped..]).raw.size
+}
+
 // A message that came out of other mailboxes may still begin with its separators from there.
 fn old_separators_size(header: [u8]) -> Size {
   var size = 0

@@ -1,0 +1,66 @@
+// Recognizes the marks that Netscape, Thunderbird and Pine put in a deleted letter's header.
+
+import ./content/walker
+import ./split/padding
+import ./split/separator
+
+const blanks = ascii_set(" \t")
+
+// Whether a letter is marked as deleted, given the lines that the scanner took for its header.
+pub fn is_deleted(header: [u8]) -> Bool {
+  (start, end) = find_mark(header) else return false
+
+  // The scanner is more lenient than the walker, which may give some of those lines as the body.
+  end <= walker.header_size(header) and not may_hold_another_letter(header[..start])
+}
+
+// Returns where the first whole line that's a mark starts and ends.
+fn find_mark(header: [u8]) -> (Size, Size)? {
+  var start = 0
+  while header[start..].find('\n') is some(size) {
+    end = start + size + 1
+    ended = header[start..start + size]
+    line = ended.strip_suffix("\r") else ended
+    if line.is_empty() { break }
+    if is_mark(line) and not continues_value(header[end..]) { return (start, end) }
+    start = end
+  }
+
+  none
+}
+
+fn is_mark(line: [u8]) -> Bool {
+  if line is not ['X' | 'x', '-', ..] { return false }  // This is only for speed.
+
+  (before, after) = line.cut(':')
+  name = before.trim_end_chars(blanks)
+  value = (after else return false).trim_chars(blanks)
+  if name.equals_no_case_ascii("x-status") {
+    return value.has('D') and value.all(c => c is 'A' | 'D' | 'F' | 'T')
+  }
+
+  // The bit 0008 is the last digit's highest.
+  name.equals_no_case_ascii("x-mozilla-status")
+    and value.size == 4
+    and value.all(c => c is '0'..='9' | 'A'..='F' | 'a'..='f')
+    and value[3] is not '0'..='7'
+}
+
+// Whether the lines after a field's first add anything to its value.
+fn continues_value(lines: [u8]) -> Bool {
+  for line in lines.split('\n') {
+    if line is not [' ' | '\t', ..] { break }
+    if not line.trim().is_empty() { return true }
+  }
+
+  false
+}
+
+// If a letter was cut short in its header, the fields after the cut are those of the next one, even
+// where the scanner only doubts its separator, or a crash's zeros have replaced it.
+fn may_hold_another_letter(lines: [u8]) -> Bool {
+  padding.marks.any(mark => lines.contains(mark)) or lines.split('\n').any(line => {
+    (before, after) = line.cut_last_bytes("From ")
+    after is some(rest) and separator.place_in_line(before, rest.trim_end()) != :text
+  })
+}

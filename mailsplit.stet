@@ -8,6 +8,7 @@ import ./content/part
 import ./content/reader { Reader }
 import ./content/unquote
 import ./content/walker
+import ./deletion
 import ./ledger { Ledger }
 import ./split/evidence
 import ./split/framer { Framer }
@@ -42,6 +43,9 @@ pub data Options {
   // Whether to take each file that was pasted as uuencode out of a plain text. It then comes as an
   // attachment inside that text part, between the text before it and the text after.
   extract_pasted_files: Bool = false,
+  // Whether to give a letter as debris if its header marks it as deleted, by X-Mozilla-Status or
+  // X-Status.
+  skip_deleted: Bool = false,
 }
 
 export fn default_options() -> Options { Options {} }
@@ -64,9 +68,13 @@ pub type Event =
 pub unique type Splitter {
   framer: Framer,
   reader: Reader,
+  skipping: Skipping,
   ledger: ProofOnly<Ledger> = proof_only(Ledger {}),
 }
   claim @ledger.matches(@framer, @reader) and not @framer.input.is_closed
+
+// Whether deleted letters are skipped, and whether the framer's current message is one.
+type Skipping { is_enabled: Bool, is_active: Bool = false }
 
 // A large chunk is taken this much at a time, so that it's never copied whole.
 const bite_size = 64 * 1024
@@ -105,6 +113,7 @@ fn new_splitter(options: Options, fallback_charset: Str) -> Splitter {
       options.quoting, options.limits.max_header_bytes, fallback_charset,
       options.extract_pasted_files,
     ),
+    skipping: Skipping { is_enabled: options.skip_deleted },
   }
 }
 
@@ -120,7 +129,7 @@ export fn Splitter.push(edit self, chunk: [u8], visit: fn(Event)) {
     rest = rest[bite.size..]
     @framer.push(bite)
     @ledger = proof_only(Ledger { ..@ledger, input: @ledger.input + bite })
-    drain(edit @framer, edit @reader, edit @ledger, visit)
+    drain(edit @framer, edit @reader, edit @skipping, edit @ledger, visit)
   }
 }
 
@@ -132,7 +141,7 @@ export fn Splitter.finish(take self, visit: fn(Event)) {
   }
 
   @framer.end_input()
-  drain(edit @framer, edit @reader, edit @ledger, visit)
+  drain(edit @framer, edit @reader, edit @skipping, edit @ledger, visit)
 }
 
 // Converts the whole of a text part from its charset, such as windows-1256. If `charset` is empty,
@@ -161,6 +170,7 @@ claim every ending: Ending, length_fits: Bool {
 fn drain(
   edit framer: Framer,
   edit reader: Reader,
+  edit skipping: Skipping,
   edit ledger: ProofOnly<Ledger>,
   visit: fn(Event),
 ) {
@@ -173,28 +183,50 @@ fn drain(
     invariant ledger.matches(framer, reader)
 
     match piece {
-      :message_start(line) => report(:message_start(line), edit ledger, visit)
+      :message_start(line) => {
+        skipping.is_active = skipping.is_enabled and deletion.is_deleted(framer.header())
+        start: Event = if skipping.is_active {
+          :debris_start(line.offset)
+        } else {
+          :message_start(line)
+        }
+
+        report(start, edit ledger, visit)
+      }
       :message_end(span, cut) => {
         // The reader has had the whole message, and no byte of any other.
         prove ledger.has_content(reader.unquoter.seen, framer.content_start, true)
 
         // An open multipart may change the ending, but its parts are cut off whatever that is.
         closure = closure_of(cut.ending, cut.length_fits)
-        is_open = reader.end_message(closure, content => visit(:content(content)))
+        is_open = reader.end_message(closure, content => skipping.give(content, visit))
         ledger = proof_only(Ledger { ..ledger, had_open_multipart: is_open })
         ending = framer.settle_end(cut.ending, is_open)
-        report(:message_end(MessageEnd { span, ending }), edit ledger, visit)
+        end: Event = if skipping.is_active {
+          :debris_end(span)
+        } else {
+          :message_end(MessageEnd { span, ending })
+        }
+
+        report(end, edit ledger, visit)
+        skipping.is_active = false
       }
       :debris_start(offset) => report(:debris_start(offset), edit ledger, visit)
       :debris_end(span) => report(:debris_end(span), edit ledger, visit)
       :content(bytes) => {
         report(:source(bytes), edit ledger, visit)
-        reader.push(bytes, content => visit(:content(content)))
+        reader.push(bytes, content => skipping.give(content, visit))
       }
       :filler(bytes) => report(:source(bytes), edit ledger, visit)
       :doubt(line) => report(:doubt(line), edit ledger, visit)
     }
   }
+}
+
+// A skipped letter is still read, since a multipart that it leaves open makes the next split
+// doubtful.
+fn Skipping.give(self, content: Content, visit: fn(Event)) {
+  if not @is_active { visit(:content(content)) }
 }
 
 // Every event but `content` has to go out through here, or the ledger won't see it.

@@ -40,6 +40,7 @@ type Audit {
   open_since: Int? = none,
   starts: List<(Int, Bool)> = [],
   endings: List<Ending> = [],
+  debris: List<(Int, Int)> = [],
   doubts: List<Int> = [],
   // Each open part, with the bytes that it has given.
   open_parts: List<(PartKind, List<u8>)> = [],
@@ -69,6 +70,7 @@ fn Audit.see(edit self, event: Event) {
     :debris_start(offset) => @open(offset)
     :debris_end(span) => {
       @close(span)
+      @debris.push((span.start, span.end))
       @log.add("{span}\n")
     }
     :source(bytes) => {
@@ -889,4 +891,107 @@ test "wherever zeros overwrite a letter, a pasted file is whole or is marked as 
       expect bytes == "{full_bytes}Cat" or verdict != :complete
     }
   }
+}
+
+const skipping_deleted = Options { skip_deleted: true }
+
+const ali_top =
+  "From ali@pearl.example Mon Jan  3 10:00:00 2005\nMessage-ID: <1@x>\nFrom: ali@pearl.example\n"
+
+const live_letter = "{ali_top}\nKeep\n\n"
+const deleted_letter = "{ali_top}X-Mozilla-Status: 0009\n\nGone\n\n"
+
+fn skipped(input: Str, options: Options = skipping_deleted) -> Audit {
+  check_every_two_chunks(input, options)
+  audited(input, 1, options)
+}
+
+test "a deleted letter is debris, and gives nothing but its source" {
+  (ending, start, end) = each(("\n", 97, 217), ("\r\n", 103, 230))
+  audit = skipped((live_letter + deleted_letter + live_letter).replace("\n", ending))
+  expect audit.debris == [(start, end)] and audit.starts == [(0, false), (end, false)]
+  expect audit.endings == [:blank_line, :blank_line] and audit.doubts.is_empty()
+  expect audit.outline == "(text[] Keep{ending} complete)".repeat(2)
+  expect audit.content_log == audited(live_letter.repeat(2).replace("\n", ending), 1000).content_log
+}
+
+test "a deleted letter is a message by default" {
+  audit = audited(live_letter + deleted_letter + live_letter, 1000, default_options())
+  expect audit.starts == [(0, false), (97, false), (217, false)] and audit.debris.is_empty()
+  expect audit.outline == "(text[] Keep\n complete)(text[] Gone\n complete)(text[] Keep\n complete)"
+}
+
+fn middle_letter_with(fields: Str) -> Text {
+  "{live_letter}{ali_top}{fields}\n\nGone\n\n{live_letter}"
+}
+
+fn debris_with(fields: Str) -> List<(Int, Int)> { skipped(middle_letter_with(fields)).debris }
+
+test debris_with {
+  "x-mozilla-status:  100A "            => [(97, 219)]
+  "X-Status: AD"                        => [(97, 207)]
+  "X-Mozilla-Status: 0001\nX-Status: D" => [(97, 229)]
+}
+
+test "a field that only resembles a mark changes nothing" {
+  input = middle_letter_with(
+    each(
+      "X-Mozilla-Status: 0001",
+      "X-Mozilla-Status: 0080",
+      "X-Mozilla-Status: 8",
+      "X-Mozilla-Status2: 0008",
+      "X-Status: F",
+      "X-Status: Done",
+      "Status: D",
+    )
+  )
+
+  expect skipped(input) == audited(input, 1000, default_options())
+}
+
+test "nor does a mark that isn't a whole line of the letter's own header" {
+  input = ali_top + each(
+    "\nX-Status: D\n\n",
+    "Content-Type: message/rfc822\n\nX-Status: D\n\nHello\n\n",
+    "{mixed_field}\n--b\nX-Status: D\n\nHello\n--b--\n\n",
+    "Dear Sir,\nX-Status: D\nis what it says.\n\n",
+    "X-Status: D",
+  )
+
+  expect skipped(input) == audited(input, 1000, default_options())
+}
+
+test "a mark counts only if its line ends within the header limit" {
+  (size, ending) = (each(198..=202), each("\n", "\r\n"))
+  (start, end) = ("Message-ID: <1>{ending}To: ", "{ending}X-Status: D{ending}")
+  letter = "{Fragment.monday.text}{start.pad_end(size - end.size, 'a')}{end}{ending}Gone{ending}"
+  audit = skipped(letter, Options { ..small_options, skip_deleted: true })
+  expect audit.debris == if size <= 200 { [(0, letter.size)] } else { [] }
+}
+
+test "a mark in the debris that cuts a header short isn't the letter's" {
+  input = "{ali_top}{"\u{0}".repeat(200)}\nX-Status: D\n\n"
+  audit = skipped(input, Options { ..skipping_deleted, limits: Limits { max_lookahead: 200 } })
+  expect audit.starts == [(0, false)] and audit.debris == [(ali_top.size, input.size)]
+}
+
+test "a deleted letter isn't joined with the debris beside it" {
+  audit = skipped("junk\n\n{deleted_letter}{deleted_letter}{"\u{0}".repeat(4)}{live_letter}")
+  expect audit.debris == [(0, 6), (6, 126), (126, 246), (246, 250)]
+  expect audit.starts == [(250, false)] and audit.source.size == 347
+}
+
+test "a deleted letter's pasted file isn't given" {
+  letter = "{ali_top}X-Status: D\nContent-Length: 26\n\nbegin 644 a.pdf\n#0V%T\nend\n\n"
+  audit = skipped(letter + live_letter, Options { ..extracting, skip_deleted: true })
+  expect audit.debris == [(0, 149)] and audit.starts == [(149, false)] and audit.source.size == 246
+  expect audit.outline == "(text[] Keep\n complete)"
+}
+
+test "the split after a deleted letter is doubtful if it leaves a multipart open" {
+  closing = each("", "--b--\n")
+  audit = skipped(
+    "{ali_top}X-Status: D\n{mixed_field}\n--b\n\nGone\n{closing}\n{live_letter}{live_letter}"
+  )
+  expect audit.are_doubtful() == [closing.is_empty(), false]
 }

@@ -100,6 +100,10 @@ pub fn Framer.next(edit self) -> Piece? {
   }
 }
 
+// Returns the whole lines that the scanner took for a message's header, within the limit. Call this
+// after a `message_start`, before asking for the next piece.
+pub fn Framer.header(self) -> [u8] { @input.between(@content_start, @scanner.header_end) }
+
 // Returns how a message ends, now that its parts have been read. Call this after each
 // `message_end`, before asking for the next piece.
 pub fn Framer.settle_end(edit self, ending: Ending, has_open_multipart: Bool) -> Ending {

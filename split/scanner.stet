@@ -120,6 +120,8 @@ pub type Scanner {
   is_in_message: Bool = false,
   // The end of the header that followed the last unclear From line.
   probed_until: Offset = 0,
+  // The end of the header of the last message that was found.
+  pub readonly header_end: Offset = 0,
   declared_end: DeclaredEnd = :undeclared,
   timeline: Timeline = Timeline.new(),
 }
@@ -198,6 +200,7 @@ fn Scanner.judge_from_line(edit self, input: Window) -> Finding? {
   cut = @cut_at(input, line.offset, line.is_doubtful)
   @position = line.offset + line.size - 1  // Its line feed may begin a mark of padding.
   @is_in_message = true
+  @header_end = body_start
   @timeline.add(line.date)
   @declared_end = match header.length {
     :undeclared => :undeclared

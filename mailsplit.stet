@@ -55,12 +55,13 @@ export fn default_options() -> Options { Options {} }
 pub type Event =
   | message_start(FromLine)
   | message_end(MessageEnd)
-  // Bytes that are in no message begin at this offset.
+  // Bytes that are in no message, or a skipped letter's, begin at this offset.
   | debris_start(Int)
   | debris_end(Span)
   // The next bytes of the current message or debris, just as they were in the input.
   | source([u8])
-  // A From line that might have started a message, but was judged not to.
+  // A From line that might have started a message, but was judged not to. Or it starts a skipped
+  // letter, against a declared length or with a multipart left open.
   | doubt(FromLine)
   // What the current message holds.
   | content(Content)
@@ -185,13 +186,11 @@ fn drain(
     match piece {
       :message_start(line) => {
         skipping.is_active = skipping.is_enabled and deletion.is_deleted(framer.header())
-        start: Event = if skipping.is_active {
-          :debris_start(line.offset)
+        if skipping.is_active {
+          start_skipped(line, edit ledger, visit)
         } else {
-          :message_start(line)
+          report(:message_start(line), edit ledger, visit)
         }
-
-        report(start, edit ledger, visit)
       }
       :message_end(span, cut) => {
         // The reader has had the whole message, and no byte of any other.
@@ -218,9 +217,24 @@ fn drain(
         reader.push(bytes, content => skipping.give(content, visit))
       }
       :filler(bytes) => report(:source(bytes), edit ledger, visit)
-      :doubt(line) => report(:doubt(line), edit ledger, visit)
+      :doubt(line) => if not skipping.hides(line) { report(:doubt(line), edit ledger, visit) }
     }
   }
+}
+
+// Debris can't be doubtful as a message can, so a conflict at a skipped letter's start is a
+// `doubt`.
+fn start_skipped(line: FromLine, edit ledger: ProofOnly<Ledger>, visit: fn(Event)) {
+  report(:debris_start(line.offset), edit ledger, visit)
+  if line.evidence.is_against_length() or line.evidence.leaves_multipart_open {
+    report(:doubt(line), edit ledger, visit)
+  }
+}
+
+// A doubt inside a skipped letter only matters if the line may begin a live one, or a length is
+// against it.
+fn Skipping.hides(self, line: FromLine) -> Bool {
+  @is_active and line.evidence.header == :absent and not line.evidence.is_against_length()
 }
 
 // A skipped letter is still read, since a multipart that it leaves open makes the next split

@@ -995,3 +995,58 @@ test "the split after a deleted letter is doubtful if it leaves a multipart open
   )
   expect audit.are_doubtful() == [closing.is_empty(), false]
 }
+
+fn deleted_with_length(length: Int, body: Str) -> Text {
+  "{ali_top}X-Status: D\nContent-Length: {length}\n\n{body}"
+}
+
+test "a deleted letter's separator is a doubt if it's against a length or leaves a multipart open" {
+  (mark, rest) = (
+    each("", "X-Status: D\n"),
+    each("Content-Length: 2\n\nHello\n\n", "Content-Length: 900\n\nHel", "{mixed_field}\n--b\n\n"),
+  )
+
+  first = ali_top + mark + rest
+  audit = skipped(first + deleted_letter + live_letter)
+  expect audit.debris.last() == (first.size, first.size + deleted_letter.size)
+  expect audit.doubts == [first.size] and audit.are_doubtful().last() == false
+}
+
+test "any other doubt about its start shows only in how the letter before it ends" {
+  (first, ending) =
+    each((second_letter, Ending.doubtful_boundary), ("{ali_top}\nKeep\n", Ending.abrupt))
+
+  audit = skipped(first + deleted_letter)
+  expect audit.debris.size == 1 and audit.doubts.is_empty() and audit.endings == [ending]
+}
+
+test "the caller is told when a deleted letter's length disagrees with a separator, whichever wins" {
+  body = "Gone\n\n{each(live_letter, Fragment.monday.text + "Old words.\n")}"
+  letter = deleted_with_length(body.size, body) + "\n"
+  audit = skipped(letter + live_letter)
+  expect audit.debris == [(0, letter.size)] and audit.doubts == [letter.size - body.size + 5]
+  expect skipped(deleted_with_length(2, "Gone\n\n") + live_letter).are_doubtful() == [true]
+}
+
+test "a From line in a deleted letter is no doubt if it has no header and no length against it" {
+  letter = "{deleted_letter}{Fragment.monday.text}is what the log says.\n\n"
+  expect audited(letter, 1000).doubts == [deleted_letter.size]
+  expect skipped(letter + letter.replace("0009", "0001")).doubts
+    == [letter.size + deleted_letter.size]
+}
+
+test "wherever a deleted letter is cut, the live one that follows starts a message or raises a doubt" {
+  next = "{each(Habit.all).top()}\nThe next letter.\n\n"
+  for size in ali_top.size..=deleted_letter.size {
+    audit = audited(deleted_letter.first_bytes(size) + next, 1000, skipping_deleted)
+    expect audit.doubts.has(size) or audit.starts.any(start => start.0 == size)
+  }
+}
+
+test "wherever a live letter is cut, the deleted one that follows doesn't get it skipped" {
+  next = "{each(Habit.all).line}\n{each("", license_fields)}X-Status: D\n\nGone\n\n"
+  for size in ali_top.size..=live_letter.size {
+    audit = audited(live_letter.first_bytes(size) + next, 1000, skipping_deleted)
+    expect audit.starts.first() == (0, false)
+  }
+}

@@ -37,9 +37,11 @@ pub data Evidence {
   is_dated_sentence: Bool = false,
   // The line starts a message, and the one before it ended with a multipart open, and not by its
   // Content-Length. That makes any split doubtful. It never prevents one, so it's only looked for
-  // once the rest has been weighed, and it's false in a `doubt`.
+  // once the rest has been weighed, and it's false for a line that doesn't split.
   leaves_multipart_open: Bool = false,
 }
+
+pub fn Evidence.is_against_length(self) -> Bool { @length is not :undeclared | :ends_here }
 
 pub table Verdict | splits: Bool | is_doubtful: Bool {
   text            | false        | false

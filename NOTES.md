@@ -66,7 +66,8 @@
   it, since a crash may have overwritten its first lines (rule 5).
 - A mark of deletion needs its line ending, and doesn't count if an indented line adds to its value. It may
   have spaces or tabs before its colon.
-- A mark doesn't count if its line would be given as text, as in a body with no blank line before it.
+- A mark doesn't count if its line would be given as text, as in a body with no blank line before it. For
+  that, a letter whose body begins with "From " or padding is taken to end with its last field.
 - Nor does it after a line that begins with padding or "From ", or ends with what may be an appended
   separator, since the fields from there on may be another letter's (rule 9).
 - A skipped letter's own separator is a `doubt` if it's against a declared length or leaves a multipart open

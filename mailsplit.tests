@@ -961,6 +961,16 @@ test "nor does a mark that isn't a whole line of the letter's own header" {
   expect skipped(input) == audited(input, 1000, default_options())
 }
 
+test "after a line that isn't a field, a mark counts only if the header has its own blank line" {
+  (ending, after) = (each("\n", "\r\n"), each("", live_letter, "\u{FEFF}"))
+  letter = "{ali_top}Dear Sir,\nX-Status: D\n\n".replace("\n", ending)
+  expect skipped(letter + after) == audited(letter + after, 1000, default_options())
+  expect skipped("{letter}Gone\n\n{after}").debris[0] == (0, letter.size + 6)
+
+  bodiless = letter.replace("Dear Sir,", "To: bo")
+  expect skipped(bodiless + after).debris[0] == (0, bodiless.size)
+}
+
 test "a mark counts only if its line ends within the header limit" {
   (size, ending) = (each(198..=202), each("\n", "\r\n"))
   (start, end) = ("Message-ID: <1>{ending}To: ", "{ending}X-Status: D{ending}")
@@ -1049,4 +1059,116 @@ test "wherever a live letter is cut, the deleted one that follows doesn't get it
     audit = audited(live_letter.first_bytes(size) + next, 1000, skipping_deleted)
     expect audit.starts.first() == (0, false)
   }
+}
+
+// A message or some debris, with all that the caller was told of it.
+data Stretch {
+  start: FromLine? = none,
+  end: MessageEnd? = none,
+  source: List<u8> = [],
+  doubts: List<FromLine> = [],
+  part_count: Size = 0,
+  content: Text = "",
+  // The first line of each field of the letter's own header, if it has an ending.
+  own_lines: List<List<u8>> = [],
+}
+
+fn add_event(edit all: List<Stretch>, event: Event) {
+  if event is :message_start(_) | :debris_start(_) { all.push(Stretch {}) }
+  edit stretch = all[all.size - 1]
+  match event {
+    :message_start(line) => stretch.start = line
+    :message_end(end) => stretch.end = end
+    :debris_start(_) | :debris_end(_) => {}
+    :source(bytes) => stretch.source.extend(bytes)
+    :doubt(line) => stretch.doubts.push(line)
+    :content(content) => {
+      stretch.content.add("{content}")
+      stretch.part_count += Int(content is :part_start(_))
+      if stretch.part_count == 1 and content is :field(field) and field.raw_value.has('\n') {
+        stretch.own_lines.push(concat([field.name, ":", field.raw_value.cut('\n').0]))
+      }
+    }
+  }
+}
+
+fn stretches(input: [u8], options: Options) -> List<Stretch> {
+  var splitter = Splitter.new(options), all = List<Stretch>()
+  splitter.push(input, event => add_event(edit all, event))
+  splitter.finish(event => add_event(edit all, event))
+  all
+}
+
+// The lines that generated headers have. Only the first three are marks.
+table HeaderLine | text: Str {
+  mozilla_mark   | "X-Mozilla-Status: 0009\n"
+  pine_mark      | "X-Status: AD\r\n"
+  spaced_mark    | "x-status:\tD \n"
+  read           | "X-Mozilla-Status: 0001\n"
+  flagged        | "X-Status: F\n"
+  folded         | "Subject: a\n X-Status: D\n"
+  length         | "Content-Length: 7\n"
+  multipart      | "Content-Type: multipart/mixed; boundary=a\n"
+}
+
+fn HeaderLine.is_mark(self) -> Bool { self is :mozilla_mark | :pine_mark | :spaced_mark }
+
+fn Stretch.has_own_mark(self) -> Bool {
+  @own_lines.any(
+    line => HeaderLine.all.any(row => row.is_mark() and row.text == concat([line, "\n"]))
+  )
+}
+
+type Marking = other(Fragment) | letter_start | line(HeaderLine) | mark | stray_line
+
+fn Marking.text(self) -> Str {
+  match self {
+    :other(fragment) => fragment.text
+    :letter_start => ali_top
+    :line(row) => row.text
+    :mark => HeaderLine.pine_mark.text
+    :stray_line => "Dear Sir,\n"
+  }
+}
+
+test "skipping only turns marked letters into debris, hides no conflict, and ignores chunks" (
+  pieces: List<Marking>,
+  chunk_size: u8,
+) {
+  input = ali_top + pieces.map(piece => piece.text()).join("")
+  options = Options { ..small_options, skip_deleted: true }
+  (off, on) = (stretches(input, small_options), stretches(input, options))
+  expect on.size == off.size
+  for at, before in off {
+    if on[at] == before { continue }
+
+    expect before.has_own_mark()
+    expect on[at] == Stretch { source: before.source, doubts: on[at].doubts }
+    lines = [try before.start] + before.doubts
+    expect on[at].doubts == lines.filter(
+      line => line.evidence.length is :missed | :covers | :overshoots | :unchecked
+        or line.evidence.leaves_multipart_open
+        or (line != lines[0] and line.evidence.header != :absent)
+    )
+  }
+
+  whole = audited(input, 1 << 30, options)
+  expect audited(input, 1, options) == whole
+  expect audited(input, Int(chunk_size) + 1, options) == whole
+}
+
+data MarkedLetter { header: List<HeaderLine>, body: List<HeaderLine> }
+
+test "of any well-formed letters, just those with a mark in their header are skipped" (
+  letters: List<MarkedLetter>,
+) {
+  var input = "", expected = List<(Int, Int)>()
+  for letter in letters {
+    start = input.size
+    (header, body) = (letter.header.map(row => row.text), letter.body.map(row => row.text))
+    input.add("{ali_top}{header.join("")}\nDear Sir,\n{body.join("")}\n")
+    if letter.header.any(row => row.is_mark()) { expected.push((start, input.size)) }
+  }
+
+  expect audited(input, 1000, skipping_deleted).debris == expected
 }

@@ -186,6 +186,10 @@ fn Scanner.judge_from_line(edit self, input: Window) -> Finding? {
   }
 
   candidate = @inspect(input, @position, is_in_debris: not @is_in_message)
+  if candidate is some((line, header)) {
+    input.wait_for(line.offset + line.size + header.size + from_mark.size)  // For `end_of_header`.
+  }
+
   @position += from_mark.size
 
   (line, header) = try candidate
@@ -200,7 +204,7 @@ fn Scanner.judge_from_line(edit self, input: Window) -> Finding? {
   cut = @cut_at(input, line.offset, line.is_doubtful)
   @position = line.offset + line.size - 1  // Its line feed may begin a mark of padding.
   @is_in_message = true
-  @header_end = body_start
+  @header_end = end_of_header(input, body_start)
   @timeline.add(line.date)
   @declared_end = match header.length {
     :undeclared => :undeclared
@@ -209,6 +213,14 @@ fn Scanner.judge_from_line(edit self, input: Window) -> Finding? {
   }
 
   :message(cut, line)
+}
+
+// If a message may have no body, the blank line after its header may be the mailbox's own.
+fn end_of_header(input: Window, body_start: Offset) -> Offset {
+  has_body = body_start < input.end()
+    and input.ahead(body_start, from_mark.size) != from_mark
+    and not padding.starts_with_mark(input.ahead(body_start - 1, from_mark.size))
+  body_start - if has_body { 0 } else { blank_line_size(input.behind(body_start, look_behind)) }
 }
 
 // Padding ends a message if there's nothing else before the next one, or if the message is declared

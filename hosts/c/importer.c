@@ -2,6 +2,7 @@
 //   N.mbox or N.debris   its exact bytes
 //   N.fields             its decoded header fields, each after the number of its part
 //   N.P.txt or N.P.bin   the text or the attachment that's its part P
+// A letter that's marked as deleted is debris.
 // A file that was pasted into a text is a part of its own, and the text stays in one file.
 // A part's name ends in .incomplete unless all of it was there, and was written.
 #include "mailsplit.h"
@@ -34,6 +35,7 @@ typedef struct {
 
 typedef struct {
   long stretch_number, part_number;
+  int64_t debris_offset;  // Where the latest debris began.
   FILE *source, *fields;
   Body text, attachment;  // Both are open during a pasted file.
 } Importer;
@@ -133,6 +135,11 @@ static void import_content(Importer *importer, const mailsplit_Content *content)
   }
 }
 
+// Past the start of the file, only a deleted letter's debris begins with a From line.
+static bool is_split(const Importer *importer, const mailsplit_FromLine *doubt) {
+  return doubt->offset > 0 && doubt->offset == importer->debris_offset;
+}
+
 static void import_event(void *context, const mailsplit_Event *event) {
   Importer *importer = context;
   switch (event->kind) {
@@ -151,6 +158,7 @@ static void import_event(void *context, const mailsplit_Event *event) {
     break;
   case mailsplit_Event_debris_start:
     printf("%ld: debris at %" PRId64 "\n", ++importer->stretch_number, event->debris_start);
+    importer->debris_offset = event->debris_start;
     importer->source = create_for_stretch(importer, "debris");
     break;
   case mailsplit_Event_debris_end:
@@ -161,7 +169,8 @@ static void import_event(void *context, const mailsplit_Event *event) {
     store(importer->source, event->source);
     break;
   case mailsplit_Event_doubt:
-    printf("  not split at %" PRId64 ", DOUBTFUL\n", event->doubt.offset);
+    printf("  %s at %" PRId64 ", DOUBTFUL\n", is_split(importer, &event->doubt) ? "split" : "not split",
+           event->doubt.offset);
     break;
   case mailsplit_Event_content:
     import_content(importer, &event->content);
@@ -174,6 +183,7 @@ static bool make_splitter(const char *charset, mailsplit_Splitter *splitter) {
   mailsplit_Bytes name = {(const uint8_t *)charset, strlen(charset)};
   mailsplit_Options options = mailsplit_default_options();
   options.extract_pasted_files = true;
+  options.skip_deleted = true;
   mailsplit_SplitterOrUnknownCharset made = mailsplit_Splitter_with_fallback(&options, name);
   if (made.kind != mailsplit_SplitterOrUnknownCharset_ok) return false;
 

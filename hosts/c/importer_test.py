@@ -53,6 +53,10 @@ def pasted(name, contents, backtick):
 
 FULL_LINE = b"M" + b"86%A" * 15 + b"\n"
 
+ALI_TOP = b"From ali@pearl.example Mon Jan  3 10:00:00 2005\nMessage-ID: <1@x>\nFrom: ali@pearl.example\n"
+LIVE = ALI_TOP + b"\nKeep\n\n"
+DELETED = ALI_TOP + b"X-Mozilla-Status: 0009\n\nGone\n\n"
+
 
 class ImporterTest(unittest.TestCase):
     def setUp(self):
@@ -187,6 +191,35 @@ class ImporterTest(unittest.TestCase):
         self.assertEqual(self.stored("*.txt"), [b"".join(b"%d:\n" % len(file) for file in files)] * 3)
         self.assertTrue(self.stored("*.bin") == (files + [b"last"]) * 3)
         self.assertIn(b"\n96 Content-Type: application/pdf\n", self.stored("1.fields")[0])
+
+    def test_a_deleted_letter_is_stored_as_debris(self):
+        report = self.run_importer(LIVE + DELETED + LIVE)
+        self.assertIn("97: blank_line\n2: debris at 97\n  ends at 217\n3: message at 217\n", report)
+        self.assertEqual(self.stored("2.*"), [DELETED])
+        self.assertEqual(self.stored("2.debris", "*.txt"), [b"Keep\n", DELETED, b"Keep\n"])
+
+    def test_a_split_between_deleted_letters_is_reported_if_a_length_is_against_it(self):
+        report = self.run_importer(ALI_TOP + b"X-Status: D\nContent-Length: 2\n\nGone\n\n" + DELETED)
+        second = "2: debris at 127\n  split at 127, DOUBTFUL\n  ends at 247\n"
+        self.assertEqual(report, "1: debris at 0\n  ends at 127\n" + second)
+
+    def test_a_doubt_at_the_start_of_the_file_is_no_split(self):
+        self.assertIn("  not split at 0, DOUBTFUL\n", self.run_importer(separator(0) + b"junk\n\n" + LIVE))
+
+    def test_letters_that_python_marked_as_deleted_are_skipped(self):
+        box = mailbox.mbox(self.folder / "box")
+        flags = [self.rng.choice(["", "RO", "RFA", "D", "RODFA"]) for _ in self.messages]
+        for contents, letters in zip(self.messages, flags):
+            message = mailbox.mboxMessage(contents)
+            message.set_flags(letters)
+            box.add(message)
+        box.close()
+
+        self.assertNotIn("DOUBTFUL", self.run_importer((self.folder / "box").read_bytes()))
+        for number, (bodies, letters) in enumerate(zip(self.bodies, flags), 1):
+            self.assertEqual(len(self.stored(f"{number}.debris")), "D" in letters, number)
+            expected = [] if "D" in letters else bodies
+            self.assertTrue(self.stored(f"{number}.*.txt", f"{number}.*.bin") == expected, number)
 
     def test_the_example(self):
         report = self.run_importer(pathlib.Path("examples/applications.mbox").read_bytes())

@@ -1,6 +1,6 @@
 // Counts what's in a mailbox on standard input, which it pushes in chunks of the given size. It
 // stores nothing, so it shows the library's own speed and memory. With --pasted, it extracts
-// pasted files.
+// pasted files, and with --skip-deleted, it skips deleted letters.
 #include "mailsplit.h"
 
 #include <stdio.h>
@@ -28,16 +28,21 @@ static void count(void *context, const mailsplit_Event *event) {
 
 int main(int argc, char **argv) {
   static uint8_t chunk[1 << 16];
-  bool extracts = argc == 3 && strcmp(argv[2], "--pasted") == 0;
-  size_t chunk_size = argc == 2 || extracts ? strtoul(argv[1], NULL, 10) : 0;
+  mailsplit_Options options = mailsplit_default_options();
+  size_t chunk_size = argc >= 2 ? strtoul(argv[1], NULL, 10) : 0;
+  for (int at = 2; at < argc; at++) {
+    if (strcmp(argv[at], "--pasted") == 0) options.extract_pasted_files = true;
+    else if (strcmp(argv[at], "--skip-deleted") == 0) options.skip_deleted = true;
+    else chunk_size = 0;
+  }
+
   if (chunk_size < 1 || chunk_size > sizeof chunk) {
-    fputs("usage: count CHUNK-SIZE [--pasted] < MAILBOX, with a size from 1 to 65536\n", stderr);
+    fputs("usage: count CHUNK-SIZE [--pasted] [--skip-deleted] < MAILBOX, with a size from 1 to 65536\n",
+          stderr);
     return 2;
   }
 
   Counts counts = {0};
-  mailsplit_Options options = mailsplit_default_options();
-  if (extracts) options.extract_pasted_files = true;
   mailsplit_Splitter splitter;
   mailsplit_Splitter_new(&options, &splitter);
   for (size_t size; (size = fread(chunk, 1, chunk_size, stdin)) > 0;) {

@@ -111,6 +111,21 @@ class SizeTest(unittest.TestCase):
         content_type = b"Content-Type: text/plain; charset=" + b"a" * 900_000 + b"\n\n"
         self.check_is_quick(TOP + content_type + b"begin 644 \xe9\nend\n" * 100_000, ["--pasted"])
 
+    def test_a_huge_deleted_letter(self):
+        top = SEPARATOR.replace(b"amal", b"ali") + b"Message-ID: <1@x>\nFrom: ali@pearl.example\n"
+        live, flags = top + b"\nKeep\n\n", ["--skip-deleted"]
+        tiny = [live, top, b"X-Mozilla-Status: 0009\n\nGone\n\n", live]
+        max_mb = self.check(tiny, flags=flags, messages=2, debris=1) + 4
+        huge = [top, b"X-Status: D\n\n", *[b"Gone\n" * 100_000] * 1000, b"\n", live]
+        self.check(huge, max_mb=max_mb, flags=flags, debris=1)
+
+    def test_headers_full_of_marks_and_what_may_cancel_them(self):
+        lines = [b"X-Status: D\n", b"X-Status: D\n \n x\n", b" \n", b"X-\n", b"a\nb:\n", b"a: bFrom \n"]
+        for line, end in itertools.product(lines, [b"X-Status: D\n", b" x\n"]):
+            with self.subTest(line=line, end=end):
+                header = b"X-Status: D\n" * line.startswith(b" ") + line * (1_000_000 // len(line)) + end
+                self.check_is_quick(TOP + header + b"\nGone\n\n", ["--skip-deleted"])
+
     def test_deep_nesting(self):
         self.check([TOP, MULTIPART * 100_000, b"\n", b"--other\n" * MB], incomplete=100_001)
 

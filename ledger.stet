@@ -12,7 +12,7 @@ pub spec data Ledger {
   given: List<u8> = [],
   // The message or debris that has started and not yet ended.
   owner: Owner = :nobody,
-  // How the last message ended, and whether it then had a multipart open.
+  // How the last message or skipped letter ended, and whether it then had a multipart open.
   last_ending: Ending? = none,
   had_open_multipart: Bool = false,
 }
@@ -22,20 +22,28 @@ spec fn Ledger.is_multipart_left_open(self) -> Bool {
 }
 
 // Each byte that was pushed has either come out or is still held by the framer, and the reader has
-// had the current message's content.
-pub spec fn Ledger.matches(self, framer: Framer, reader: Reader) -> Bool {
+// had the current message's content. If that message is being skipped, the caller has it as debris.
+pub spec fn Ledger.matches(self, framer: Framer, reader: Reader, is_skipping: Bool) -> Bool {
   @input == @given + framer.input.held()
     and @given.size == framer.input.start
-    and @owner == framer.owner
+    and (if is_skipping {
+      framer.owner is :message(start) and @owner == :debris(start)
+    } else {
+      @owner == framer.owner
+    })
     and @is_multipart_left_open() == framer.is_multipart_left_open
     and framer.is_sound()
-    and @has_content(reader.unquoter.seen, framer.content_start, framer.is_at_cut())
+    and if framer.owner is :message(_) {
+      @has_content(reader.unquoter.seen, framer.content_start, framer.is_at_cut())
+    } else {
+      reader.unquoter.seen.is_empty()
+    }
 }
 
 // Whether `content` is all that has come out of the current message since its separator ended at
 // `start`. Once the message has no more bytes, a few line endings may be left off.
 pub spec fn Ledger.has_content(self, content: [u8], start: Int, is_at_cut: Bool) -> Bool {
-  if @owner is not :message(_) or @given.size <= start { return content.is_empty() }
+  if @given.size <= start { return content.is_empty() }
   if not appears_at(@given, content, start) { return false }
 
   gap = @given[start + content.size..]

@@ -72,7 +72,7 @@ pub unique type Splitter {
   skipping: Skipping,
   ledger: ProofOnly<Ledger> = proof_only(Ledger {}),
 }
-  claim @ledger.matches(@framer, @reader) and not @framer.input.is_closed
+  claim @ledger.matches(@framer, @reader, @skipping.is_active) and not @framer.input.is_closed
 
 // Whether deleted letters are skipped, and whether the framer's current message is one.
 type Skipping { is_enabled: Bool, is_active: Bool = false }
@@ -175,13 +175,13 @@ fn drain(
   edit ledger: ProofOnly<Ledger>,
   visit: fn(Event),
 ) {
-  proved require ledger.matches(framer, reader)
-  claim ledger.matches(framer, reader) and ledger.input == old ledger.input
+  proved require ledger.matches(framer, reader, skipping.is_active)
+  claim ledger.matches(framer, reader, skipping.is_active) and ledger.input == old ledger.input
   claim framer.input.is_closed == old framer.input.is_closed
   claim if framer.input.is_closed { ledger.given == ledger.input and ledger.owner == :nobody }
 
   while framer.next() is some(piece) {
-    invariant ledger.matches(framer, reader)
+    invariant ledger.matches(framer, reader, skipping.is_active)
 
     match piece {
       :message_start(line) => {
@@ -208,6 +208,7 @@ fn drain(
         }
 
         report(end, edit ledger, visit)
+        ledger = proof_only(Ledger { ..ledger, last_ending: ending })
         skipping.is_active = false
       }
       :debris_start(offset) => report(:debris_start(offset), edit ledger, visit)

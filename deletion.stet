@@ -6,8 +6,46 @@ import ./split/separator
 
 const blanks = ascii_set(" \t")
 
+// Whether a whole line is a mark, with no blank line before it.
+pub spec fn has_mark(header: [u8]) -> Bool {
+  any start in 0..header.size {
+    any end in start + 1..=header.size { has_mark_at(header, start, end) }
+  }
+}
+
+spec fn has_mark_at(header: [u8], start: Int, end: Int) -> Bool {
+  0 <= start < end <= header.size
+    and starts_line(header, start)
+    and header[end - 1] == '\n'
+    and (every at in 0..start { not starts_blank_line(header, at) })
+    and reads_as_mark(header[start..end - 1 - Int(header[start..end - 1].ends_with("\r"))])
+}
+
+spec fn starts_line(text: [u8], at: Int) -> Bool { at == 0 or text.get(at - 1) == '\n' }
+
+spec fn starts_blank_line(text: [u8], at: Int) -> Bool {
+  starts_line(text, at)
+    and (text.get(at) == '\n' or (text.get(at) == '\r' and text.get(at + 1) == '\n'))
+}
+
+spec fn reads_as_mark(line: [u8]) -> Bool {
+  colon = line.find(':') else return false
+  (name, value) = (line[..colon].trim_end_chars(blanks), line[colon + 1..].trim_chars(blanks))
+  is_pine_mark = name.equals_no_case_ascii("X-Status")
+    and value.has('D')
+    and every c in value { c is 'A' | 'D' | 'F' | 'T' }
+  is_mozilla_mark = name.equals_no_case_ascii("X-Mozilla-Status")
+    and value.size == 4
+    and (every c in value { c.to_digit(16) is not none })
+    and value[3].to_digit(16) is some(digit)
+    and digit >= 8
+  is_pine_mark or is_mozilla_mark
+}
+
 // Whether a letter is marked as deleted, given the lines that the scanner took for its header.
 pub fn is_deleted(header: [u8]) -> Bool {
+  claim if result { has_mark(header) }
+
   (start, end) = find_mark(header) else return false
 
   // The scanner is more lenient than the walker, which may give some of those lines as the body.
@@ -16,8 +54,13 @@ pub fn is_deleted(header: [u8]) -> Bool {
 
 // Returns where the first whole line that's a mark starts and ends.
 fn find_mark(header: [u8]) -> (Size, Size)? {
+  claim if result is some((start, end)) { has_mark_at(header, start, end) }
+
   var start = 0
   while header[start..].find('\n') is some(size) {
+    invariant 0 <= start <= header.size and starts_line(header, start)
+    invariant every at in 0..start { not starts_blank_line(header, at) }
+
     end = start + size + 1
     ended = header[start..start + size]
     line = ended.strip_suffix("\r") else ended
@@ -30,6 +73,8 @@ fn find_mark(header: [u8]) -> (Size, Size)? {
 }
 
 fn is_mark(line: [u8]) -> Bool {
+  claim result == reads_as_mark(line)
+
   if line is not ['X' | 'x', '-', ..] { return false }  // This is only for speed.
 
   (before, after) = line.cut(':')

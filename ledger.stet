@@ -17,7 +17,7 @@ pub spec data Ledger {
   had_open_multipart: Bool = false,
 }
 
-spec fn Ledger.is_multipart_left_open(self) -> Bool {
+pub spec fn Ledger.is_multipart_left_open(self) -> Bool {
   @had_open_multipart and @last_ending is not some(:declared_length)
 }
 

@@ -89,6 +89,7 @@ UnknownCharset is Shown {
 // Makes a splitter whose fallback charset is Windows-1252.
 export fn Splitter.new(options: Options) -> Splitter {
   claim result.ledger == Ledger {} and result.reader.unquoter.quoting == options.quoting
+  claim result.skipping.is_enabled == options.skip_deleted
 
   new_splitter(options, part.default_fallback)
 }
@@ -101,6 +102,8 @@ export fn Splitter.with_fallback(options: Options, charset: [u8]) -> Splitter fa
   claim if succeeds {
     result.ledger == Ledger {} and result.reader.unquoter.quoting == options.quoting
   }
+
+  claim if succeeds { result.skipping.is_enabled == options.skip_deleted }
 
   name = charset.utf8() else fail UnknownCharset {}
   _ = to_utf8(name, []) catch UnreadableText {} { fail UnknownCharset {} }
@@ -121,6 +124,7 @@ fn new_splitter(options: Options, fallback_charset: Str) -> Splitter {
 // Reads the next bytes of the mailbox, and passes `visit` each event that they settle.
 export fn Splitter.push(edit self, chunk: [u8], visit: fn(Event)) {
   claim @ledger.input == old @ledger.input + chunk
+  claim @skipping.is_enabled == old @skipping.is_enabled
 
   var rest = chunk
   while not rest.is_empty() {
@@ -178,20 +182,14 @@ fn drain(
   proved require ledger.matches(framer, reader, skipping.is_active)
   claim ledger.matches(framer, reader, skipping.is_active) and ledger.input == old ledger.input
   claim framer.input.is_closed == old framer.input.is_closed
+  claim skipping.is_enabled == old skipping.is_enabled
   claim if framer.input.is_closed { ledger.given == ledger.input and ledger.owner == :nobody }
 
   while framer.next() is some(piece) {
     invariant ledger.matches(framer, reader, skipping.is_active)
 
     match piece {
-      :message_start(line) => {
-        skipping.is_active = skipping.is_enabled and deletion.is_deleted(framer.header())
-        if skipping.is_active {
-          start_skipped(line, edit ledger, visit)
-        } else {
-          report(:message_start(line), edit ledger, visit)
-        }
-      }
+      :message_start(line) => skipping.start_letter(line, framer.header(), edit ledger, visit)
       :message_end(span, cut) => {
         // The reader has had the whole message, and no byte of any other.
         prove ledger.has_content(reader.unquoter.seen, framer.content_start, true)
@@ -223,9 +221,37 @@ fn drain(
   }
 }
 
-// Debris can't be doubtful as a message can, so a conflict at a skipped letter's start is a
-// `doubt`.
-fn start_skipped(line: FromLine, edit ledger: ProofOnly<Ledger>, visit: fn(Event)) {
+// Starts a message, or debris if the letter is to be skipped.
+fn Skipping.start_letter(
+  edit self,
+  line: FromLine,
+  header: [u8],
+  edit ledger: ProofOnly<Ledger>,
+  visit: fn(Event),
+) {
+  proved require ledger.allows(:message_start(line))
+  proved require appears_at(ledger.input, header, line.offset + line.size)
+  claim ledger == (old ledger).after(
+    if @is_active { :debris_start(line.offset) } else { :message_start(line) }
+  )
+
+  // A letter is skipped only on request, and if it has a mark before its first blank line.
+  claim if @is_active { @is_enabled and deletion.has_mark(header) }
+
+  // Skipping hides no split that's against a length, or that leaves a multipart open.
+  claim if @is_active
+      and (line.evidence.length is not :undeclared | :ends_here
+        or (old ledger).is_multipart_left_open()) {
+    any report(event) returned _ { event is :doubt(told) and told == line }
+  }
+
+  @is_active = @is_enabled and deletion.is_deleted(header)
+  if not @is_active {
+    report(:message_start(line), edit ledger, visit)
+    return
+  }
+
+  // Debris can't be doubtful as a message can, so a conflict at its start is a `doubt`.
   report(:debris_start(line.offset), edit ledger, visit)
   if line.evidence.is_against_length() or line.evidence.leaves_multipart_open {
     report(:doubt(line), edit ledger, visit)

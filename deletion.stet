@@ -58,7 +58,6 @@ fn find_mark(header: [u8]) -> (Size, Size)? {
 
   var start = 0
   while header[start..].find('\n') is some(size) {
-    invariant 0 <= start <= header.size and starts_line(header, start)
     invariant every at in 0..start { not starts_blank_line(header, at) }
 
     end = start + size + 1

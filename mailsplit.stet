@@ -199,15 +199,13 @@ fn drain(
         is_open = reader.end_message(closure, content => skipping.give(content, visit))
         ledger = proof_only(Ledger { ..ledger, had_open_multipart: is_open })
         ending = framer.settle_end(cut.ending, is_open)
-        end: Event = if skipping.is_active {
-          :debris_end(span)
+        if skipping.is_active {
+          report(:debris_end(span), edit ledger, visit)
+          ledger = proof_only(Ledger { ..ledger, last_ending: ending })
+          skipping.is_active = false
         } else {
-          :message_end(MessageEnd { span, ending })
+          report(:message_end(MessageEnd { span, ending }), edit ledger, visit)
         }
-
-        report(end, edit ledger, visit)
-        ledger = proof_only(Ledger { ..ledger, last_ending: ending })
-        skipping.is_active = false
       }
       :debris_start(offset) => report(:debris_start(offset), edit ledger, visit)
       :debris_end(span) => report(:debris_end(span), edit ledger, visit)

@@ -13,8 +13,9 @@ out/importer examples/applications.mbox out/applications
 ```
 
 The [importer](hosts/c/importer.c) stores each message, part and pasted file in that new folder, and prints
-[this report](examples/applications.txt). An optional third argument, such as `windows-1256`, is the
-fallback charset. If that's unknown, the importer says so, makes no folder and exits with 2.
+[this report](examples/applications.txt). It stores a deleted letter as debris. An optional third argument,
+such as `windows-1256`, is the fallback charset. If that's unknown, the importer says so, makes no folder and
+exits with 2.
 
 ## Call it
 
@@ -53,9 +54,9 @@ int main(void) {
 |-|-|
 | `message_start` | The separator's offset, sender and date, whether it's doubtful, and the evidence |
 | `message_end` | The message's span, and what shows that it ends there |
-| `debris_start`, `debris_end` | A stretch that's in no message |
+| `debris_start`, `debris_end` | A stretch that's in no message, or a skipped letter |
 | `source` | The exact bytes of the current message or debris |
-| `doubt` | A From line that nearly started a message, and the evidence |
+| `doubt` | A From line that nearly started a message, or is a skipped letter's disputed start, and the evidence |
 | `content` | For each nested part: its start, fields, text or decoded attachment, and end |
 
 - An event lasts only until your function returns, and its strings have no zero byte after them.
@@ -68,6 +69,7 @@ int main(void) {
   splitter, for a charset that `to_utf8` doesn't know.
 - Set `options.extract_pasted_files` to get [pasted files](#pasted-files) as attachments. It's off by
   default, since a text part may then have parts inside it.
+- Set `options.skip_deleted` to get [deleted letters](#deleted-letters) as debris. It's off by default.
 - out/mailsplit.h describes every type and option. A limit under 200 bytes, or a lack of memory, aborts
   the process unless you make the call in `mailsplit_TRY`.
 
@@ -97,6 +99,7 @@ An unencoded or quoted-printable attachment that only a Content-Length ends is `
 one whole line ending, LF or CR LF, lies between the declared end and its message's end.
 
 Debris is whatever comes before the first message, and zeros, Ctrl-Z or byte order marks between messages.
+A skipped letter is debris too.
 
 On one core it reads about 1.3 GB a second of mail with attachments, or 100,000 short letters, in 2 MB
 of memory. It holds more of the input while it checks a disputed length or a run of zeros, looking up to
@@ -125,6 +128,30 @@ text loses just the file's lines and keeps its verdict, and its size counts what
 Files are decoded at 300 to 500 MB a second, in the same 2 MB. The search adds 5 to 15% to the time for mail
 that's all plain text.
 
+## Deleted letters
+
+Netscape, Thunderbird and Pine leave a deleted letter in the mailbox, and mark it. With `skip_deleted`, a
+letter is skipped if a whole line of its own header, within the header limit, is either of these fields:
+
+| Field | Its value |
+|-|-|
+| `X-Mozilla-Status` | Exactly four hexadecimal digits, in either case, with the bit 0008 set |
+| `X-Status` | Only the capitals A, D, F and T, with a D among them |
+
+The name may be in any case, and spaces or tabs around the value don't count. Nor does a mark in the body, in
+a part's header or in an attached message's. **Other programs' marks aren't read.**
+
+A skipped letter is one stretch of debris, with the span that it would have had as a message, and isn't joined
+with its neighbors. It gives its `source` and no `content`. The other letters come just as they would have.
+You still get a `doubt` in its debris for:
+
+- its own separator, if that's against a declared length or leaves a multipart open
+- a doubtful From line inside it that a length is against, or that has a header after it, since a live letter
+  may begin there
+
+Looking for marks adds up to 5% to the time for short letters. A skipped letter is still read, to see whether
+it leaves a multipart open, so it takes about as long as any other, in the same 2 MB.
+
 ## What's proved
 
 **Every byte has one owner.** `push` and `finish` report each byte once, unchanged and in order, inside
@@ -132,8 +159,13 @@ one message or one stretch of debris, whose span is just those bytes. After `fin
 proof follows the events that go through `report` in mailsplit.stet, which today is all but `content`.
 The generated glue between Stet and C is only tested.
 
-**A sentence doesn't split a letter.** A message starts only where the input's own bytes read "From ",
-and the rest of that line doesn't end in `.`, `,`, `:`, `;`, `!` or `?` and is one of these:
+**Only a marked letter is skipped.** That takes the option, and a whole line that's one of the two marks,
+after the letter's separator and before its first blank line. Only tested, by comparing generated mailboxes
+with the option on and off: that the line is in the letter's own header and within the limit, that a marked
+letter is always skipped and gives no content, and that nothing else changes.
+
+**A sentence doesn't split a letter.** A message or a skipped letter starts only where the input's own bytes
+read "From ", and the rest of that line doesn't end in `.`, `,`, `:`, `;`, `!` or `?` and is one of these:
 
 - nothing, "-", "MAILER-DAEMON" or one word with an "@" in it
 - a sender, and then a date of 5 to 7 words. The sender is at most one word, "name at host", or up to six
@@ -145,14 +177,15 @@ a name isn't a few words of prose, and that real separators are accepted. A line
 exactly a separator's form, with a header after it, does split the letter.
 
 **Disagreements are marked.** Given the evidence, a split against a declared length is always reported as
-doubtful, and the scanner raises a doubt at a dated separator with a mail program's header that a length
-overrules. A From line that begins its line and ends with a date, with several known fields after it, is
-judged to be a split or a doubt. Gathering the evidence, and passing a doubt on to the caller, are only
-tested.
+doubtful, or by a `doubt` if it starts a skipped letter. The scanner raises a doubt at a dated separator with
+a mail program's header that a length overrules. A From line that begins its line and ends with a date, with
+several known fields after it, is judged to be a split or a doubt. Gathering the evidence, and passing the
+scanner's doubts on to the caller, are only tested.
 
 **A split that leaves a multipart open is doubtful,** and its evidence says so, unless the letter ended by
 its declared length. That's given the multiparts that were found open once the whole letter had been read.
-Finding just the right ones, and how that letter ends, are only tested.
+It holds if either letter is skipped, with a `doubt` in place of a doubtful start. Finding just the right
+multiparts, and how that letter ends, are only tested.
 
 **An unfinished MIME attachment isn't complete.** Inside a multipart, one is complete only if it was
 ended by a line that's a boundary of that very multipart. If an outer one could have written that line,
@@ -210,6 +243,12 @@ checked at run time.
 - **Whole lines that were lost from a pasted file's middle aren't noticed.** Nor is damage to a text's own
   transfer encoding that happens to leave well-formed lines. Only the text's verdict may show that.
 - **A pasted file that was sent over several letters isn't joined.**
+- **A skipped letter takes with it any mail that wasn't split off from it,** such as an older letter inside
+  its declared length. Look at the doubts in its debris.
+- **How a skipped letter ends isn't reported,** so its wrong length goes untold if padding or the file's end
+  comes next.
+- **A deleted letter is kept if its header is too damaged to show that the mark is its own.** NOTES.md has the
+  cases.
 - **Sun's format and BinHex aren't opened.**
 - **The library doesn't look inside files,** so it can't tell that one was already cut short when its
   boundary or length was written.

@@ -162,7 +162,7 @@ The generated glue between Stet and C is only tested.
 **Only a marked letter is skipped.** That takes the option, and a whole line that's one of the two marks,
 after the letter's separator and before its first blank line. Only tested, by comparing generated mailboxes
 with the option on and off: that the line is in the letter's own header and within the limit, that a marked
-letter is always skipped and gives no content, and that nothing else changes.
+letter with a well-formed header is skipped and gives no content, and that nothing else changes.
 
 **A sentence doesn't split a letter.** A message or a skipped letter starts only where the input's own bytes
 read "From ", and the rest of that line doesn't end in `.`, `,`, `:`, `;`, `!` or `?` and is one of these:

@@ -154,78 +154,91 @@ it leaves a multipart open, so it takes about as long as any other, in the same 
 
 ## What's proved
 
-**Every byte has one owner.** `push` and `finish` report each byte once, unchanged and in order, inside
-one message or one stretch of debris, whose span is just those bytes. After `finish`, none is left. The
-proof follows the events that go through `report` in mailsplit.stet, which today is all but `content`.
-The generated glue between Stet and C is only tested.
+The rules below hold for calls that return. That none hangs or panics is only tested, on generated mailboxes, on
+mail that Python's library wrote, and on hostile inputs and a 5 GB one. Indexes and sums are checked at run time.
+Also only tested are the last step that hands `content` events to your function, and the generated glue between
+Stet and C.
 
-**Only a marked letter is skipped.** That takes the option, and a whole line that's one of the two marks,
-after the letter's separator and before its first blank line. Only tested, by comparing generated mailboxes
-with the option on and off: that the line is in the letter's own header and within the limit, that a marked
-letter with a well-formed header is skipped and gives no content, and that nothing else changes.
+**Every byte has one owner.** `push` and `finish` report each byte once, unchanged and in order, inside one
+message or one stretch of debris, whose span is just those bytes. After `finish`, none is left.
 
-**A sentence doesn't split a letter.** A message or a skipped letter starts only where the input's own bytes
-read "From ", and the rest of that line doesn't end in `.`, `,`, `:`, `;`, `!` or `?` and is one of these:
+That doesn't say that every letter or attachment is found. A letter whose separator is damaged or in an unknown
+form can become part of the letter before it, and an attachment whose boundary is damaged can become loose text.
+There may be no warning.
+
+**Only a marked letter is skipped.** That takes the option, and a whole line that's one of the two marks, after
+the letter's separator and before its first blank line. A live letter that wasn't split off from a marked one is
+skipped with it, and not always with a doubt. Only tested, with the option on and off:
+
+- that the mark is within the header limit and is the letter's own (zeros that join two headers can defeat this)
+- that a marked letter with a well-formed header is skipped, and gives no content
+- that nothing else changes
+
+**A sentence doesn't split a letter.** A message or a skipped letter starts only at "From ". The rest of that
+line doesn't end in `.`, `,`, `:`, `;`, `!` or `?`, and is one of these, perhaps with "remote from" and one word
+after it:
 
 - nothing, "-", "MAILER-DAEMON" or one word with an "@" in it
 - a sender, and then a date of 5 to 7 words. The sender is at most one word, "name at host", or up to six
   words and an address in angle brackets or with a quoted part. The date's fourth or fifth word has a
   colon, and from the fourth on none begins in lower case.
 
-"remote from" and one word may follow. Finer points are only tested: that the date names a real day, that
-a name isn't a few words of prose, and that real separators are accepted. A line that a person types in
-exactly a separator's form, with a header after it, does split the letter.
+A line that a person types in exactly that form, with a header after it, can split the letter. Only tested: that
+the date names a real day, that a name isn't a few words of prose, and that real separators are accepted.
 
-**Disagreements are marked.** Given the evidence, a split against a declared length is always reported as
-doubtful, or by a `doubt` if it starts a skipped letter. The scanner raises a doubt at a dated separator with
-a mail program's header that a length overrules. A From line that begins its line and ends with a date, with
-several known fields after it, is judged to be a split or a doubt. Gathering the evidence, and passing the
-scanner's doubts on to the caller, are only tested.
+**Disagreements are marked.** These rules are proved of the evidence that was gathered about a From line:
 
-**A split that leaves a multipart open is doubtful,** and its evidence says so, unless the letter ended by
-its declared length. That's given the multiparts that were found open once the whole letter had been read.
-It holds if either letter is skipped, with a `doubt` in place of a doubtful start. Finding just the right
-multiparts, and how that letter ends, are only tested.
+- A split against a declared length is reported as doubtful, or by a `doubt` if it starts a skipped letter.
+- If a length overrules a dated separator with a mail program's header, a doubt is raised.
+- A separator at the start of a line, with several known fields after it, is judged to be a split or a doubt.
+  So is any From line there that ends with a weekday, month and time like "Mon Jan 3 10:00". One with another
+  kind of date may pass as text, unless its header is a mail program's.
 
-**An unfinished MIME attachment isn't complete.** Inside a multipart, one is complete only if it was
-ended by a line that's a boundary of that very multipart. If an outer one could have written that line,
-it also has to show its own end, by being uuencode or base64 of a size that needs padding. One that's a
-message's whole body needs the message's exact declared length, or else to show its own end where the
-message's isn't doubted. Unless it's base64 or uuencode, that length has to leave one whole line ending.
-Either way its decoder found no fault, and no separator or damage was seen inside it. Every part that's open
-when its message ends gets a verdict. Only tested, by cutting messages at every byte, declaring every
-length, appending other mail and overwriting them with zeros:
+Gathering the evidence is only tested. So is passing on to you a doubt about a line that doesn't split.
+
+**A split that leaves a multipart open is doubtful,** and its evidence says so, unless the letter ended by its
+declared length. If the split starts a skipped letter, you get a `doubt` instead. Finding which multiparts are
+open, and how the letter ends, are only tested.
+
+**An unfinished MIME attachment isn't complete.** Every part that's open when its message ends gets a verdict.
+An attachment is `complete` only if its decoder found no fault, no separator or damage was seen inside it, and
+one of these shows its end:
+
+- A boundary of its own multipart. If an outer multipart could have written that line, the attachment also has
+  to show its own end, by being uuencode, or base64 of a size that needs padding.
+- Its message's exact declared length, if it's that message's whole body. Unless it's base64 or uuencode, just
+  one whole line ending has to come after that length.
+- Its own end, as above, if it's the whole body of a message whose end isn't doubted.
+
+So the proof is about an attachment's end, and not about damage in its middle. The decoders miss some of that,
+such as a uuencode line that's cut short, or words that happen to be valid base64. Only tested, by cutting
+messages at every byte, declaring every length, appending other mail and overwriting them with zeros:
 
 - reading the boundary, the encoding and the length from a header
 - that the decoders notice a missing padding or `end` line
 - that a separator inside a part is seen, and so are zeros, and base64 that goes on after its padding
-- passing how a message ended from the scanner to its parts
-- that a whole attachment is called complete, which is proved only of the final decision
+- that a message's parts are told correctly how it ended
+- that a whole attachment is called complete
 
-**An attachment has its exact bytes, up to decoding.** In whatever chunks it came, all of a message is
-read, apart from its separator and at most 8 bytes of line endings at its end. Each quoted From line loses
-one ">" by the `quoting` that you chose, nothing else changes, and mboxrd's quoting is undone exactly. A
-part's decoder then gets just the bytes between its header and the end of the message, or the line ending
-before its boundary. Finding a header's end and decoding are done by extra/mime. They're only tested, and
-so are handing out what was decoded, and reading fields and file names in their charsets.
+**An attachment is decoded from exactly its bytes in the mailbox.** In whatever chunks it came, all of a message
+is read, apart from its separator and at most 8 bytes of line endings at its end. Each quoted From line loses one
+">" by the `quoting` that you chose, and nothing else changes. That undoes mboxrd's quoting exactly. A part's
+decoder then gets just the bytes from its header's end to the line ending before its boundary, or to the
+message's end. Only tested: finding a header's end, the decoding itself, and reading fields and file names in
+their charsets.
 
-**Each line of a searched text is text or one pasted file's.** Every decoded byte is either given as text,
-unchanged and in order, or taken by the one file that's open. A file takes only whole lines: one that begins
-with "begin ", lines of data characters, and a closing. When the text ends, no byte is held back.
+**Each line of a text that's searched for pasted files is text or one file's.** Every decoded byte is either given
+as text, unchanged and in order, or taken by the one file that's open. A file takes only whole lines: one that
+begins with "begin ", lines of data characters, and a closing. When the text ends, no byte is held back.
 
 **An unfinished pasted file isn't complete.** Each gets its verdict before its text does, and that's `complete`
 only if it took a whole closing and no short line. Only tested, against a slow model and Python's uuencode:
 which parts are searched, that just the right lines start a file and go into it, its bytes, name and size, the
 text's size, and the doubt about zeros.
 
-**Chunks don't matter to four steps:** unquoting, the evidence about a From line, the search for a MIME
-boundary, which passes over none, and telling a pasted file's next line from text. That they don't matter to
-the whole, including padding and the parts' headers, is only tested, with generated mailboxes and with a
-chunk that ends at each byte.
-
-The proofs are about calls that return. The absence of hangs and panics is only tested: on generated
-mailboxes, on mail that Python's library wrote, and on hostile inputs and a 5 GB one. Indexes and sums are
-checked at run time.
+**Your chunks don't matter to four steps:** unquoting, gathering the evidence about a From line, finding the next
+MIME boundary, and telling a pasted file's next line from text. That they don't matter to the whole result is
+only tested, with generated mailboxes and with a chunk that ends at each byte.
 
 ## Limits
 

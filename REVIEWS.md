@@ -90,3 +90,91 @@ Less serious:
 - A text is `complete` though it ends with a pasted file's begin line, or with cut BinHex.
 - A multipart whose boundary isn't ASCII gives no parts. It is marked `cut_off`.
 - A file named `licence 12/2004.pdf` comes as `2004.pdf`.
+
+## 2027-01-08, at 44e7cb7
+
+The code is as it was at the last review, so its five bugs stand. I looked mostly at odd headers, field values and
+the C interface, through the release build, and found four more. S, K, M and P are as above.
+
+What I tried:
+- Wrapped, repeated and malformed fields, in a letter's header, a part's and an attached message's. That found
+  bugs 1 to 3.
+- Encoded words, file names and about 30 charsets. That found bug 4.
+- About 540,000 well-formed mailboxes built from known files, with nesting, four encodings, both line endings,
+  lengths, and limits from 200 bytes to the largest. Every letter was found, every `complete` file was exact, and
+  chunks changed nothing.
+- Four threads with a splitter each, one splitter handed from thread to thread, a second splitter and `to_utf8`
+  called from a callback, empty chunks, and dropping a splitter midway. The threads' event counts agreed, and
+  memory stayed under 3 MB.
+- About 40 hostile inputs of up to 120 MB, mostly huge headers and deep nesting. None took over 4 seconds.
+
+### Bugs, worst first
+
+NOTES.md allows a header to have "quoted separators, or values wrapped with no indent". Bugs 1 to 3 each have one
+such line, and there's no doubt in any of them.
+
+**1. If a header's last value is wrapped with no indent, the rest of it goes into a `complete` file.**
+- Input: M with `base64\nContent-Description: Trade licence\ncopy\n\n` in place of `base64\n\n`.
+- Right: a.pdf is `ABCD`, as it is when that field comes before Content-Transfer-Encoding. Or else it isn't
+  `complete` (rule 5).
+- Seen: `complete`, with 3 bytes of junk and then `ABCD`. In base64 it takes a multiple of 4 letters, but in an
+  unencoded file any words will do.
+- M with this part in place of P gives a `complete` file named `Trade`, with the bytes `licence.csv"\n\na,b`:
+  `Content-Type: text/csv\nContent-Disposition: attachment; filename="Trade\nlicence.csv"\n\na,b\n`.
+- M with `:\nbase64` in place of `: base64` gives a `complete` a.pdf with the bytes `base64\n\nQUJDRA==`.
+- M with `:\nmultipart` in place of `: multipart` gives one `complete` text, and no a.pdf.
+
+**2. A wrapped value that begins with two dashes ends the header, even outside any multipart.**
+- Input: M with `Subject: Lease\n-- urgent\n` before its first Content-Type.
+- Right: a.pdf is given, as it is with `- urgent`. Or else there's some warning.
+- Seen: one `complete` text that begins `-- urgent\nContent-Type: multipart/mixed`. a.pdf is neither given nor
+  marked as incomplete.
+- M with `Content-Description: Lease\n-- signed\n` before Content-Transfer-Encoding gives a `complete` a.pdf with
+  the bytes `-- signed\nContent-Transfer-Encoding: base64\n\nQUJDRA==` (rule 5). That line is no boundary.
+
+**3. A quoted separator in mid-header is added to the value of the field before it.**
+- Input: K with `>From bo@x Mon Jan  3 10:00:00 2005\n` after its Message-ID line, as in mail that was delivered
+  twice.
+- Right: the Message-ID is `<1@x>`, as it is when that line comes first in the header.
+- Seen: it's `<1@x> From bo@x Mon Jan  3 10:00:00 2005`. A From or a Subject field is changed the same way.
+- With that line and `To: ann@x\n` after M's first Content-Type, the boundary is changed and a.pdf isn't given. The
+  multipart is then marked `cut_off`, though it's whole.
+
+**4. An Arabic subject is garbled if its encoded word has unescaped bytes, and the letter names its charset.**
+- Input: S, `Subject: =?windows-1256?Q?`, the bytes D1 CE D5 C9,
+  `?=\nContent-Type: text/plain; charset=windows-1256\n\nHi\n\n`.
+- Right: the subject is `رخصة`. Both charsets say so. It's what comes without the Content-Type line, and what comes
+  for a file name that's written the same way.
+- Seen: `ط±ط®طµط©`, whether the fallback is Windows-1252 or windows-1256.
+
+### For the owner to decide
+
+I saw each of these, and the last review lists none of them.
+
+An attachment isn't given, with no warning:
+- Parts after a closing boundary are only loose text, as when a script writes `--b--` after each part. M with P,
+  `--b--\n--b\n`, P in place of P gives one file, and a `complete` multipart.
+- A blank line between a boundary and its part's header makes that part a `complete` text.
+- So does `Content-Type: multipart; boundary=b` for the whole letter, or a `Content-Type: text/plain` before the
+  real one.
+
+A file is `complete` with the wrong bytes:
+- A letter that's attached unencoded as application/octet-stream, and has the same boundary as the letter around
+  it, stops at its own first boundary.
+- A part with `Content-Transfer-Encoding: 7bit` and then a second such field that says base64 is left undecoded.
+- A file that Thunderbird detached (`X-Mozilla-Altered`) has its own name, and Thunderbird's note as its bytes. A
+  message/external-body part likewise has the name of a file that was never sent.
+- A pasted file's data line with one character added, such as a leading dot that SMTP doubled, is taken to have a
+  checksum and decoded one place off. A line of 21 dashes before the closing is decoded as data.
+- In a mailbox whose lines end in CR CR LF, an unencoded a.csv loses its name and gains CRs and a blank line.
+
+Less serious:
+- After 9 wrapped lines in a row, a Content-Length is given as a field but isn't weighed, so a wrong one goes untold
+  (rule 4). A mark of deletion there isn't read either.
+- A letter whose lines end in CR, after a separator that ends in LF, is all one field and an empty `complete` text.
+  Its start is doubtful.
+- The fallback charset isn't used for an encoded word that names no real one. `=?X-UNKNOWN?Q?=D1=CE=D5=C9?=` is
+  `ÑÎÕÉ`, even if the fallback and the letter both say windows-1256.
+- An unencoded UTF-8 subject that's cut in its last character is all read in the fallback charset.
+- `to_utf8` doesn't know the Arabic charsets of DOS and the Mac: cp720, ibm864 and x-mac-arabic.
+- A separator's time of `10:00:00 PM` is given as 10 in the morning, with no doubt.

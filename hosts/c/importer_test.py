@@ -7,6 +7,7 @@ import mailbox
 import pathlib
 import random
 import re
+import shutil
 import subprocess
 import tempfile
 import time
@@ -56,6 +57,12 @@ FULL_LINE = b"M" + b"86%A" * 15 + b"\n"
 ALI_TOP = b"From ali@pearl.example Mon Jan  3 10:00:00 2005\nMessage-ID: <1@x>\nFrom: ali@pearl.example\n"
 LIVE = ALI_TOP + b"\nKeep\n\n"
 DELETED = ALI_TOP + b"X-Mozilla-Status: 0009\n\nGone\n\n"
+PDF = b"Content-Type: application/pdf; name=a.pdf\nContent-Transfer-Encoding: base64\n\nQUJDRA==\n"
+WITH_PDF = ALI_TOP + b"Content-Type: multipart/mixed; boundary=b\n\n--b\n" + PDF + b"--b--\n\n"
+
+
+def zeroed(contents, start, end):
+    return contents[:start] + bytes(end - start) + contents[end:]
 
 
 class ImporterTest(unittest.TestCase):
@@ -220,6 +227,30 @@ class ImporterTest(unittest.TestCase):
             self.assertEqual(len(self.stored(f"{number}.debris")), "D" in letters, number)
             expected = [] if "D" in letters else bodies
             self.assertTrue(self.stored(f"{number}.*.txt", f"{number}.*.bin") == expected, number)
+
+    def check_stretches(self, contents, *expected):
+        """Each stretch is given as its kind, start and end, and any warnings that are under it."""
+        shutil.rmtree(self.folder / "out", ignore_errors=True)
+        stretches = re.split(r"(?m)^\d+: ", self.run_importer(contents))[1:]
+        words = r"^\w+|(?:(?<=^message at )|(?<=^debris at )|(?<=ends at ))\d+|ZEROS|wrong_length"
+        self.assertEqual([" ".join(re.findall(words, lines)) for lines in stretches], list(expected))
+
+    def test_a_letter_that_zeros_have_joined_to_another_is_marked(self):
+        for start, end in [(80, 294), (230, 294)]:
+            contents = zeroed(WITH_PDF + WITH_PDF + LIVE, start, end)
+            self.check_stretches(contents, "message 0 ZEROS 460", "message 460 557")
+        self.assertEqual(self.stored("*.bin"), [b"ABCD"])
+
+        contents = DELETED + zeroed(LIVE, 0, 64) + LIVE
+        self.check_stretches(contents, "debris 0 ZEROS 217", "message 217 314")
+
+    def test_a_letter_whose_boundary_is_zeros_is_marked(self):
+        self.check_stretches(WITH_PDF.replace(b"--b\nContent-Type", bytes(16)), "message 0 ZEROS 230")
+
+    def test_zeros_between_letters_or_in_a_decoded_file_mark_nothing(self):
+        self.check_stretches(WITH_PDF + bytes(8) + LIVE, "message 0 230", "debris 230 238", "message 238 335")
+        self.check_stretches(WITH_PDF.replace(b"QUJDRA==", b"AAAA"), "message 0 226")
+        self.assertEqual(self.stored("*.bin"), [bytes(3)])
 
     def test_the_example(self):
         report = self.run_importer(pathlib.Path("examples/applications.mbox").read_bytes())

@@ -1,7 +1,7 @@
 // For proofs only: what a caller has pushed and been told, and what it may be told next.
 
 import ./content/reader { Reader }
-import ./mailsplit { Event }
+import ./mailsplit { Event, Warning }
 import ./split/framer { Framer, Owner }
 import ./split/scanner { Ending, FromLine, is_line_endings, is_separator_line }
 
@@ -12,6 +12,9 @@ pub spec data Ledger {
   given: List<u8> = [],
   // The message or debris that has started and not yet ended.
   owner: Owner = :nobody,
+  // Whether that's debris that is a skipped letter, and the warnings that have come about it.
+  is_skipped_letter: Bool = false,
+  warnings: List<Warning> = [],
   // How the last message or skipped letter ended, and whether it then had a multipart open.
   last_ending: Ending? = none,
   had_open_multipart: Bool = false,
@@ -31,6 +34,8 @@ pub spec fn Ledger.matches(self, framer: Framer, reader: Reader, is_skipping: Bo
     } else {
       @owner == framer.owner
     })
+    and @is_skipped_letter == is_skipping
+    and @warnings.is_empty()
     and @is_multipart_left_open() == framer.is_multipart_left_open
     and framer.is_sound()
     and if framer.owner is :message(_) {
@@ -56,10 +61,21 @@ pub spec fn Ledger.allows(self, event: Event) -> Bool {
     :source(bytes) => @owner != :nobody and (@given + bytes).is_prefix_of(@input)
     :message_start(line) => @owner == :nobody and line.offset == at and @is_fair_start(line)
     :debris_start(offset) => @owner == :nobody and offset == at
-    :message_end(end) => @owner == :message(end.span.start) and end.span.end == at
-    :debris_end(span) => @owner == :debris(span.start) and span.end == at
+    :message_end(end) => @owner == :message(end.span.start)
+      and end.span.end == at
+      and @is_fairly_warned(end.span.start)
+    :debris_end(span) =>
+      @owner == :debris(span.start) and span.end == at and @is_fairly_warned(span.start)
+    :warning(_) => @owner != :nobody
     :doubt(_) | :content(_) => true
   }
+}
+
+// By its end, a letter has had a warning of zeros just if it has a zero byte, whether it's skipped
+// or not. Other debris has had none.
+spec fn Ledger.is_fairly_warned(self, start: Int) -> Bool {
+  is_letter = @owner is :message(_) or @is_skipped_letter
+  @warnings.has(:zeros) == (is_letter and 0 <= start <= @given.size and @given[start..].has(0))
 }
 
 // No message starts at a sentence, and one that starts against a declared length is doubtful. So is
@@ -78,8 +94,9 @@ pub spec fn Ledger.after(self, event: Event) -> Ledger {
     :source(bytes) => Ledger { ..self, given: @given + bytes }
     :message_start(line) => Ledger { ..self, owner: :message(line.offset) }
     :debris_start(offset) => Ledger { ..self, owner: :debris(offset) }
-    :message_end(end) => Ledger { ..self, owner: :nobody, last_ending: end.ending }
-    :debris_end(_) => Ledger { ..self, owner: :nobody }
+    :message_end(end) => Ledger { ..self, owner: :nobody, warnings: [], last_ending: end.ending }
+    :debris_end(_) => Ledger { ..self, owner: :nobody, warnings: [], is_skipped_letter: false }
+    :warning(warning) => Ledger { ..self, warnings: @warnings + [warning] }
     :doubt(_) | :content(_) => self
   }
 }

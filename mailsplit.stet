@@ -50,6 +50,11 @@ pub data Options {
 
 export fn default_options() -> Options { Options {} }
 
+// A sign that mail in a message or a skipped letter may be lost or wrong.
+pub type Warning =
+  // Its span has a zero byte. A crash leaves those, and they may hide another letter's start.
+  | zeros
+
 // What a Splitter reports. An event, and all that it points to, lasts only until the function that
 // it's passed to returns.
 pub type Event =
@@ -65,6 +70,8 @@ pub type Event =
   | doubt(FromLine)
   // What the current message holds.
   | content(Content)
+  // This is about the current message or skipped letter, and comes just before its end.
+  | warning(Warning)
 
 pub unique type Splitter {
   framer: Framer,
@@ -229,9 +236,12 @@ fn Skipping.start_letter(
 ) {
   proved require ledger.allows(:message_start(line))
   proved require appears_at(ledger.input, header, line.offset + line.size)
-  claim ledger == (old ledger).after(
-    if @is_active { :debris_start(line.offset) } else { :message_start(line) }
-  )
+  claim ledger
+    == if @is_active {
+      Ledger { ..(old ledger).after(:debris_start(line.offset)), is_skipped_letter: true }
+    } else {
+      (old ledger).after(:message_start(line))
+    }
 
   // A letter is skipped only on request, and if it has a mark before its first blank line.
   claim if @is_active { @is_enabled and deletion.has_mark(header) }
@@ -251,6 +261,7 @@ fn Skipping.start_letter(
 
   // Debris can't be doubtful as a message can, so a conflict at its start is a `doubt`.
   report(:debris_start(line.offset), edit ledger, visit)
+  ledger = proof_only(Ledger { ..ledger, is_skipped_letter: true })
   if line.evidence.is_against_length() or line.evidence.leaves_multipart_open {
     report(:doubt(line), edit ledger, visit)
   }

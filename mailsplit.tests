@@ -83,6 +83,10 @@ fn Audit.see(edit self, event: Event) {
       @log.add("doubt {line}\n")
     }
     :content(content) => @see_content(content)
+    :warning(warning) => {
+      expect @open_since is not none
+      @log.add("{warning}\n")
+    }
   }
 }
 
@@ -1067,6 +1071,7 @@ data Stretch {
   end: MessageEnd? = none,
   source: List<u8> = [],
   doubts: List<FromLine> = [],
+  warnings: List<Warning> = [],
   part_count: Size = 0,
   content: Text = "",
   // The first line of each field of the letter's own header, if it has an ending.
@@ -1082,6 +1087,7 @@ fn add_event(edit all: List<Stretch>, event: Event) {
     :debris_start(_) | :debris_end(_) => {}
     :source(bytes) => stretch.source.extend(bytes)
     :doubt(line) => stretch.doubts.push(line)
+    :warning(warning) => stretch.warnings.push(warning)
     :content(content) => {
       stretch.content.add("{content}")
       stretch.part_count += Int(content is :part_start(_))
@@ -1143,7 +1149,8 @@ test "skipping only turns marked letters into debris, hides no conflict, and ign
     if on[at] == before { continue }
 
     expect before.has_own_mark()
-    expect on[at] == Stretch { source: before.source, doubts: on[at].doubts }
+    expect on[at]
+      == Stretch { source: before.source, doubts: on[at].doubts, warnings: before.warnings }
     lines = [try before.start] + before.doubts
     expect on[at].doubts == lines.filter(
       line => line.evidence.length is :missed | :covers | :overshoots | :unchecked
@@ -1171,4 +1178,22 @@ test "of any well-formed letters, just those with a mark in their header are ski
   }
 
   expect audited(input, 1000, skipping_deleted).debris == expected
+}
+
+const pdf_fields = "Content-Type: application/pdf; name=a.pdf\nContent-Transfer-Encoding: base64\n"
+const pdf_part = "{pdf_fields}\nQUJDRA==\n"
+const pdf_letter = "{ali_top}{mixed_field}\n--b\n{pdf_part}--b--\n\n"
+
+test "wherever zeros overwrite a mailbox, just the letters that have one are marked, skipped or not" {
+  middle = each(pdf_letter, pdf_letter.replace("base64", "binary"), deleted_letter)
+  mailbox = "{each(live_letter, deleted_letter)}{middle}{live_letter}".bytes
+  size = each(1, 64, 214)
+  for start in 0..=mailbox.size - size {
+    input = concat([mailbox[..start], "\u{0}".repeat(size), mailbox[start + size..]])
+    off = stretches(input, default_options())
+    expected = off.map(stretch => stretch.start is not none and stretch.source.has(0))
+    for all in [off, stretches(input, skipping_deleted)] {
+      expect all.map(stretch => stretch.warnings.has(:zeros)) == expected
+    }
+  }
 }

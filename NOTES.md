@@ -18,6 +18,7 @@
 8. Every line of a letter's text is either given to me unchanged and in order, or belongs to exactly one
    pasted file, unless the letter is skipped as deleted.
 9. Only a letter whose own header marks it as deleted is skipped, and only if I asked for that.
+10. I'm told of every letter that has a zero byte in it, skipped or not.
 
 ## Other rules
 - A message's span runs from its separator through the blank line after it.

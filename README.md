@@ -58,6 +58,7 @@ int main(void) {
 | `source` | The exact bytes of the current message or debris |
 | `doubt` | A From line that nearly started a message, or is a skipped letter's disputed start, and the evidence |
 | `content` | For each nested part: its start, fields, text or decoded attachment, and end |
+| `warning` | Just before a message or a skipped letter ends: `zeros` if its span has a zero byte |
 
 - An event lasts only until your function returns, and its strings have no zero byte after them.
   Don't use the splitter from inside that function.
@@ -100,6 +101,10 @@ one whole line ending, LF or CR LF, lies between the declared end and its messag
 
 Debris is whatever comes before the first message, and zeros, Ctrl-Z or byte order marks between messages.
 A skipped letter is debris too.
+
+A crash's zeros can overwrite a letter's start, which joins it to the letter before. So a letter with a zero byte
+anywhere in its span, even in a `binary` part, gets the warning `zeros`, whether it's skipped or not. The importer
+prints `ZEROS` under it. That changes no span, ending or verdict, and zeros between letters get no warning.
 
 On one core it reads about 1.3 GB a second of mail with attachments, or 100,000 short letters, in 2 MB
 of memory. It holds more of the input while it checks a disputed length or a run of zeros, looking up to
@@ -165,6 +170,9 @@ message or one stretch of debris, whose span is just those bytes. After `finish`
 That doesn't say that every letter or attachment is found. A letter whose separator is damaged or in an unknown
 form can become part of the letter before it, and an attachment whose boundary is damaged can become loose text.
 There may be no warning.
+
+**You're told of every letter that has a zero byte.** A message or a skipped letter gets the warning `zeros` by
+its end just if its `source` has one. Other debris never does, even if it's what zeros left of a letter.
 
 **Only a marked letter is skipped.** That takes the option, and a whole line that's one of the two marks, after
 the letter's separator and before its first blank line. A live letter that wasn't split off from a marked one is
@@ -249,7 +257,8 @@ only tested, with generated mailboxes and with a chunk that ends at each byte.
   ">From ", ">>From " and so on. Set `quoting` to match the writer's, or such lines may come out wrong in
   text and in unencoded attachments, even `complete` ones.
 - **Mail that was appended after a lone ">" raises no doubt,** since that's how quoting looks.
-- **Zeros in a `binary` part aren't doubted,** even if a crash put them in place of its bytes.
+- **Zeros in a `binary` part don't change its verdict,** even if a crash put them in place of its bytes. Only its
+  letter's warning shows them.
 - **A length that a cut file fills by chance is believed,** if one line ending comes after it.
 - **A pasted file stays in the text** if `extract_pasted_files` is off, or if it's cut before it has a data
   line. The text can then be `complete` though the file is cut short.

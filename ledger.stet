@@ -38,8 +38,10 @@ pub spec fn Ledger.matches(self, framer: Framer, reader: Reader, is_skipping: Bo
     and @warnings.is_empty()
     and @is_multipart_left_open() == framer.is_multipart_left_open
     and framer.is_sound()
-    and if framer.owner is :message(_) {
+    and if framer.owner is :message(start) {
       @has_content(reader.unquoter.seen, framer.content_start, framer.is_at_cut())
+        and 0 <= start <= @given.size
+        and framer.has_seen_zero == @given[start..].has(0)
     } else {
       reader.unquoter.seen.is_empty()
     }

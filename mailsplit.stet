@@ -206,6 +206,7 @@ fn drain(
         is_open = reader.end_message(closure, content => skipping.give(content, visit))
         ledger = proof_only(Ledger { ..ledger, had_open_multipart: is_open })
         ending = framer.settle_end(cut.ending, is_open)
+        if framer.has_seen_zero { report(:warning(:zeros), edit ledger, visit) }
         if skipping.is_active {
           report(:debris_end(span), edit ledger, visit)
           ledger = proof_only(Ledger { ..ledger, last_ending: ending })

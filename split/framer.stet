@@ -34,6 +34,8 @@ pub type Framer {
   // The last message left a multipart open. This outlasts any debris, since an attached message may
   // begin with a byte order mark.
   pub readonly is_multipart_left_open: Bool = false,
+  // A zero byte has been handed out since the last message started.
+  pub readonly has_seen_zero: Bool = false,
 }
 
 // A long lookahead is handed out in pieces of this size, so that it's never in memory twice.
@@ -65,6 +67,12 @@ pub fn Framer.end_input(edit self) {
 // Returns the next piece, or none if there's no other until more input arrives.
 pub fn Framer.next(edit self) -> Piece? {
   claim accounts_for(old self, result, self)
+  claim @has_seen_zero == match result {
+    some(:message_start(_)) => false
+    some(:content(bytes) | :filler(bytes)) => old @has_seen_zero or bytes.has(0)
+    else => old @has_seen_zero
+  }
+
   claim if (old self).is_sound() { keeps_content(old self, result, self) }
   claim if (old self).is_sound() {
     @is_sound() and if result is some(:message_start(line)) { may_start_message(line, @input) }
@@ -181,6 +189,7 @@ fn Framer.open_message(edit self, take line: FromLine) -> Piece {
 
   @owner = :message(line.offset)
   @content_start = line.offset + line.size
+  @has_seen_zero = false
   :message_start(line)
 }
 
@@ -198,10 +207,16 @@ fn Framer.release_until(edit self, end: Offset, is_filler: Bool = false) -> Piec
   start = @input.start
   if start >= end { return none }
   if @owner == :nobody { return @open_debris() }
-  if start < @content_start { return :filler(@input.release(min(end, @content_start))) }
+  if start < @content_start { return :filler(@release(min(end, @content_start))) }
 
-  bytes = @input.release(min(end, start + max_piece_size))
+  bytes = @release(min(end, start + max_piece_size))
   if is_filler or @owner is :debris(_) { :filler(bytes) } else { :content(bytes) }
+}
+
+fn Framer.release(edit self, end: Offset) -> List<u8> {
+  bytes = @input.release(end)
+  @has_seen_zero = @has_seen_zero or bytes.has(0)
+  bytes
 }
 
 fn Framer.end_owner(edit self, cut: Cut) -> Piece? {

@@ -27,6 +27,10 @@ static const char *const verdicts[] = {
     NAMED(Completeness, fragment),    NAMED(Completeness, header_too_long),
 };
 
+static const char *const warnings[] = {
+    [mailsplit_Warning_zeros] = "has ZEROS, so mail may be lost",
+};
+
 // A text or an attachment that's being stored.
 typedef struct {
   FILE *file;
@@ -174,6 +178,9 @@ static void import_event(void *context, const mailsplit_Event *event) {
     break;
   case mailsplit_Event_content:
     import_content(importer, &event->content);
+    break;
+  case mailsplit_Event_warning:
+    printf("  %s\n", warnings[event->warning]);
     break;
   }
 }

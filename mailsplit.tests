@@ -1049,6 +1049,13 @@ test "a From line in a deleted letter is no doubt if it has no header and no len
     == [letter.size + deleted_letter.size]
 }
 
+test "a live letter that's skipped with a deleted one, for want of a header, is a doubt" {
+  (stray, end) = each(("\u{FEFF}", 220), ("\n", 218))
+  audit = skipped(deleted_letter + live_letter.replace("2005\n", "2005\n{stray}") + live_letter)
+  expect audit.debris == [(0, end)] and audit.doubts == [120]
+  expect audit.starts == [(end, false)] and audit.source.size == end + 97
+}
+
 test "wherever a deleted letter is cut, the live one that follows starts a message or raises a doubt" {
   next = "{each(Habit.all).top()}\nThe next letter.\n\n"
   for size in ali_top.size..=deleted_letter.size {

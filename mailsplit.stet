@@ -192,6 +192,11 @@ fn drain(
   claim skipping.is_enabled == old skipping.is_enabled
   claim if framer.input.is_closed { ledger.given == ledger.input and ledger.owner == :nobody }
 
+  // The framer knows nothing of skipping, and each of its doubts goes to the caller.
+  claim after Framer.next(_) returned some(:doubt(line)) {
+    any report(event) returned _ { event is :doubt(told) and told == line }
+  }
+
   while framer.next() is some(piece) {
     invariant ledger.matches(framer, reader, skipping.is_active)
 

@@ -1144,7 +1144,7 @@ fn Marking.text(self) -> Str {
   }
 }
 
-test "skipping only turns marked letters into debris, hides no conflict, and ignores chunks" (
+test "skipping only turns marked letters into debris, hides no doubt, and ignores chunks" (
   pieces: List<Marking>,
   chunk_size: u8,
 ) {
@@ -1158,12 +1158,10 @@ test "skipping only turns marked letters into debris, hides no conflict, and ign
     expect before.has_own_mark()
     expect on[at]
       == Stretch { source: before.source, doubts: on[at].doubts, warnings: before.warnings }
-    lines = [try before.start] + before.doubts
-    expect on[at].doubts == lines.filter(
-      line => line.evidence.length is :missed | :covers | :overshoots | :unchecked
-        or line.evidence.leaves_multipart_open
-        or (line != lines[0] and line.evidence.header != :absent)
-    )
+    start = try before.start
+    is_disputed = start.evidence.length is :missed | :covers | :overshoots | :unchecked
+      or start.evidence.leaves_multipart_open
+    expect on[at].doubts == if is_disputed { [start] + before.doubts } else { before.doubts }
   }
 
   whole = audited(input, 1 << 30, options)

@@ -1,9 +1,7 @@
 # Notes
 
 ## Open questions
-- Is a `doubt` inside a skipped letter's debris welcome? The ticket wants only its source bytes, but rules 4
-  and 7 need some doubts, and a From line with a header after it may begin a live letter (rule 9). Today those
-  are reported, and no others. The alternative is not to skip such a letter at all.
+None.
 
 ## Rules that must always hold
 1. Every byte of my mailbox is in exactly one message or one reported stretch of debris.
@@ -19,6 +17,7 @@
    pasted file, unless the letter is skipped as deleted.
 9. Only a letter whose own header marks it as deleted is skipped, and only if I asked for that.
 10. I'm told of every letter that has a zero byte in it, skipped or not.
+11. Skipping a letter hides no `doubt`.
 
 ## Other rules
 - A message's span runs from its separator through the blank line after it.
@@ -72,5 +71,5 @@
 - Nor does it after a line that begins with padding or "From ", or ends with what may be an appended
   separator, since the fields from there on may be another letter's (rule 9).
 - A skipped letter's own separator is a `doubt` if it's against a declared length or leaves a multipart open
-  (rules 4 and 7). A doubt inside it is reported if it's against a length, or any header follows.
+  (rules 4 and 7).
 - Skipping a letter changes nothing about the others. The next is still doubtful if it left a multipart open.

@@ -151,8 +151,7 @@ with its neighbors. It gives its `source` and no `content`. The other letters co
 You still get a `doubt` in its debris for:
 
 - its own separator, if that's against a declared length or leaves a multipart open
-- a doubtful From line inside it that a length is against, or that has a header after it, since a live letter
-  may begin there
+- each From line inside it that's a `doubt` with skipping off, since a live letter may begin there
 
 Looking for marks adds up to 5% to the time for short letters. A skipped letter is still read, to see whether
 it leaves a multipart open, so it takes about as long as any other, in the same 2 MB.
@@ -176,11 +175,14 @@ its end just if its `source` has one. Other debris never does, even if it's what
 
 **Only a marked letter is skipped.** That takes the option, and a whole line that's one of the two marks, after
 the letter's separator and before its first blank line. A live letter that wasn't split off from a marked one is
-skipped with it, and not always with a doubt. Only tested, with the option on and off:
+skipped with it. Only tested, with the option on and off:
 
 - that the mark is within the header limit and is the letter's own (zeros that join two headers can defeat this)
 - that a marked letter with a well-formed header is skipped, and gives no content
 - that nothing else changes
+
+**Skipping hides no doubt.** The step that cuts the mailbox isn't told of skipping, and each `doubt` that it
+raises is passed to you. A live letter whose start raises none, as when zeros replace it, gets none here either.
 
 **A sentence doesn't split a letter.** A message or a skipped letter starts only at "From ". The rest of that
 line doesn't end in `.`, `,`, `:`, `;`, `!` or `?`, and is one of these, perhaps with "remote from" and one word
@@ -202,7 +204,7 @@ the date names a real day, that a name isn't a few words of prose, and that real
   So is any From line there that ends with a weekday, month and time like "Mon Jan 3 10:00". One with another
   kind of date may pass as text, unless its header is a mail program's.
 
-Gathering the evidence is only tested. So is passing on to you a doubt about a line that doesn't split.
+Gathering the evidence is only tested. So is that the step that cuts the mailbox raises each doubt that was judged.
 
 **A split that leaves a multipart open is doubtful,** and its evidence says so, unless the letter ended by its
 declared length. If the split starts a skipped letter, you get a `doubt` instead. Finding which multiparts are

@@ -227,7 +227,7 @@ fn drain(
         reader.push(bytes, content => skipping.give(content, visit))
       }
       :filler(bytes) => report(:source(bytes), edit ledger, visit)
-      :doubt(line) => if not skipping.hides(line) { report(:doubt(line), edit ledger, visit) }
+      :doubt(line) => report(:doubt(line), edit ledger, visit)
     }
   }
 }
@@ -271,12 +271,6 @@ fn Skipping.start_letter(
   if line.evidence.is_against_length() or line.evidence.leaves_multipart_open {
     report(:doubt(line), edit ledger, visit)
   }
-}
-
-// A doubt inside a skipped letter only matters if the line may begin a live one, or a length is
-// against it.
-fn Skipping.hides(self, line: FromLine) -> Bool {
-  @is_active and line.evidence.header == :absent and not line.evidence.is_against_length()
 }
 
 // A skipped letter is still read, since a multipart that it leaves open makes the next split

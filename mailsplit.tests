@@ -1042,11 +1042,11 @@ test "the caller is told when a deleted letter's length disagrees with a separat
   expect skipped(deleted_with_length(2, "Gone\n\n") + live_letter).are_doubtful() == [true]
 }
 
-test "a From line in a deleted letter is no doubt if it has no header and no length against it" {
+test "a From line in a deleted letter is a doubt even with no header and no length against it" {
   letter = "{deleted_letter}{Fragment.monday.text}is what the log says.\n\n"
   expect audited(letter, 1000).doubts == [deleted_letter.size]
   expect skipped(letter + letter.replace("0009", "0001")).doubts
-    == [letter.size + deleted_letter.size]
+    == [deleted_letter.size, letter.size + deleted_letter.size]
 }
 
 test "a live letter that's skipped with a deleted one, for want of a header, is a doubt" {

@@ -1202,3 +1202,30 @@ test "wherever zeros overwrite a mailbox, just the letters that have one are mar
     }
   }
 }
+
+// Returns the parts of `pdf_letter` once `from` is replaced in it.
+fn parts_with(from: Str, to: Str) -> Text {
+  skipped(pdf_letter.replace(from, to)).outline.utf8_lossy()
+}
+
+const removal_note = "You deleted an attachment from this message."
+
+test "a file that was detached, or was never sent, is unconfirmed" {
+  detached = `X-Mozilla-Altered: AttachmentDetached; date="Mon Jan 03 10:00:00 2005"`
+  deleted = "x-mozilla-altered: AttachmentDeleted"
+  (fields, name, body) = each(
+    ("application/pdf; name=a.pdf\n{detached}", "a.pdf", removal_note),
+    ("text/x-moz-deleted; name=\"Deleted: a.pdf\"\n{deleted}", "Deleted: a.pdf", removal_note),
+    (
+      "message/external-body; access-type=local-file; name=a.pdf",
+      "a.pdf",
+      "Content-Type: application/pdf\n",
+    ),
+  )
+
+  expect parts_with(pdf_part, "Content-Type: {fields}\n\n{body}\n")
+    == "(multipart[] (attachment[{name}] {body} unconfirmed) complete)"
+}
+
+expect parts_with(ali_top, "{ali_top}X-Mozilla-Altered: AttachmentDetached\n")
+  == "(multipart[] (attachment[a.pdf] ABCD complete) complete)"

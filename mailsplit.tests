@@ -205,10 +205,11 @@ type Layout = whole_body | in_multipart | in_attached_message
 // A message that holds `csv_file`. Every one has the same MIME boundary, as some programs' do.
 data Sample { spelling: Spelling, layout: Layout, has_length: Bool, line_ending: Str }
 
-fn Sample.message(self, top: Str = letter_top) -> Text {
+const csv_fields = "Content-Type: text/csv;\n name=a.csv\n"
+
+fn Sample.message(self, top: Str = letter_top, fields: Str = csv_fields) -> Text {
   mixed = "Content-Type: multipart/mixed;\n boundary=a\n"
-  var header =
-    "Content-Type: text/csv;\n name=a.csv\n" + "Content-Transfer-Encoding: {@spelling.encoding}\n"
+  var header = "{fields}Content-Transfer-Encoding: {@spelling.encoding}\n"
   var body: Text = @spelling.body
   if @layout == :in_attached_message {
     body = "Content-Type: multipart/mixed; boundary=b\n\n--b\n{header}\n{body}\n--b--\n"
@@ -1229,3 +1230,66 @@ test "a file that was detached, or was never sent, is unconfirmed" {
 
 expect parts_with(ali_top, "{ali_top}X-Mozilla-Altered: AttachmentDetached\n")
   == "(multipart[] (attachment[a.pdf] ABCD complete) complete)"
+
+// Lines for an attachment's header, and whether each says that its file is kept elsewhere.
+table FileField  | text: Str                                      | is_elsewhere: Bool {
+  detached       | "X-Mozilla-Altered: AttachmentDetached\n"      | true
+  no_value       | "X-Mozilla-Altered:\n"                         | true
+  spaced         | "X-Mozilla-Altered :\n\tanything\n"            | true
+  longer_name    | "X-Mozilla-Altered-By: a\n"                    | false
+  folded         | "Subject: a\n X-Mozilla-Altered: b\n"          | false
+  names_the_type | "Content-Description: message/external-body\n" | false
+}
+
+// Puts a letter in capitals if the bit for its place is set, and otherwise in lower case.
+fn recased(text: Str, capitals: u32) -> Text {
+  var out = List<u8>()
+  for at, byte in text.bytes {
+    out.push(
+      if ((capitals >> (at % 32)) & 1) == 1 { byte.upper_ascii() } else { byte.lower_ascii() }
+    )
+  }
+
+  out.utf8_lossy()
+}
+
+type FewFileFields = List<FileField> where it.size <= 2
+
+test "a whole attachment is unconfirmed just if its own header says that it's kept elsewhere" (
+  spelling: Spelling,
+  layout: Layout,
+  is_crlf: Bool,
+  before: FewFileFields,
+  is_external: Bool,
+  after: FewFileFields,
+  capitals: u32,
+) {
+  sample = Sample {
+    spelling,
+    layout,
+    has_length: true,
+    line_ending: if is_crlf { "\r\n" } else { "\n" },
+  }
+
+  type_field = "Content-Type: {if is_external { "message/external-body" } else { "text/csv" }}\n"
+  lines = before.map(row => row.text) + [type_field[..]] + after.map(row => row.text)
+  fields = recased(lines.join(""), capitals) + "Content-Disposition: inline; filename=a.csv\n"
+
+  // The letter's other parts, and the next letter, are as they'd be with a plain header.
+  plain = audited(sample.message(), 1000, default_options()).outline
+  is_elsewhere = is_external or (before + after).any(row => row.is_elsewhere)
+  verdict = if is_elsewhere { "unconfirmed" } else { "complete" }
+  expected =
+    plain.replace(concat([sample.file(), " complete"]), concat([sample.file(), " {verdict}"]))
+  expect audited(
+    sample.message(letter_top, fields) + sample.message(),
+    1000,
+    default_options(),
+  ).outline == expected + plain
+}
+
+test "X-Mozilla-Altered changes nothing for a text, its pasted file or an attached message" {
+  rest = each("\n{pasted_lease}", "{Fragment.attached_message.text}{pdf_part}")
+  expect extracted("{mixed_field}\n--b\n{FileField.detached.text}{rest}--b--\n\n")
+    == extracted("{mixed_field}\n--b\n{rest}--b--\n\n")
+}

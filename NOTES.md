@@ -1,7 +1,8 @@
 # Notes
 
 ## Open questions
-None.
+- Should an attached message (message/rfc822) with `X-Mozilla-Altered` be `unconfirmed` too? The ticket names
+  only attachments, and keeps the other parts' verdicts, so today the field changes nothing for one.
 
 ## Rules that must always hold
 1. Every byte of my mailbox is in exactly one message or one reported stretch of debris.
@@ -18,6 +19,7 @@ None.
 9. Only a letter whose own header marks it as deleted is skipped, and only if I asked for that.
 10. I'm told of every letter that has a zero byte in it, skipped or not.
 11. Skipping a letter hides no `doubt`.
+12. A MIME attachment isn't complete if its own header says that it's kept elsewhere.
 
 ## Other rules
 - A message's span runs from its separator through the blank line after it.

@@ -99,6 +99,10 @@ the letter with it as text.
 An unencoded or quoted-printable attachment that only a Content-Length ends is `unconfirmed`, unless exactly
 one whole line ending, LF or CR LF, lies between the declared end and its message's end.
 
+An attachment is at best `unconfirmed` if its own header has an `X-Mozilla-Altered` field, with any value, or its
+type is message/external-body. Its bytes are then only a note, as when Thunderbird has detached the file. The
+field's name and the type may be in any case.
+
 Debris is whatever comes before the first message, and zeros, Ctrl-Z or byte order marks between messages.
 A skipped letter is debris too.
 
@@ -229,6 +233,8 @@ messages at every byte, declaring every length, appending other mail and overwri
 - that a separator inside a part is seen, and so are zeros, and base64 that goes on after its padding
 - that a message's parts are told correctly how it ended
 - that a whole attachment is called complete
+
+**An attachment that was found to be kept elsewhere isn't complete.** Finding that in its header is only tested.
 
 **An attachment is decoded from exactly its bytes in the mailbox.** In whatever chunks it came, all of a message
 is read, apart from its separator and at most 8 bytes of line endings at its end. Each quoted From line loses one

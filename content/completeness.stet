@@ -28,6 +28,8 @@ pub data Facts {
   closure: Closure,
   is_header_whole: Bool,
   is_fragment: Bool = false,
+  // Its header says that the file is somewhere else, so its bytes are only a note about that.
+  is_kept_elsewhere: Bool = false,
   encoding: mime.Encoding = :identity,
   is_decoded: Bool = true,
   size: Size = 0,
@@ -42,6 +44,7 @@ pub fn judge(facts: Facts) -> Completeness {
     and facts.is_decoded
     and not facts.looks_damaged
     and not facts.is_fragment
+    and not facts.is_kept_elsewhere
     and (facts.kind == :text or not facts.holds_separator)
 
   // Nothing is called complete if it was cut off, has a flaw or ends in doubt.
@@ -66,7 +69,7 @@ pub fn judge(facts: Facts) -> Completeness {
   if facts.closure == :cut_off { return :cut_off }
   if not facts.is_decoded { return :damaged }
   if facts.is_fragment { return :fragment }
-  if facts.looks_damaged { return :unconfirmed }
+  if facts.looks_damaged or facts.is_kept_elsewhere { return :unconfirmed }
   if facts.holds_separator and facts.kind != :text { return :unconfirmed }
   if facts.closure == :sealed { return :complete }
   if facts.closure == :roughly_sealed {

@@ -72,6 +72,13 @@ fn has_param(headers: mime.Headers, field: Str, wanted: Str) -> Bool {
   headers.params(field).any(((name, _)) => name.cut('*').0 == wanted)
 }
 
+// Thunderbird adds this field when it detaches or deletes a file, and leaves a note in its place.
+pub fn is_kept_elsewhere(found: Part, headers: mime.Headers) -> Bool {
+  found.kind == :attachment
+    and (found.content_type == "message/external-body"
+      or headers.get("x-mozilla-altered") is not none)
+}
+
 // Older programs write a subject or a name unencoded, in the charset of the text.
 pub fn decode_field(field: mime.Field, charset: Str, fallback: Str) -> Field {
   from field

@@ -11,7 +11,7 @@ import ./completeness { Closure, Completeness, Facts, judge }
 import ./extractor { Extractor }
 import ./inspector { Inspector }
 import ./lookout { Lookout }
-import ./part { Field, Part, PartKind, decode_field, describe }
+import ./part { Field, Part, PartKind, decode_field, describe, is_kept_elsewhere }
 
 pub data PartEnd {
   depth: Size,
@@ -45,6 +45,7 @@ type Leaf {
   kind: PartKind,
   is_header_whole: Bool,
   is_fragment: Bool,
+  is_kept_elsewhere: Bool,
   encoding: mime.Encoding,
   decoder: mime.Decoder,
   inspector: Inspector,
@@ -146,6 +147,7 @@ spec fn Leaf.may_be_complete(self, end: PartEnd, closure: Closure) -> Bool {
   shows_its_end = @encoding == :uuencode or (@encoding == :base64 and end.size % 3 > 0)
   @is_header_whole
     and not @is_fragment
+    and not @is_kept_elsewhere
     and not @inspector.has_seen_damage
     and (@kind != :attachment or is_sealed or shows_its_end)
 }
@@ -294,6 +296,7 @@ fn Walker.open_part(edit self, take found: Part, headers: mime.Headers, is_heade
       kind,
       is_header_whole,
       is_fragment: found.content_type == "message/partial",
+      is_kept_elsewhere: is_kept_elsewhere(found, headers),
       encoding,
       decoder: mime.Decoder.new(encoding),
       inspector: Inspector.new(headers),
@@ -572,6 +575,7 @@ fn Leaf.end(
     closure,
     is_header_whole: @is_header_whole,
     is_fragment: @is_fragment,
+    is_kept_elsewhere: @is_kept_elsewhere,
     encoding: @encoding,
     is_decoded,
     size: @size,

@@ -1293,3 +1293,29 @@ test "X-Mozilla-Altered changes nothing for a text, its pasted file or an attach
   expect extracted("{mixed_field}\n--b\n{FileField.detached.text}{rest}--b--\n\n")
     == extracted("{mixed_field}\n--b\n{rest}--b--\n\n")
 }
+
+test "a file that begins with the end of its header is unconfirmed" {
+  junk: List<u8> = [0x72, 0x8A, 0x72]
+  (from, to, file) = each(
+    ("base64\n\n", "base64\nContent-Description: Trade licence\ncopy\n\n", concat([junk, "ABCD"])),
+    (": base64", ":\nbase64", concat(["base64\n\nQUJDRA=="])),
+  )
+
+  expect skipped(pdf_letter.replace(from, to)).attachments == [(file, Completeness.unconfirmed)]
+}
+
+test "so is a text that does, or that has no blank line before it" {
+  expect parts_with(": multipart", ":\nmultipart")
+    == "(text[] multipart/mixed; boundary=b\n\n--b\n{pdf_part}--b--\n unconfirmed)"
+  expect skipped("{ali_top}Hello there\n\n{live_letter}").outline
+    == "(text[] Hello there\n unconfirmed)(text[] Keep\n complete)"
+}
+
+test "a file is still complete after a wrapped value in mid-header, or a multipart with no blank line" {
+  (from, to) = each(
+    ("Content-Transfer", "Content-Description: Trade licence\ncopy\nContent-Transfer"),
+    ("\n\n--b\n", "\n--b\n"),
+  )
+
+  expect parts_with(from, to) == "(multipart[] (attachment[a.pdf] ABCD complete) complete)"
+}

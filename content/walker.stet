@@ -52,10 +52,13 @@ type Leaf {
   // This is none unless the part is searched for pasted files.
   extractor: Extractor?,
   size: Size = 0,
-  // The message's bytes through this part's header, and those that its decoder has been given.
+  // The message's bytes through this part's header, that header, and the bytes that its decoder has
+  // been given.
   preceding: ProofOnly<List<u8>>,
+  header: ProofOnly<List<u8>>,
   fed: ProofOnly<List<u8>> = proof_only([]),
 }
+  claim @preceding.ends_with(@header)
 
 type Place = header | body(Leaf) | between_parts
 
@@ -141,15 +144,21 @@ spec fn Walker.may_be_complete(self, end: PartEnd, depth: Int, outer: Closure) -
     }
 }
 
-// With no boundary or length of its own, an attachment has to reach its padding or its "end" line.
+// Only a blank line shows where a body begins. With no boundary or length of its own, an attachment
+// has to reach its padding or its "end" line.
 spec fn Leaf.may_be_complete(self, end: PartEnd, closure: Closure) -> Bool {
   is_sealed = closure == :sealed or (closure == :roughly_sealed and @encoding == :base64)
   shows_its_end = @encoding == :uuencode or (@encoding == :base64 and end.size % 3 > 0)
   @is_header_whole
+    and (@fed.is_empty() or ends_with_blank_line(@header))
     and not @is_fragment
     and not @is_kept_elsewhere
     and not @inspector.has_seen_damage
     and (@kind != :attachment or is_sealed or shows_its_end)
+}
+
+spec fn ends_with_blank_line(header: [u8]) -> Bool {
+  header == "\n" or header == "\r\n" or header.ends_with("\n\n") or header.ends_with("\n\r\n")
 }
 
 pub fn Walker.new(
@@ -247,7 +256,7 @@ fn Walker.read_header(edit self, bytes: [u8], is_last: Bool, visit: fn(Content))
 
   size = skipped + headers.raw.size
   @consumed = proof_only(@consumed + bytes[..size])
-  @open_part(found, headers, is_header_whole: not is_at_limit)
+  @open_part(found, headers, bytes[..size], is_header_whole: not is_at_limit)
   size
 }
 
@@ -284,7 +293,15 @@ fn header_extent(bytes: [u8]) -> Size? {
   size
 }
 
-fn Walker.open_part(edit self, take found: Part, headers: mime.Headers, is_header_whole: Bool) {
+fn Walker.open_part(
+  edit self,
+  take found: Part,
+  headers: mime.Headers,
+  header: [u8],
+  is_header_whole: Bool,
+) {
+  proved require @consumed.ends_with(header)
+
   @is_at_start = true
   @has_bare_line_feeds = headers.raw.ends_with("\n") and not headers.raw.ends_with("\r\n")
 
@@ -302,6 +319,7 @@ fn Walker.open_part(edit self, take found: Part, headers: mime.Headers, is_heade
       inspector: Inspector.new(headers),
       extractor: if is_searched { Extractor.new(found, @fallback_charset) } else { none },
       preceding: @consumed,
+      header: proof_only(header),
     })
 
     return

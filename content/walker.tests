@@ -156,3 +156,33 @@ test "a field that holds a separator only matters once the content has been desc
   expect outline("{field}{pdf("8bit")}a") == "(attachment a complete)"
   expect outline("Content-Type: image/png\n{field}\na") == "(attachment a unconfirmed)"
 }
+
+// Lines that a header may have besides its type and encoding. Only the first two are fields.
+table ExtraLine | text: Str {
+  field         | "X-A: b\n"
+  folded        | "X-A: b\n c\n"
+  wrapped       | "copy\n"
+  two_words     | "of it\n"
+  dashes        | "-- signed\n"
+  spaces        | " \n"
+  two_returns   | "\r\r\n"
+}
+
+type FewLines = List<ExtraLine> where it.size <= 3
+
+test "whatever lines are in a file's header, nothing but the exact file is called complete" (
+  before: FewLines,
+  between: FewLines,
+  after: FewLines,
+  is_base64: Bool,
+  is_crlf: Bool,
+) {
+  (encoding, body) = if is_base64 { ("base64", "QUJD") } else { ("8bit", "ABC") }
+  [first, middle, last] = [before, between, after].map(rows => rows.map(row => row.text).join(""))
+    else panic("there are three")
+  header =
+    "{first}Content-Type: text/csv; name=a\n{middle}Content-Transfer-Encoding: {encoding}\n{last}"
+  found = outline("{header}\n{body}".replace("\n", if is_crlf { "\r\n" } else { "\n" }))
+  is_well_formed = (before + between + after).all(row => row is :field | :folded)
+  if is_well_formed or found.ends_with(" complete)") { expect found == "(attachment ABC complete)" }
+}

@@ -103,6 +103,9 @@ An attachment is at best `unconfirmed` if its own header has an `X-Mozilla-Alter
 type is message/external-body. Its bytes are then only a note, as when Thunderbird has detached the file. The
 field's name and the type may be in any case.
 
+A text or a MIME attachment is at best `unconfirmed` if it has a body and no blank line ended its header, since
+the body may begin with the rest of a wrapped value. A pasted file keeps its own verdict.
+
 Debris is whatever comes before the first message, and zeros, Ctrl-Z or byte order marks between messages.
 A skipped letter is debris too.
 
@@ -234,6 +237,9 @@ messages at every byte, declaring every length, appending other mail and overwri
 - that a message's parts are told correctly how it ended
 - that a whole attachment is called complete
 
+**A body with no blank line before it isn't complete.** If a text or a MIME attachment has any undecoded bytes, it's
+`complete` only if the lines that were read as its own header end with a blank one.
+
 **An attachment that was found to be kept elsewhere isn't complete.** Finding that in its header is only tested.
 
 **An attachment is decoded from exactly its bytes in the mailbox.** In whatever chunks it came, all of a message
@@ -267,6 +273,11 @@ only tested, with generated mailboxes and with a chunk that ends at each byte.
 - **Mail that was appended after a lone ">" raises no doubt,** since that's how quoting looks.
 - **Zeros in a `binary` part don't change its verdict,** even if a crash put them in place of its bytes. Only its
   letter's warning shows them.
+- **A header whose last value is wrapped with no indent is still misread.** The rest of it goes into the body, so
+  a file may begin with junk or not be decoded, or a letter's attachments may come as one text. That part is at
+  best `unconfirmed`.
+- **A first paragraph with no blank line before it may still be taken for header,** with no warning, if it ends
+  in something like a field, such as `Total: 3`.
 - **A length that a cut file fills by chance is believed,** if one line ending comes after it.
 - **A pasted file stays in the text** if `extract_pasted_files` is off, or if it's cut before it has a data
   line. The text can then be `complete` though the file is cut short.

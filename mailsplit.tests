@@ -1319,3 +1319,8 @@ test "a file is still complete after a wrapped value in mid-header, or a multipa
 
   expect parts_with(from, to) == "(multipart[] (attachment[a.pdf] ABCD complete) complete)"
 }
+
+test "a pasted file keeps its own verdict in a text with no blank line before it" {
+  expect extracted("begin 644 a.pdf\n#0V%T\nend\n\n")
+    == "(text[] (attachment[a.pdf] Cat complete) unconfirmed)"
+}

@@ -27,6 +27,8 @@ pub data Facts {
   kind: PartKind,
   closure: Closure,
   is_header_whole: Bool,
+  // It has a body, and no blank line ended its header, so the body may begin with the rest of that.
+  is_start_unclear: Bool = false,
   is_fragment: Bool = false,
   // Its header says that the file is somewhere else, so its bytes are only a note about that.
   is_kept_elsewhere: Bool = false,
@@ -41,6 +43,7 @@ pub data Facts {
 
 pub fn judge(facts: Facts) -> Completeness {
   spec is_flawless = facts.is_header_whole
+    and not facts.is_start_unclear
     and facts.is_decoded
     and not facts.looks_damaged
     and not facts.is_fragment
@@ -69,7 +72,10 @@ pub fn judge(facts: Facts) -> Completeness {
   if facts.closure == :cut_off { return :cut_off }
   if not facts.is_decoded { return :damaged }
   if facts.is_fragment { return :fragment }
-  if facts.looks_damaged or facts.is_kept_elsewhere { return :unconfirmed }
+  if facts.looks_damaged or facts.is_kept_elsewhere or facts.is_start_unclear {
+    return :unconfirmed
+  }
+
   if facts.holds_separator and facts.kind != :text { return :unconfirmed }
   if facts.closure == :sealed { return :complete }
   if facts.closure == :roughly_sealed {

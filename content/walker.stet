@@ -6,6 +6,7 @@
 part proofs/walker
 
 import extra/mime
+import /split/scanner { blank_line_size }
 import /split/separator
 import ./completeness { Closure, Completeness, Facts, judge }
 import ./extractor { Extractor }
@@ -44,6 +45,8 @@ type Container {
 type Leaf {
   kind: PartKind,
   is_header_whole: Bool,
+  has_blank_line: Bool,
+  has_body: Bool = false,
   is_fragment: Bool,
   is_kept_elsewhere: Bool,
   encoding: mime.Encoding,
@@ -59,6 +62,7 @@ type Leaf {
   fed: ProofOnly<List<u8>> = proof_only([]),
 }
   claim @preceding.ends_with(@header)
+  claim @has_blank_line == ends_with_blank_line(@header) and @has_body == not @fed.is_empty()
 
 type Place = header | body(Leaf) | between_parts
 
@@ -312,6 +316,7 @@ fn Walker.open_part(
     @place = :body(Leaf {
       kind,
       is_header_whole,
+      has_blank_line: blank_line_size(header) > 0,
       is_fragment: found.content_type == "message/partial",
       is_kept_elsewhere: is_kept_elsewhere(found, headers),
       encoding,
@@ -542,6 +547,7 @@ fn Leaf.feed(edit self, bytes: [u8], edit decoded: List<u8>) {
 
   @inspector.push(bytes)
   @decoder.push(bytes, edit decoded)
+  @has_body = @has_body or not bytes.is_empty()
   @fed = proof_only(@fed + bytes)
 }
 
@@ -592,6 +598,7 @@ fn Leaf.end(
     kind: @kind,
     closure,
     is_header_whole: @is_header_whole,
+    is_start_unclear: @has_body and not @has_blank_line,
     is_fragment: @is_fragment,
     is_kept_elsewhere: @is_kept_elsewhere,
     encoding: @encoding,

@@ -38,7 +38,10 @@ fn pdf(encoding: Str) -> Text {
 const attached = "Content-Type: message/rfc822\n\n"
 
 expect outline("To: a\n\nHello\n") == "(text Hello\n complete)"
-expect outline("To: a\nNo blank line\n") == "(text No blank line\n complete)"
+expect outline("To: a\nNo blank line\n") == "(text No blank line\n unconfirmed)"
+expect outline("To: a\n") == "(text  complete)"
+expect outline("{attached}No header\n") == "(message (text No header\n unconfirmed) complete)"
+expect outline("{pdf("quoted-printable").trim_end()}\n=\n") == "(attachment  unconfirmed)"
 expect outline(pdf("quoted-printable") + "a=3D=\nb") == "(attachment a=b complete)"
 expect outline(pdf("x-uuencode") + "begin 644 a\n#04)#\n`\nend\n") == "(attachment ABC complete)"
 expect outline(pdf("x-uuencode") + "begin 644 a\n#04)#\n") == "(attachment ABC damaged)"

@@ -345,7 +345,7 @@ fn lead_of(before: [u8], rest: [u8], is_in_debris: Bool) -> Lead? {
 }
 
 // Returns the size of the blank line that these bytes end with, or 0.
-fn blank_line_size(bytes: [u8]) -> Size {
+pub fn blank_line_size(bytes: [u8]) -> Size {
   line = bytes.strip_suffix("\n") else return 0
   rest = line.strip_suffix("\r") else line
   if rest.is_empty() or rest.ends_with("\n") { bytes.size - rest.size } else { 0 }

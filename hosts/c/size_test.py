@@ -133,7 +133,7 @@ class SizeTest(unittest.TestCase):
         self.check([TOP, b"X-A: b\n" * MB], chunk_size=1, incomplete=1)
 
     def test_a_body_with_no_blank_line_before_it(self):
-        self.check([TOP, b"just words\n" * 90_000, b"\n"] * 10, messages=10)
+        self.check([TOP, b"just words\n" * 90_000, b"\n"] * 10, messages=10, incomplete=10)
 
 
 unittest.main()

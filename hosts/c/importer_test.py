@@ -252,6 +252,13 @@ class ImporterTest(unittest.TestCase):
         self.check_stretches(WITH_PDF.replace(b"QUJDRA==", b"AAAA"), "message 0 226")
         self.assertEqual(self.stored("*.bin"), [bytes(3)])
 
+    def test_a_deleted_letter_with_a_wrong_length_is_marked_before_padding_or_the_end(self):
+        letter = ALI_TOP + b"X-Status: D\nContent-Length: %d\n\nGone\n\n"
+        contents = letter % 60 + bytes(8) + LIVE
+        self.check_stretches(contents, "debris 0 wrong_length 128", "debris 128 136", "message 136 233")
+        self.check_stretches(LIVE + letter % 2, "message 0 97", "debris 97 wrong_length 224")
+        self.check_stretches(LIVE + letter % 5, "message 0 97", "debris 97 224")
+
     def test_the_example(self):
         report = self.run_importer(pathlib.Path("examples/applications.mbox").read_bytes())
         self.assertEqual(report, pathlib.Path("examples/applications.txt").read_text())

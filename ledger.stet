@@ -74,10 +74,11 @@ pub spec fn Ledger.allows(self, event: Event) -> Bool {
 }
 
 // By its end, a letter has had a warning of zeros just if it has a zero byte, whether it's skipped
-// or not. Other debris has had none.
+// or not. A skipped one has had one of its length just if that's its ending. Other debris has none.
 spec fn Ledger.is_fairly_warned(self, start: Int) -> Bool {
   is_letter = @owner is :message(_) or @is_skipped_letter
   @warnings.has(:zeros) == (is_letter and 0 <= start <= @given.size and @given[start..].has(0))
+    and @warnings.has(:wrong_length) == (@is_skipped_letter and @last_ending is some(:wrong_length))
 }
 
 // No message starts at a sentence, and one that starts against a declared length is doubtful. So is

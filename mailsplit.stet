@@ -54,6 +54,8 @@ export fn default_options() -> Options { Options {} }
 pub type Warning =
   // Its span has a zero byte. A crash leaves those, and they may hide another letter's start.
   | zeros
+  // It's a skipped letter that would have ended `wrong_length`. A message's own end says that.
+  | wrong_length
 
 // What a Splitter reports. An event, and all that it points to, lasts only until the function that
 // it's passed to returns.
@@ -213,8 +215,8 @@ fn drain(
         ending = framer.settle_end(cut.ending, is_open)
         if framer.has_seen_zero { report(:warning(:zeros), edit ledger, visit) }
         if skipping.is_active {
-          report(:debris_end(span), edit ledger, visit)
           ledger = proof_only(Ledger { ..ledger, last_ending: ending })
+          report(:debris_end(span), edit ledger, visit)
           skipping.is_active = false
         } else {
           report(:message_end(MessageEnd { span, ending }), edit ledger, visit)

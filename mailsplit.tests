@@ -1145,7 +1145,7 @@ fn Marking.text(self) -> Str {
   }
 }
 
-test "skipping only turns marked letters into debris, hides no doubt, and ignores chunks" (
+test "skipping only turns marked letters into debris, hides no doubt or wrong length, and ignores chunks" (
   pieces: List<Marking>,
   chunk_size: u8,
 ) {
@@ -1157,8 +1157,9 @@ test "skipping only turns marked letters into debris, hides no doubt, and ignore
     if on[at] == before { continue }
 
     expect before.has_own_mark()
-    expect on[at]
-      == Stretch { source: before.source, doubts: on[at].doubts, warnings: before.warnings }
+    var warnings = before.warnings
+    if before.end?.ending == :wrong_length { warnings.push(:wrong_length) }
+    expect on[at] == Stretch { source: before.source, doubts: on[at].doubts, warnings }
     start = try before.start
     is_disputed = start.evidence.length is :missed | :covers | :overshoots | :unchecked
       or start.evidence.leaves_multipart_open
@@ -1323,4 +1324,16 @@ test "a file is still complete after a wrapped value in mid-header, or a multipa
 test "a pasted file keeps its own verdict in a text with no blank line before it" {
   expect extracted("begin 644 a.pdf\n#0V%T\nend\n\n")
     == "(text[] (attachment[a.pdf] Cat complete) unconfirmed)"
+}
+
+test "whatever its length and whatever follows, a skipped letter is marked if it would end wrong_length" {
+  body = each("Gone\n\n", "Gone\r\n\r\n", "Go\u{0}e\n\n", "Gone")
+  after = each("", "\u{0}".repeat(8), "\u{1A}", "\u{FEFF}junk\n\n")
+    + each("", live_letter, deleted_letter)
+  for length in -1..=150 {
+    input = deleted_with_length(length, body) + after
+    (off, on) = (stretches(input, default_options()), stretches(input, skipping_deleted))
+    expect on[0].warnings.has(:wrong_length) == (off[0].end?.ending == :wrong_length)
+    expect (off + on[1..]).all(stretch => not stretch.warnings.has(:wrong_length))
+  }
 }

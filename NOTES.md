@@ -18,7 +18,7 @@
    pasted file, unless the letter is skipped as deleted.
 9. Only a letter whose own header marks it as deleted is skipped, and only if I asked for that.
 10. I'm told of every letter that has a zero byte in it, skipped or not.
-11. Skipping a letter hides no `doubt`.
+11. Skipping a letter hides no `doubt` and no ending of `wrong_length`.
 12. A MIME attachment isn't complete if its own header says that it's kept elsewhere, or no blank line shows
     where its bytes begin.
 

@@ -58,7 +58,7 @@ int main(void) {
 | `source` | The exact bytes of the current message or debris |
 | `doubt` | A From line that nearly started a message, or is a skipped letter's disputed start, and the evidence |
 | `content` | For each nested part: its start, fields, text or decoded attachment, and end |
-| `warning` | Just before a message or a skipped letter ends: `zeros` if its span has a zero byte |
+| `warning` | Just before a message or a skipped letter ends: `zeros` if its span has a zero byte, and `wrong_length` if it's skipped and would have ended so |
 
 - An event lasts only until your function returns, and its strings have no zero byte after them.
   Don't use the splitter from inside that function.
@@ -160,6 +160,8 @@ You still get a `doubt` in its debris for:
 - its own separator, if that's against a declared length or leaves a multipart open
 - each From line inside it that's a `doubt` with skipping off, since a live letter may begin there
 
+If it would have ended `wrong_length`, you get a `warning` of that name, which the importer prints under its debris.
+
 Looking for marks adds up to 5% to the time for short letters. A skipped letter is still read, to see whether
 it leaves a multipart open, so it takes about as long as any other, in the same 2 MB.
 
@@ -188,8 +190,10 @@ skipped with it. Only tested, with the option on and off:
 - that a marked letter with a well-formed header is skipped, and gives no content
 - that nothing else changes
 
-**Skipping hides no doubt.** The step that cuts the mailbox isn't told of skipping, and each `doubt` that it
+**Skipping hides no doubt and no wrong length.** The step that cuts the mailbox isn't told of skipping, and each `doubt` that it
 raises is passed to you. A live letter whose start raises none, as when zeros replace it, gets none here either.
+A skipped letter gets the warning `wrong_length` just if that's the ending that was found for it. Finding the
+ending is only tested.
 
 **A sentence doesn't split a letter.** A message or a skipped letter starts only at "From ". The rest of that
 line doesn't end in `.`, `,`, `:`, `;`, `!` or `?`, and is one of these, perhaps with "remote from" and one word
@@ -286,8 +290,8 @@ only tested, with generated mailboxes and with a chunk that ends at each byte.
 - **A pasted file that was sent over several letters isn't joined.**
 - **A skipped letter takes with it any mail that wasn't split off from it,** such as an older letter inside
   its declared length. Look at the doubts in its debris.
-- **How a skipped letter ends isn't reported,** so its wrong length goes untold if padding or the file's end
-  comes next.
+- **Of a skipped letter's endings, only `wrong_length` is reported.** One with no blank line at its end is `abrupt`
+  even if its length is wrong, so that goes untold if padding or the file's end comes next.
 - **A deleted letter is kept if its header is too damaged to show that the mark is its own.** NOTES.md has the
   cases.
 - **Sun's format and BinHex aren't opened.**

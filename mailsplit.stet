@@ -215,6 +215,7 @@ fn drain(
         ending = framer.settle_end(cut.ending, is_open)
         if framer.has_seen_zero { report(:warning(:zeros), edit ledger, visit) }
         if skipping.is_active {
+          if ending == :wrong_length { report(:warning(:wrong_length), edit ledger, visit) }
           ledger = proof_only(Ledger { ..ledger, last_ending: ending })
           report(:debris_end(span), edit ledger, visit)
           skipping.is_active = false

@@ -29,6 +29,7 @@ static const char *const verdicts[] = {
 
 static const char *const warnings[] = {
     [mailsplit_Warning_zeros] = "has ZEROS, so mail may be lost",
+    [mailsplit_Warning_wrong_length] = "is a deleted letter that ends wrong_length",
 };
 
 // A text or an attachment that's being stored.

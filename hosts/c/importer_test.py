@@ -208,7 +208,8 @@ class ImporterTest(unittest.TestCase):
     def test_a_split_between_deleted_letters_is_reported_if_a_length_is_against_it(self):
         report = self.run_importer(ALI_TOP + b"X-Status: D\nContent-Length: 2\n\nGone\n\n" + DELETED)
         second = "2: debris at 127\n  split at 127, DOUBTFUL\n  ends at 247\n"
-        self.assertEqual(report, "1: debris at 0\n  ends at 127\n" + second)
+        first = "1: debris at 0\n  is a deleted letter that ends wrong_length\n  ends at 127\n"
+        self.assertEqual(report, first + second)
 
     def test_a_doubt_at_the_start_of_the_file_is_no_split(self):
         self.assertIn("  not split at 0, DOUBTFUL\n", self.run_importer(separator(0) + b"junk\n\n" + LIVE))

@@ -3,6 +3,10 @@
 ## Open questions
 - Should an attached message (message/rfc822) with `X-Mozilla-Altered` be `unconfirmed` too? The ticket names
   only attachments, and keeps the other parts' verdicts, so today the field changes nothing for one.
+- Should a skipped letter that ends `abrupt` be marked too? One with a wrong length and no blank line at its end
+  has that ending, and not `wrong_length`, so today it gets no warning.
+- Are all of today's callers in C? I took them to be, as in SPEC.md. `warning` is a new kind of event, so they
+  compile unchanged, but a caller in Stet whose `match` lists every kind needs one more arm.
 
 ## Rules that must always hold
 1. Every byte of my mailbox is in exactly one message or one reported stretch of debris.

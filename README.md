@@ -58,7 +58,7 @@ int main(void) {
 | `source` | The exact bytes of the current message or debris |
 | `doubt` | A From line that nearly started a message, or is a skipped letter's disputed start, and the evidence |
 | `content` | For each nested part: its start, fields, text or decoded attachment, and end |
-| `warning` | Just before a message or a skipped letter ends: `zeros` if its span has a zero byte, and `wrong_length` if it's skipped and would have ended so |
+| `warning` | Just before a letter ends: `zeros` if it has a zero byte, or a skipped letter's `wrong_length` |
 
 - An event lasts only until your function returns, and its strings have no zero byte after them.
   Don't use the splitter from inside that function.
@@ -184,16 +184,15 @@ its end just if its `source` has one. Other debris never does, even if it's what
 
 **Only a marked letter is skipped.** That takes the option, and a whole line that's one of the two marks, after
 the letter's separator and before its first blank line. A live letter that wasn't split off from a marked one is
-skipped with it. Only tested, with the option on and off:
+skipped with it, and not always with a doubt. Only tested, with the option on and off:
 
 - that the mark is within the header limit and is the letter's own (zeros that join two headers can defeat this)
 - that a marked letter with a well-formed header is skipped, and gives no content
 - that nothing else changes
 
-**Skipping hides no doubt and no wrong length.** The step that cuts the mailbox isn't told of skipping, and each `doubt` that it
-raises is passed to you. A live letter whose start raises none, as when zeros replace it, gets none here either.
-A skipped letter gets the warning `wrong_length` just if that's the ending that was found for it. Finding the
-ending is only tested.
+**Skipping hides no doubt and no wrong length.** Each `doubt` that's raised as the mailbox is cut is passed to
+you, even in a skipped letter. Such a letter gets the warning `wrong_length` just if that's the ending that was
+found for it. Only tested: finding the ending, and that the same doubts and endings are found with skipping off.
 
 **A sentence doesn't split a letter.** A message or a skipped letter starts only at "From ". The rest of that
 line doesn't end in `.`, `,`, `:`, `;`, `!` or `?`, and is one of these, perhaps with "remote from" and one word
@@ -215,7 +214,7 @@ the date names a real day, that a name isn't a few words of prose, and that real
   So is any From line there that ends with a weekday, month and time like "Mon Jan 3 10:00". One with another
   kind of date may pass as text, unless its header is a mail program's.
 
-Gathering the evidence is only tested. So is that the step that cuts the mailbox raises each doubt that was judged.
+Gathering the evidence is only tested. So is the step from judging a line that doesn't split to raising its doubt.
 
 **A split that leaves a multipart open is doubtful,** and its evidence says so, unless the letter ended by its
 declared length. If the split starts a skipped letter, you get a `doubt` instead. Finding which multiparts are
@@ -289,7 +288,7 @@ only tested, with generated mailboxes and with a chunk that ends at each byte.
   transfer encoding that happens to leave well-formed lines. Only the text's verdict may show that.
 - **A pasted file that was sent over several letters isn't joined.**
 - **A skipped letter takes with it any mail that wasn't split off from it,** such as an older letter inside
-  its declared length. Look at the doubts in its debris.
+  its declared length. Look at the doubts and warnings in its debris.
 - **Of a skipped letter's endings, only `wrong_length` is reported.** One with no blank line at its end is `abrupt`
   even if its length is wrong, so that goes untold if padding or the file's end comes next.
 - **A deleted letter is kept if its header is too damaged to show that the mark is its own.** NOTES.md has the

@@ -1337,3 +1337,51 @@ test "whatever its length and whatever follows, a skipped letter is marked if it
     expect (off + on[1..]).all(stretch => not stretch.warnings.has(:wrong_length))
   }
 }
+
+const importing = Options { extract_pasted_files: true, skip_deleted: true }
+
+test "a file whose lines end only in CR is all debris" {
+  audit = skipped(live_letter.repeat(2).replace("\n", "\r"), importing)
+  expect audit.debris == [(0, 194)] and audit.starts.is_empty() and audit.doubts.is_empty()
+}
+
+test "a Lines field is ignored" {
+  audit = skipped("{ali_top}Lines: 1\n\nOne\nTwo\n\n{live_letter}", importing)
+  expect audit.starts == [(0, false), (109, false)] and audit.source.size == 206
+  expect audit.debris.is_empty() and audit.doubts.is_empty()
+  expect audit.outline == "(text[] One\nTwo\n complete)(text[] Keep\n complete)"
+}
+
+test "a separator may have 1,000 bytes with its ending, and a longer line is text" {
+  (spaces, starts, end) = each((952, [0, 97][..], 1146), (953, [0][..], 1147))
+  input = live_letter + live_letter.replace("2005", "2005{" ".repeat(spaces)}")
+  audit = skipped(input, importing)
+  expect audit.starts == starts.map(start => (start, false)) and audit.source.size == end
+  expect audit.debris.is_empty() and audit.doubts.is_empty()
+}
+
+test "a MIME boundary may have 1,000 bytes with its ending, and a longer line ends no part" {
+  longest = skipped(pdf_letter.replace("--b--", "--b--{" ".repeat(994)}"), importing)
+  expect longest.outline == "(multipart[] (attachment[a.pdf] ABCD complete) complete)"
+
+  too_long = skipped(pdf_letter.replace("--b--", "--b--{" ".repeat(995)}"), importing)
+  expect too_long.attachments.map(found => found.1) == [:cut_off]
+  expect too_long.top_parts == [:cut_off]
+}
+
+test "a declared length may have 8 bytes of line endings after it, and is wrong with 9" {
+  letter = "{ali_top}Content-Length: 4\n\nKeep"
+  eight = skipped(letter + "\n".repeat(8) + live_letter, importing)
+  expect eight.starts == [(0, false), (121, false)] and eight.endings[0] == :declared_length
+  expect eight.outline == "(text[] Keep complete)(text[] Keep\n complete)"
+
+  nine = skipped(letter + "\n".repeat(9) + live_letter, importing)
+  expect nine.starts == [(0, false), (122, true)] and nine.endings[0] == :wrong_length
+  expect nine.top_parts[0] == :unconfirmed
+}
+
+test "a message/global part is opened as an attached message" {
+  input = pdf_letter.replace(pdf_part, "Content-Type: message/global\n\nSubject: Old\n\nHello\n")
+  expect skipped(input, importing).outline
+    == "(multipart[] (message[] (text[] Hello complete) complete) complete)"
+}

@@ -260,6 +260,19 @@ class ImporterTest(unittest.TestCase):
         self.check_stretches(LIVE + letter % 2, "message 0 97", "debris 97 wrong_length 224")
         self.check_stretches(LIVE + letter % 5, "message 0 97", "debris 97 224")
 
+    def test_a_deleted_letter_with_zeros_and_a_wrong_length_has_both_warnings(self):
+        report = self.run_importer(ALI_TOP + b"X-Status: D\nContent-Length: 2\n\nGo\0e\n\n" + LIVE)
+        self.assertEqual(
+            report,
+            "1: debris at 0\n"
+            "  has ZEROS, so mail may be lost\n"
+            "  is a deleted letter that ends wrong_length\n"
+            "  ends at 127\n"
+            "2: message at 127, DOUBTFUL\n"
+            "  2.1.txt (text/plain)\n"
+            "  ends at 224: blank_line\n",
+        )
+
     def test_the_example(self):
         report = self.run_importer(pathlib.Path("examples/applications.mbox").read_bytes())
         self.assertEqual(report, pathlib.Path("examples/applications.txt").read_text())

@@ -1,5 +1,8 @@
 import codec
 import time
+import ./tests/recorder {
+  Stretch, one_chunk, record, record_chunks, record_every_way, small_limits,
+}
 
 // Fragments that, in any order, make mailboxes with every kind of damage and conflict.
 table Fragment     | text: Str {
@@ -32,145 +35,28 @@ table Fragment     | text: Str {
   byte_order_mark  | "\u{FEFF}"
 }
 
-const small_options = Options { limits: Limits { max_header_bytes: 200, max_lookahead: 200 } }
-
-// Checks that events account for the input, and lists them in a form that ignores chunking.
-type Audit {
-  source: List<u8> = [],
-  open_since: Int? = none,
-  starts: List<(Int, Bool)> = [],
-  endings: List<Ending> = [],
-  debris: List<(Int, Int)> = [],
-  doubts: List<Int> = [],
-  // Each open part, with the bytes that it has given.
-  open_parts: List<(PartKind, List<u8>)> = [],
-  // The starts, bytes and ends of the parts, in order.
-  outline: List<u8> = [],
-  attachments: List<(List<u8>, Completeness)> = [],
-  top_parts: List<Completeness> = [],
-  loose_text: List<u8> = [],
-  log: Text = "",
-  content_log: Text = "",
-}
-
-fn Audit.see(edit self, event: Event) {
-  match event {
-    :message_start(line) => {
-      @open(line.offset)
-      @starts.push((line.offset, line.is_doubtful))
-      expect line.evidence.shape != :sentence
-      @log.add("{line}\n")
-    }
-    :message_end(end) => {
-      @close(end.span)
-      @endings.push(end.ending)
-      expect @source[end.span.start..].starts_with("From ")
-      @log.add("{end}\n")
-    }
-    :debris_start(offset) => @open(offset)
-    :debris_end(span) => {
-      @close(span)
-      @debris.push((span.start, span.end))
-      @log.add("{span}\n")
-    }
-    :source(bytes) => {
-      expect @open_since is not none
-      @source.extend(bytes)
-    }
-    :doubt(line) => {
-      @doubts.push(line.offset)
-      expect line.is_doubtful
-      @log.add("doubt {line}\n")
-    }
-    :content(content) => @see_content(content)
-    :warning(warning) => {
-      expect @open_since is not none
-      @log.add("{warning}\n")
-    }
-  }
-}
-
-fn Audit.see_content(edit self, content: Content) {
-  expect @open_since is not none
-  match content {
-    :part_start(start) => {
-      expect start.depth == @open_parts.size
-      @open_parts.push((start.kind, []))
-      @outline.extend("({start.kind.name}[{start.file_name}] ")
-    }
-    :field(field) => @content_log.add("{field.name}: {field.value}\n")
-    :text(bytes) | :attachment(bytes) => {
-      edit innermost = @open_parts[@open_parts.size - 1]
-      expect innermost.0 == if content is :text(_) { :text } else { :attachment }
-      innermost.1.extend(bytes)
-      @outline.extend(bytes)
-    }
-    :loose_text(bytes) => @loose_text.extend(bytes)
-    :part_end(end) => {
-      (kind, bytes) = @open_parts.pop() else panic("no part is open")
-      expect kind == end.kind and end.depth == @open_parts.size and end.size == bytes.size
-      @content_log.add("{end} {codec.hex(bytes)}\n")
-      @outline.extend(" {end.completeness.name})")
-      if end.kind == :attachment { @attachments.push((bytes, end.completeness)) }
-      if end.depth == 0 { @top_parts.push(end.completeness) }
-    }
-  }
-}
-
-fn Audit.open(edit self, offset: Int) {
-  expect @open_since is none and offset == @source.size
-  @open_since = offset
-}
-
-fn Audit.close(edit self, span: Span) {
-  expect @open_since == span.start and span.start < span.end and span.end == @source.size
-  expect @open_parts.is_empty()
-  @open_since = none
-}
-
-fn audited(input: [u8], chunk_size: Size, options: Options = small_options) -> Audit {
-  audited_chunks(input.chunks(chunk_size).list(), options)
-}
-
-fn audited_chunks(chunks: [[u8]], options: Options = small_options) -> Audit {
-  var splitter = Splitter.new(options), audit = Audit {}
-  for chunk in chunks { splitter.push(chunk, event => audit.see(event)) }
-  splitter.finish(event => audit.see(event))
-  expect audit.source == concat(chunks) and audit.open_since is none
-  audit
-}
-
-// Small chunks don't do this job, since the scanner and the reader wait for several before they try
-// again. Here they have to try at each place where a chunk could end.
-fn check_every_two_chunks(input: [u8], options: Options = small_options) {
-  whole = audited(input, 1 << 30, options)
-  for size in 0..input.size {
-    expect audited_chunks([input[..size], input[size..]], options) == whole
-  }
-}
-
 test "every byte has one owner, and chunking changes nothing" (
   fragments: List<Fragment>,
   chunk_size: u8,
 ) {
   input = fragments.map(fragment => fragment.text).join("")
-  whole = audited(input, 1 << 30)
-  expect audited(input, 1) == whole
-  expect audited(input, Int(chunk_size) + 1) == whole
+  whole = record(input, one_chunk)
+  expect record(input, 1) == whole
+  expect record(input, Int(chunk_size) + 1) == whole
 }
 
 type FewFragments = List<Fragment> where it.size <= 16
 
 test "nothing changes with where the first chunk ends" (fragments: FewFragments) {
   set_time_limit(120s)
-  check_every_two_chunks(letter_top + fragments.map(fragment => fragment.text).join(""))
+  _ = record_every_way(letter_top + fragments.map(fragment => fragment.text).join(""))
 }
 
 const example: [u8] = embed "examples/applications.mbox"
 
 test "nor does it for the example, or for an attachment in any spelling" {
   set_time_limit(120s)
-  check_every_two_chunks(
+  _ = record_every_way(
     if each(true, false) { concat([example]) } else { concat([each_sample().message()]) },
     default_options(),
   )
@@ -181,7 +67,7 @@ test "nor for a length that ends at or near a separator, padding or the end" {
   enclosed = "{letter_top}\nold\n"
   after = each("", "\r\n\r\n", "\n".repeat(9)) + each("", "x", "From me\n", "\u{FEFF}", "\u{0}\n")
   top = "{letter_top}Content-Length: {enclosed.size + 3}\n\na\n\n"
-  check_every_two_chunks(top + enclosed + after + each("", enclosed))
+  _ = record_every_way(top + enclosed + after + each("", enclosed))
 }
 
 const letter_top = "From ann@example.ae Mon Jan  3 10:00:00 2005\nMessage-ID: <1>\nTo: bo\n"
@@ -243,7 +129,7 @@ test "an attachment that's all there has its exact bytes" {
   is_provable =
     sample.layout != :whole_body or sample.has_length or sample.spelling is :base64 | :uuencode
   verdict: Completeness = if is_provable { :complete } else { :unconfirmed }
-  expect audited(sample.message().repeat(2), each(1, 1000), default_options()).attachments
+  expect record(sample.message().repeat(2), each(1, 1000), default_options()).attachments()
     == List.filled(2, (sample.file(), verdict))
 }
 
@@ -294,7 +180,7 @@ test "any files that are attached and stored come back complete and exact" (
   parts = files.map(file => "--a{ending}{file.part(ending)}{ending}").join("")
   top = "{letter_top}Content-Type: multipart/mixed; boundary=a\n\n".replace("\n", ending)
   message = "{top}{with_mboxrd_quoting(parts)}--a--{ending}{ending}"
-  expect audited(message.repeat(2), Int(chunk_size) + 1, default_options()).attachments
+  expect record(message.repeat(2), Int(chunk_size) + 1, default_options()).attachments()
     == (files + files).map(file => (concat([file.bytes()]), Completeness.complete))
 }
 
@@ -302,8 +188,8 @@ test "zeros that fill the lookahead are debris, and the attachment that they end
   file = "\u{0}\u{0}{"\n".repeat(197)}"
   header = "Content-Type: image/png\nContent-Transfer-Encoding: binary\n\n"
   message = "{letter_top}{Fragment.multipart.text}{header}{file}\n--a--\n\n"
-  expect audited(message, 1, small_options).attachments.map(found => found.1) == [:cut_off]
-  expect audited(message, 1, default_options()).attachments
+  expect record(message, 1, small_limits).attachment_verdicts() == [:cut_off]
+  expect record(message, 1, default_options()).attachments()
     == [(concat([file]), Completeness.complete)]
 }
 
@@ -335,7 +221,7 @@ test "wherever a file is cut, an attachment is whole or is marked as incomplete"
 
   for size in 0..=message.size {
     input = concat([message.bytes[..size], appended])
-    for (bytes, verdict) in audited(input, 1000, default_options()).attachments {
+    for (bytes, verdict) in record(input, 1000, default_options()).attachments() {
       expect bytes == sample.file() or verdict != :complete
     }
   }
@@ -350,8 +236,8 @@ test "wherever a letter is cut, the mail that follows starts a message or raises
     // This makes ">From ", which is just how a mailbox stores a letter's own From line.
     if letter.bytes[..size].ends_with("\n>") { continue }
 
-    audit = audited(letter.first_bytes(size) + next, chunk_size, default_options())
-    expect audit.doubts.has(size) or audit.starts.any(start => start.0 == size)
+    seen = record(letter.first_bytes(size) + next, chunk_size, default_options())
+    expect seen.has_start_or_doubt_at(size)
   }
 }
 
@@ -364,7 +250,7 @@ test "wherever zeros overwrite a file, an attachment is whole or is marked as in
   size = each(1, 20, mailbox.size / 2)
   for start in 0..mailbox.size / 2 {
     input = concat([mailbox[..start], "\u{0}".repeat(size), mailbox[start + size..]])
-    for (bytes, verdict) in audited(input, 1000, default_options()).attachments {
+    for (bytes, verdict) in record(input, 1000, default_options()).attachments() {
       expect bytes == sample.file() or verdict != :complete
     }
   }
@@ -374,31 +260,31 @@ test "mail that happens to fill a cut attachment's declared length doesn't compl
   next = "{letter_top}\nThe next letter.\n"
   kept = each("a,b\n\n", "a,b\n", "a,")
   top = "{letter_top}Content-Type: text/csv\nContent-Length: {kept.size + next.size}\n\n"
-  expect audited("{top}{kept}{next}\n", 1000).attachments.map(found => found.1) == [:unconfirmed]
+  expect record("{top}{kept}{next}\n", 1000).attachment_verdicts() == [:unconfirmed]
 }
 
 test "mail whose separator reads as a sentence doesn't complete a cut attachment" {
   next =
     "From ann lee <a@b.ae> Mon Jan  3 10:00:00 2005\nTo: bo\n{Fragment.multipart.text}\n--a--\n"
   cut_short = "{letter_top}{Fragment.multipart.text}Content-Type: text/csv\n\na,b\n"
-  expect audited(cut_short + next, 1000).attachments.map(found => found.1) == [:unconfirmed]
+  expect record(cut_short + next, 1000).attachment_verdicts() == [:unconfirmed]
 }
 
 test "zeros that a crash left in place of an attachment's end don't complete it" {
   top = "{letter_top}Content-Type: text/csv\nContent-Length: 8\n\n"
-  expect audited("{top}a,b\n{"\u{0}".repeat(4)}", 1000).attachments[0].1 == :unconfirmed
+  expect record("{top}a,b\n{"\u{0}".repeat(4)}", 1000).attachment_verdicts()[0] == :unconfirmed
 }
 
 test "the line endings after a declared length aren't part of the attachment" {
   message = "{letter_top}Content-Type: text/csv\nContent-Length: 3\n\na,b"
   gap = each("", "\n", "\r\n\r\n")
   verdict: Completeness = if gap == "\n" { :complete } else { :unconfirmed }
-  expect audited(message + gap, 1).attachments == [(concat(["a,b"]), verdict)]
+  expect record(message + gap, 1).attachments() == [(concat(["a,b"]), verdict)]
 }
 
 test "a chunk may be larger than the splitter's own buffers" {
   message = "{letter_top}{Fragment.base64.text}{"QUJD".repeat(50_000)}RA==\n\n"
-  expect audited(message, 1 << 30, default_options()).attachments
+  expect record(message, one_chunk, default_options()).attachments()
     == [(concat(["ABC".repeat(50_000), "D"]), Completeness.complete)]
 }
 
@@ -408,7 +294,7 @@ test "no mix of the words that people write after From splits a letter" {
   after = each("", "To: Friday\n", "To: Licensing\nDate: today\nSubject: Fees\n\n")
   length = each("", "Content-Length: 10\n")
   letter = "{letter_top}{length}\nDear Sir,\n\nFrom {who}{when}{each("", ".", " ASAP")}\n{after}"
-  expect audited(letter, 1000).starts.size == 1
+  expect record(letter, 1000).starts().size == 1
 }
 
 // A letter whose Content-Length, if it has one, is wrong by `error` bytes.
@@ -431,7 +317,7 @@ test "wrong lengths lose no message, and the boundary after each is doubtful" (
     is_doubtful = letter.error is some(error) and not -1 <= error <= 1
   }
 
-  expect audited(input, 1000, default_options()).starts == expected
+  expect record(input, 1000, default_options()).starts() == expected
 }
 
 // Lines that real headers have, though they aren't fields as RFC 5322 writes them.
@@ -457,26 +343,26 @@ test "odd lines in a header hide neither its message, its length nor its attachm
   lines.insert(place, odd.text.repeat(each(1..=3)))
   first = "{letter_top}\nHello\n\n"
   second = "{each(Habit.usual, Habit.bare).line}\n{lines.join("")}\nQUJD\n\n"
-  audit = audited(first + second + first, each(1, 1000), default_options())
-  expect audit.starts == [(0, false), (first.size, false), (first.size + second.size, error != 0)]
+  seen = record(first + second + first, each(1, 1000), default_options())
+  expect seen.starts() == [(0, false), (first.size, false), (first.size + second.size, error != 0)]
 
   // A separator after the first Content- field may be that of appended mail.
   is_in_doubt = error != 0 or (odd is :old_separator | :older_separator and place > 2)
   verdict: Completeness = if is_in_doubt { :unconfirmed } else { :complete }
-  expect audit.attachments == [(concat(["ABC"]), verdict)]
+  expect seen.attachments() == [(concat(["ABC"]), verdict)]
 }
 
 test "the caller is told of a separator that a length overrules, or that has no header" {
   separator = "{Fragment.monday.text}{each("Message-ID: <0>\nTo: ann\n\n", "")}Old words.\n"
   error = if separator.contains("To: ") { 0 } else { each(-separator.size - 5, 0, 50) }
   top = "{letter_top}Content-Length: {12 + separator.size + error}\n\nSee below.\n\n"
-  audit = audited("{top}{separator}\n", 1000)
-  expect audit.starts == [(0, false)] and audit.doubts == [top.size]
+  seen = record("{top}{separator}\n", 1000)
+  expect seen.starts() == [(0, false)] and seen.doubts() == [top.size]
 }
 
 // The verdict on a padded base64 attachment that's the whole body of a message.
 fn verdict_before(length: Str, after: Str) -> Completeness {
-  audited("{letter_top}{length}{Fragment.base64.text}QQ==\n{after}", 1000).attachments[0].1
+  record("{letter_top}{length}{Fragment.base64.text}QQ==\n{after}", 1000).attachment_verdicts()[0]
 }
 
 test verdict_before {
@@ -493,7 +379,7 @@ test "a download that stopped early is incomplete, though it was stored with its
   spelling = each(Spelling.all)
   top = "{letter_top}Content-Type: text/csv\nContent-Transfer-Encoding: {spelling.encoding}\n\n"
   for size in 0..spelling.body.size - 1 {
-    found = audited("{top}{spelling.body.first_bytes(size)}\n\n{letter_top}", 1000).attachments
+    found = record("{top}{spelling.body.first_bytes(size)}\n\n{letter_top}", 1000).attachments()
     expect found.size == 1 and found[0].1 != :complete
   }
 }
@@ -507,7 +393,7 @@ table Unquoting | quoting: Quoting | file: Str {
 test "the quoting option applies to every message, and is mboxrd by default" {
   row = each(Unquoting.all)
   message = "{letter_top}Content-Type: text/csv\nContent-Length: 17\n\n>From a\n>>From b\n\n"
-  expect audited(message + message, each(1, 1000), Options { quoting: row.quoting }).attachments
+  expect record(message + message, each(1, 1000), Options { quoting: row.quoting }).attachments()
     == List.filled(2, (concat([row.file]), Completeness.complete))
   expect default_options().quoting == :mboxrd
 }
@@ -515,8 +401,8 @@ test "the quoting option applies to every message, and is mboxrd by default" {
 test "the limit on headers applies to parts too" {
   part = "Content-Type: text/csv\nX-Long: {"a".repeat(300)}\n\na,b"
   message = "{letter_top}{Fragment.multipart.text}{part}\n--a--\n\n"
-  expect audited(message, 1000, small_options).attachments[0].1 == :header_too_long
-  expect audited(message, 1000, default_options()).attachments[0].1 == :complete
+  expect record(message, 1000, small_limits).attachment_verdicts()[0] == :header_too_long
+  expect record(message, 1000, default_options()).attachment_verdicts()[0] == :complete
 }
 
 const license_fields = "Message-ID: <1@x>\nFrom: ali@pearl.example\nSubject: License\n"
@@ -524,24 +410,22 @@ const license_top = "From ali@pearl.example Mon Jan  3 10:00:00 2005\n{license_f
 const second_letter = "From bo@pearl.example Fri Jan  7 10:00:00 2005\n{license_fields}\nSecond\n\n"
 const mixed_field = "Content-Type: multipart/mixed; boundary=b\n"
 
-fn Audit.are_doubtful(self) -> List<Bool> { @starts.map(start => start.1) }
-
 test "a split at an attached message's own separator is doubtful" {
   attached = "--b\nContent-Type: message/rfc822\n\n{license_top}\nolder\n"
   pdf = "--b\nContent-Type: application/pdf\nContent-Transfer-Encoding: base64\n\nJVBERg==\n"
   input = "{license_top}{mixed_field}\n{attached}{pdf}--b--\n\n{second_letter}"
-  audit = audited(input, 1000)
-  expect audit.are_doubtful() == [false, true, false]
-  expect audit.endings == [:doubtful_boundary, :blank_line, :blank_line]
-  expect audit.top_parts == [:cut_off, :complete, :complete]
-  expect audit.log.count("leaves_multipart_open: true") == 1
-  check_every_two_chunks(input)
+  seen = record_every_way(input)
+  expect seen.are_doubtful() == [false, true, false]
+  expect seen.endings() == [:doubtful_boundary, :blank_line, :blank_line]
+  expect seen.top_verdicts() == [:cut_off, :complete, :complete]
+  expect seen.separators().map(line => line.evidence.leaves_multipart_open) == [false, true, false]
+  expect seen.doubts().is_empty()
 }
 
 test "a split is sure after a multipart that's closed, never opened or ended by its length" {
   rest = each("\n--b\n\nhi\n--b--\n\n", "\nhi\n\n", "Content-Length: 8\n\n--b\n\nhi\n\n")
-  audit = audited("{license_top}{mixed_field}{rest}{second_letter}", each(1, 1000))
-  expect audit.are_doubtful() == [false, false]
+  seen = record("{license_top}{mixed_field}{rest}{second_letter}", each(1, 1000))
+  expect seen.are_doubtful() == [false, false]
 }
 
 type Level = Int where 0 <= it <= 2
@@ -593,15 +477,15 @@ test "a proper separator is doubtful just if it leaves a multipart open, with no
   letter = "{license_top}{length}{header}\n\n".replace("\n", ending) + body + ending
   debris = if has_debris { "\u{FEFF}" } else { "" }
 
-  audit = audited(letter + debris + second_letter.repeat(2), Int(chunk_size) + 1)
-  expect audit.are_doubtful() == [false, is_open and not has_length, false]
+  seen = record(letter + debris + second_letter.repeat(2), Int(chunk_size) + 1)
+  expect seen.are_doubtful() == [false, is_open and not has_length, false]
 
   usual: Ending = if has_length { :declared_length } else { :blank_line }
   is_in_doubt = (is_open or has_debris) and not has_length
-  expect audit.endings[0] == if is_in_doubt { :doubtful_boundary } else { usual }
+  expect seen.endings()[0] == if is_in_doubt { :doubtful_boundary } else { usual }
 
   // The end of the file is no split.
-  expect audited(letter, Int(chunk_size) + 1).endings == [usual]
+  expect record(letter, Int(chunk_size) + 1).endings() == [usual]
 }
 
 fn csv_letter(length: Int, body: Str) -> Text {
@@ -609,14 +493,14 @@ fn csv_letter(length: Int, body: Str) -> Text {
 }
 
 test "line endings that fill a cut file's declared length don't complete it" {
-  audit = audited(csv_letter(9, "fee,150\n\n") + second_letter, each(1, 1000))
-  expect audit.attachments == [(concat(["fee,150\n\n"]), Completeness.unconfirmed)]
-  expect audit.endings[0] == :declared_length and audit.are_doubtful() == [false, false]
+  seen = record(csv_letter(9, "fee,150\n\n") + second_letter, each(1, 1000))
+  expect seen.attachments() == [(concat(["fee,150\n\n"]), Completeness.unconfirmed)]
+  expect seen.endings()[0] == :declared_length and seen.are_doubtful() == [false, false]
 }
 
 fn verdict_by_length(body: Str, length: Size) -> Completeness {
-  found = audited(csv_letter(length, body), 1).attachments
-  expect found == audited(csv_letter(length, body) + second_letter, 1000).attachments
+  found = record(csv_letter(length, body), 1).attachments()
+  expect found == record(csv_letter(length, body) + second_letter, 1000).attachments()
   expect found[0].0 == body.bytes[..length]
   found[0].1
 }
@@ -643,7 +527,7 @@ test "whatever length is declared, a file that's called complete has its exact b
   after = each("", second_letter, "\u{0}\u{0}")
   for length in 0..sample.message().size {
     input = sample.message("{letter_top}Content-Length: {length}\n") + after
-    [(bytes, verdict)] = audited(input, 1000).attachments else panic("there's one attachment")
+    [(bytes, verdict)] = record(input, 1000).attachments() else panic("there's one attachment")
     expect bytes == sample.file() or verdict != :complete
   }
 }
@@ -670,33 +554,29 @@ test "among any line endings, a length only confirms a file that has exactly one
   top = "{letter_top}Content-Type: {row.type_name}\nContent-Transfer-Encoding: {row.encoding}\n"
   after = each("", second_letter)
   for length in row.body.size..=body.size {
-    audit = audited("{top}Content-Length: {length}\n\n{body}{after}", 1)
+    seen = record("{top}Content-Length: {length}\n\n{body}{after}", 1)
     is_confirmed = length == exact or not row.needs_ending
-    expect audit.endings[0] == :declared_length
-    expect audit.top_parts[0] == if is_confirmed { :complete } else { :unconfirmed }
+    expect seen.endings()[0] == :declared_length
+    expect seen.top_verdicts()[0] == if is_confirmed { :complete } else { :unconfirmed }
   }
 }
 
 // Returns the subject, its raw value and the file name of a letter that has `word` in both.
 fn names_read(take splitter: Splitter, word: [u8]) -> List<List<u8>> {
   pdf = "--b\nContent-Type: application/pdf; name=\"%.pdf\"\n\nx\n--b--\n\n"
+  letter = "{letter_top}Subject: %\n{mixed_field}\n{pdf}".bytes.replace("%", word)
   var names = List<List<u8>>()
-  splitter.push(
-    "{letter_top}Subject: %\n{mixed_field}\n{pdf}".bytes.replace("%", word),
-    event => note_names(event, edit names),
-  )
-  splitter.finish(event => note_names(event, edit names))
+  for item in record_chunks(splitter, [letter[..]]).content() {
+    if item is :field(field) and field.name == "Subject" {
+      names.extend([concat([field.value]), concat([field.raw_value.trim()])])
+    }
+
+    if item is :part_start(part) and part.kind == :attachment {
+      names.push(concat([part.file_name]))
+    }
+  }
+
   names
-}
-
-fn note_names(event: Event, edit names: List<List<u8>>) {
-  if event is :content(:field(field)) and field.name == "Subject" {
-    names.extend([concat([field.value]), concat([field.raw_value.trim()])])
-  }
-
-  if event is :content(:part_start(found)) and found.kind == :attachment {
-    names.push(concat([found.file_name]))
-  }
 }
 
 test "the fallback charset reads a subject and a file name, and is Windows-1252 by default" {
@@ -718,16 +598,16 @@ test "a separator may have the year 105 or 19105, or a leap second" {
   )
 
   letter = "From bo@pearl.example {written}\n{license_fields}\nx\n\n"
-  audit = audited(letter + letter, each(1, 1000))
-  expect audit.starts == [(0, false), (letter.size, false)] and audit.doubts.is_empty()
-  expect audit.log.count(meant) == 2
+  seen = record(letter + letter, each(1, 1000))
+  expect seen.starts() == [(0, false), (letter.size, false)] and seen.doubts().is_empty()
+  expect seen.separators().all(line => line.date == time.parse("{meant}Z"))
 }
 
 // Returns the doubts about a letter that has this line and these fields after it.
 fn doubts_after(line: Str, fields: Str) -> List<Int> {
-  audit = audited("{license_top}\nhi\n\n{line}\n{fields}\nx\n\n", 1)
-  expect audit.starts == [(0, false)]
-  audit.doubts
+  seen = record("{license_top}\nhi\n\n{line}\n{fields}\nx\n\n", 1)
+  expect seen.starts() == [(0, false)]
+  seen.doubts()
 }
 
 const typed_fields = "From: bo@pearl.example\nTo: licensing@zone.example\nSubject: Lease\n"
@@ -752,8 +632,8 @@ test "a dated From line before any two known fields is reported, whatever its se
   before = each("", "{letter_top}\nhi\n", "{letter_top}\nhi\n\n", csv_letter(2, "hi\n"))
     .replace("\n", ending)
   next = "From {sender} {date}\n{fields}\nx\n\n".replace("\n", ending)
-  audit = audited(before + next, each(1, 1000))
-  expect audit.doubts.has(before.size) or audit.starts.any(start => start.0 == before.size)
+  seen = record(before + next, each(1, 1000))
+  expect seen.has_start_or_doubt_at(before.size)
 }
 
 const extracting = Options { extract_pasted_files: true }
@@ -761,30 +641,23 @@ const full_line = "M{"86%A".repeat(15)}\n"
 const full_bytes = "a".repeat(45)
 const pasted_lease = "See below.\nbegin 644 lease.pdf\n{full_line}#0V%T\n`\nend\nAli\n"
 
-// Returns the parts of a letter that has `rest` after its usual fields, with pasted files
-// extracted.
-fn extracted(rest: Str) -> Text {
-  check_every_two_chunks(license_top + rest, extracting)
-  audited(license_top + rest, 1, extracting).outline.utf8_lossy()
-}
-
 test "a pasted file is an attachment inside its text, with either line ending" {
   ending = each("\n", "\r\n")
   letter = "{license_top}\n{pasted_lease}\n".replace("\n", ending)
   file = "(attachment[lease.pdf] {full_bytes}Cat complete)"
-  expect audited(letter, each(1, 1000), extracting).outline
+  expect record(letter, each(1, 1000), extracting).outline()
     == "(text[] See below.{ending}{file}Ali{ending} complete)"
 }
 
 test "a pasted file stays in its text by default" {
   expect pasted_lease.size == 109
-  expect audited("{license_top}\n{pasted_lease}\n", 1000, default_options()).outline
+  expect record("{license_top}\n{pasted_lease}\n", 1000, default_options()).outline()
     == "(text[] {pasted_lease} complete)"
 }
 
 test "a line that isn't a pasted file's cuts it off, and is text or begins another" {
   files = "begin 644 a.pdf\n{full_line}begin 0600 b.pdf\n#9F5E\nend\nbegin 644 c.pdf\n{full_line}"
-  expect extracted("\n{files}ALI\n\nRegards\n\n")
+  expect record_every_way("{license_top}\n{files}ALI\n\nRegards\n\n", extracting).outline()
     == "(text[] (attachment[a.pdf] {full_bytes} cut_off)(attachment[b.pdf] fee complete)"
       + "(attachment[c.pdf] {full_bytes} cut_off)ALI\n\nRegards\n complete)"
 }
@@ -792,8 +665,9 @@ test "a line that isn't a pasted file's cuts it off, and is text or begins anoth
 test "a pasted file has its own verdict when the mailbox ends early" {
   (lines, file) = each(("M86%A", "aaa{"\u{0}".repeat(42)} cut_off"), ("#0V%T\nend", "Cat complete"))
   rest = "\nbegin 644 a.pdf\n{lines}"
-  expect extracted(rest) == "(text[] (attachment[a.pdf] {file}) cut_off)"
-  expect audited(license_top + rest, 1000, extracting).endings == [:abrupt]
+  expect record_every_way(license_top + rest, extracting).outline()
+    == "(text[] (attachment[a.pdf] {file}) cut_off)"
+  expect record(license_top + rest, 1000, extracting).endings() == [:abrupt]
 }
 
 test "a pasted file may have a short line, a checksum or no data" {
@@ -803,7 +677,8 @@ test "a pasted file may have a short line, a checksum or no data" {
     ("`\nend\n", " complete"),
   )
 
-  expect extracted("\nbegin 644 a.pdf\n{lines}\n") == "(text[] (attachment[a.pdf] {file}) complete)"
+  expect record_every_way("{license_top}\nbegin 644 a.pdf\n{lines}\n", extracting).outline()
+    == "(text[] (attachment[a.pdf] {file}) complete)"
 }
 
 test "nothing is extracted from lines that only resemble a file, or from anything but plain text" {
@@ -818,8 +693,8 @@ test "nothing is extracted from lines that only resemble a file, or from anythin
     "{mixed_field}\n{pasted_lease}--b--\n{pasted_lease}\n",
   )
 
-  expect audited(license_top + rest, each(1, 1000), extracting)
-    == audited(license_top + rest, 1000, default_options())
+  expect record(license_top + rest, each(1, 1000), extracting)
+    == record(license_top + rest, 1000, default_options())
 }
 
 test "a pasted file is found after transfer decoding, and named in its text's charset or the fallback" {
@@ -832,19 +707,15 @@ test "a pasted file is found after transfer decoding, and named in its text's ch
   in_cp1256: List<u8> = [0xD1, 0xCE, 0xD5, 0xC9]
   body = codec.base64(concat(["begin 644 C:\\docs\\", in_cp1256, ".pdf\n#0V%T\nend"]))
   header = "Content-Type: text/plain{declared}\nContent-Transfer-Encoding: base64\n"
-  var splitter = Splitter.with_fallback(extracting, fallback), audit = Audit {}
-  splitter.push(
-    "{license_top}{mixed_field}\n--b\n{header}\n{body}\n--b--\n\n",
-    event => audit.see(event),
-  )
-  splitter.finish(event => audit.see(event))
-  expect audit.outline
+  letter = "{license_top}{mixed_field}\n--b\n{header}\n{body}\n--b--\n\n"
+  expect record_chunks(Splitter.with_fallback(extracting, fallback), [letter.bytes]).outline()
     == "(multipart[] (text[] (attachment[{name}.pdf] Cat complete) complete) complete)"
 }
 
 test "a pasted file ends with its own text, at any depth" {
   attached = "--b\n{Fragment.attached_message.text}\n>From Ali\nbegin 644 a\n#0V%T\n"
-  expect extracted("{mixed_field}\n{attached}--b\n\nend\n--b--\n\n")
+  expect record_every_way("{license_top}{mixed_field}\n{attached}--b\n\nend\n--b--\n\n", extracting)
+      .outline()
     == "(multipart[] (message[] (text[] From Ali\n(attachment[a] Cat cut_off) complete) complete)"
       + "(text[] end complete) complete)"
 }
@@ -866,22 +737,20 @@ test "extracting changes no split, doubt, ending or letter's verdict, and chunks
   chunk_size: u8,
 ) {
   input = letter_top + pieces.map(piece => piece.text()).join("")
-  options = Options { ..small_options, extract_pasted_files: true }
-  (off, on) = (audited(input, 1 << 30), audited(input, 1 << 30, options))
-  expect on.log == off.log and on.top_parts == off.top_parts and on.loose_text == off.loose_text
-  expect audited(input, 1, options) == on
-  expect audited(input, Int(chunk_size) + 1, options) == on
+  options = Options { ..small_limits, extract_pasted_files: true }
+  (off, on) = (record(input, one_chunk), record(input, one_chunk, options))
+  expect on.without_content() == off.without_content()
+  expect on.top_verdicts() == off.top_verdicts() and on.loose_text() == off.loose_text()
+  expect record(input, 1, options) == on
+  expect record(input, Int(chunk_size) + 1, options) == on
 }
 
 test "wherever a letter is cut, a pasted file is whole or is marked as incomplete" {
   letter = "{license_top}\n{pasted_lease}\n".replace("\n", each("\n", "\r\n"))
   appended = each(["", "\n\n"] + Habit.all.map(habit => "{habit.top()}\n{pasted_lease}\n"))
   for size in 0..=letter.size {
-    for (bytes, verdict) in audited(
-      letter.first_bytes(size) + appended,
-      1000,
-      extracting,
-    ).attachments {
+    for (bytes, verdict) in record(letter.first_bytes(size) + appended, 1000, extracting)
+        .attachments() {
       expect bytes == "{full_bytes}Cat" or verdict != :complete
     }
   }
@@ -892,7 +761,7 @@ test "wherever zeros overwrite a letter, a pasted file is whole or is marked as 
   size = each(1, 2, 20, 70)
   for start in 0..=letter.size - size {
     input = concat([letter[..start], "\u{0}".repeat(size), letter[start + size..]])
-    for (bytes, verdict) in audited(input, 1000, extracting).attachments {
+    for (bytes, verdict) in record(input, 1000, extracting).attachments() {
       expect bytes == "{full_bytes}Cat" or verdict != :complete
     }
   }
@@ -906,31 +775,32 @@ const ali_top =
 const live_letter = "{ali_top}\nKeep\n\n"
 const deleted_letter = "{ali_top}X-Mozilla-Status: 0009\n\nGone\n\n"
 
-fn skipped(input: Str, options: Options = skipping_deleted) -> Audit {
-  check_every_two_chunks(input, options)
-  audited(input, 1, options)
-}
-
 test "a deleted letter is debris, and gives nothing but its source" {
   (ending, start, end) = each(("\n", 97, 217), ("\r\n", 103, 230))
-  audit = skipped((live_letter + deleted_letter + live_letter).replace("\n", ending))
-  expect audit.debris == [(start, end)] and audit.starts == [(0, false), (end, false)]
-  expect audit.endings == [:blank_line, :blank_line] and audit.doubts.is_empty()
-  expect audit.outline == "(text[] Keep{ending} complete)".repeat(2)
-  expect audit.content_log == audited(live_letter.repeat(2).replace("\n", ending), 1000).content_log
+  seen = record_every_way(
+    (live_letter + deleted_letter + live_letter).replace("\n", ending),
+    skipping_deleted,
+  )
+  expect seen.debris() == [(start, end)] and seen.starts() == [(0, false), (end, false)]
+  expect seen.endings() == [:blank_line, :blank_line] and seen.doubts().is_empty()
+  expect seen.outline() == "(text[] Keep{ending} complete)".repeat(2)
+  expect seen.content() == record(live_letter.repeat(2).replace("\n", ending), 1000).content()
 }
 
 test "a deleted letter is a message by default" {
-  audit = audited(live_letter + deleted_letter + live_letter, 1000, default_options())
-  expect audit.starts == [(0, false), (97, false), (217, false)] and audit.debris.is_empty()
-  expect audit.outline == "(text[] Keep\n complete)(text[] Gone\n complete)(text[] Keep\n complete)"
+  seen = record(live_letter + deleted_letter + live_letter, 1000, default_options())
+  expect seen.starts() == [(0, false), (97, false), (217, false)] and seen.debris().is_empty()
+  expect seen.outline()
+    == "(text[] Keep\n complete)(text[] Gone\n complete)(text[] Keep\n complete)"
 }
 
 fn middle_letter_with(fields: Str) -> Text {
   "{live_letter}{ali_top}{fields}\n\nGone\n\n{live_letter}"
 }
 
-fn debris_with(fields: Str) -> List<(Int, Int)> { skipped(middle_letter_with(fields)).debris }
+fn debris_with(fields: Str) -> List<(Int, Int)> {
+  record_every_way(middle_letter_with(fields), skipping_deleted).debris()
+}
 
 test debris_with {
   "x-mozilla-status:  100A "            => [(97, 219)]
@@ -951,7 +821,7 @@ test "a field that only resembles a mark changes nothing" {
     )
   )
 
-  expect skipped(input) == audited(input, 1000, default_options())
+  expect record_every_way(input, skipping_deleted) == record(input, 1000, default_options())
 }
 
 test "nor does a mark that isn't a whole line of the letter's own header" {
@@ -963,52 +833,59 @@ test "nor does a mark that isn't a whole line of the letter's own header" {
     "X-Status: D",
   )
 
-  expect skipped(input) == audited(input, 1000, default_options())
+  expect record_every_way(input, skipping_deleted) == record(input, 1000, default_options())
 }
 
 test "after a line that isn't a field, a mark counts only if the header has its own blank line" {
   (ending, after) = (each("\n", "\r\n"), each("", live_letter, "\u{FEFF}"))
   letter = "{ali_top}Dear Sir,\nX-Status: D\n\n".replace("\n", ending)
-  expect skipped(letter + after) == audited(letter + after, 1000, default_options())
-  expect skipped("{letter}Gone\n\n{after}").debris[0] == (0, letter.size + 6)
+  expect record_every_way(letter + after, skipping_deleted)
+    == record(letter + after, 1000, default_options())
+  expect record_every_way("{letter}Gone\n\n{after}", skipping_deleted).debris()[0]
+    == (0, letter.size + 6)
 
   bodiless = letter.replace("Dear Sir,", "To: bo")
-  expect skipped(bodiless + after).debris[0] == (0, bodiless.size)
+  expect record_every_way(bodiless + after, skipping_deleted).debris()[0] == (0, bodiless.size)
 }
 
 test "a mark counts only if its line ends within the header limit" {
   (size, ending) = (each(198..=202), each("\n", "\r\n"))
   (start, end) = ("Message-ID: <1>{ending}To: ", "{ending}X-Status: D{ending}")
   letter = "{Fragment.monday.text}{start.pad_end(size - end.size, 'a')}{end}{ending}Gone{ending}"
-  audit = skipped(letter, Options { ..small_options, skip_deleted: true })
-  expect audit.debris == if size <= 200 { [(0, letter.size)] } else { [] }
+  seen = record_every_way(letter, Options { ..small_limits, skip_deleted: true })
+  expect seen.debris() == if size <= 200 { [(0, letter.size)] } else { [] }
 }
 
 test "a mark in the debris that cuts a header short isn't the letter's" {
   input = "{ali_top}{"\u{0}".repeat(200)}\nX-Status: D\n\n"
-  audit = skipped(input, Options { ..skipping_deleted, limits: Limits { max_lookahead: 200 } })
-  expect audit.starts == [(0, false)] and audit.debris == [(ali_top.size, input.size)]
+  seen =
+    record_every_way(input, Options { ..skipping_deleted, limits: Limits { max_lookahead: 200 } })
+  expect seen.starts() == [(0, false)] and seen.debris() == [(ali_top.size, input.size)]
 }
 
 test "a deleted letter isn't joined with the debris beside it" {
-  audit = skipped("junk\n\n{deleted_letter}{deleted_letter}{"\u{0}".repeat(4)}{live_letter}")
-  expect audit.debris == [(0, 6), (6, 126), (126, 246), (246, 250)]
-  expect audit.starts == [(250, false)] and audit.source.size == 347
+  seen = record_every_way(
+    "junk\n\n{deleted_letter}{deleted_letter}{"\u{0}".repeat(4)}{live_letter}",
+    skipping_deleted,
+  )
+  expect seen.debris() == [(0, 6), (6, 126), (126, 246), (246, 250)]
+  expect seen.starts() == [(250, false)] and seen.end() == 347
 }
 
 test "a deleted letter's pasted file isn't given" {
   letter = "{ali_top}X-Status: D\nContent-Length: 26\n\nbegin 644 a.pdf\n#0V%T\nend\n\n"
-  audit = skipped(letter + live_letter, Options { ..extracting, skip_deleted: true })
-  expect audit.debris == [(0, 149)] and audit.starts == [(149, false)] and audit.source.size == 246
-  expect audit.outline == "(text[] Keep\n complete)"
+  seen = record_every_way(letter + live_letter, Options { ..extracting, skip_deleted: true })
+  expect seen.debris() == [(0, 149)] and seen.starts() == [(149, false)] and seen.end() == 246
+  expect seen.outline() == "(text[] Keep\n complete)"
 }
 
 test "the split after a deleted letter is doubtful if it leaves a multipart open" {
   closing = each("", "--b--\n")
-  audit = skipped(
-    "{ali_top}X-Status: D\n{mixed_field}\n--b\n\nGone\n{closing}\n{live_letter}{live_letter}"
+  seen = record_every_way(
+    "{ali_top}X-Status: D\n{mixed_field}\n--b\n\nGone\n{closing}\n{live_letter}{live_letter}",
+    skipping_deleted,
   )
-  expect audit.are_doubtful() == [closing.is_empty(), false]
+  expect seen.are_doubtful() == [closing.is_empty(), false]
 }
 
 fn deleted_with_length(length: Int, body: Str) -> Text {
@@ -1022,95 +899,65 @@ test "a deleted letter's separator is a doubt if it's against a length or leaves
   )
 
   first = ali_top + mark + rest
-  audit = skipped(first + deleted_letter + live_letter)
-  expect audit.debris.last() == (first.size, first.size + deleted_letter.size)
-  expect audit.doubts == [first.size] and audit.are_doubtful().last() == false
+  seen = record_every_way(first + deleted_letter + live_letter, skipping_deleted)
+  expect seen.debris().last() == (first.size, first.size + deleted_letter.size)
+  expect seen.doubts() == [first.size] and seen.are_doubtful().last() == false
 }
 
 test "any other doubt about its start shows only in how the letter before it ends" {
   (first, ending) =
     each((second_letter, Ending.doubtful_boundary), ("{ali_top}\nKeep\n", Ending.abrupt))
 
-  audit = skipped(first + deleted_letter)
-  expect audit.debris.size == 1 and audit.doubts.is_empty() and audit.endings == [ending]
+  seen = record_every_way(first + deleted_letter, skipping_deleted)
+  expect seen.debris().size == 1 and seen.doubts().is_empty() and seen.endings() == [ending]
 }
 
 test "the caller is told when a deleted letter's length disagrees with a separator, whichever wins" {
   body = "Gone\n\n{each(live_letter, Fragment.monday.text + "Old words.\n")}"
   letter = deleted_with_length(body.size, body) + "\n"
-  audit = skipped(letter + live_letter)
-  expect audit.debris == [(0, letter.size)] and audit.doubts == [letter.size - body.size + 5]
-  expect skipped(deleted_with_length(2, "Gone\n\n") + live_letter).are_doubtful() == [true]
+  seen = record_every_way(letter + live_letter, skipping_deleted)
+  expect seen.debris() == [(0, letter.size)] and seen.doubts() == [letter.size - body.size + 5]
+  expect record_every_way(deleted_with_length(2, "Gone\n\n") + live_letter, skipping_deleted)
+      .are_doubtful()
+    == [true]
 }
 
 test "a From line in a deleted letter is a doubt even with no header and no length against it" {
   letter = "{deleted_letter}{Fragment.monday.text}is what the log says.\n\n"
-  expect audited(letter, 1000).doubts == [deleted_letter.size]
-  expect skipped(letter + letter.replace("0009", "0001")).doubts
+  expect record(letter, 1000).doubts() == [deleted_letter.size]
+  expect record_every_way(letter + letter.replace("0009", "0001"), skipping_deleted).doubts()
     == [deleted_letter.size, letter.size + deleted_letter.size]
 }
 
 test "a live letter that's skipped with a deleted one, for want of a header, is a doubt" {
   (stray, end) = each(("\u{FEFF}", 220), ("\n", 218))
-  audit = skipped(deleted_letter + live_letter.replace("2005\n", "2005\n{stray}") + live_letter)
-  expect audit.debris == [(0, end)] and audit.doubts == [120]
-  expect audit.starts == [(end, false)] and audit.source.size == end + 97
+  seen = record_every_way(
+    deleted_letter + live_letter.replace("2005\n", "2005\n{stray}") + live_letter,
+    skipping_deleted,
+  )
+  expect seen.debris() == [(0, end)] and seen.doubts() == [120]
+  expect seen.starts() == [(end, false)] and seen.end() == end + 97
 }
 
 test "wherever a deleted letter is cut, the live one that follows starts a message or raises a doubt" {
   next = "{each(Habit.all).top()}\nThe next letter.\n\n"
   for size in ali_top.size..=deleted_letter.size {
-    audit = audited(deleted_letter.first_bytes(size) + next, 1000, skipping_deleted)
-    expect audit.doubts.has(size) or audit.starts.any(start => start.0 == size)
+    seen = record(deleted_letter.first_bytes(size) + next, 1000, skipping_deleted)
+    expect seen.has_start_or_doubt_at(size)
   }
 }
 
 test "wherever a live letter is cut, the deleted one that follows doesn't get it skipped" {
   next = "{each(Habit.all).line}\n{each("", license_fields)}X-Status: D\n\nGone\n\n"
   for size in ali_top.size..=live_letter.size {
-    audit = audited(live_letter.first_bytes(size) + next, 1000, skipping_deleted)
-    expect audit.starts.first() == (0, false)
+    seen = record(live_letter.first_bytes(size) + next, 1000, skipping_deleted)
+    expect seen.starts().first() == (0, false)
   }
 }
 
-// A message or some debris, with all that the caller was told of it.
-data Stretch {
-  start: FromLine? = none,
-  end: MessageEnd? = none,
-  source: List<u8> = [],
-  doubts: List<FromLine> = [],
-  warnings: List<Warning> = [],
-  part_count: Size = 0,
-  content: Text = "",
-  // The first line of each field of the letter's own header, if it has an ending.
-  own_lines: List<List<u8>> = [],
-}
-
-fn add_event(edit all: List<Stretch>, event: Event) {
-  if event is :message_start(_) | :debris_start(_) { all.push(Stretch {}) }
-  edit stretch = all[all.size - 1]
-  match event {
-    :message_start(line) => stretch.start = line
-    :message_end(end) => stretch.end = end
-    :debris_start(_) | :debris_end(_) => {}
-    :source(bytes) => stretch.source.extend(bytes)
-    :doubt(line) => stretch.doubts.push(line)
-    :warning(warning) => stretch.warnings.push(warning)
-    :content(content) => {
-      stretch.content.add("{content}")
-      stretch.part_count += Int(content is :part_start(_))
-      if stretch.part_count == 1 and content is :field(field) and field.raw_value.has('\n') {
-        stretch.own_lines.push(concat([field.name, ":", field.raw_value.cut('\n').0]))
-      }
-    }
-  }
-}
-
-fn stretches(input: [u8], options: Options) -> List<Stretch> {
-  var splitter = Splitter.new(options), all = List<Stretch>()
-  splitter.push(input, event => add_event(edit all, event))
-  splitter.finish(event => add_event(edit all, event))
-  all
+// Records the input in one chunk, and keeps each part's bytes in the pieces that they came in.
+fn exact_stretches(input: [u8], options: Options) -> List<Stretch> {
+  record_chunks(Splitter.new(options), [input], joins_pieces: false).stretches
 }
 
 // The lines that generated headers have. Only the first three are marks.
@@ -1127,10 +974,18 @@ table HeaderLine | text: Str {
 
 fn HeaderLine.is_mark(self) -> Bool { self is :mozilla_mark | :pine_mark | :spaced_mark }
 
-fn Stretch.has_own_mark(self) -> Bool {
-  @own_lines.any(
-    line => HeaderLine.all.any(row => row.is_mark() and row.text == concat([line, "\n"]))
-  )
+// Whether a whole first line of one of the letter's own fields is a mark.
+fn has_own_mark(letter: Stretch) -> Bool {
+  var part_count = 0
+  for item in letter.content {
+    part_count += Int(item is :part_start(_))
+    if part_count == 1 and item is :field(field) and field.raw_value.has('\n') {
+      line = concat([field.name, ":", field.raw_value.cut('\n').0, "\n"])
+      if HeaderLine.all.any(row => row.is_mark() and row.text == line) { return true }
+    }
+  }
+
+  false
 }
 
 type Marking = other(Fragment) | letter_start | line(HeaderLine) | mark | stray_line
@@ -1150,25 +1005,26 @@ test "skipping only turns marked letters into debris, hides no doubt or wrong le
   chunk_size: u8,
 ) {
   input = ali_top + pieces.map(piece => piece.text()).join("")
-  options = Options { ..small_options, skip_deleted: true }
-  (off, on) = (stretches(input, small_options), stretches(input, options))
+  options = Options { ..small_limits, skip_deleted: true }
+  (off, on) = (exact_stretches(input, small_limits), exact_stretches(input, options))
   expect on.size == off.size
   for at, before in off {
     if on[at] == before { continue }
 
-    expect before.has_own_mark()
+    expect has_own_mark(before)
     var warnings = before.warnings
-    if before.end?.ending == :wrong_length { warnings.push(:wrong_length) }
-    expect on[at] == Stretch { source: before.source, doubts: on[at].doubts, warnings }
+    if before.ending == :wrong_length { warnings.push(:wrong_length) }
+    expect on[at]
+      == Stretch { offset: before.offset, source: before.source, doubts: on[at].doubts, warnings }
     start = try before.start
     is_disputed = start.evidence.length is :missed | :covers | :overshoots | :unchecked
       or start.evidence.leaves_multipart_open
     expect on[at].doubts == if is_disputed { [start] + before.doubts } else { before.doubts }
   }
 
-  whole = audited(input, 1 << 30, options)
-  expect audited(input, 1, options) == whole
-  expect audited(input, Int(chunk_size) + 1, options) == whole
+  whole = record(input, one_chunk, options)
+  expect record(input, 1, options) == whole
+  expect record(input, Int(chunk_size) + 1, options) == whole
 }
 
 data MarkedLetter { header: List<HeaderLine>, body: List<HeaderLine> }
@@ -1184,7 +1040,7 @@ test "of any well-formed letters, just those with a mark in their header are ski
     if letter.header.any(row => row.is_mark()) { expected.push((start, input.size)) }
   }
 
-  expect audited(input, 1000, skipping_deleted).debris == expected
+  expect record(input, 1000, skipping_deleted).debris() == expected
 }
 
 const pdf_fields = "Content-Type: application/pdf; name=a.pdf\nContent-Transfer-Encoding: base64\n"
@@ -1197,17 +1053,17 @@ test "wherever zeros overwrite a mailbox, just the letters that have one are mar
   size = each(1, 64, 214)
   for start in 0..=mailbox.size - size {
     input = concat([mailbox[..start], "\u{0}".repeat(size), mailbox[start + size..]])
-    off = stretches(input, default_options())
+    off = record(input, one_chunk, default_options()).stretches
     expected = off.map(stretch => stretch.start is not none and stretch.source.has(0))
-    for all in [off, stretches(input, skipping_deleted)] {
+    for all in [off, record(input, one_chunk, skipping_deleted).stretches] {
       expect all.map(stretch => stretch.warnings.has(:zeros)) == expected
     }
   }
 }
 
-// Returns the parts of `pdf_letter` once `from` is replaced in it.
-fn parts_with(from: Str, to: Str) -> Text {
-  skipped(pdf_letter.replace(from, to)).outline.utf8_lossy()
+// Returns the outline of `pdf_letter` once `from` is replaced in it.
+fn outline_with(from: Str, to: Str) -> List<u8> {
+  record_every_way(pdf_letter.replace(from, to), default_options()).outline()
 }
 
 const removal_note = "You deleted an attachment from this message."
@@ -1225,11 +1081,11 @@ test "a file that was detached, or was never sent, is unconfirmed" {
     ),
   )
 
-  expect parts_with(pdf_part, "Content-Type: {fields}\n\n{body}\n")
+  expect outline_with(pdf_part, "Content-Type: {fields}\n\n{body}\n")
     == "(multipart[] (attachment[{name}] {body} unconfirmed) complete)"
 }
 
-expect parts_with(ali_top, "{ali_top}X-Mozilla-Altered: AttachmentDetached\n")
+expect outline_with(ali_top, "{ali_top}X-Mozilla-Altered: AttachmentDetached\n")
   == "(multipart[] (attachment[a.pdf] ABCD complete) complete)"
 
 // Lines for an attachment's header, and whether each says that its file is kept elsewhere.
@@ -1277,22 +1133,23 @@ test "a whole attachment is unconfirmed just if its own header says that it's ke
   fields = recased(lines.join(""), capitals) + "Content-Disposition: inline; filename=a.csv\n"
 
   // The letter's other parts, and the next letter, are as they'd be with a plain header.
-  plain = audited(sample.message(), 1000, default_options()).outline
+  plain = record(sample.message(), 1000, default_options()).outline()
   is_elsewhere = is_external or (before + after).any(row => row.is_elsewhere)
   verdict = if is_elsewhere { "unconfirmed" } else { "complete" }
   expected =
     plain.replace(concat([sample.file(), " complete"]), concat([sample.file(), " {verdict}"]))
-  expect audited(
-    sample.message(letter_top, fields) + sample.message(),
-    1000,
-    default_options(),
-  ).outline == expected + plain
+  expect record(sample.message(letter_top, fields) + sample.message(), 1000, default_options())
+      .outline()
+    == expected + plain
 }
 
 test "X-Mozilla-Altered changes nothing for a text, its pasted file or an attached message" {
   rest = each("\n{pasted_lease}", "{Fragment.attached_message.text}{pdf_part}")
-  expect extracted("{mixed_field}\n--b\n{FileField.detached.text}{rest}--b--\n\n")
-    == extracted("{mixed_field}\n--b\n{rest}--b--\n\n")
+  expect record_every_way(
+    "{license_top}{mixed_field}\n--b\n{FileField.detached.text}{rest}--b--\n\n",
+    extracting,
+  ).outline()
+    == record_every_way("{license_top}{mixed_field}\n--b\n{rest}--b--\n\n", extracting).outline()
 }
 
 test "a file that begins with the end of its header is unconfirmed" {
@@ -1302,13 +1159,14 @@ test "a file that begins with the end of its header is unconfirmed" {
     (": base64", ":\nbase64", concat(["base64\n\nQUJDRA=="])),
   )
 
-  expect skipped(pdf_letter.replace(from, to)).attachments == [(file, Completeness.unconfirmed)]
+  expect record_every_way(pdf_letter.replace(from, to), default_options()).attachments()
+    == [(file, Completeness.unconfirmed)]
 }
 
 test "so is a text that does, or that has no blank line before it" {
-  expect parts_with(": multipart", ":\nmultipart")
+  expect outline_with(": multipart", ":\nmultipart")
     == "(text[] multipart/mixed; boundary=b\n\n--b\n{pdf_part}--b--\n unconfirmed)"
-  expect skipped("{ali_top}Hello there\n\n{live_letter}").outline
+  expect record_every_way("{ali_top}Hello there\n\n{live_letter}", default_options()).outline()
     == "(text[] Hello there\n unconfirmed)(text[] Keep\n complete)"
 }
 
@@ -1318,11 +1176,11 @@ test "a file is still complete after a wrapped value in mid-header, or a multipa
     ("\n\n--b\n", "\n--b\n"),
   )
 
-  expect parts_with(from, to) == "(multipart[] (attachment[a.pdf] ABCD complete) complete)"
+  expect outline_with(from, to) == "(multipart[] (attachment[a.pdf] ABCD complete) complete)"
 }
 
 test "a pasted file keeps its own verdict in a text with no blank line before it" {
-  expect extracted("begin 644 a.pdf\n#0V%T\nend\n\n")
+  expect record_every_way("{license_top}begin 644 a.pdf\n#0V%T\nend\n\n", extracting).outline()
     == "(text[] (attachment[a.pdf] Cat complete) unconfirmed)"
 }
 
@@ -1332,8 +1190,11 @@ test "whatever its length and whatever follows, a skipped letter is marked if it
     + each("", live_letter, deleted_letter)
   for length in -1..=150 {
     input = deleted_with_length(length, body) + after
-    (off, on) = (stretches(input, default_options()), stretches(input, skipping_deleted))
-    expect on[0].warnings.has(:wrong_length) == (off[0].end?.ending == :wrong_length)
+    (off, on) = (
+      record(input, one_chunk, default_options()).stretches,
+      record(input, one_chunk, skipping_deleted).stretches,
+    )
+    expect on[0].warnings.has(:wrong_length) == (off[0].ending == :wrong_length)
     expect (off + on[1..]).all(stretch => not stretch.warnings.has(:wrong_length))
   }
 }
@@ -1341,47 +1202,47 @@ test "whatever its length and whatever follows, a skipped letter is marked if it
 const importing = Options { extract_pasted_files: true, skip_deleted: true }
 
 test "a file whose lines end only in CR is all debris" {
-  audit = skipped(live_letter.repeat(2).replace("\n", "\r"), importing)
-  expect audit.debris == [(0, 194)] and audit.starts.is_empty() and audit.doubts.is_empty()
+  seen = record_every_way(live_letter.repeat(2).replace("\n", "\r"), importing)
+  expect seen.debris() == [(0, 194)] and seen.starts().is_empty() and seen.doubts().is_empty()
 }
 
 test "a Lines field is ignored" {
-  audit = skipped("{ali_top}Lines: 1\n\nOne\nTwo\n\n{live_letter}", importing)
-  expect audit.starts == [(0, false), (109, false)] and audit.source.size == 206
-  expect audit.debris.is_empty() and audit.doubts.is_empty()
-  expect audit.outline == "(text[] One\nTwo\n complete)(text[] Keep\n complete)"
+  seen = record_every_way("{ali_top}Lines: 1\n\nOne\nTwo\n\n{live_letter}", importing)
+  expect seen.starts() == [(0, false), (109, false)] and seen.end() == 206
+  expect seen.debris().is_empty() and seen.doubts().is_empty()
+  expect seen.outline() == "(text[] One\nTwo\n complete)(text[] Keep\n complete)"
 }
 
 test "a separator may have 1,000 bytes with its ending, and a longer line is text" {
   (spaces, starts, end) = each((952, [0, 97][..], 1146), (953, [0][..], 1147))
   input = live_letter + live_letter.replace("2005", "2005{" ".repeat(spaces)}")
-  audit = skipped(input, importing)
-  expect audit.starts == starts.map(start => (start, false)) and audit.source.size == end
-  expect audit.debris.is_empty() and audit.doubts.is_empty()
+  seen = record_every_way(input, importing)
+  expect seen.starts() == starts.map(start => (start, false)) and seen.end() == end
+  expect seen.debris().is_empty() and seen.doubts().is_empty()
 }
 
 test "a MIME boundary may have 1,000 bytes with its ending, and a longer line ends no part" {
-  longest = skipped(pdf_letter.replace("--b--", "--b--{" ".repeat(994)}"), importing)
-  expect longest.outline == "(multipart[] (attachment[a.pdf] ABCD complete) complete)"
+  longest = record_every_way(pdf_letter.replace("--b--", "--b--{" ".repeat(994)}"), importing)
+  expect longest.outline() == "(multipart[] (attachment[a.pdf] ABCD complete) complete)"
 
-  too_long = skipped(pdf_letter.replace("--b--", "--b--{" ".repeat(995)}"), importing)
-  expect too_long.attachments.map(found => found.1) == [:cut_off]
-  expect too_long.top_parts == [:cut_off]
+  too_long = record_every_way(pdf_letter.replace("--b--", "--b--{" ".repeat(995)}"), importing)
+  expect too_long.attachment_verdicts() == [:cut_off]
+  expect too_long.top_verdicts() == [:cut_off]
 }
 
 test "a declared length may have 8 bytes of line endings after it, and is wrong with 9" {
   letter = "{ali_top}Content-Length: 4\n\nKeep"
-  eight = skipped(letter + "\n".repeat(8) + live_letter, importing)
-  expect eight.starts == [(0, false), (121, false)] and eight.endings[0] == :declared_length
-  expect eight.outline == "(text[] Keep complete)(text[] Keep\n complete)"
+  eight = record_every_way(letter + "\n".repeat(8) + live_letter, importing)
+  expect eight.starts() == [(0, false), (121, false)] and eight.endings()[0] == :declared_length
+  expect eight.outline() == "(text[] Keep complete)(text[] Keep\n complete)"
 
-  nine = skipped(letter + "\n".repeat(9) + live_letter, importing)
-  expect nine.starts == [(0, false), (122, true)] and nine.endings[0] == :wrong_length
-  expect nine.top_parts[0] == :unconfirmed
+  nine = record_every_way(letter + "\n".repeat(9) + live_letter, importing)
+  expect nine.starts() == [(0, false), (122, true)] and nine.endings()[0] == :wrong_length
+  expect nine.top_verdicts()[0] == :unconfirmed
 }
 
 test "a message/global part is opened as an attached message" {
   input = pdf_letter.replace(pdf_part, "Content-Type: message/global\n\nSubject: Old\n\nHello\n")
-  expect skipped(input, importing).outline
+  expect record_every_way(input, importing).outline()
     == "(multipart[] (message[] (text[] Hello complete) complete) complete)"
 }

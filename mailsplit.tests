@@ -1,38 +1,12 @@
 import codec
 import time
+import ./tests/samples {
+  Fragment, Habit, Layout, Sample, Spelling, csv_letter, deleted_letter, each_sample, extracting,
+  full_bytes, full_line, importing, letter_top, live_letter, mixed_field, newer_letter,
+  pasted_lease, pdf_letter, pdf_part, skipping_deleted, usual_fields, uuencoded_csv, zeroed,
+}
 import ./tests/recorder {
   Stretch, one_chunk, record, record_chunks, record_every_way, small_limits,
-}
-
-// Fragments that, in any order, make mailboxes with every kind of damage and conflict.
-table Fragment     | text: Str {
-  monday           | "From ann@example.ae Mon Jan  3 10:00:00 2005\n"
-  friday           | "From bo Fri Jan  7 10:00:00 2005\r\nMessage-ID: <1>\r\nTo: ann\r\n"
-  bare             | "From \nReceived: x\nTo: bo\n"
-  undated          | "From \n"
-  empty_message    | "\nFrom bo Fri Jan  7 10:00:00 2005\nTo: ann\nContent-Length: 0\n\n"
-  sentence         | "From today, no fee is due\n"
-  quoted           | ">From here\n"
-  length_of_friday | "Content-Length: 61\n\n\n"
-  long_length      | "Content-Length: 400\n\n"
-  multipart        | "Content-Type: multipart/mixed; boundary=a\n\n--a\n"
-  attached_message | "Content-Type: message/rfc822\n\n"
-  base64           | "Content-Type: image/png\nContent-Transfer-Encoding: base64\n\n"
-  quoted_printable | "Content-Transfer-Encoding: quoted-printable\n\n"
-  uuencode         | "Content-Transfer-Encoding: x-uuencode\n\nbegin 644 a\n#04)#\n"
-  uuencode_end     | "`\nend\n"
-  attachment       | "Content-Type: text/csv\r\n\r\n"
-  closing          | "\r\n--a--\r\n"
-  quote            | ">"
-  delimiter        | "\n--a"
-  dashes           | "--"
-  equals           | "="
-  space            | " "
-  word             | "QUJD"
-  line_feed        | "\n"
-  carriage_return  | "\r"
-  zeros            | "\u{0}\u{0}\u{0}"
-  byte_order_mark  | "\u{FEFF}"
 }
 
 test "every byte has one owner, and chunking changes nothing" (
@@ -68,60 +42,6 @@ test "nor for a length that ends at or near a separator, padding or the end" {
   after = each("", "\r\n\r\n", "\n".repeat(9)) + each("", "x", "From me\n", "\u{FEFF}", "\u{0}\n")
   top = "{letter_top}Content-Length: {enclosed.size + 3}\n\na\n\n"
   _ = record_every_way(top + enclosed + after + each("", enclosed))
-}
-
-const letter_top = "From ann@example.ae Mon Jan  3 10:00:00 2005\nMessage-ID: <1>\nTo: bo\n"
-const csv_file = "a,b\n\nFrom x\n  1\n\t2\n> 3\n--a-b\n\nend\n"
-
-// The ways that `csv_file` can be written in a mailbox.
-table Spelling     | encoding: Str      | body: Str {
-  plain            | "8bit"             | "a,b\n\n>From x\n  1\n\t2\n> 3\n--a-b\n\nend\n"
-  quoted_printable | "quoted-printable" | "a=2C=\nb\n\n=46rom x\n  1\n\t2\n> 3\n--a-b\n\nend\n"
-  base64           | "base64"           | "YSxiCgpGcm9tIHgK\nICAxCgkyCj4gMwotLWEtYgoKZW5kCg==\n"
-  uuencode         | "x-uuencode"       | uuencoded_csv
-}
-
-// Its first line of data has 30 bytes, so it begins with ">".
-const uuencoded_csv =
-  "begin 644 a\n>82QB\"@I&<F]M('@*(\"`Q\"@DR\"CX@,PHM+6$M8@H*\n$96YD\"@``\n`\nend\n"
-
-// Where a message puts its attachment.
-type Layout = whole_body | in_multipart | in_attached_message
-
-// A message that holds `csv_file`. Every one has the same MIME boundary, as some programs' do.
-data Sample { spelling: Spelling, layout: Layout, has_length: Bool, line_ending: Str }
-
-const csv_fields = "Content-Type: text/csv;\n name=a.csv\n"
-
-fn Sample.message(self, top: Str = letter_top, fields: Str = csv_fields) -> Text {
-  mixed = "Content-Type: multipart/mixed;\n boundary=a\n"
-  var header = "{fields}Content-Transfer-Encoding: {@spelling.encoding}\n"
-  var body: Text = @spelling.body
-  if @layout == :in_attached_message {
-    body = "Content-Type: multipart/mixed; boundary=b\n\n--b\n{header}\n{body}\n--b--\n"
-    header = "Content-Type: message/rfc822\n"
-  }
-
-  if @layout != :whole_body { (header, body) = (mixed, "--a\n{header}\n{body}\n--a--\n") }
-  if @has_length {
-    header = "Content-Length: {body.replace("\n", @line_ending).size}\n{header}"
-  }
-
-  "{top}{header}\n{body}\n".replace("\n", @line_ending)
-}
-
-fn Sample.file(self) -> List<u8> {
-  is_lines = @spelling is :plain | :quoted_printable
-  concat([csv_file.replace("\n", if is_lines { @line_ending } else { "\n" })])
-}
-
-fn each_sample() -> Sample {
-  Sample {
-    spelling: each(Spelling.all),
-    layout: each(Layout.all),
-    has_length: each(false, true),
-    line_ending: each("\n", "\r\n"),
-  }
 }
 
 test "an attachment that's all there has its exact bytes" {
@@ -193,21 +113,6 @@ test "zeros that fill the lookahead are debris, and the attachment that they end
     == [(concat([file]), Completeness.complete)]
 }
 
-// Separators as different programs write them. The last few read as sentences.
-table Habit     | line: Str {
-  usual         | "From ann@example.ae Mon Jan  3 10:00:00 2005"
-  local_sender  | "From ann Mon Jan  3 10:00:00 2005"
-  no_seconds    | "From ann Mon Jan  3 10:00 2005"
-  wrong_weekday | "From ann Tue Jan  3 10:00:00 2005"
-  year_2000_bug | "From a@b.ae Mon Jan  3 10:00:00 105"
-  bare          | "From "
-  plain_name    | "From ann lee <a@b.ae> Mon Jan  3 10:00:00 2005"
-  comment       | "From a@b.ae (Ann Lee) Mon, 3 Jan 2005 10:00:00 +0400"
-  unknown_year  | "From a@b.ae Mon Jan  3 10:00:00 205"
-}
-
-fn Habit.top(self) -> Text { "{@line}\nMessage-ID: <2>\nTo: bo\n" }
-
 test "wherever a file is cut, an attachment is whole or is marked as incomplete" {
   set_time_limit(120s)
   sample = each_sample()
@@ -232,7 +137,7 @@ test "wherever a letter is cut, the mail that follows starts a message or raises
     "{letter_top}Received: by a\n\twith b\nSubject: Our lease\n\nWe sent it,\n> > as\n  asked.\n"
   next = "{each(Habit.all).top()}\nThe next letter.\n\n"
   chunk_size = each(1, 1000)
-  for size in Fragment.monday.text.size..=letter.size {
+  for size in letter_top.size - usual_fields.size..=letter.size {
     // This makes ">From ", which is just how a mailbox stores a letter's own From line.
     if letter.bytes[..size].ends_with("\n>") { continue }
 
@@ -249,7 +154,7 @@ test "wherever zeros overwrite a file, an attachment is whole or is marked as in
   // The longest run goes from the middle of one message to the same place in the next.
   size = each(1, 20, mailbox.size / 2)
   for start in 0..mailbox.size / 2 {
-    input = concat([mailbox[..start], "\u{0}".repeat(size), mailbox[start + size..]])
+    input = zeroed(mailbox, start, size)
     for (bytes, verdict) in record(input, 1000, default_options()).attachments() {
       expect bytes == sample.file() or verdict != :complete
     }
@@ -405,15 +310,10 @@ test "the limit on headers applies to parts too" {
   expect record(message, 1000, default_options()).attachment_verdicts()[0] == :complete
 }
 
-const license_fields = "Message-ID: <1@x>\nFrom: ali@pearl.example\nSubject: License\n"
-const license_top = "From ali@pearl.example Mon Jan  3 10:00:00 2005\n{license_fields}"
-const second_letter = "From bo@pearl.example Fri Jan  7 10:00:00 2005\n{license_fields}\nSecond\n\n"
-const mixed_field = "Content-Type: multipart/mixed; boundary=b\n"
-
 test "a split at an attached message's own separator is doubtful" {
-  attached = "--b\nContent-Type: message/rfc822\n\n{license_top}\nolder\n"
+  attached = "--b\nContent-Type: message/rfc822\n\n{letter_top}\nolder\n"
   pdf = "--b\nContent-Type: application/pdf\nContent-Transfer-Encoding: base64\n\nJVBERg==\n"
-  input = "{license_top}{mixed_field}\n{attached}{pdf}--b--\n\n{second_letter}"
+  input = "{letter_top}{mixed_field}\n{attached}{pdf}--b--\n\n{newer_letter}"
   seen = record_every_way(input)
   expect seen.are_doubtful() == [false, true, false]
   expect seen.endings() == [:doubtful_boundary, :blank_line, :blank_line]
@@ -424,7 +324,7 @@ test "a split at an attached message's own separator is doubtful" {
 
 test "a split is sure after a multipart that's closed, never opened or ended by its length" {
   rest = each("\n--b\n\nhi\n--b--\n\n", "\nhi\n\n", "Content-Length: 8\n\n--b\n\nhi\n\n")
-  seen = record("{license_top}{mixed_field}{rest}{second_letter}", each(1, 1000))
+  seen = record("{letter_top}{mixed_field}{rest}{newer_letter}", each(1, 1000))
   expect seen.are_doubtful() == [false, false]
 }
 
@@ -474,10 +374,10 @@ test "a proper separator is doubtful just if it leaves a multipart open, with no
   (header, rest) = text.cut_text("\n\n")
   body = (try rest).replace("\n", ending)
   length = if has_length { "Content-Length: {body.size}\n" } else { "" }
-  letter = "{license_top}{length}{header}\n\n".replace("\n", ending) + body + ending
+  letter = "{letter_top}{length}{header}\n\n".replace("\n", ending) + body + ending
   debris = if has_debris { "\u{FEFF}" } else { "" }
 
-  seen = record(letter + debris + second_letter.repeat(2), Int(chunk_size) + 1)
+  seen = record(letter + debris + newer_letter.repeat(2), Int(chunk_size) + 1)
   expect seen.are_doubtful() == [false, is_open and not has_length, false]
 
   usual: Ending = if has_length { :declared_length } else { :blank_line }
@@ -488,19 +388,15 @@ test "a proper separator is doubtful just if it leaves a multipart open, with no
   expect record(letter, Int(chunk_size) + 1).endings() == [usual]
 }
 
-fn csv_letter(length: Int, body: Str) -> Text {
-  "{license_top}Content-Type: text/csv\nContent-Length: {length}\n\n{body}"
-}
-
 test "line endings that fill a cut file's declared length don't complete it" {
-  seen = record(csv_letter(9, "fee,150\n\n") + second_letter, each(1, 1000))
+  seen = record(csv_letter(9, "fee,150\n\n") + newer_letter, each(1, 1000))
   expect seen.attachments() == [(concat(["fee,150\n\n"]), Completeness.unconfirmed)]
   expect seen.endings()[0] == :declared_length and seen.are_doubtful() == [false, false]
 }
 
 fn verdict_by_length(body: Str, length: Size) -> Completeness {
   found = record(csv_letter(length, body), 1).attachments()
-  expect found == record(csv_letter(length, body) + second_letter, 1000).attachments()
+  expect found == record(csv_letter(length, body) + newer_letter, 1000).attachments()
   expect found[0].0 == body.bytes[..length]
   found[0].1
 }
@@ -524,7 +420,7 @@ test "whatever length is declared, a file that's called complete has its exact b
     line_ending: each("\n", "\r\n"),
   }
 
-  after = each("", second_letter, "\u{0}\u{0}")
+  after = each("", newer_letter, "\u{0}\u{0}")
   for length in 0..sample.message().size {
     input = sample.message("{letter_top}Content-Length: {length}\n") + after
     [(bytes, verdict)] = record(input, 1000).attachments() else panic("there's one attachment")
@@ -552,7 +448,7 @@ test "among any line endings, a length only confirms a file that has exactly one
   exact = if half.is_empty() { endings.last().map(last => body.size - last.size) } else { none }
 
   top = "{letter_top}Content-Type: {row.type_name}\nContent-Transfer-Encoding: {row.encoding}\n"
-  after = each("", second_letter)
+  after = each("", newer_letter)
   for length in row.body.size..=body.size {
     seen = record("{top}Content-Length: {length}\n\n{body}{after}", 1)
     is_confirmed = length == exact or not row.needs_ending
@@ -597,7 +493,7 @@ test "a separator may have the year 105 or 19105, or a leap second" {
     ("Sat Dec 31 23:59:60 2005", "2005-12-31T23:59:59"),
   )
 
-  letter = "From bo@pearl.example {written}\n{license_fields}\nx\n\n"
+  letter = "From bo@pearl.example {written}\n{usual_fields}\nx\n\n"
   seen = record(letter + letter, each(1, 1000))
   expect seen.starts() == [(0, false), (letter.size, false)] and seen.doubts().is_empty()
   expect seen.separators().all(line => line.date == time.parse("{meant}Z"))
@@ -605,7 +501,7 @@ test "a separator may have the year 105 or 19105, or a leap second" {
 
 // Returns the doubts about a letter that has this line and these fields after it.
 fn doubts_after(line: Str, fields: Str) -> List<Int> {
-  seen = record("{license_top}\nhi\n\n{line}\n{fields}\nx\n\n", 1)
+  seen = record("{letter_top}\nhi\n\n{line}\n{fields}\nx\n\n", 1)
   expect seen.starts() == [(0, false)]
   seen.doubts()
 }
@@ -613,7 +509,7 @@ fn doubts_after(line: Str, fields: Str) -> List<Int> {
 const typed_fields = "From: bo@pearl.example\nTo: licensing@zone.example\nSubject: Lease\n"
 
 test doubts_after {
-  "From Ali Hassan Fri Jan  7 10:00:00 2005", typed_fields       => [112]
+  "From Ali Hassan Fri Jan  7 10:00:00 2005", typed_fields       => [95]
   "From Ali Hassan Fri Jan  7 10:00:00 2005", "Subject: Lease\n" => []
   "From the applicant we got this", typed_fields                 => []
 }
@@ -636,14 +532,9 @@ test "a dated From line before any two known fields is reported, whatever its se
   expect seen.has_start_or_doubt_at(before.size)
 }
 
-const extracting = Options { extract_pasted_files: true }
-const full_line = "M{"86%A".repeat(15)}\n"
-const full_bytes = "a".repeat(45)
-const pasted_lease = "See below.\nbegin 644 lease.pdf\n{full_line}#0V%T\n`\nend\nAli\n"
-
 test "a pasted file is an attachment inside its text, with either line ending" {
   ending = each("\n", "\r\n")
-  letter = "{license_top}\n{pasted_lease}\n".replace("\n", ending)
+  letter = "{letter_top}\n{pasted_lease}\n".replace("\n", ending)
   file = "(attachment[lease.pdf] {full_bytes}Cat complete)"
   expect record(letter, each(1, 1000), extracting).outline()
     == "(text[] See below.{ending}{file}Ali{ending} complete)"
@@ -651,13 +542,13 @@ test "a pasted file is an attachment inside its text, with either line ending" {
 
 test "a pasted file stays in its text by default" {
   expect pasted_lease.size == 109
-  expect record("{license_top}\n{pasted_lease}\n", 1000, default_options()).outline()
+  expect record("{letter_top}\n{pasted_lease}\n", 1000, default_options()).outline()
     == "(text[] {pasted_lease} complete)"
 }
 
 test "a line that isn't a pasted file's cuts it off, and is text or begins another" {
   files = "begin 644 a.pdf\n{full_line}begin 0600 b.pdf\n#9F5E\nend\nbegin 644 c.pdf\n{full_line}"
-  expect record_every_way("{license_top}\n{files}ALI\n\nRegards\n\n", extracting).outline()
+  expect record_every_way("{letter_top}\n{files}ALI\n\nRegards\n\n", extracting).outline()
     == "(text[] (attachment[a.pdf] {full_bytes} cut_off)(attachment[b.pdf] fee complete)"
       + "(attachment[c.pdf] {full_bytes} cut_off)ALI\n\nRegards\n complete)"
 }
@@ -665,9 +556,9 @@ test "a line that isn't a pasted file's cuts it off, and is text or begins anoth
 test "a pasted file has its own verdict when the mailbox ends early" {
   (lines, file) = each(("M86%A", "aaa{"\u{0}".repeat(42)} cut_off"), ("#0V%T\nend", "Cat complete"))
   rest = "\nbegin 644 a.pdf\n{lines}"
-  expect record_every_way(license_top + rest, extracting).outline()
+  expect record_every_way(letter_top + rest, extracting).outline()
     == "(text[] (attachment[a.pdf] {file}) cut_off)"
-  expect record(license_top + rest, 1000, extracting).endings() == [:abrupt]
+  expect record(letter_top + rest, 1000, extracting).endings() == [:abrupt]
 }
 
 test "a pasted file may have a short line, a checksum or no data" {
@@ -677,7 +568,7 @@ test "a pasted file may have a short line, a checksum or no data" {
     ("`\nend\n", " complete"),
   )
 
-  expect record_every_way("{license_top}\nbegin 644 a.pdf\n{lines}\n", extracting).outline()
+  expect record_every_way("{letter_top}\nbegin 644 a.pdf\n{lines}\n", extracting).outline()
     == "(text[] (attachment[a.pdf] {file}) complete)"
 }
 
@@ -693,8 +584,8 @@ test "nothing is extracted from lines that only resemble a file, or from anythin
     "{mixed_field}\n{pasted_lease}--b--\n{pasted_lease}\n",
   )
 
-  expect record(license_top + rest, each(1, 1000), extracting)
-    == record(license_top + rest, 1000, default_options())
+  expect record(letter_top + rest, each(1, 1000), extracting)
+    == record(letter_top + rest, 1000, default_options())
 }
 
 test "a pasted file is found after transfer decoding, and named in its text's charset or the fallback" {
@@ -707,14 +598,14 @@ test "a pasted file is found after transfer decoding, and named in its text's ch
   in_cp1256: List<u8> = [0xD1, 0xCE, 0xD5, 0xC9]
   body = codec.base64(concat(["begin 644 C:\\docs\\", in_cp1256, ".pdf\n#0V%T\nend"]))
   header = "Content-Type: text/plain{declared}\nContent-Transfer-Encoding: base64\n"
-  letter = "{license_top}{mixed_field}\n--b\n{header}\n{body}\n--b--\n\n"
+  letter = "{letter_top}{mixed_field}\n--b\n{header}\n{body}\n--b--\n\n"
   expect record_chunks(Splitter.with_fallback(extracting, fallback), [letter.bytes]).outline()
     == "(multipart[] (text[] (attachment[{name}.pdf] Cat complete) complete) complete)"
 }
 
 test "a pasted file ends with its own text, at any depth" {
   attached = "--b\n{Fragment.attached_message.text}\n>From Ali\nbegin 644 a\n#0V%T\n"
-  expect record_every_way("{license_top}{mixed_field}\n{attached}--b\n\nend\n--b--\n\n", extracting)
+  expect record_every_way("{letter_top}{mixed_field}\n{attached}--b\n\nend\n--b--\n\n", extracting)
       .outline()
     == "(multipart[] (message[] (text[] From Ali\n(attachment[a] Cat cut_off) complete) complete)"
       + "(text[] end complete) complete)"
@@ -746,7 +637,7 @@ test "extracting changes no split, doubt, ending or letter's verdict, and chunks
 }
 
 test "wherever a letter is cut, a pasted file is whole or is marked as incomplete" {
-  letter = "{license_top}\n{pasted_lease}\n".replace("\n", each("\n", "\r\n"))
+  letter = "{letter_top}\n{pasted_lease}\n".replace("\n", each("\n", "\r\n"))
   appended = each(["", "\n\n"] + Habit.all.map(habit => "{habit.top()}\n{pasted_lease}\n"))
   for size in 0..=letter.size {
     for (bytes, verdict) in record(letter.first_bytes(size) + appended, 1000, extracting)
@@ -757,23 +648,15 @@ test "wherever a letter is cut, a pasted file is whole or is marked as incomplet
 }
 
 test "wherever zeros overwrite a letter, a pasted file is whole or is marked as incomplete" {
-  letter = "{license_top}\n{pasted_lease}\n".replace("\n", each("\n", "\r\n")).bytes
+  letter = "{letter_top}\n{pasted_lease}\n".replace("\n", each("\n", "\r\n")).bytes
   size = each(1, 2, 20, 70)
   for start in 0..=letter.size - size {
-    input = concat([letter[..start], "\u{0}".repeat(size), letter[start + size..]])
+    input = zeroed(letter, start, size)
     for (bytes, verdict) in record(input, 1000, extracting).attachments() {
       expect bytes == "{full_bytes}Cat" or verdict != :complete
     }
   }
 }
-
-const skipping_deleted = Options { skip_deleted: true }
-
-const ali_top =
-  "From ali@pearl.example Mon Jan  3 10:00:00 2005\nMessage-ID: <1@x>\nFrom: ali@pearl.example\n"
-
-const live_letter = "{ali_top}\nKeep\n\n"
-const deleted_letter = "{ali_top}X-Mozilla-Status: 0009\n\nGone\n\n"
 
 test "a deleted letter is debris, and gives nothing but its source" {
   (ending, start, end) = each(("\n", 97, 217), ("\r\n", 103, 230))
@@ -795,7 +678,7 @@ test "a deleted letter is a message by default" {
 }
 
 fn middle_letter_with(fields: Str) -> Text {
-  "{live_letter}{ali_top}{fields}\n\nGone\n\n{live_letter}"
+  "{live_letter}{letter_top}{fields}\n\nGone\n\n{live_letter}"
 }
 
 fn debris_with(fields: Str) -> List<(Int, Int)> {
@@ -825,7 +708,7 @@ test "a field that only resembles a mark changes nothing" {
 }
 
 test "nor does a mark that isn't a whole line of the letter's own header" {
-  input = ali_top + each(
+  input = letter_top + each(
     "\nX-Status: D\n\n",
     "Content-Type: message/rfc822\n\nX-Status: D\n\nHello\n\n",
     "{mixed_field}\n--b\nX-Status: D\n\nHello\n--b--\n\n",
@@ -838,7 +721,7 @@ test "nor does a mark that isn't a whole line of the letter's own header" {
 
 test "after a line that isn't a field, a mark counts only if the header has its own blank line" {
   (ending, after) = (each("\n", "\r\n"), each("", live_letter, "\u{FEFF}"))
-  letter = "{ali_top}Dear Sir,\nX-Status: D\n\n".replace("\n", ending)
+  letter = "{letter_top}Dear Sir,\nX-Status: D\n\n".replace("\n", ending)
   expect record_every_way(letter + after, skipping_deleted)
     == record(letter + after, 1000, default_options())
   expect record_every_way("{letter}Gone\n\n{after}", skipping_deleted).debris()[0]
@@ -857,10 +740,10 @@ test "a mark counts only if its line ends within the header limit" {
 }
 
 test "a mark in the debris that cuts a header short isn't the letter's" {
-  input = "{ali_top}{"\u{0}".repeat(200)}\nX-Status: D\n\n"
+  input = "{letter_top}{"\u{0}".repeat(200)}\nX-Status: D\n\n"
   seen =
     record_every_way(input, Options { ..skipping_deleted, limits: Limits { max_lookahead: 200 } })
-  expect seen.starts() == [(0, false)] and seen.debris() == [(ali_top.size, input.size)]
+  expect seen.starts() == [(0, false)] and seen.debris() == [(letter_top.size, input.size)]
 }
 
 test "a deleted letter isn't joined with the debris beside it" {
@@ -873,7 +756,7 @@ test "a deleted letter isn't joined with the debris beside it" {
 }
 
 test "a deleted letter's pasted file isn't given" {
-  letter = "{ali_top}X-Status: D\nContent-Length: 26\n\nbegin 644 a.pdf\n#0V%T\nend\n\n"
+  letter = "{letter_top}X-Status: D\nContent-Length: 26\n\nbegin 644 a.pdf\n#0V%T\nend\n\n"
   seen = record_every_way(letter + live_letter, Options { ..extracting, skip_deleted: true })
   expect seen.debris() == [(0, 149)] and seen.starts() == [(149, false)] and seen.end() == 246
   expect seen.outline() == "(text[] Keep\n complete)"
@@ -882,14 +765,14 @@ test "a deleted letter's pasted file isn't given" {
 test "the split after a deleted letter is doubtful if it leaves a multipart open" {
   closing = each("", "--b--\n")
   seen = record_every_way(
-    "{ali_top}X-Status: D\n{mixed_field}\n--b\n\nGone\n{closing}\n{live_letter}{live_letter}",
+    "{letter_top}X-Status: D\n{mixed_field}\n--b\n\nGone\n{closing}\n{live_letter}{live_letter}",
     skipping_deleted,
   )
   expect seen.are_doubtful() == [closing.is_empty(), false]
 }
 
 fn deleted_with_length(length: Int, body: Str) -> Text {
-  "{ali_top}X-Status: D\nContent-Length: {length}\n\n{body}"
+  "{letter_top}X-Status: D\nContent-Length: {length}\n\n{body}"
 }
 
 test "a deleted letter's separator is a doubt if it's against a length or leaves a multipart open" {
@@ -898,7 +781,7 @@ test "a deleted letter's separator is a doubt if it's against a length or leaves
     each("Content-Length: 2\n\nHello\n\n", "Content-Length: 900\n\nHel", "{mixed_field}\n--b\n\n"),
   )
 
-  first = ali_top + mark + rest
+  first = letter_top + mark + rest
   seen = record_every_way(first + deleted_letter + live_letter, skipping_deleted)
   expect seen.debris().last() == (first.size, first.size + deleted_letter.size)
   expect seen.doubts() == [first.size] and seen.are_doubtful().last() == false
@@ -906,7 +789,7 @@ test "a deleted letter's separator is a doubt if it's against a length or leaves
 
 test "any other doubt about its start shows only in how the letter before it ends" {
   (first, ending) =
-    each((second_letter, Ending.doubtful_boundary), ("{ali_top}\nKeep\n", Ending.abrupt))
+    each((newer_letter, Ending.doubtful_boundary), ("{letter_top}\nKeep\n", Ending.abrupt))
 
   seen = record_every_way(first + deleted_letter, skipping_deleted)
   expect seen.debris().size == 1 and seen.doubts().is_empty() and seen.endings() == [ending]
@@ -941,15 +824,15 @@ test "a live letter that's skipped with a deleted one, for want of a header, is 
 
 test "wherever a deleted letter is cut, the live one that follows starts a message or raises a doubt" {
   next = "{each(Habit.all).top()}\nThe next letter.\n\n"
-  for size in ali_top.size..=deleted_letter.size {
+  for size in letter_top.size..=deleted_letter.size {
     seen = record(deleted_letter.first_bytes(size) + next, 1000, skipping_deleted)
     expect seen.has_start_or_doubt_at(size)
   }
 }
 
 test "wherever a live letter is cut, the deleted one that follows doesn't get it skipped" {
-  next = "{each(Habit.all).line}\n{each("", license_fields)}X-Status: D\n\nGone\n\n"
-  for size in ali_top.size..=live_letter.size {
+  next = "{each(Habit.all).line}\n{each("", usual_fields)}X-Status: D\n\nGone\n\n"
+  for size in letter_top.size..=live_letter.size {
     seen = record(live_letter.first_bytes(size) + next, 1000, skipping_deleted)
     expect seen.starts().first() == (0, false)
   }
@@ -993,7 +876,7 @@ type Marking = other(Fragment) | letter_start | line(HeaderLine) | mark | stray_
 fn Marking.text(self) -> Str {
   match self {
     :other(fragment) => fragment.text
-    :letter_start => ali_top
+    :letter_start => letter_top
     :line(row) => row.text
     :mark => HeaderLine.pine_mark.text
     :stray_line => "Dear Sir,\n"
@@ -1004,7 +887,7 @@ test "skipping only turns marked letters into debris, hides no doubt or wrong le
   pieces: List<Marking>,
   chunk_size: u8,
 ) {
-  input = ali_top + pieces.map(piece => piece.text()).join("")
+  input = letter_top + pieces.map(piece => piece.text()).join("")
   options = Options { ..small_limits, skip_deleted: true }
   (off, on) = (exact_stretches(input, small_limits), exact_stretches(input, options))
   expect on.size == off.size
@@ -1036,23 +919,19 @@ test "of any well-formed letters, just those with a mark in their header are ski
   for letter in letters {
     start = input.size
     (header, body) = (letter.header.map(row => row.text), letter.body.map(row => row.text))
-    input.add("{ali_top}{header.join("")}\nDear Sir,\n{body.join("")}\n")
+    input.add("{letter_top}{header.join("")}\nDear Sir,\n{body.join("")}\n")
     if letter.header.any(row => row.is_mark()) { expected.push((start, input.size)) }
   }
 
   expect record(input, 1000, skipping_deleted).debris() == expected
 }
 
-const pdf_fields = "Content-Type: application/pdf; name=a.pdf\nContent-Transfer-Encoding: base64\n"
-const pdf_part = "{pdf_fields}\nQUJDRA==\n"
-const pdf_letter = "{ali_top}{mixed_field}\n--b\n{pdf_part}--b--\n\n"
-
 test "wherever zeros overwrite a mailbox, just the letters that have one are marked, skipped or not" {
   middle = each(pdf_letter, pdf_letter.replace("base64", "binary"), deleted_letter)
   mailbox = "{each(live_letter, deleted_letter)}{middle}{live_letter}".bytes
   size = each(1, 64, 214)
   for start in 0..=mailbox.size - size {
-    input = concat([mailbox[..start], "\u{0}".repeat(size), mailbox[start + size..]])
+    input = zeroed(mailbox, start, size)
     off = record(input, one_chunk, default_options()).stretches
     expected = off.map(stretch => stretch.start is not none and stretch.source.has(0))
     for all in [off, record(input, one_chunk, skipping_deleted).stretches] {
@@ -1085,7 +964,7 @@ test "a file that was detached, or was never sent, is unconfirmed" {
     == "(multipart[] (attachment[{name}] {body} unconfirmed) complete)"
 }
 
-expect outline_with(ali_top, "{ali_top}X-Mozilla-Altered: AttachmentDetached\n")
+expect outline_with(letter_top, "{letter_top}X-Mozilla-Altered: AttachmentDetached\n")
   == "(multipart[] (attachment[a.pdf] ABCD complete) complete)"
 
 // Lines for an attachment's header, and whether each says that its file is kept elsewhere.
@@ -1146,10 +1025,10 @@ test "a whole attachment is unconfirmed just if its own header says that it's ke
 test "X-Mozilla-Altered changes nothing for a text, its pasted file or an attached message" {
   rest = each("\n{pasted_lease}", "{Fragment.attached_message.text}{pdf_part}")
   expect record_every_way(
-    "{license_top}{mixed_field}\n--b\n{FileField.detached.text}{rest}--b--\n\n",
+    "{letter_top}{mixed_field}\n--b\n{FileField.detached.text}{rest}--b--\n\n",
     extracting,
   ).outline()
-    == record_every_way("{license_top}{mixed_field}\n--b\n{rest}--b--\n\n", extracting).outline()
+    == record_every_way("{letter_top}{mixed_field}\n--b\n{rest}--b--\n\n", extracting).outline()
 }
 
 test "a file that begins with the end of its header is unconfirmed" {
@@ -1166,7 +1045,7 @@ test "a file that begins with the end of its header is unconfirmed" {
 test "so is a text that does, or that has no blank line before it" {
   expect outline_with(": multipart", ":\nmultipart")
     == "(text[] multipart/mixed; boundary=b\n\n--b\n{pdf_part}--b--\n unconfirmed)"
-  expect record_every_way("{ali_top}Hello there\n\n{live_letter}", default_options()).outline()
+  expect record_every_way("{letter_top}Hello there\n\n{live_letter}", default_options()).outline()
     == "(text[] Hello there\n unconfirmed)(text[] Keep\n complete)"
 }
 
@@ -1180,7 +1059,7 @@ test "a file is still complete after a wrapped value in mid-header, or a multipa
 }
 
 test "a pasted file keeps its own verdict in a text with no blank line before it" {
-  expect record_every_way("{license_top}begin 644 a.pdf\n#0V%T\nend\n\n", extracting).outline()
+  expect record_every_way("{letter_top}begin 644 a.pdf\n#0V%T\nend\n\n", extracting).outline()
     == "(text[] (attachment[a.pdf] Cat complete) unconfirmed)"
 }
 
@@ -1199,15 +1078,13 @@ test "whatever its length and whatever follows, a skipped letter is marked if it
   }
 }
 
-const importing = Options { extract_pasted_files: true, skip_deleted: true }
-
 test "a file whose lines end only in CR is all debris" {
   seen = record_every_way(live_letter.repeat(2).replace("\n", "\r"), importing)
   expect seen.debris() == [(0, 194)] and seen.starts().is_empty() and seen.doubts().is_empty()
 }
 
 test "a Lines field is ignored" {
-  seen = record_every_way("{ali_top}Lines: 1\n\nOne\nTwo\n\n{live_letter}", importing)
+  seen = record_every_way("{letter_top}Lines: 1\n\nOne\nTwo\n\n{live_letter}", importing)
   expect seen.starts() == [(0, false), (109, false)] and seen.end() == 206
   expect seen.debris().is_empty() and seen.doubts().is_empty()
   expect seen.outline() == "(text[] One\nTwo\n complete)(text[] Keep\n complete)"
@@ -1231,7 +1108,7 @@ test "a MIME boundary may have 1,000 bytes with its ending, and a longer line en
 }
 
 test "a declared length may have 8 bytes of line endings after it, and is wrong with 9" {
-  letter = "{ali_top}Content-Length: 4\n\nKeep"
+  letter = "{letter_top}Content-Length: 4\n\nKeep"
   eight = record_every_way(letter + "\n".repeat(8) + live_letter, importing)
   expect eight.starts() == [(0, false), (121, false)] and eight.endings()[0] == :declared_length
   expect eight.outline() == "(text[] Keep complete)(text[] Keep\n complete)"

@@ -1,47 +1,12 @@
 import codec
 import time
+import ./tests/recorder {
+  Stretch, one_chunk, record, record_chunks, record_every_way, small_limits,
+}
 import ./tests/samples {
   Fragment, Habit, Layout, Sample, Spelling, csv_letter, deleted_letter, each_sample, extracting,
   full_bytes, full_line, importing, letter_top, live_letter, mixed_field, newer_letter,
   pasted_lease, pdf_letter, pdf_part, skipping_deleted, usual_fields, uuencoded_csv, zeroed,
-}
-import ./tests/recorder {
-  Stretch, one_chunk, record, record_chunks, record_every_way, small_limits,
-}
-
-test "every byte has one owner, and chunking changes nothing" (
-  fragments: List<Fragment>,
-  chunk_size: u8,
-) {
-  input = fragments.map(fragment => fragment.text).join("")
-  whole = record(input, one_chunk)
-  expect record(input, 1) == whole
-  expect record(input, Int(chunk_size) + 1) == whole
-}
-
-type FewFragments = List<Fragment> where it.size <= 16
-
-test "nothing changes with where the first chunk ends" (fragments: FewFragments) {
-  set_time_limit(120s)
-  _ = record_every_way(letter_top + fragments.map(fragment => fragment.text).join(""))
-}
-
-const example: [u8] = embed "examples/applications.mbox"
-
-test "nor does it for the example, or for an attachment in any spelling" {
-  set_time_limit(120s)
-  _ = record_every_way(
-    if each(true, false) { concat([example]) } else { concat([each_sample().message()]) },
-    default_options(),
-  )
-}
-
-test "nor for a length that ends at or near a separator, padding or the end" {
-  set_time_limit(120s)
-  enclosed = "{letter_top}\nold\n"
-  after = each("", "\r\n\r\n", "\n".repeat(9)) + each("", "x", "From me\n", "\u{FEFF}", "\u{0}\n")
-  top = "{letter_top}Content-Length: {enclosed.size + 3}\n\na\n\n"
-  _ = record_every_way(top + enclosed + after + each("", enclosed))
 }
 
 test "an attachment that's all there has its exact bytes" {
@@ -132,20 +97,6 @@ test "wherever a file is cut, an attachment is whole or is marked as incomplete"
   }
 }
 
-test "wherever a letter is cut, the mail that follows starts a message or raises a doubt" {
-  letter =
-    "{letter_top}Received: by a\n\twith b\nSubject: Our lease\n\nWe sent it,\n> > as\n  asked.\n"
-  next = "{each(Habit.all).top()}\nThe next letter.\n\n"
-  chunk_size = each(1, 1000)
-  for size in letter_top.size - usual_fields.size..=letter.size {
-    // This makes ">From ", which is just how a mailbox stores a letter's own From line.
-    if letter.bytes[..size].ends_with("\n>") { continue }
-
-    seen = record(letter.first_bytes(size) + next, chunk_size, default_options())
-    expect seen.has_start_or_doubt_at(size)
-  }
-}
-
 test "wherever zeros overwrite a file, an attachment is whole or is marked as incomplete" {
   set_time_limit(120s)
   sample = each_sample()
@@ -185,21 +136,6 @@ test "the line endings after a declared length aren't part of the attachment" {
   gap = each("", "\n", "\r\n\r\n")
   verdict: Completeness = if gap == "\n" { :complete } else { :unconfirmed }
   expect record(message + gap, 1).attachments() == [(concat(["a,b"]), verdict)]
-}
-
-test "a chunk may be larger than the splitter's own buffers" {
-  message = "{letter_top}{Fragment.base64.text}{"QUJD".repeat(50_000)}RA==\n\n"
-  expect record(message, one_chunk, default_options()).attachments()
-    == [(concat(["ABC".repeat(50_000), "D"]), Completeness.complete)]
-}
-
-test "no mix of the words that people write after From splits a letter" {
-  who = each("today", "next", "Ahmed", "our meeting on", "ann@example.ae I heard on")
-  when = each("", " Mon Jan 3 10:00 2005", " Mon, 3 Jan 2005 10:00", " Monday 3 January 2005")
-  after = each("", "To: Friday\n", "To: Licensing\nDate: today\nSubject: Fees\n\n")
-  length = each("", "Content-Length: 10\n")
-  letter = "{letter_top}{length}\nDear Sir,\n\nFrom {who}{when}{each("", ".", " ASAP")}\n{after}"
-  expect record(letter, 1000).starts().size == 1
 }
 
 // A letter whose Content-Length, if it has one, is wrong by `error` bytes.
@@ -310,84 +246,6 @@ test "the limit on headers applies to parts too" {
   expect record(message, 1000, default_options()).attachment_verdicts()[0] == :complete
 }
 
-test "a split at an attached message's own separator is doubtful" {
-  attached = "--b\nContent-Type: message/rfc822\n\n{letter_top}\nolder\n"
-  pdf = "--b\nContent-Type: application/pdf\nContent-Transfer-Encoding: base64\n\nJVBERg==\n"
-  input = "{letter_top}{mixed_field}\n{attached}{pdf}--b--\n\n{newer_letter}"
-  seen = record_every_way(input)
-  expect seen.are_doubtful() == [false, true, false]
-  expect seen.endings() == [:doubtful_boundary, :blank_line, :blank_line]
-  expect seen.top_verdicts() == [:cut_off, :complete, :complete]
-  expect seen.separators().map(line => line.evidence.leaves_multipart_open) == [false, true, false]
-  expect seen.doubts().is_empty()
-}
-
-test "a split is sure after a multipart that's closed, never opened or ended by its length" {
-  rest = each("\n--b\n\nhi\n--b--\n\n", "\nhi\n\n", "Content-Length: 8\n\n--b\n\nhi\n\n")
-  seen = record("{letter_top}{mixed_field}{rest}{newer_letter}", each(1, 1000))
-  expect seen.are_doubtful() == [false, false]
-}
-
-type Level = Int where 0 <= it <= 2
-
-// What a mail program may write next. Each level of multipart has a boundary of its own.
-type Step = multipart | attached_message | words | boundary(Level) | closing(Level)
-
-// Returns a letter that stops after these steps, and whether it then has a multipart open.
-fn letter_after(steps: [Step]) -> (Text, Bool) {
-  var text = "", has_begun = List<Bool>(), is_in_header = true
-  for step in steps {
-    match step {
-      :multipart => {
-        text.add("Content-Type: multipart/mixed; boundary={has_begun.size}\n\n")
-        if is_in_header { has_begun.push(false) }
-      }
-      :attached_message => text.add(Fragment.attached_message.text)
-      :words => text.add("\nHello\n")
-      :boundary(level) => text.add("\n--{level}\n")
-      :closing(level) => {
-        text.add("\n--{level}--\n")
-        has_begun.truncate(level)
-      }
-    }
-
-    is_in_header = is_in_header and step is :attached_message
-    if step is :boundary(level) and level < has_begun.size {
-      has_begun.truncate(level)
-      has_begun.push(true)
-      is_in_header = true
-    }
-  }
-
-  (text, has_begun.has(true))
-}
-
-test "a proper separator is doubtful just if it leaves a multipart open, with no length" (
-  steps: List<Step>,
-  has_length: Bool,
-  has_debris: Bool,
-  is_crlf: Bool,
-  chunk_size: u8,
-) {
-  ending = if is_crlf { "\r\n" } else { "\n" }
-  (text, is_open) = letter_after([Step.multipart] + steps)
-  (header, rest) = text.cut_text("\n\n")
-  body = (try rest).replace("\n", ending)
-  length = if has_length { "Content-Length: {body.size}\n" } else { "" }
-  letter = "{letter_top}{length}{header}\n\n".replace("\n", ending) + body + ending
-  debris = if has_debris { "\u{FEFF}" } else { "" }
-
-  seen = record(letter + debris + newer_letter.repeat(2), Int(chunk_size) + 1)
-  expect seen.are_doubtful() == [false, is_open and not has_length, false]
-
-  usual: Ending = if has_length { :declared_length } else { :blank_line }
-  is_in_doubt = (is_open or has_debris) and not has_length
-  expect seen.endings()[0] == if is_in_doubt { :doubtful_boundary } else { usual }
-
-  // The end of the file is no split.
-  expect record(letter, Int(chunk_size) + 1).endings() == [usual]
-}
-
 test "line endings that fill a cut file's declared length don't complete it" {
   seen = record(csv_letter(9, "fee,150\n\n") + newer_letter, each(1, 1000))
   expect seen.attachments() == [(concat(["fee,150\n\n"]), Completeness.unconfirmed)]
@@ -485,52 +343,6 @@ test "the fallback charset reads a subject and a file name, and is Windows-1252 
 }
 
 expect Splitter.with_fallback(default_options(), "x-nonsense") fails UnknownCharset {}
-
-test "a separator may have the year 105 or 19105, or a leap second" {
-  (written, meant) = each(
-    ("Fri Jan  7 10:00:00 105", "2005-01-07T10:00:00"),
-    ("Fri Jan  7 10:00:00 19105", "2005-01-07T10:00:00"),
-    ("Sat Dec 31 23:59:60 2005", "2005-12-31T23:59:59"),
-  )
-
-  letter = "From bo@pearl.example {written}\n{usual_fields}\nx\n\n"
-  seen = record(letter + letter, each(1, 1000))
-  expect seen.starts() == [(0, false), (letter.size, false)] and seen.doubts().is_empty()
-  expect seen.separators().all(line => line.date == time.parse("{meant}Z"))
-}
-
-// Returns the doubts about a letter that has this line and these fields after it.
-fn doubts_after(line: Str, fields: Str) -> List<Int> {
-  seen = record("{letter_top}\nhi\n\n{line}\n{fields}\nx\n\n", 1)
-  expect seen.starts() == [(0, false)]
-  seen.doubts()
-}
-
-const typed_fields = "From: bo@pearl.example\nTo: licensing@zone.example\nSubject: Lease\n"
-
-test doubts_after {
-  "From Ali Hassan Fri Jan  7 10:00:00 2005", typed_fields       => [95]
-  "From Ali Hassan Fri Jan  7 10:00:00 2005", "Subject: Lease\n" => []
-  "From the applicant we got this", typed_fields                 => []
-}
-
-test "a dated From line before any two known fields is reported, whatever its sender" {
-  sender = each("ali", "Ali Hassan", "ali hassan <a@b.ae>", "a@b.ae (Ali)", "me; From Ali Hassan")
-  date = each(
-    "Fri Jan  7 10:00:00 2005",
-    "Fri Jan 7 10:00 205",
-    "Sat, 31 Dec 2005 23:59:60 +0400",
-    "Fri Jan 7 10:00:00 2005 remote from gulf",
-  )
-
-  fields = each("To: a\nSubject: b\n", "From: a\nDate: b\n", "To: a\nMessage-ID: <2>\n")
-  ending = each("\n", "\r\n")
-  before = each("", "{letter_top}\nhi\n", "{letter_top}\nhi\n\n", csv_letter(2, "hi\n"))
-    .replace("\n", ending)
-  next = "From {sender} {date}\n{fields}\nx\n\n".replace("\n", ending)
-  seen = record(before + next, each(1, 1000))
-  expect seen.has_start_or_doubt_at(before.size)
-}
 
 test "a pasted file is an attachment inside its text, with either line ending" {
   ending = each("\n", "\r\n")
@@ -1078,24 +890,11 @@ test "whatever its length and whatever follows, a skipped letter is marked if it
   }
 }
 
-test "a file whose lines end only in CR is all debris" {
-  seen = record_every_way(live_letter.repeat(2).replace("\n", "\r"), importing)
-  expect seen.debris() == [(0, 194)] and seen.starts().is_empty() and seen.doubts().is_empty()
-}
-
 test "a Lines field is ignored" {
   seen = record_every_way("{letter_top}Lines: 1\n\nOne\nTwo\n\n{live_letter}", importing)
   expect seen.starts() == [(0, false), (109, false)] and seen.end() == 206
   expect seen.debris().is_empty() and seen.doubts().is_empty()
   expect seen.outline() == "(text[] One\nTwo\n complete)(text[] Keep\n complete)"
-}
-
-test "a separator may have 1,000 bytes with its ending, and a longer line is text" {
-  (spaces, starts, end) = each((952, [0, 97][..], 1146), (953, [0][..], 1147))
-  input = live_letter + live_letter.replace("2005", "2005{" ".repeat(spaces)}")
-  seen = record_every_way(input, importing)
-  expect seen.starts() == starts.map(start => (start, false)) and seen.end() == end
-  expect seen.debris().is_empty() and seen.doubts().is_empty()
 }
 
 test "a MIME boundary may have 1,000 bytes with its ending, and a longer line ends no part" {

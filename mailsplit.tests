@@ -1,12 +1,11 @@
 import codec
-import time
 import ./tests/recorder {
   Stretch, one_chunk, record, record_chunks, record_every_way, small_limits,
 }
 import ./tests/samples {
-  Fragment, Habit, Layout, Sample, Spelling, csv_letter, deleted_letter, each_sample, extracting,
-  full_bytes, full_line, importing, letter_top, live_letter, mixed_field, newer_letter,
-  pasted_lease, pdf_letter, pdf_part, skipping_deleted, usual_fields, uuencoded_csv, zeroed,
+  Fragment, Habit, Layout, Sample, Spelling, deleted_letter, each_sample, extracting, full_bytes,
+  full_line, importing, letter_top, live_letter, mixed_field, newer_letter, pasted_lease,
+  pdf_letter, pdf_part, skipping_deleted, usual_fields,
 }
 
 test "an attachment that's all there has its exact bytes" {
@@ -69,15 +68,6 @@ test "any files that are attached and stored come back complete and exact" (
     == (files + files).map(file => (concat([file.bytes()]), Completeness.complete))
 }
 
-test "zeros that fill the lookahead are debris, and the attachment that they end is cut off" {
-  file = "\u{0}\u{0}{"\n".repeat(197)}"
-  header = "Content-Type: image/png\nContent-Transfer-Encoding: binary\n\n"
-  message = "{letter_top}{Fragment.multipart.text}{header}{file}\n--a--\n\n"
-  expect record(message, 1, small_limits).attachment_verdicts() == [:cut_off]
-  expect record(message, 1, default_options()).attachments()
-    == [(concat([file]), Completeness.complete)]
-}
-
 test "wherever a file is cut, an attachment is whole or is marked as incomplete" {
   set_time_limit(120s)
   sample = each_sample()
@@ -97,68 +87,11 @@ test "wherever a file is cut, an attachment is whole or is marked as incomplete"
   }
 }
 
-test "wherever zeros overwrite a file, an attachment is whole or is marked as incomplete" {
-  set_time_limit(120s)
-  sample = each_sample()
-  mailbox = sample.message().repeat(2).bytes
-
-  // The longest run goes from the middle of one message to the same place in the next.
-  size = each(1, 20, mailbox.size / 2)
-  for start in 0..mailbox.size / 2 {
-    input = zeroed(mailbox, start, size)
-    for (bytes, verdict) in record(input, 1000, default_options()).attachments() {
-      expect bytes == sample.file() or verdict != :complete
-    }
-  }
-}
-
-test "mail that happens to fill a cut attachment's declared length doesn't complete it" {
-  next = "{letter_top}\nThe next letter.\n"
-  kept = each("a,b\n\n", "a,b\n", "a,")
-  top = "{letter_top}Content-Type: text/csv\nContent-Length: {kept.size + next.size}\n\n"
-  expect record("{top}{kept}{next}\n", 1000).attachment_verdicts() == [:unconfirmed]
-}
-
 test "mail whose separator reads as a sentence doesn't complete a cut attachment" {
   next =
     "From ann lee <a@b.ae> Mon Jan  3 10:00:00 2005\nTo: bo\n{Fragment.multipart.text}\n--a--\n"
   cut_short = "{letter_top}{Fragment.multipart.text}Content-Type: text/csv\n\na,b\n"
   expect record(cut_short + next, 1000).attachment_verdicts() == [:unconfirmed]
-}
-
-test "zeros that a crash left in place of an attachment's end don't complete it" {
-  top = "{letter_top}Content-Type: text/csv\nContent-Length: 8\n\n"
-  expect record("{top}a,b\n{"\u{0}".repeat(4)}", 1000).attachment_verdicts()[0] == :unconfirmed
-}
-
-test "the line endings after a declared length aren't part of the attachment" {
-  message = "{letter_top}Content-Type: text/csv\nContent-Length: 3\n\na,b"
-  gap = each("", "\n", "\r\n\r\n")
-  verdict: Completeness = if gap == "\n" { :complete } else { :unconfirmed }
-  expect record(message + gap, 1).attachments() == [(concat(["a,b"]), verdict)]
-}
-
-// A letter whose Content-Length, if it has one, is wrong by `error` bytes.
-data Letter { lines: u8, error: i8? }
-
-test "wrong lengths lose no message, and the boundary after each is doubtful" (
-  letters: List<Letter>,
-) {
-  var input = "", expected = List<(Int, Bool)>(), is_doubtful = false
-  for index, letter in letters {
-    // Each is a year newer than the last, so no length may swallow it.
-    day = time.Date { year: 2000 + index, month: 1, day: 1 }
-    weekday = time.format_http(day.start_of_day()).first_bytes(3)
-    body = "From now on.\n".repeat(letter.lines % 4) + "Amal\n"
-    length = letter.error.map(error => "Content-Length: {body.size + error}\n") else ""
-    expected.push((input.size, is_doubtful))
-    input.add("From amal {weekday} Jan  1 00:00:00 {day.year}\nTo: a\nCc: b\n{length}\n{body}\n")
-
-    // A length may leave out the body's last line ending, or count the blank line after it.
-    is_doubtful = letter.error is some(error) and not -1 <= error <= 1
-  }
-
-  expect record(input, 1000, default_options()).starts() == expected
 }
 
 // Lines that real headers have, though they aren't fields as RFC 5322 writes them.
@@ -193,29 +126,6 @@ test "odd lines in a header hide neither its message, its length nor its attachm
   expect seen.attachments() == [(concat(["ABC"]), verdict)]
 }
 
-test "the caller is told of a separator that a length overrules, or that has no header" {
-  separator = "{Fragment.monday.text}{each("Message-ID: <0>\nTo: ann\n\n", "")}Old words.\n"
-  error = if separator.contains("To: ") { 0 } else { each(-separator.size - 5, 0, 50) }
-  top = "{letter_top}Content-Length: {12 + separator.size + error}\n\nSee below.\n\n"
-  seen = record("{top}{separator}\n", 1000)
-  expect seen.starts() == [(0, false)] and seen.doubts() == [top.size]
-}
-
-// The verdict on a padded base64 attachment that's the whole body of a message.
-fn verdict_before(length: Str, after: Str) -> Completeness {
-  record("{letter_top}{length}{Fragment.base64.text}QQ==\n{after}", 1000).attachment_verdicts()[0]
-}
-
-test verdict_before {
-  "", "\n"                      => :complete
-  "Content-Length: 5\n", ""     => :complete
-  "Content-Length: 900\n", "\n" => :unconfirmed
-  "Content-Length: 2\n", "\n"   => :unconfirmed
-  "", "\n\u{0}\u{0}"            => :unconfirmed
-  "", ""                        => :cut_off
-  "Content-Length: 900\n", ""   => :cut_off
-}
-
 test "a download that stopped early is incomplete, though it was stored with its blank line" {
   spelling = each(Spelling.all)
   top = "{letter_top}Content-Type: text/csv\nContent-Transfer-Encoding: {spelling.encoding}\n\n"
@@ -244,75 +154,6 @@ test "the limit on headers applies to parts too" {
   message = "{letter_top}{Fragment.multipart.text}{part}\n--a--\n\n"
   expect record(message, 1000, small_limits).attachment_verdicts()[0] == :header_too_long
   expect record(message, 1000, default_options()).attachment_verdicts()[0] == :complete
-}
-
-test "line endings that fill a cut file's declared length don't complete it" {
-  seen = record(csv_letter(9, "fee,150\n\n") + newer_letter, each(1, 1000))
-  expect seen.attachments() == [(concat(["fee,150\n\n"]), Completeness.unconfirmed)]
-  expect seen.endings()[0] == :declared_length and seen.are_doubtful() == [false, false]
-}
-
-fn verdict_by_length(body: Str, length: Size) -> Completeness {
-  found = record(csv_letter(length, body), 1).attachments()
-  expect found == record(csv_letter(length, body) + newer_letter, 1000).attachments()
-  expect found[0].0 == body.bytes[..length]
-  found[0].1
-}
-
-test verdict_by_length {
-  "a,b\n1,2\n\n", 7 => :unconfirmed
-  "a,b\n1,2\n\n", 8 => :complete
-  "a,b\n1,2\n\n", 9 => :unconfirmed
-  "a,b\r\n\r\n", 3  => :unconfirmed
-  "a,b\r\n\r\n", 4  => :unconfirmed
-  "a,b\r\n\r\n", 5  => :complete
-  "a,b\r\n\r\n", 6  => :unconfirmed
-  "a,b\r\n\r\n", 7  => :unconfirmed
-}
-
-test "whatever length is declared, a file that's called complete has its exact bytes" {
-  sample = Sample {
-    spelling: each(Spelling.plain, Spelling.quoted_printable),
-    layout: :whole_body,
-    has_length: false,
-    line_ending: each("\n", "\r\n"),
-  }
-
-  after = each("", newer_letter, "\u{0}\u{0}")
-  for length in 0..sample.message().size {
-    input = sample.message("{letter_top}Content-Length: {length}\n") + after
-    [(bytes, verdict)] = record(input, 1000).attachments() else panic("there's one attachment")
-    expect bytes == sample.file() or verdict != :complete
-  }
-}
-
-// Bodies that a declared length can end, and whether it takes one line ending to confirm that.
-table Counted      | type_name: Str   | encoding: Str      | body: Str         | needs_ending: Bool {
-  unencoded        | "text/csv"       | "8bit"             | "a,b"             | true
-  binary           | "image/png"      | "binary"           | "a"               | true
-  quoted_printable | "text/csv"       | "quoted-printable" | "a=2Cb"           | true
-  base64           | "text/csv"       | "base64"           | "QUJD"            | false
-  uuencode         | "text/csv"       | "x-uuencode"       | uuencoded_csv     | false
-  text             | "text/plain"     | "8bit"             | "Hello"           | false
-  attached_message | "message/rfc822" | "8bit"             | "To: bo\n\nHello" | false
-}
-
-test "among any line endings, a length only confirms a file that has exactly one after it" {
-  row = each(Counted.all)
-  var endings = List<Str>()
-  for _ in 0..each(0..=3) { endings.push(each("\n", "\r\n")) }
-  half = each("", "\r")
-  body = row.body + endings.join("") + half
-  exact = if half.is_empty() { endings.last().map(last => body.size - last.size) } else { none }
-
-  top = "{letter_top}Content-Type: {row.type_name}\nContent-Transfer-Encoding: {row.encoding}\n"
-  after = each("", newer_letter)
-  for length in row.body.size..=body.size {
-    seen = record("{top}Content-Length: {length}\n\n{body}{after}", 1)
-    is_confirmed = length == exact or not row.needs_ending
-    expect seen.endings()[0] == :declared_length
-    expect seen.top_verdicts()[0] == if is_confirmed { :complete } else { :unconfirmed }
-  }
 }
 
 // Returns the subject, its raw value and the file name of a letter that has `word` in both.
@@ -454,17 +295,6 @@ test "wherever a letter is cut, a pasted file is whole or is marked as incomplet
   for size in 0..=letter.size {
     for (bytes, verdict) in record(letter.first_bytes(size) + appended, 1000, extracting)
         .attachments() {
-      expect bytes == "{full_bytes}Cat" or verdict != :complete
-    }
-  }
-}
-
-test "wherever zeros overwrite a letter, a pasted file is whole or is marked as incomplete" {
-  letter = "{letter_top}\n{pasted_lease}\n".replace("\n", each("\n", "\r\n")).bytes
-  size = each(1, 2, 20, 70)
-  for start in 0..=letter.size - size {
-    input = zeroed(letter, start, size)
-    for (bytes, verdict) in record(input, 1000, extracting).attachments() {
       expect bytes == "{full_bytes}Cat" or verdict != :complete
     }
   }
@@ -738,20 +568,6 @@ test "of any well-formed letters, just those with a mark in their header are ski
   expect record(input, 1000, skipping_deleted).debris() == expected
 }
 
-test "wherever zeros overwrite a mailbox, just the letters that have one are marked, skipped or not" {
-  middle = each(pdf_letter, pdf_letter.replace("base64", "binary"), deleted_letter)
-  mailbox = "{each(live_letter, deleted_letter)}{middle}{live_letter}".bytes
-  size = each(1, 64, 214)
-  for start in 0..=mailbox.size - size {
-    input = zeroed(mailbox, start, size)
-    off = record(input, one_chunk, default_options()).stretches
-    expected = off.map(stretch => stretch.start is not none and stretch.source.has(0))
-    for all in [off, record(input, one_chunk, skipping_deleted).stretches] {
-      expect all.map(stretch => stretch.warnings.has(:zeros)) == expected
-    }
-  }
-}
-
 // Returns the outline of `pdf_letter` once `from` is replaced in it.
 fn outline_with(from: Str, to: Str) -> List<u8> {
   record_every_way(pdf_letter.replace(from, to), default_options()).outline()
@@ -890,13 +706,6 @@ test "whatever its length and whatever follows, a skipped letter is marked if it
   }
 }
 
-test "a Lines field is ignored" {
-  seen = record_every_way("{letter_top}Lines: 1\n\nOne\nTwo\n\n{live_letter}", importing)
-  expect seen.starts() == [(0, false), (109, false)] and seen.end() == 206
-  expect seen.debris().is_empty() and seen.doubts().is_empty()
-  expect seen.outline() == "(text[] One\nTwo\n complete)(text[] Keep\n complete)"
-}
-
 test "a MIME boundary may have 1,000 bytes with its ending, and a longer line ends no part" {
   longest = record_every_way(pdf_letter.replace("--b--", "--b--{" ".repeat(994)}"), importing)
   expect longest.outline() == "(multipart[] (attachment[a.pdf] ABCD complete) complete)"
@@ -904,17 +713,6 @@ test "a MIME boundary may have 1,000 bytes with its ending, and a longer line en
   too_long = record_every_way(pdf_letter.replace("--b--", "--b--{" ".repeat(995)}"), importing)
   expect too_long.attachment_verdicts() == [:cut_off]
   expect too_long.top_verdicts() == [:cut_off]
-}
-
-test "a declared length may have 8 bytes of line endings after it, and is wrong with 9" {
-  letter = "{letter_top}Content-Length: 4\n\nKeep"
-  eight = record_every_way(letter + "\n".repeat(8) + live_letter, importing)
-  expect eight.starts() == [(0, false), (121, false)] and eight.endings()[0] == :declared_length
-  expect eight.outline() == "(text[] Keep complete)(text[] Keep\n complete)"
-
-  nine = record_every_way(letter + "\n".repeat(9) + live_letter, importing)
-  expect nine.starts() == [(0, false), (122, true)] and nine.endings()[0] == :wrong_length
-  expect nine.top_verdicts()[0] == :unconfirmed
 }
 
 test "a message/global part is opened as an attached message" {

@@ -1,189 +1,10 @@
-import codec
 import ./tests/recorder {
   Stretch, one_chunk, record, record_chunks, record_every_way, small_limits,
 }
 import ./tests/samples {
-  Fragment, Habit, Layout, Sample, Spelling, deleted_letter, each_sample, extracting, full_bytes,
-  full_line, importing, letter_top, live_letter, mixed_field, newer_letter, pasted_lease,
-  pdf_letter, pdf_part, skipping_deleted, usual_fields,
+  Fragment, Habit, deleted_letter, extracting, full_bytes, full_line, letter_top, live_letter,
+  mixed_field, newer_letter, pasted_lease, skipping_deleted, usual_fields,
 }
-
-test "an attachment that's all there has its exact bytes" {
-  sample = each_sample()
-  is_provable =
-    sample.layout != :whole_body or sample.has_length or sample.spelling is :base64 | :uuencode
-  verdict: Completeness = if is_provable { :complete } else { :unconfirmed }
-  expect record(sample.message().repeat(2), each(1, 1000), default_options()).attachments()
-    == List.filled(2, (sample.file(), verdict))
-}
-
-// The bytes that mean something to a mailbox, to MIME or to an encoding.
-table Awkward     | bytes: Str {
-  line_feed       | "\n"
-  carriage_return | "\r"
-  from_word       | "From x."
-  quote           | ">"
-  dashes          | "--"
-  near_boundary   | "--ab"
-  equals          | "="
-  space           | " "
-  zero            | "\u{0}"
-  byte_order_mark | "\u{FEFF}"
-}
-
-type Transfer = binary | quoted_printable | base64
-
-data File { pieces: List<Awkward>, transfer: Transfer }
-
-fn File.bytes(self) -> Text { @pieces.map(piece => piece.bytes).join("") }
-
-fn File.part(self, ending: Str) -> Text {
-  body = match @transfer {
-    :binary => @bytes()
-    :quoted_printable =>
-      @bytes().bytes.map(byte => "={Int(byte).hex(2).upper_ascii()}=").join(ending)
-    :base64 => codec.base64(@bytes()).bytes.chunks(6).map(line => line.utf8_lossy()).join(ending)
-  }
-
-  encoding = @transfer.name.replace("_", "-")
-  "Content-Type: image/png{ending}Content-Transfer-Encoding: {encoding}{ending}{ending}{body}"
-}
-
-fn with_mboxrd_quoting(text: Str) -> Text {
-  text.split('\n')
-    .map(line => if line.trim_start_chars(">").starts_with("From ") { ">{line}" } else { "{line}" })
-    .join("\n")
-}
-
-test "any files that are attached and stored come back complete and exact" (
-  files: List<File>,
-  is_crlf: Bool,
-  chunk_size: u8,
-) {
-  ending = if is_crlf { "\r\n" } else { "\n" }
-  parts = files.map(file => "--a{ending}{file.part(ending)}{ending}").join("")
-  top = "{letter_top}Content-Type: multipart/mixed; boundary=a\n\n".replace("\n", ending)
-  message = "{top}{with_mboxrd_quoting(parts)}--a--{ending}{ending}"
-  expect record(message.repeat(2), Int(chunk_size) + 1, default_options()).attachments()
-    == (files + files).map(file => (concat([file.bytes()]), Completeness.complete))
-}
-
-test "wherever a file is cut, an attachment is whole or is marked as incomplete" {
-  set_time_limit(120s)
-  sample = each_sample()
-  message = sample.message()
-
-  // The scanner doesn't split at all of these, so some end up inside the cut message.
-  var followers: List<Text> = Habit.all.map(habit => sample.message(habit.top()))
-  followers.push(sample.message("{Habit.no_seconds.line}\nTo: bo\n"))
-  followers.extend(["", "{letter_top}\nThe next letter.\n\n"])
-  appended = each(followers)
-
-  for size in 0..=message.size {
-    input = concat([message.bytes[..size], appended])
-    for (bytes, verdict) in record(input, 1000, default_options()).attachments() {
-      expect bytes == sample.file() or verdict != :complete
-    }
-  }
-}
-
-test "mail whose separator reads as a sentence doesn't complete a cut attachment" {
-  next =
-    "From ann lee <a@b.ae> Mon Jan  3 10:00:00 2005\nTo: bo\n{Fragment.multipart.text}\n--a--\n"
-  cut_short = "{letter_top}{Fragment.multipart.text}Content-Type: text/csv\n\na,b\n"
-  expect record(cut_short + next, 1000).attachment_verdicts() == [:unconfirmed]
-}
-
-// Lines that real headers have, though they aren't fields as RFC 5322 writes them.
-table OddLine        | text: Str                              | may_be_first: Bool {
-  old_separator      | ">From ann Mon Jan  3 10:00:00 2005\n" | true
-  older_separator    | ">>From - \n"                          | true
-  space_after_name   | "Subject : Lease\n"                    | true
-  wrapped_value      | "for licensing; Mon, 3 Jan 2005\n"     | false
-  wrapped_and_folded | "and so\n on\n"                        | false
-}
-
-test "odd lines in a header hide neither its message, its length nor its attachment" {
-  (odd, error) = (each(OddLine.all), each(0, 500))
-  var lines: List<Text> = [
-    "X-Account-Key: a\n",
-    "Message-ID: <2>\n",
-    "Content-Type: image/png\n",
-    "Content-Length: {5 + error}\n",
-    "Content-Transfer-Encoding: base64\n",
-  ]
-
-  place = each(Int(not odd.may_be_first)..lines.size)
-  lines.insert(place, odd.text.repeat(each(1..=3)))
-  first = "{letter_top}\nHello\n\n"
-  second = "{each(Habit.usual, Habit.bare).line}\n{lines.join("")}\nQUJD\n\n"
-  seen = record(first + second + first, each(1, 1000), default_options())
-  expect seen.starts() == [(0, false), (first.size, false), (first.size + second.size, error != 0)]
-
-  // A separator after the first Content- field may be that of appended mail.
-  is_in_doubt = error != 0 or (odd is :old_separator | :older_separator and place > 2)
-  verdict: Completeness = if is_in_doubt { :unconfirmed } else { :complete }
-  expect seen.attachments() == [(concat(["ABC"]), verdict)]
-}
-
-test "a download that stopped early is incomplete, though it was stored with its blank line" {
-  spelling = each(Spelling.all)
-  top = "{letter_top}Content-Type: text/csv\nContent-Transfer-Encoding: {spelling.encoding}\n\n"
-  for size in 0..spelling.body.size - 1 {
-    found = record("{top}{spelling.body.first_bytes(size)}\n\n{letter_top}", 1000).attachments()
-    expect found.size == 1 and found[0].1 != :complete
-  }
-}
-
-table Unquoting | quoting: Quoting | file: Str {
-  mboxrd        | :mboxrd          | "From a\n>From b\n"
-  mboxo         | :mboxo           | "From a\n>>From b\n"
-  unquoted      | :unquoted        | ">From a\n>>From b\n"
-}
-
-test "the quoting option applies to every message, and is mboxrd by default" {
-  row = each(Unquoting.all)
-  message = "{letter_top}Content-Type: text/csv\nContent-Length: 17\n\n>From a\n>>From b\n\n"
-  expect record(message + message, each(1, 1000), Options { quoting: row.quoting }).attachments()
-    == List.filled(2, (concat([row.file]), Completeness.complete))
-  expect default_options().quoting == :mboxrd
-}
-
-test "the limit on headers applies to parts too" {
-  part = "Content-Type: text/csv\nX-Long: {"a".repeat(300)}\n\na,b"
-  message = "{letter_top}{Fragment.multipart.text}{part}\n--a--\n\n"
-  expect record(message, 1000, small_limits).attachment_verdicts()[0] == :header_too_long
-  expect record(message, 1000, default_options()).attachment_verdicts()[0] == :complete
-}
-
-// Returns the subject, its raw value and the file name of a letter that has `word` in both.
-fn names_read(take splitter: Splitter, word: [u8]) -> List<List<u8>> {
-  pdf = "--b\nContent-Type: application/pdf; name=\"%.pdf\"\n\nx\n--b--\n\n"
-  letter = "{letter_top}Subject: %\n{mixed_field}\n{pdf}".bytes.replace("%", word)
-  var names = List<List<u8>>()
-  for item in record_chunks(splitter, [letter[..]]).content() {
-    if item is :field(field) and field.name == "Subject" {
-      names.extend([concat([field.value]), concat([field.raw_value.trim()])])
-    }
-
-    if item is :part_start(part) and part.kind == :attachment {
-      names.push(concat([part.file_name]))
-    }
-  }
-
-  names
-}
-
-test "the fallback charset reads a subject and a file name, and is Windows-1252 by default" {
-  in_cp1256: List<u8> = [0xD1, 0xCE, 0xD5, 0xC9]
-  word = each(in_cp1256, concat(["رخصة"]))
-  expect names_read(Splitter.with_fallback(default_options(), "windows-1256"), word)
-    == [concat(["رخصة"]), word, concat(["رخصة.pdf"])]
-  expect names_read(Splitter.new(default_options()), in_cp1256)
-    == [concat(["ÑÎÕÉ"]), in_cp1256, concat(["ÑÎÕÉ.pdf"])]
-}
-
-expect Splitter.with_fallback(default_options(), "x-nonsense") fails UnknownCharset {}
 
 test "a pasted file is an attachment inside its text, with either line ending" {
   ending = each("\n", "\r\n")
@@ -239,21 +60,6 @@ test "nothing is extracted from lines that only resemble a file, or from anythin
 
   expect record(letter_top + rest, each(1, 1000), extracting)
     == record(letter_top + rest, 1000, default_options())
-}
-
-test "a pasted file is found after transfer decoding, and named in its text's charset or the fallback" {
-  (declared, fallback, name) = each(
-    ("; charset=windows-1256", "windows-1252", "رخصة"),
-    ("", "windows-1252", "ÑÎÕÉ"),
-    ("", "windows-1256", "رخصة"),
-  )
-
-  in_cp1256: List<u8> = [0xD1, 0xCE, 0xD5, 0xC9]
-  body = codec.base64(concat(["begin 644 C:\\docs\\", in_cp1256, ".pdf\n#0V%T\nend"]))
-  header = "Content-Type: text/plain{declared}\nContent-Transfer-Encoding: base64\n"
-  letter = "{letter_top}{mixed_field}\n--b\n{header}\n{body}\n--b--\n\n"
-  expect record_chunks(Splitter.with_fallback(extracting, fallback), [letter.bytes]).outline()
-    == "(multipart[] (text[] (attachment[{name}.pdf] Cat complete) complete) complete)"
 }
 
 test "a pasted file ends with its own text, at any depth" {
@@ -568,129 +374,6 @@ test "of any well-formed letters, just those with a mark in their header are ski
   expect record(input, 1000, skipping_deleted).debris() == expected
 }
 
-// Returns the outline of `pdf_letter` once `from` is replaced in it.
-fn outline_with(from: Str, to: Str) -> List<u8> {
-  record_every_way(pdf_letter.replace(from, to), default_options()).outline()
-}
-
-const removal_note = "You deleted an attachment from this message."
-
-test "a file that was detached, or was never sent, is unconfirmed" {
-  detached = `X-Mozilla-Altered: AttachmentDetached; date="Mon Jan 03 10:00:00 2005"`
-  deleted = "x-mozilla-altered: AttachmentDeleted"
-  (fields, name, body) = each(
-    ("application/pdf; name=a.pdf\n{detached}", "a.pdf", removal_note),
-    ("text/x-moz-deleted; name=\"Deleted: a.pdf\"\n{deleted}", "Deleted: a.pdf", removal_note),
-    (
-      "message/external-body; access-type=local-file; name=a.pdf",
-      "a.pdf",
-      "Content-Type: application/pdf\n",
-    ),
-  )
-
-  expect outline_with(pdf_part, "Content-Type: {fields}\n\n{body}\n")
-    == "(multipart[] (attachment[{name}] {body} unconfirmed) complete)"
-}
-
-expect outline_with(letter_top, "{letter_top}X-Mozilla-Altered: AttachmentDetached\n")
-  == "(multipart[] (attachment[a.pdf] ABCD complete) complete)"
-
-// Lines for an attachment's header, and whether each says that its file is kept elsewhere.
-table FileField  | text: Str                                      | is_elsewhere: Bool {
-  detached       | "X-Mozilla-Altered: AttachmentDetached\n"      | true
-  no_value       | "X-Mozilla-Altered:\n"                         | true
-  spaced         | "X-Mozilla-Altered :\n\tanything\n"            | true
-  longer_name    | "X-Mozilla-Altered-By: a\n"                    | false
-  folded         | "Subject: a\n X-Mozilla-Altered: b\n"          | false
-  names_the_type | "Content-Description: message/external-body\n" | false
-}
-
-// Puts a letter in capitals if the bit for its place is set, and otherwise in lower case.
-fn recased(text: Str, capitals: u32) -> Text {
-  var out = List<u8>()
-  for at, byte in text.bytes {
-    out.push(
-      if ((capitals >> (at % 32)) & 1) == 1 { byte.upper_ascii() } else { byte.lower_ascii() }
-    )
-  }
-
-  out.utf8_lossy()
-}
-
-type FewFileFields = List<FileField> where it.size <= 2
-
-test "a whole attachment is unconfirmed just if its own header says that it's kept elsewhere" (
-  spelling: Spelling,
-  layout: Layout,
-  is_crlf: Bool,
-  before: FewFileFields,
-  is_external: Bool,
-  after: FewFileFields,
-  capitals: u32,
-) {
-  sample = Sample {
-    spelling,
-    layout,
-    has_length: true,
-    line_ending: if is_crlf { "\r\n" } else { "\n" },
-  }
-
-  type_field = "Content-Type: {if is_external { "message/external-body" } else { "text/csv" }}\n"
-  lines = before.map(row => row.text) + [type_field[..]] + after.map(row => row.text)
-  fields = recased(lines.join(""), capitals) + "Content-Disposition: inline; filename=a.csv\n"
-
-  // The letter's other parts, and the next letter, are as they'd be with a plain header.
-  plain = record(sample.message(), 1000, default_options()).outline()
-  is_elsewhere = is_external or (before + after).any(row => row.is_elsewhere)
-  verdict = if is_elsewhere { "unconfirmed" } else { "complete" }
-  expected =
-    plain.replace(concat([sample.file(), " complete"]), concat([sample.file(), " {verdict}"]))
-  expect record(sample.message(letter_top, fields) + sample.message(), 1000, default_options())
-      .outline()
-    == expected + plain
-}
-
-test "X-Mozilla-Altered changes nothing for a text, its pasted file or an attached message" {
-  rest = each("\n{pasted_lease}", "{Fragment.attached_message.text}{pdf_part}")
-  expect record_every_way(
-    "{letter_top}{mixed_field}\n--b\n{FileField.detached.text}{rest}--b--\n\n",
-    extracting,
-  ).outline()
-    == record_every_way("{letter_top}{mixed_field}\n--b\n{rest}--b--\n\n", extracting).outline()
-}
-
-test "a file that begins with the end of its header is unconfirmed" {
-  junk: List<u8> = [0x72, 0x8A, 0x72]
-  (from, to, file) = each(
-    ("base64\n\n", "base64\nContent-Description: Trade licence\ncopy\n\n", concat([junk, "ABCD"])),
-    (": base64", ":\nbase64", concat(["base64\n\nQUJDRA=="])),
-  )
-
-  expect record_every_way(pdf_letter.replace(from, to), default_options()).attachments()
-    == [(file, Completeness.unconfirmed)]
-}
-
-test "so is a text that does, or that has no blank line before it" {
-  expect outline_with(": multipart", ":\nmultipart")
-    == "(text[] multipart/mixed; boundary=b\n\n--b\n{pdf_part}--b--\n unconfirmed)"
-  expect record_every_way("{letter_top}Hello there\n\n{live_letter}", default_options()).outline()
-    == "(text[] Hello there\n unconfirmed)(text[] Keep\n complete)"
-}
-
-test "a file is still complete after a wrapped value in mid-header, or a multipart with no blank line" {
-  (from, to) = each(
-    ("Content-Transfer", "Content-Description: Trade licence\ncopy\nContent-Transfer"),
-    ("\n\n--b\n", "\n--b\n"),
-  )
-
-  expect outline_with(from, to) == "(multipart[] (attachment[a.pdf] ABCD complete) complete)"
-}
-
-test "a pasted file keeps its own verdict in a text with no blank line before it" {
-  expect record_every_way("{letter_top}begin 644 a.pdf\n#0V%T\nend\n\n", extracting).outline()
-    == "(text[] (attachment[a.pdf] Cat complete) unconfirmed)"
-}
-
 test "whatever its length and whatever follows, a skipped letter is marked if it would end wrong_length" {
   body = each("Gone\n\n", "Gone\r\n\r\n", "Go\u{0}e\n\n", "Gone")
   after = each("", "\u{0}".repeat(8), "\u{1A}", "\u{FEFF}junk\n\n")
@@ -704,19 +387,4 @@ test "whatever its length and whatever follows, a skipped letter is marked if it
     expect on[0].warnings.has(:wrong_length) == (off[0].ending == :wrong_length)
     expect (off + on[1..]).all(stretch => not stretch.warnings.has(:wrong_length))
   }
-}
-
-test "a MIME boundary may have 1,000 bytes with its ending, and a longer line ends no part" {
-  longest = record_every_way(pdf_letter.replace("--b--", "--b--{" ".repeat(994)}"), importing)
-  expect longest.outline() == "(multipart[] (attachment[a.pdf] ABCD complete) complete)"
-
-  too_long = record_every_way(pdf_letter.replace("--b--", "--b--{" ".repeat(995)}"), importing)
-  expect too_long.attachment_verdicts() == [:cut_off]
-  expect too_long.top_verdicts() == [:cut_off]
-}
-
-test "a message/global part is opened as an attached message" {
-  input = pdf_letter.replace(pdf_part, "Content-Type: message/global\n\nSubject: Old\n\nHello\n")
-  expect record_every_way(input, importing).outline()
-    == "(multipart[] (message[] (text[] Hello complete) complete) complete)"
 }

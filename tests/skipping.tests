@@ -1,10 +1,13 @@
-import ./tests/recorder {
-  Stretch, one_chunk, record, record_chunks, record_every_way, small_limits,
-}
-import ./tests/samples {
+// On request, a letter that's marked as deleted is debris, and nothing else changes.
+
+import mailsplit { Ending, Limits, Options, Splitter, default_options }
+import ./recorder { Stretch, one_chunk, record, record_chunks, record_every_way, small_limits }
+import ./samples {
   Fragment, Habit, deleted_letter, extracting, letter_top, live_letter, mixed_field, newer_letter,
   skipping_deleted, usual_fields,
 }
+
+// ---- What a skipped letter gives
 
 test "a deleted letter is debris, and gives nothing but its source" {
   (ending, start, end) = each(("\n", 97, 217), ("\r\n", 103, 230))
@@ -25,15 +28,33 @@ test "a deleted letter is a message by default" {
     == "(text[] Keep\n complete)(text[] Gone\n complete)(text[] Keep\n complete)"
 }
 
+test "a deleted letter isn't joined with the debris beside it" {
+  seen = record_every_way(
+    "junk\n\n{deleted_letter}{deleted_letter}{"\u{0}".repeat(4)}{live_letter}",
+    skipping_deleted,
+  )
+  expect seen.debris() == [(0, 6), (6, 126), (126, 246), (246, 250)]
+  expect seen.starts() == [(250, false)] and seen.end() == 347
+}
+
+test "a deleted letter's pasted file isn't given" {
+  letter = "{letter_top}X-Status: D\nContent-Length: 26\n\nbegin 644 a.pdf\n#0V%T\nend\n\n"
+  seen = record_every_way(letter + live_letter, Options { ..extracting, skip_deleted: true })
+  expect seen.debris() == [(0, 149)] and seen.starts() == [(149, false)] and seen.end() == 246
+  expect seen.outline() == "(text[] Keep\n complete)"
+}
+
+// ---- Which letters are skipped
+
 fn middle_letter_with(fields: Str) -> Text {
   "{live_letter}{letter_top}{fields}\n\nGone\n\n{live_letter}"
 }
 
-fn debris_with(fields: Str) -> List<(Int, Int)> {
+fn debris_with_fields(fields: Str) -> List<(Int, Int)> {
   record_every_way(middle_letter_with(fields), skipping_deleted).debris()
 }
 
-test debris_with {
+test debris_with_fields {
   "x-mozilla-status:  100A "            => [(97, 219)]
   "X-Status: AD"                        => [(97, 207)]
   "X-Mozilla-Status: 0001\nX-Status: D" => [(97, 229)]
@@ -55,7 +76,7 @@ test "a field that only resembles a mark changes nothing" {
   expect record_every_way(input, skipping_deleted) == record(input, 1000, default_options())
 }
 
-test "nor does a mark that isn't a whole line of the letter's own header" {
+test "a mark changes nothing if it isn't a whole line of the letter's own header" {
   input = letter_top + each(
     "\nX-Status: D\n\n",
     "Content-Type: message/rfc822\n\nX-Status: D\n\nHello\n\n",
@@ -94,21 +115,15 @@ test "a mark in the debris that cuts a header short isn't the letter's" {
   expect seen.starts() == [(0, false)] and seen.debris() == [(letter_top.size, input.size)]
 }
 
-test "a deleted letter isn't joined with the debris beside it" {
-  seen = record_every_way(
-    "junk\n\n{deleted_letter}{deleted_letter}{"\u{0}".repeat(4)}{live_letter}",
-    skipping_deleted,
-  )
-  expect seen.debris() == [(0, 6), (6, 126), (126, 246), (246, 250)]
-  expect seen.starts() == [(250, false)] and seen.end() == 347
+test "wherever a live letter is cut, the deleted one that follows doesn't get it skipped" {
+  next = "{each(Habit.all).line}\n{each("", usual_fields)}X-Status: D\n\nGone\n\n"
+  for size in letter_top.size..=live_letter.size {
+    seen = record(live_letter.first_bytes(size) + next, 1000, skipping_deleted)
+    expect seen.starts().first() == (0, false)
+  }
 }
 
-test "a deleted letter's pasted file isn't given" {
-  letter = "{letter_top}X-Status: D\nContent-Length: 26\n\nbegin 644 a.pdf\n#0V%T\nend\n\n"
-  seen = record_every_way(letter + live_letter, Options { ..extracting, skip_deleted: true })
-  expect seen.debris() == [(0, 149)] and seen.starts() == [(149, false)] and seen.end() == 246
-  expect seen.outline() == "(text[] Keep\n complete)"
-}
+// ---- Doubts and warnings that skipping mustn't hide
 
 test "the split after a deleted letter is doubtful if it leaves a multipart open" {
   closing = each("", "--b--\n")
@@ -135,7 +150,7 @@ test "a deleted letter's separator is a doubt if it's against a length or leaves
   expect seen.doubts() == [first.size] and seen.are_doubtful().last() == false
 }
 
-test "any other doubt about its start shows only in how the letter before it ends" {
+test "a deleted letter's older date or missing blank line shows only in how the last letter ends" {
   (first, ending) =
     each((newer_letter, Ending.doubtful_boundary), ("{letter_top}\nKeep\n", Ending.abrupt))
 
@@ -178,13 +193,22 @@ test "wherever a deleted letter is cut, the live one that follows starts a messa
   }
 }
 
-test "wherever a live letter is cut, the deleted one that follows doesn't get it skipped" {
-  next = "{each(Habit.all).line}\n{each("", usual_fields)}X-Status: D\n\nGone\n\n"
-  for size in letter_top.size..=live_letter.size {
-    seen = record(live_letter.first_bytes(size) + next, 1000, skipping_deleted)
-    expect seen.starts().first() == (0, false)
+test "whatever its length and whatever follows, a skipped letter is marked if it would end wrong_length" {
+  body = each("Gone\n\n", "Gone\r\n\r\n", "Go\u{0}e\n\n", "Gone")
+  after = each("", "\u{0}".repeat(8), "\u{1A}", "\u{FEFF}junk\n\n")
+    + each("", live_letter, deleted_letter)
+  for length in -1..=150 {
+    input = deleted_with_length(length, body) + after
+    (off, on) = (
+      record(input, one_chunk, default_options()).stretches,
+      record(input, one_chunk, skipping_deleted).stretches,
+    )
+    expect on[0].warnings.has(:wrong_length) == (off[0].ending == :wrong_length)
+    expect (off + on[1..]).all(stretch => not stretch.warnings.has(:wrong_length))
   }
 }
+
+// ---- Generated mailboxes
 
 // Records the input in one chunk, and keeps each part's bytes in the pieces that they came in.
 fn exact_stretches(input: [u8], options: Options) -> List<Stretch> {
@@ -272,19 +296,4 @@ test "of any well-formed letters, just those with a mark in their header are ski
   }
 
   expect record(input, 1000, skipping_deleted).debris() == expected
-}
-
-test "whatever its length and whatever follows, a skipped letter is marked if it would end wrong_length" {
-  body = each("Gone\n\n", "Gone\r\n\r\n", "Go\u{0}e\n\n", "Gone")
-  after = each("", "\u{0}".repeat(8), "\u{1A}", "\u{FEFF}junk\n\n")
-    + each("", live_letter, deleted_letter)
-  for length in -1..=150 {
-    input = deleted_with_length(length, body) + after
-    (off, on) = (
-      record(input, one_chunk, default_options()).stretches,
-      record(input, one_chunk, skipping_deleted).stretches,
-    )
-    expect on[0].warnings.has(:wrong_length) == (off[0].ending == :wrong_length)
-    expect (off + on[1..]).all(stretch => not stretch.warnings.has(:wrong_length))
-  }
 }

@@ -3,7 +3,7 @@
 import mailsplit { Ending, Limits, Options, Splitter, default_options }
 import ./recorder { Stretch, one_chunk, record, record_chunks, record_every_way, small_limits }
 import ./samples {
-  Fragment, Habit, deleted_letter, extracting, letter_top, live_letter, mixed_field, newer_letter,
+  Fragment, Habit, deleted_letter, importing, letter_top, live_letter, mixed_field, newer_letter,
   skipping_deleted, usual_fields,
 }
 
@@ -39,7 +39,7 @@ test "a deleted letter isn't joined with the debris beside it" {
 
 test "a deleted letter's pasted file isn't given" {
   letter = "{letter_top}X-Status: D\nContent-Length: 26\n\nbegin 644 a.pdf\n#0V%T\nend\n\n"
-  seen = record_every_way(letter + live_letter, Options { ..extracting, skip_deleted: true })
+  seen = record_every_way(letter + live_letter, importing)
   expect seen.debris() == [(0, 149)] and seen.starts() == [(149, false)] and seen.end() == 246
   expect seen.outline() == "(text[] Keep\n complete)"
 }
@@ -150,7 +150,7 @@ test "a deleted letter's separator is a doubt if it's against a length or leaves
   expect seen.doubts() == [first.size] and seen.are_doubtful().last() == false
 }
 
-test "a deleted letter's older date or missing blank line shows only in how the last letter ends" {
+test "a deleted letter's older date or missing blank line shows only in the ending before it" {
   (first, ending) =
     each((newer_letter, Ending.doubtful_boundary), ("{letter_top}\nKeep\n", Ending.abrupt))
 

@@ -203,7 +203,12 @@ fn drain(
     invariant ledger.matches(framer, reader, skipping.is_active)
 
     match piece {
-      :message_start(line) => skipping.start_letter(line, framer.header(), edit ledger, visit)
+      :message_start(line, header) => skipping.start_letter(
+        line,
+        framer.input.between(header.start, header.end),
+        edit ledger,
+        visit,
+      )
       :message_end(span, cut) => {
         // The reader has had the whole message, and no byte of any other.
         prove ledger.has_content(reader.unquoter.seen, framer.content_start, true)

@@ -12,7 +12,8 @@ pub data Span { start: Offset, end: Offset }
 pub data MessageEnd { span: Span, ending: Ending }
 
 pub type Piece =
-  | message_start(FromLine)
+  // The span has the whole lines that the scanner took for its header, within the limit.
+  | message_start(FromLine, Span)
   | debris_start(Offset)
   | content(List<u8>)  // Bytes of a message's header or body.
   | filler(List<u8>)   // Bytes of a separator, of the blank line before one, or of debris.
@@ -68,18 +69,20 @@ pub fn Framer.end_input(edit self) {
 pub fn Framer.next(edit self) -> Piece? {
   claim accounts_for(old self, result, self)
   claim @has_seen_zero == match result {
-    some(:message_start(_)) => false
+    some(:message_start(_, _)) => false
     some(:content(bytes) | :filler(bytes)) => old @has_seen_zero or bytes.has(0)
     else => old @has_seen_zero
   }
 
   claim if (old self).is_sound() { keeps_content(old self, result, self) }
   claim if (old self).is_sound() {
-    @is_sound() and if result is some(:message_start(line)) { may_start_message(line, @input) }
+    @is_sound() and if result is some(:message_start(line, _)) { may_start_message(line, @input) }
   }
 
+  claim if result is some(:message_start(line, header)) { header.start == line.offset + line.size }
+
   // A split that leaves a multipart open is doubtful, and its evidence says so.
-  claim if result is some(:message_start(line)) and @is_multipart_left_open {
+  claim if result is some(:message_start(line, _)) and @is_multipart_left_open {
     line.is_doubtful and line.evidence.leaves_multipart_open
   }
 
@@ -92,7 +95,7 @@ pub fn Framer.next(edit self) -> Piece? {
 
   earlier: Piece? = match finding {
     :kept(_) => if @owner == :nobody { @open_debris() } else { none }
-    :message(cut, line) => @close_at(line.offset, cut)
+    :message(cut, line, _) => @close_at(line.offset, cut)
     :debris(cut, offset) => @close_at(offset, cut)
     :input_end(cut) => @close_at(@input.end(), cut)
   }
@@ -102,21 +105,17 @@ pub fn Framer.next(edit self) -> Piece? {
   @finding = none
   match finding {
     :kept(line) => :doubt(line)
-    :message(_, line) => @open_message(line)
+    :message(_, line, header_end) => @open_message(line, header_end)
     :debris(_, _) => @open_debris()
     :input_end(_) => none
   }
 }
 
-// Returns the whole lines that the scanner took for a message's header, within the limit. Call this
-// after a `message_start`, before asking for the next piece.
-pub fn Framer.header(self) -> [u8] { @input.between(@content_start, @scanner.header_end) }
-
 // Returns how a message ends, now that its parts have been read. Call this after each
 // `message_end`, before asking for the next piece.
 pub fn Framer.settle_end(edit self, ending: Ending, has_open_multipart: Bool) -> Ending {
   @is_multipart_left_open = has_open_multipart and ending != :declared_length
-  is_split_in_doubt = has_open_multipart and @finding is some(:message(_, _))
+  is_split_in_doubt = has_open_multipart and @finding is some(:message(_, _, _))
   if is_split_in_doubt and ending == :blank_line { :doubtful_boundary } else { ending }
 }
 
@@ -128,7 +127,7 @@ pub spec fn Framer.is_sound(self) -> Bool {
 // Whether the current message or debris has no more bytes.
 pub spec fn Framer.is_at_cut(self) -> Bool {
   match @finding {
-    some(:message(_, line)) => line.offset == @input.start
+    some(:message(_, line, _)) => line.offset == @input.start
     some(:debris(_, offset)) => offset == @input.start
     some(:input_end(_)) => @input.is_closed and @input.held().is_empty()
     some(:kept(_)) | none => false
@@ -137,7 +136,10 @@ pub spec fn Framer.is_at_cut(self) -> Bool {
 
 // All of a message is content, apart from its separator and a few line endings at its very end.
 pub spec fn keeps_content(before: Framer, piece: Piece?, after: Framer) -> Bool {
-  if piece is some(:message_start(line)) { return after.content_start == line.offset + line.size }
+  if piece is some(:message_start(line, _)) {
+    return after.content_start == line.offset + line.size
+  }
+
   if after.content_start != before.content_start { return false }
   if before.owner is not :message(_) { return piece is not some(:content(_)) }
   if before.is_at_cut() { return piece is some(:message_end(_, _)) }
@@ -161,7 +163,7 @@ pub spec fn accounts_for(before: Framer, piece: Piece?, after: Framer) -> Bool {
       and after.owner == before.owner
       and before.input.held() == bytes + after.input.held()
       and after.input.start == at + bytes.size
-    some(:message_start(line)) =>
+    some(:message_start(line, _)) =>
       is_still and line.offset == at and before.owner == :nobody and after.owner == :message(at)
     some(:debris_start(start)) =>
       is_still and start == at and before.owner == :nobody and after.owner == :debris(at)
@@ -179,7 +181,7 @@ spec fn holds_the_same(before: Framer, after: Framer) -> Bool {
   after.input.start == before.input.start and after.input.held() == before.input.held()
 }
 
-fn Framer.open_message(edit self, take line: FromLine) -> Piece {
+fn Framer.open_message(edit self, take line: FromLine, header_end: Offset) -> Piece {
   require line.offset == @input.start
 
   if @is_multipart_left_open {
@@ -190,7 +192,7 @@ fn Framer.open_message(edit self, take line: FromLine) -> Piece {
   @owner = :message(line.offset)
   @content_start = line.offset + line.size
   @has_seen_zero = false
-  :message_start(line)
+  :message_start(line, Span { start: @content_start, end: header_end })
 }
 
 fn Framer.open_debris(edit self) -> Piece {

@@ -20,7 +20,7 @@ fn marked(input: [u8], chunk_size: Size) -> Text {
 fn Framer.drain(edit self, edit out: List<u8>, edit doubts: Text) {
   while @next() is some(piece) {
     match piece {
-      :message_start(line) => out.extend(if line.is_doubtful { "[?" } else { "[" })
+      :message_start(line, _) => out.extend(if line.is_doubtful { "[?" } else { "[" })
       :message_end(_, cut) => out.extend("{cut.ending.name}]")
       :debris_start(_) => out.push('<')
       :debris_end(_) => out.push('>')

@@ -52,7 +52,11 @@ pub data Cut {
   length_fits: Bool = false,
 }
 
-pub type Finding = kept(FromLine) | message(Cut, FromLine) | debris(Cut, Offset) | input_end(Cut)
+pub type Finding =
+  | kept(FromLine)
+  | message(Cut, FromLine, Offset)  // The offset is where its header ends.
+  | debris(Cut, Offset)
+  | input_end(Cut)
 
 // Whether `line` may start a message. The input's own bytes there have to read as a separator up to
 // the end of their line, and it has to be doubtful if a declared length is against it.
@@ -88,7 +92,7 @@ pub spec fn is_line_endings(bytes: [u8]) -> Bool {
 pub spec fn Finding.is_sound(self, input: Window) -> Bool {
   match self {
     :kept(_) => true
-    :message(cut, line) => may_start_message(line, input) and may_cut(cut, line.offset, input)
+    :message(cut, line, _) => may_start_message(line, input) and may_cut(cut, line.offset, input)
     :debris(cut, offset) => may_cut(cut, offset, input)
     :input_end(cut) => input.is_closed and may_cut(cut, input.start + input.held().size, input)
   }
@@ -120,8 +124,6 @@ pub type Scanner {
   is_in_message: Bool = false,
   // The end of the header that followed the last unclear From line.
   probed_until: Offset = 0,
-  // The end of the header of the last message that was found.
-  pub readonly header_end: Offset = 0,
   declared_end: DeclaredEnd = :undeclared,
   timeline: Timeline = Timeline.new(),
 }
@@ -179,7 +181,7 @@ fn Scanner.judge_from_line(edit self, input: Window) -> Finding? {
     if facts.shape == :dated
         and facts.header == :machine_made
         and facts.length is not :undeclared | :ends_here {
-      result is some(:kept(told) | :message(_, told))
+      result is some(:kept(told) | :message(_, told, _))
         and told.offset == old @position
         and told.is_doubtful
     }
@@ -204,7 +206,6 @@ fn Scanner.judge_from_line(edit self, input: Window) -> Finding? {
   cut = @cut_at(input, line.offset, line.is_doubtful)
   @position = line.offset + line.size - 1  // Its line feed may begin a mark of padding.
   @is_in_message = true
-  @header_end = end_of_header(input, body_start)
   @timeline.add(line.date)
   @declared_end = match header.length {
     :undeclared => :undeclared
@@ -212,7 +213,7 @@ fn Scanner.judge_from_line(edit self, input: Window) -> Finding? {
     :bytes(size) => :at(body_start + size)
   }
 
-  :message(cut, line)
+  :message(cut, line, end_of_header(input, body_start))
 }
 
 // If a message may have no body, the blank line after its header may be the mailbox's own.

@@ -1,7 +1,7 @@
 // For proofs only: what a caller has pushed and been told, and what it may be told next.
 
-import ./content/reader { Reader }
 import ./mailsplit { Event, Warning }
+import ./reporter { Letter, Reporter }
 import ./split/framer { Framer, Owner }
 import ./split/scanner { Ending, FromLine, is_line_endings, is_separator_line }
 
@@ -20,31 +20,39 @@ pub spec data Ledger {
   had_open_multipart: Bool = false,
 }
 
+// What the ledger has to know about a letter, beyond what the event says.
+pub type Aside =
+  | nothing
+  | skipped_start             // The debris that starts is a skipped letter.
+  | letter_end(Ending, Bool)  // How a letter ends, skipped or not, and if it has a multipart open.
+
 pub spec fn Ledger.is_multipart_left_open(self) -> Bool {
   @had_open_multipart and @last_ending is not some(:declared_length)
 }
 
 // Each byte that was pushed has either come out or is still held by the framer, and the reader has
-// had the current message's content. If that message is being skipped, the caller has it as debris.
-pub spec fn Ledger.matches(self, framer: Framer, reader: Reader, is_skipping: Bool) -> Bool {
+// had the current letter's content.
+pub spec fn Ledger.matches(self, framer: Framer, reporter: Reporter) -> Bool {
+  content = reporter.reader.unquoter.seen
   @input == @given + framer.input.held()
     and @given.size == framer.input.start
-    and (if is_skipping {
-      framer.owner is :message(start) and @owner == :debris(start)
-    } else {
-      @owner == framer.owner
-    })
-    and @is_skipped_letter == is_skipping
     and @warnings.is_empty()
-    and @is_multipart_left_open() == framer.is_multipart_left_open
+    and @is_multipart_left_open() == reporter.is_multipart_left_open
     and framer.is_sound()
     and if framer.owner is :message(start) {
-      @has_content(reader.unquoter.seen, framer.content_start, framer.is_at_cut())
-        and 0 <= start <= @given.size
-        and framer.has_seen_zero == @given[start..].has(0)
+      @is_in(reporter.letter, start)
+        and @has_content(content, framer.content_start, framer.is_at_cut())
     } else {
-      reader.unquoter.seen.is_empty()
+      @owner == framer.owner and not @is_skipped_letter and content.is_empty()
     }
+}
+
+// Whether the caller has had this letter since `start`, as debris if it's being skipped.
+pub spec fn Ledger.is_in(self, letter: Letter, start: Int) -> Bool {
+  0 <= start <= @given.size
+    and @owner == (if letter.is_skipped { :debris(start) } else { :message(start) })
+    and @is_skipped_letter == letter.is_skipped
+    and letter.has_zero == @given[start..].has(0)
 }
 
 // Whether `content` is all that has come out of the current message since its separator ended at
@@ -57,7 +65,7 @@ pub spec fn Ledger.has_content(self, content: [u8], start: Int, is_at_cut: Bool)
   gap.is_empty() or (is_at_cut and gap.size <= 8 and is_line_endings(gap))
 }
 
-pub spec fn Ledger.allows(self, event: Event) -> Bool {
+pub spec fn Ledger.allows(self, event: Event, aside: Aside) -> Bool {
   at = @given.size
   match event {
     :source(bytes) => @owner != :nobody and (@given + bytes).is_prefix_of(@input)
@@ -65,9 +73,13 @@ pub spec fn Ledger.allows(self, event: Event) -> Bool {
     :debris_start(offset) => @owner == :nobody and offset == at
     :message_end(end) => @owner == :message(end.span.start)
       and end.span.end == at
-      and @is_fairly_warned(end.span.start)
-    :debris_end(span) =>
-      @owner == :debris(span.start) and span.end == at and @is_fairly_warned(span.start)
+      and aside is :letter_end(ending, _)
+      and ending == end.ending
+      and @is_fairly_warned(end.span.start, aside)
+    :debris_end(span) => @owner == :debris(span.start)
+      and span.end == at
+      and (aside is :letter_end(_, _)) == @is_skipped_letter
+      and @is_fairly_warned(span.start, aside)
     :warning(_) => @owner != :nobody
     :doubt(_) | :content(_) => true
   }
@@ -75,10 +87,11 @@ pub spec fn Ledger.allows(self, event: Event) -> Bool {
 
 // By its end, a letter has had a warning of zeros just if it has a zero byte, whether it's skipped
 // or not. A skipped one has had one of its length just if that's its ending. Other debris has none.
-spec fn Ledger.is_fairly_warned(self, start: Int) -> Bool {
+spec fn Ledger.is_fairly_warned(self, start: Int, aside: Aside) -> Bool {
   is_letter = @owner is :message(_) or @is_skipped_letter
   @warnings.has(:zeros) == (is_letter and 0 <= start <= @given.size and @given[start..].has(0))
-    and @warnings.has(:wrong_length) == (@is_skipped_letter and @last_ending is some(:wrong_length))
+    and @warnings.has(:wrong_length)
+      == (@is_skipped_letter and aside is :letter_end(:wrong_length, _))
 }
 
 // No message starts at a sentence, and one that starts against a declared length is doubtful. So is
@@ -92,14 +105,23 @@ spec fn Ledger.is_fair_start(self, line: FromLine) -> Bool {
     and if @is_multipart_left_open() { line.is_doubtful and line.evidence.leaves_multipart_open }
 }
 
-pub spec fn Ledger.after(self, event: Event) -> Ledger {
+pub spec fn Ledger.after(self, event: Event, aside: Aside) -> Ledger {
   match event {
     :source(bytes) => Ledger { ..self, given: @given + bytes }
     :message_start(line) => Ledger { ..self, owner: :message(line.offset) }
-    :debris_start(offset) => Ledger { ..self, owner: :debris(offset) }
-    :message_end(end) => Ledger { ..self, owner: :nobody, warnings: [], last_ending: end.ending }
-    :debris_end(_) => Ledger { ..self, owner: :nobody, warnings: [], is_skipped_letter: false }
+    :debris_start(offset) => Ledger {
+      ..self,
+      owner: :debris(offset),
+      is_skipped_letter: aside is :skipped_start,
+    }
+    :message_end(_) | :debris_end(_) => @after_end(aside)
     :warning(warning) => Ledger { ..self, warnings: @warnings + [warning] }
     :doubt(_) | :content(_) => self
   }
+}
+
+spec fn Ledger.after_end(self, aside: Aside) -> Ledger {
+  ended = Ledger { ..self, owner: :nobody, is_skipped_letter: false, warnings: [] }
+  :letter_end(ending, has_open_multipart) = aside else return ended
+  Ledger { ..ended, last_ending: ending, had_open_multipart: has_open_multipart }
 }

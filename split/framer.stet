@@ -18,8 +18,11 @@ pub type Piece =
   | content(List<u8>)  // Bytes of a message's header or body.
   | filler(List<u8>)   // Bytes of a separator, of the blank line before one, or of debris.
   | doubt(FromLine)
-  | message_end(Span, Cut)
+  | message_end(Span, Cut, Follower)
   | debris_end(Span)
+
+// What comes after a message.
+pub type Follower = message | debris | input_end
 
 // What the next byte would belong to, and where that began.
 pub type Owner = nobody | message(Offset) | debris(Offset)
@@ -32,11 +35,6 @@ pub type Framer {
   pub readonly owner: Owner = :nobody,
   // Where the current message's separator ends.
   pub readonly content_start: Offset = 0,
-  // The last message left a multipart open. This outlasts any debris, since an attached message may
-  // begin with a byte order mark.
-  pub readonly is_multipart_left_open: Bool = false,
-  // A zero byte has been handed out since the last message started.
-  pub readonly has_seen_zero: Bool = false,
 }
 
 // A long lookahead is handed out in pieces of this size, so that it's never in memory twice.
@@ -44,7 +42,7 @@ const max_piece_size = 64 * 1024
 
 pub fn Framer.new(limits: Limits) -> Framer {
   claim result.owner == :nobody and result.input.start == 0 and result.input.held().is_empty()
-  claim result.is_sound() and not result.input.is_closed and not result.is_multipart_left_open
+  claim result.is_sound() and not result.input.is_closed
 
   Framer { scanner: Scanner.new(limits) }
 }
@@ -68,23 +66,12 @@ pub fn Framer.end_input(edit self) {
 // Returns the next piece, or none if there's no other until more input arrives.
 pub fn Framer.next(edit self) -> Piece? {
   claim accounts_for(old self, result, self)
-  claim @has_seen_zero == match result {
-    some(:message_start(_, _)) => false
-    some(:content(bytes) | :filler(bytes)) => old @has_seen_zero or bytes.has(0)
-    else => old @has_seen_zero
-  }
-
   claim if (old self).is_sound() { keeps_content(old self, result, self) }
   claim if (old self).is_sound() {
     @is_sound() and if result is some(:message_start(line, _)) { may_start_message(line, @input) }
   }
 
   claim if result is some(:message_start(line, header)) { header.start == line.offset + line.size }
-
-  // A split that leaves a multipart open is doubtful, and its evidence says so.
-  claim if result is some(:message_start(line, _)) and @is_multipart_left_open {
-    line.is_doubtful and line.evidence.leaves_multipart_open
-  }
 
   // Once the input has ended, the pieces don't stop until all of it has been reported.
   claim if @input.is_closed and result is none { @input.held().is_empty() and @owner == :nobody }
@@ -95,9 +82,9 @@ pub fn Framer.next(edit self) -> Piece? {
 
   earlier: Piece? = match finding {
     :kept(_) => if @owner == :nobody { @open_debris() } else { none }
-    :message(cut, line, _) => @close_at(line.offset, cut)
-    :debris(cut, offset) => @close_at(offset, cut)
-    :input_end(cut) => @close_at(@input.end(), cut)
+    :message(cut, line, _) => @close_at(line.offset, cut, :message)
+    :debris(cut, offset) => @close_at(offset, cut, :debris)
+    :input_end(cut) => @close_at(@input.end(), cut, :input_end)
   }
 
   if earlier is not none { return earlier }
@@ -109,14 +96,6 @@ pub fn Framer.next(edit self) -> Piece? {
     :debris(_, _) => @open_debris()
     :input_end(_) => none
   }
-}
-
-// Returns how a message ends, now that its parts have been read. Call this after each
-// `message_end`, before asking for the next piece.
-pub fn Framer.settle_end(edit self, ending: Ending, has_open_multipart: Bool) -> Ending {
-  @is_multipart_left_open = has_open_multipart and ending != :declared_length
-  is_split_in_doubt = has_open_multipart and @finding is some(:message(_, _, _))
-  if is_split_in_doubt and ending == :blank_line { :doubtful_boundary } else { ending }
 }
 
 // A finding that's waiting to be handed out is still true of the input.
@@ -142,7 +121,7 @@ pub spec fn keeps_content(before: Framer, piece: Piece?, after: Framer) -> Bool 
 
   if after.content_start != before.content_start { return false }
   if before.owner is not :message(_) { return piece is not some(:content(_)) }
-  if before.is_at_cut() { return piece is some(:message_end(_, _)) }
+  if before.is_at_cut() { return piece is some(:message_end(_, _, _)) }
 
   is_past_separator = before.input.start >= before.content_start
   match piece {
@@ -167,7 +146,7 @@ pub spec fn accounts_for(before: Framer, piece: Piece?, after: Framer) -> Bool {
       is_still and line.offset == at and before.owner == :nobody and after.owner == :message(at)
     some(:debris_start(start)) =>
       is_still and start == at and before.owner == :nobody and after.owner == :debris(at)
-    some(:message_end(span, _)) => is_still
+    some(:message_end(span, _, _)) => is_still
       and span.end == at
       and before.owner == :message(span.start)
       and after.owner == :nobody
@@ -184,14 +163,8 @@ spec fn holds_the_same(before: Framer, after: Framer) -> Bool {
 fn Framer.open_message(edit self, take line: FromLine, header_end: Offset) -> Piece {
   require line.offset == @input.start
 
-  if @is_multipart_left_open {
-    line.evidence.leaves_multipart_open = true
-    line.is_doubtful = true
-  }
-
   @owner = :message(line.offset)
   @content_start = line.offset + line.size
-  @has_seen_zero = false
   :message_start(line, Span { start: @content_start, end: header_end })
 }
 
@@ -201,31 +174,27 @@ fn Framer.open_debris(edit self) -> Piece {
 }
 
 // Returns the next piece of what comes before a cut, or none if that has all been reported.
-fn Framer.close_at(edit self, end: Offset, cut: Cut) -> Piece? {
-  @release_until(end - cut.gap) else @release_until(end, is_filler: true) else @end_owner(cut)
+fn Framer.close_at(edit self, end: Offset, cut: Cut, follower: Follower) -> Piece? {
+  @release_until(end - cut.gap)
+    else @release_until(end, is_filler: true)
+    else @end_owner(cut, follower)
 }
 
 fn Framer.release_until(edit self, end: Offset, is_filler: Bool = false) -> Piece? {
   start = @input.start
   if start >= end { return none }
   if @owner == :nobody { return @open_debris() }
-  if start < @content_start { return :filler(@release(min(end, @content_start))) }
+  if start < @content_start { return :filler(@input.release(min(end, @content_start))) }
 
-  bytes = @release(min(end, start + max_piece_size))
+  bytes = @input.release(min(end, start + max_piece_size))
   if is_filler or @owner is :debris(_) { :filler(bytes) } else { :content(bytes) }
 }
 
-fn Framer.release(edit self, end: Offset) -> List<u8> {
-  bytes = @input.release(end)
-  @has_seen_zero = @has_seen_zero or bytes.has(0)
-  bytes
-}
-
-fn Framer.end_owner(edit self, cut: Cut) -> Piece? {
+fn Framer.end_owner(edit self, cut: Cut, follower: Follower) -> Piece? {
   end = @input.start
   match replace(edit @owner, :nobody) {
     :nobody => none
-    :message(start) => :message_end(Span { start, end }, cut)
+    :message(start) => :message_end(Span { start, end }, cut, follower)
     :debris(start) => :debris_end(Span { start, end })
   }
 }

@@ -21,7 +21,7 @@ fn Framer.drain(edit self, edit out: List<u8>, edit doubts: Text) {
   while @next() is some(piece) {
     match piece {
       :message_start(line, _) => out.extend(if line.is_doubtful { "[?" } else { "[" })
-      :message_end(_, cut) => out.extend("{cut.ending.name}]")
+      :message_end(_, cut, _) => out.extend("{cut.ending.name}]")
       :debris_start(_) => out.push('<')
       :debris_end(_) => out.push('>')
       :content(bytes) | :filler(bytes) => out.extend(bytes)

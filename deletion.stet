@@ -1,10 +1,9 @@
 // Recognizes the marks that Netscape, Thunderbird and Pine put in a deleted letter's header.
 
 import ./content/walker
+import ./lines { blanks }
 import ./split/padding
 import ./split/separator
-
-const blanks = ascii_set(" \t")
 
 // Whether a whole line is a mark, with no blank line before it.
 pub spec fn has_mark(header: [u8]) -> Bool {
@@ -30,7 +29,8 @@ spec fn starts_blank_line(text: [u8], at: Int) -> Bool {
 
 spec fn reads_as_mark(line: [u8]) -> Bool {
   colon = line.find(':') else return false
-  (name, value) = (line[..colon].trim_end_chars(blanks), line[colon + 1..].trim_chars(blanks))
+  spacing = ascii_set(" \t")
+  (name, value) = (line[..colon].trim_end_chars(spacing), line[colon + 1..].trim_chars(spacing))
   is_pine_mark = name.equals_no_case_ascii("X-Status")
     and value.has('D')
     and every c in value { c is 'A' | 'D' | 'F' | 'T' }

@@ -3,14 +3,13 @@
 // Mail that's appended to a cut file isn't always split off: it may look quoted, or happen to fill
 // the declared length. It can then supply the very boundary or length that the cut part lost.
 
+import /lines { max_line_size }
 import /split/separator
-
-// Only this much of the end of a line is read, since a separator is never longer.
-const max_line_size = 1000
 
 pub type Lookout {
   pub readonly has_seen_separator: Bool = false,
-  // The end of the line that the last bytes left unfinished.
+  // The end of the line that the last bytes left unfinished. No more than `max_line_size` of it is
+  // needed, since a separator is never longer.
   unfinished: List<u8> = [],
 }
 

@@ -3,6 +3,7 @@
 // A function that takes `text` looks at its start. Unless `is_last`, more may follow it, and the
 // function fails with NeedMore if that could change its answer.
 
+import /lines { max_line_size }
 import /split/window { NeedMore }
 
 pub data Line {
@@ -11,9 +12,6 @@ pub data Line {
   // Its size, with its ending.
   size: Size,
 }
-
-// A begin line may be this long, and a file's other lines are shorter.
-const max_line_size = 1000
 
 // A full data line holds 45 bytes, and so begins with this.
 const full_mark = 'M'

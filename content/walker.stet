@@ -6,7 +6,7 @@
 part proofs/walker
 
 import extra/mime
-import /split/scanner { blank_line_size }
+import /lines { blank_line_size, max_line_size }
 import /split/separator
 import ./completeness { Closure, Completeness, Facts, judge }
 import ./extractor { Extractor }
@@ -71,9 +71,6 @@ type Delimiter { start: Size, end: Size, depth: Size, is_closing: Bool }
 
 // What a search for a delimiter finds: one of them, or how many bytes are surely before any.
 type Search = found(Delimiter) | clear(Size)
-
-// RFC 5322 allows 998 bytes and a line ending. A longer line is no delimiter.
-const max_line_size = 1000
 
 pub type Walker {
   max_header_bytes: Size,

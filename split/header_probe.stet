@@ -2,6 +2,7 @@
 
 part proofs/header_probe
 
+import /lines { blanks }
 import ./padding
 import ./separator
 
@@ -35,8 +36,6 @@ const machine_fields: [Str; 14] = [
 ]
 
 const name_bytes = ascii_set_where(c => c is '!'..='~' and c != ':')
-
-const blanks = ascii_set(" \t")
 
 // A header may have this many lines in a row that aren't fields. More than that are its body.
 const max_stray_lines = 8

@@ -5,6 +5,7 @@
 
 part proofs/scanner
 
+import /lines { blank_line_size, max_line_size }
 import ./evidence { Evidence, Lead, LengthEvidence, Timeline, weigh }
 import ./header_probe { Probe }
 import ./padding
@@ -99,9 +100,6 @@ pub spec fn Finding.is_sound(self, input: Window) -> Bool {
 }
 
 const from_mark = "From "
-
-// RFC 5322 allows 998 bytes and a line ending. A longer line is no separator.
-const max_line_size = 1000
 
 // Programs differ in how many blank lines they put after the bytes that a length counts.
 const max_gap = 8
@@ -343,13 +341,6 @@ fn lead_of(before: [u8], rest: [u8], is_in_debris: Bool) -> Lead? {
     :unclear => :unclear
     :appended => :mid_line
   }
-}
-
-// Returns the size of the blank line that these bytes end with, or 0.
-pub fn blank_line_size(bytes: [u8]) -> Size {
-  line = bytes.strip_suffix("\n") else return 0
-  rest = line.strip_suffix("\r") else line
-  if rest.is_empty() or rest.ends_with("\n") { bytes.size - rest.size } else { 0 }
 }
 
 fn Scanner.cut_at(self, input: Window, offset: Offset, is_doubtful: Bool) -> Cut {

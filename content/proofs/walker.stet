@@ -10,8 +10,8 @@ spec type LineReading = unknown | ordinary | delimiter(Delimiter)
 spec fn Walker.reading_at(self, bytes: [u8], at: Size, is_last: Bool) -> LineReading {
   if bytes.size > Size.max_items() or not @starts_with_dashes(bytes, at) { return :ordinary }
 
-  (line, rest) = bytes[at..min(at + max_line_size, bytes.size)].cut('\n')
-  if line.size >= max_line_size { return :ordinary }
+  (line, rest) = bytes[at..min(at + 1000, bytes.size)].cut('\n')
+  if line.size >= 1000 { return :ordinary }
   if rest is none and not is_last { return :unknown }
   if @delimiter_of(line, at, rest is not none) is some(found) {
     :delimiter(found)

@@ -2,8 +2,8 @@
 
 import ./content/walker
 import ./lines { blanks }
+import ./split/last_from
 import ./split/padding
-import ./split/separator
 
 // Whether a whole line is a mark, with no blank line before it.
 pub spec fn has_mark(header: [u8]) -> Bool {
@@ -103,8 +103,6 @@ fn continues_value(lines: [u8]) -> Bool {
 // If a letter was cut short in its header, the fields after the cut are those of the next one, even
 // where the scanner only doubts its separator, or a crash's zeros have replaced it.
 fn may_hold_another_letter(lines: [u8]) -> Bool {
-  padding.marks.any(mark => lines.contains(mark)) or lines.split('\n').any(line => {
-    (before, after) = line.cut_last_bytes("From ")
-    after is some(rest) and separator.place_in_line(before, rest.trim_end()) != :text
-  })
+  padding.marks.any(mark => lines.contains(mark))
+    or lines.split('\n').any(last_from.may_be_appended)
 }

@@ -4,7 +4,7 @@
 // the declared length. It can then supply the very boundary or length that the cut part lost.
 
 import /lines { max_line_size }
-import /split/separator
+import /split/last_from { resembles_separator }
 
 pub type Lookout {
   pub readonly has_seen_separator: Bool = false,
@@ -21,7 +21,7 @@ pub fn Lookout.push(edit self, bytes: [u8]) {
   rest = after else return
 
   lines = rest[..rest.find_last('\n').map(at => at + 1) else 0]
-  if ends_with_separator(@unfinished) or has_separator(lines) { @has_seen_separator = true }
+  if resembles_separator(@unfinished) or has_separator(lines) { @has_seen_separator = true }
   @unfinished.clear()
   @continue_line(rest[lines.size..])
 }
@@ -37,14 +37,9 @@ fn has_separator(lines: [u8]) -> Bool {
   var rest = lines
   while rest.find_bytes("From ") is some(at) {
     (line, after) = rest[at..].cut('\n')
-    if ends_with_separator(line) { return true }
+    if resembles_separator(line) { return true }
     rest = after else []
   }
 
   false
-}
-
-fn ends_with_separator(line: [u8]) -> Bool {
-  line.last_items(max_line_size).cut_last_bytes("From ").1 is some(rest)
-    and separator.resembles(rest.trim_end())
 }

@@ -3,8 +3,7 @@
 part proofs/header_probe
 
 import /lines { blanks }
-import ./padding
-import ./separator
+import ./last_from
 
 // How much the lines after a From line look like a header.
 pub type HeaderStrength =
@@ -71,14 +70,6 @@ pub proof fn probe_ignores_more(bytes: [u8], size: Size) {
   probes_end_alike(bytes, size)
 }
 
-// If a program dies while it's writing a header, the next message is appended to that half of a
-// line. The fields after it are then another message's.
-fn may_hold_separator(line: [u8]) -> Bool {
-  (before, after) = line.cut_last_bytes("From ")
-  rest = after else return false
-  separator.place_in_line(before, rest.trim_end()) == :appended or padding.comes_before_from(line)
-}
-
 // Reads a whole line, without its line feed. Returns the answer if the header goes no further.
 fn Tally.read_line(edit self, line: [u8], end: Size) -> Probe? {
   if line.is_empty() or line == "\r" {
@@ -87,7 +78,11 @@ fn Tally.read_line(edit self, line: [u8], end: Size) -> Probe? {
   }
 
   is_part_of_field = @read_field(line)
-  if may_hold_separator(line) or not (is_part_of_field or @may_skip(line)) { return @unfinished() }
+  if not (is_part_of_field or @may_skip(line)) { return @unfinished() }
+
+  // If a program dies while it's writing a header, the next message is appended to that half of a
+  // line. The fields after it are then another message's.
+  if last_from.is_appended(line) { return @unfinished() }
 
   if is_part_of_field { (@size, @stray_lines) = (end, 0) } else { @stray_lines += 1 }
   none

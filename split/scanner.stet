@@ -8,6 +8,7 @@ part proofs/scanner
 import /lines { blank_line_size, max_line_size }
 import ./evidence { Evidence, Lead, LengthEvidence, Timeline, weigh }
 import ./header_probe { Probe }
+import ./last_from
 import ./padding
 import ./separator
 import ./window { NeedMore, Offset, Window }
@@ -276,7 +277,7 @@ fn Scanner.inspect(self, input: Window, offset: Offset, is_in_debris: Bool) -> (
     header: header.strength,
     length: @declared_end.compare(input, offset),
     order: @timeline.order_of(words.date),
-    is_dated_sentence: words.shape == :sentence and separator.line_ends_with_date(text),
+    is_dated_sentence: words.shape == :sentence and last_from.is_dated(text),
   }
 
   // Looking ahead costs memory, so it's only done if it could prevent a split.

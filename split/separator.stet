@@ -110,12 +110,8 @@ spec fn starts_in_lower_case(word: [u8]) -> Bool { word.size > 0 and 'a' <= word
 // no reason to split, but it is one to doubt.
 pub fn resembles(rest: [u8]) -> Bool { parse(rest).shape != :sentence or ends_with_date(rest) }
 
-// Whether what follows a line's last "From " ends with a weekday, month and time.
-pub fn line_ends_with_date(line: [u8]) -> Bool {
-  line.cut_last_bytes("From ").1 is some(rest) and ends_with_date(rest.trim_end())
-}
-
-fn ends_with_date(rest: [u8]) -> Bool {
+// Whether what follows "From " ends with a weekday, month and time.
+pub fn ends_with_date(rest: [u8]) -> Bool {
   // In a Received field, which some programs begin with "From", a semicolon comes before the date.
   if ends_with_punctuation(rest) or rest.has(';') or not rest.has(':') { return false }
 

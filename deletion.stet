@@ -1,6 +1,6 @@
 // Recognizes the marks that Netscape, Thunderbird and Pine put in a deleted letter's header.
 
-import ./content/walker
+import ./content/header { Header }
 import ./lines { blanks }
 import ./split/last_from
 import ./split/padding
@@ -49,7 +49,8 @@ pub fn is_deleted(header: [u8]) -> Bool {
   (start, end) = find_mark(header) else return false
 
   // The scanner is more lenient than the walker, which may give some of those lines as the body.
-  end <= walker.header_size(header) and not may_hold_another_letter(header[..start])
+  own = Header.read(header, header.size, is_last: true) else panic("no more bytes are awaited")
+  end <= own.bytes.size and not may_hold_another_letter(header[..start])
 }
 
 // Returns where the first whole line that's a mark starts and ends.

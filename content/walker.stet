@@ -7,9 +7,9 @@ part proofs/walker
 
 import extra/mime
 import /lines { blank_line_size, max_line_size }
-import /split/separator
 import ./completeness { Closure, Completeness, Facts, judge }
 import ./extractor { Extractor }
+import ./header { Header }
 import ./inspector { Inspector }
 import ./lookout { Lookout }
 import ./part { Field, Part, PartKind, decode_field, describe, is_kept_elsewhere }
@@ -232,77 +232,31 @@ fn Walker.read_header(edit self, bytes: [u8], is_last: Bool, visit: fn(Content))
   claim if result is some(size) { size <= bytes.size } else { not is_last }
   claim @consumed == old @consumed + bytes[..result else 0]
 
-  allowed = bytes.first_items(@max_header_bytes)
-  extent = header_extent(allowed)
-  is_at_limit = extent is none and allowed.size == @max_header_bytes
-  if extent is none and not is_at_limit and not is_last { return none }
+  header = try Header.read(bytes, @max_header_bytes, is_last)
+  if not header.old_separators.is_empty() { visit(:loose_text(header.old_separators)) }
 
-  lines = allowed[..extent else allowed.size]
-  skipped = old_separators_size(lines)
-  if skipped > 0 { visit(:loose_text(lines[..skipped])) }
-
-  headers = mime.Headers.parse(lines[skipped..])
   is_in_digest = @containers.last()?.is_digest else false
-  found = describe(headers, @containers.size, is_in_digest, @fallback_charset)
+  found = describe(header.parsed, @containers.size, is_in_digest, @fallback_charset)
   visit(:part_start(found))
 
   // Fields such as X-Mailbox-Line hold a separator. If one comes before all that describes the
   // content, then that description and the body are at least the same message's.
   var is_described = false
-  for field in headers.fields() {
+  for field in header.parsed.fields() {
     visit(:field(decode_field(field, found.charset, @fallback_charset)))
     is_described = is_described or field.name.starts_with_no_case_ascii("content-")
     if is_described { @lookout.push(field.raw) }
   }
 
-  size = skipped + headers.raw.size
-  @consumed = proof_only(@consumed + bytes[..size])
-  @open_part(found, headers, bytes[..size], is_header_whole: not is_at_limit)
-  size
+  @consumed = proof_only(@consumed + header.bytes)
+  @open_part(found, header)
+  header.bytes.size
 }
 
-// Returns how many of these bytes `read_header` would read, if there were no more.
-pub fn header_size(bytes: [u8]) -> Size {
-  lines = bytes[..header_extent(bytes) else bytes.size]
-  skipped = old_separators_size(lines)
-  skipped + mime.Headers.parse(lines[skipped..]).raw.size
-}
+fn Walker.open_part(edit self, take found: Part, header: Header) {
+  proved require @consumed.ends_with(header.bytes)
 
-// A message that came out of other mailboxes may still begin with its separators from there.
-fn old_separators_size(header: [u8]) -> Size {
-  var size = 0
-  while header[size..].find('\n') is some(last) {
-    rest = header[size..][..last].trim_start_chars(">").strip_prefix("From ") else break
-    if not separator.resembles(rest.trim_end()) { break }
-    size += last + 1
-  }
-
-  size
-}
-
-// Returns the furthest that a header can reach, if the bytes show that. It ends with its blank
-// line, or if that was left out, before a line that may be a delimiter.
-fn header_extent(bytes: [u8]) -> Size? {
-  var size = 0
-  while not bytes[size..].starts_with("--") {
-    (line, rest) = bytes[size..].cut('\n')
-    if rest is none { return none }
-    size += line.size + 1
-    if line.is_empty() or line == "\r" { break }
-  }
-
-  size
-}
-
-fn Walker.open_part(
-  edit self,
-  take found: Part,
-  headers: mime.Headers,
-  header: [u8],
-  is_header_whole: Bool,
-) {
-  proved require @consumed.ends_with(header)
-
+  headers = header.parsed
   @is_at_start = true
   @has_bare_line_feeds = headers.raw.ends_with("\n") and not headers.raw.ends_with("\r\n")
 
@@ -312,8 +266,8 @@ fn Walker.open_part(
     is_searched = @extract_pasted_files and kind == :text and found.content_type == "text/plain"
     @place = :body(Leaf {
       kind,
-      is_header_whole,
-      has_blank_line: blank_line_size(header) > 0,
+      is_header_whole: header.is_whole,
+      has_blank_line: blank_line_size(header.bytes) > 0,
       is_fragment: found.content_type == "message/partial",
       is_kept_elsewhere: is_kept_elsewhere(found, headers),
       encoding,
@@ -321,7 +275,7 @@ fn Walker.open_part(
       inspector: Inspector.new(headers),
       extractor: if is_searched { Extractor.new(found, @fallback_charset) } else { none },
       preceding: @consumed,
-      header: proof_only(header),
+      header: proof_only(header.bytes),
     })
 
     return
@@ -332,7 +286,7 @@ fn Walker.open_part(
   if boundary is some(name) { @depths.get_or_insert(name, []).push(@containers.size) }
 
   is_digest = found.content_type == "multipart/digest"
-  @containers.push(Container { kind, is_header_whole, is_digest, boundary })
+  @containers.push(Container { kind, is_header_whole: header.is_whole, is_digest, boundary })
   @place = if kind == :multipart { :between_parts } else { :header }
 }
 

@@ -4,10 +4,10 @@
 pub module
 
 import ./content/completeness
+import ./content/events
 import ./content/part
 import ./content/reader { Reader }
 import ./content/unquote
-import ./content/walker
 import ./ledger { Ledger }
 import ./reporter { Reporter }
 import ./split/evidence
@@ -29,11 +29,11 @@ pub type MessageEnd = framer.MessageEnd
 pub type Ending = scanner.Ending
 pub type Span = framer.Span
 pub type Quoting = unquote.Quoting
-pub type Content = walker.Content
+pub type Content = events.Content
 pub type Part = part.Part
 pub type PartKind = part.PartKind
 pub type Field = part.Field
-pub type PartEnd = walker.PartEnd
+pub type PartEnd = events.PartEnd
 pub type Completeness = completeness.Completeness
 pub type UnreadableText = part.UnreadableText
 

@@ -2,8 +2,8 @@
 // `read_letter` and `end_letter`, and comes out as a message, or as debris if it's skipped.
 
 import ./content/completeness { Closure }
+import ./content/events { Content }
 import ./content/reader { Reader }
-import ./content/walker { Content }
 import ./deletion
 import ./ledger { Aside, Ledger }
 import ./mailsplit { Event }

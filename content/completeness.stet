@@ -23,62 +23,66 @@ pub type Completeness =
   | fragment         // It's one piece of a message that was sent in several (message/partial).
   | header_too_long  // Its header is over the limit, so it may have been misread.
 
+// What's known of a part while it's open.
 pub data Facts {
   kind: PartKind,
-  closure: Closure,
   is_header_whole: Bool,
-  // It has a body, and no blank line ended its header, so the body may begin with the rest of that.
-  is_start_unclear: Bool = false,
+  // If no blank line ended its header, any body may begin with the rest of that.
+  has_blank_line: Bool = true,
   is_fragment: Bool = false,
   // Its header says that the file is somewhere else, so its bytes are only a note about that.
   is_kept_elsewhere: Bool = false,
   encoding: mime.Encoding = :identity,
-  is_decoded: Bool = true,
+  has_body: Bool = false,
   size: Size = 0,
+}
+
+// What's known of a part once it has ended.
+pub data Outcome {
+  closure: Closure,
   // There's a separator among its bytes, so its end may be another message's.
   holds_separator: Bool = false,
+  is_decoded: Bool = true,
   // It could be decoded, but has bytes that its encoding doesn't allow.
   looks_damaged: Bool = false,
 }
 
-pub fn judge(facts: Facts) -> Completeness {
+pub fn judge(facts: Facts, outcome: Outcome) -> Completeness {
   spec is_flawless = facts.is_header_whole
-    and not facts.is_start_unclear
-    and facts.is_decoded
-    and not facts.looks_damaged
+    and (facts.has_blank_line or not facts.has_body)
+    and outcome.is_decoded
+    and not outcome.looks_damaged
     and not facts.is_fragment
     and not facts.is_kept_elsewhere
-    and (facts.kind == :text or not facts.holds_separator)
+    and (facts.kind == :text or not outcome.holds_separator)
 
   // Nothing is called complete if it was cut off, has a flaw or ends in doubt.
   claim if result == :complete {
-    is_flawless and facts.closure is :sealed | :roughly_sealed | :plausible
+    is_flawless and outcome.closure is :sealed | :roughly_sealed | :plausible
   }
 
   // With no boundary or length, only the attachment itself can show that it has ended.
-  claim if result == :complete and facts.kind == :attachment and facts.closure == :plausible {
+  claim if result == :complete and facts.kind == :attachment and outcome.closure == :plausible {
     facts.encoding == :uuencode or (facts.encoding == :base64 and facts.size % 3 > 0)
   }
 
-  claim if is_flawless and facts.closure == :sealed { result == :complete }
+  claim if is_flawless and outcome.closure == :sealed { result == :complete }
 
   // A rough length will do, except where a line ending would be part of a file.
-  claim if is_flawless and facts.closure == :roughly_sealed {
+  claim if is_flawless and outcome.closure == :roughly_sealed {
     is_safe = facts.kind != :attachment or facts.encoding is :base64 | :uuencode
     result == if is_safe { :complete } else { :unconfirmed }
   }
 
   if not facts.is_header_whole { return :header_too_long }
-  if facts.closure == :cut_off { return :cut_off }
-  if not facts.is_decoded { return :damaged }
+  if outcome.closure == :cut_off { return :cut_off }
+  if not outcome.is_decoded { return :damaged }
   if facts.is_fragment { return :fragment }
-  if facts.looks_damaged or facts.is_kept_elsewhere or facts.is_start_unclear {
-    return :unconfirmed
-  }
-
-  if facts.holds_separator and facts.kind != :text { return :unconfirmed }
-  if facts.closure == :sealed { return :complete }
-  if facts.closure == :roughly_sealed {
+  if outcome.looks_damaged or facts.is_kept_elsewhere { return :unconfirmed }
+  if facts.has_body and not facts.has_blank_line { return :unconfirmed }
+  if outcome.holds_separator and facts.kind != :text { return :unconfirmed }
+  if outcome.closure == :sealed { return :complete }
+  if outcome.closure == :roughly_sealed {
     keeps_line_endings = facts.encoding is :identity | :quoted_printable | :unknown
     return if facts.kind == :attachment and keeps_line_endings { :unconfirmed } else { :complete }
   }
@@ -89,6 +93,6 @@ pub fn judge(facts: Facts) -> Completeness {
     :identity | :quoted_printable | :unknown => false
   }
 
-  is_believed = facts.closure == :plausible and (facts.kind == :text or shows_its_end)
+  is_believed = outcome.closure == :plausible and (facts.kind == :text or shows_its_end)
   if is_believed { :complete } else { :unconfirmed }
 }

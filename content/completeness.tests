@@ -1,5 +1,5 @@
 fn judged(kind: PartKind, closure: Closure, encoding: mime.Encoding, size: Size) -> Completeness {
-  judge(Facts { kind, closure, is_header_whole: true, encoding, size })
+  judge(Facts { kind, is_header_whole: true, encoding, size }, Outcome { closure })
 }
 
 test judged {

@@ -3,9 +3,9 @@
 
 import /split/window { NeedMore }
 import ./completeness { Completeness }
+import ./events { Content, PartEnd }
 import ./part { Part, describe_pasted }
 import ./uuencode { Line }
-import ./walker { Content, PartEnd }
 
 // A pasted file that has started and not yet ended.
 type File { size: Size = 0, is_in_doubt: Bool }

@@ -3,7 +3,7 @@
 import extra/mime
 
 pub type Inspector {
-  pub readonly has_seen_damage: Bool,
+  pub readonly looks_damaged: Bool,
   // A crash leaves zeros in place of what it lost. Only a binary body may have any of its own.
   allows_zeros: Bool,
   is_base64: Bool,
@@ -16,7 +16,7 @@ const after_padding = ascii_set("= \t\r\n")
 pub fn Inspector.new(headers: mime.Headers) -> Inspector {
   declared = headers.get("content-transfer-encoding") else []
   Inspector {
-    has_seen_damage: headers.raw.has(0),
+    looks_damaged: headers.raw.has(0),
     allows_zeros: declared.starts_with_no_case_ascii("binary"),
     is_base64: headers.transfer_encoding() == :base64,
   }
@@ -24,10 +24,10 @@ pub fn Inspector.new(headers: mime.Headers) -> Inspector {
 
 // Reads the next bytes of the part's body, before they're decoded.
 pub fn Inspector.push(edit self, bytes: [u8]) {
-  if not @allows_zeros and bytes.find(0) is not none { @has_seen_damage = true }
+  if not @allows_zeros and bytes.find(0) is not none { @looks_damaged = true }
   if not @is_base64 { return }
 
   start = if @has_reached_padding { 0 } else { bytes.find('=') else return }
   @has_reached_padding = true
-  if bytes.skip(start, after_padding) < bytes.size { @has_seen_damage = true }
+  if bytes.skip(start, after_padding) < bytes.size { @looks_damaged = true }
 }

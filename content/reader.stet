@@ -1,8 +1,9 @@
 // Turns the bytes of each message, as a mailbox stores them, into its parts.
 
 import ./completeness { Closure }
+import ./events { Content }
 import ./unquote { Quoting, Unquoter, without_quoting }
-import ./walker { Content, Walker }
+import ./walker { Walker }
 
 pub type Reader {
   pub readonly unquoter: Unquoter,

@@ -5,32 +5,13 @@
 
 part proofs/walker
 
-import extra/mime
-import /lines { blank_line_size, max_line_size }
-import ./completeness { Closure, Completeness, Facts, judge }
-import ./extractor { Extractor }
+import /lines { max_line_size }
+import ./completeness { Closure, Facts, Outcome, judge }
+import ./events { Content, PartEnd, report_end }
 import ./header { Header }
-import ./inspector { Inspector }
+import ./leaf { Leaf }
 import ./lookout { Lookout }
-import ./part { Field, Part, PartKind, decode_field, describe, is_kept_elsewhere }
-
-pub data PartEnd {
-  depth: Size,
-  kind: PartKind,
-  // How many bytes of text or attachment it had, after decoding. A text's pasted files don't count.
-  size: Size,
-  completeness: Completeness,
-}
-
-// Each part gives a `part_start`, its fields, its bytes or its own parts, and then a `part_end`.
-// A text's own parts are its pasted files, which come among its bytes.
-pub type Content =
-  | part_start(Part)
-  | field(Field)
-  | text([u8])        // The next bytes of a text part, in its own charset.
-  | attachment([u8])  // The next decoded bytes of an attachment.
-  | loose_text([u8])  // Bytes that no part holds, such as a multipart's preamble.
-  | part_end(PartEnd)
+import ./part { Part, PartKind, decode_field, describe }
 
 // An open multipart or attached message.
 type Container {
@@ -40,29 +21,6 @@ type Container {
   boundary: List<u8>?,
   has_seen_boundary: Bool = false,
 }
-
-// An open text or attachment.
-type Leaf {
-  kind: PartKind,
-  is_header_whole: Bool,
-  has_blank_line: Bool,
-  has_body: Bool = false,
-  is_fragment: Bool,
-  is_kept_elsewhere: Bool,
-  encoding: mime.Encoding,
-  decoder: mime.Decoder,
-  inspector: Inspector,
-  // This is none unless the part is searched for pasted files.
-  extractor: Extractor?,
-  size: Size = 0,
-  // The message's bytes through this part's header, that header, and the bytes that its decoder has
-  // been given.
-  preceding: ProofOnly<List<u8>>,
-  header: ProofOnly<List<u8>>,
-  fed: ProofOnly<List<u8>> = proof_only([]),
-}
-  claim @preceding.ends_with(@header)
-  claim @has_blank_line == ends_with_blank_line(@header) and @has_body == not @fed.is_empty()
 
 type Place = header | body(Leaf) | between_parts
 
@@ -141,25 +99,8 @@ spec fn Walker.may_be_complete(self, end: PartEnd, depth: Int, outer: Closure) -
     and (every at in depth..@containers.size { @containers[at].kind != :multipart })
     and (end.kind == :text or not @lookout.has_seen_separator)
     and if is_leaf {
-      @place is :body(leaf) and end.kind == leaf.kind and leaf.may_be_complete(end, own)
+      @place is :body(leaf) and end.kind == leaf.facts.kind and leaf.may_be_complete(end, own)
     }
-}
-
-// Only a blank line shows where a body begins. With no boundary or length of its own, an attachment
-// has to reach its padding or its "end" line.
-spec fn Leaf.may_be_complete(self, end: PartEnd, closure: Closure) -> Bool {
-  is_sealed = closure == :sealed or (closure == :roughly_sealed and @encoding == :base64)
-  shows_its_end = @encoding == :uuencode or (@encoding == :base64 and end.size % 3 > 0)
-  @is_header_whole
-    and (@fed.is_empty() or ends_with_blank_line(@header))
-    and not @is_fragment
-    and not @is_kept_elsewhere
-    and not @inspector.has_seen_damage
-    and (@kind != :attachment or is_sealed or shows_its_end)
-}
-
-spec fn ends_with_blank_line(header: [u8]) -> Bool {
-  header == "\n" or header == "\r\n" or header.ends_with("\n\n") or header.ends_with("\n\r\n")
 }
 
 pub fn Walker.new(
@@ -262,22 +203,7 @@ fn Walker.open_part(edit self, take found: Part, header: Header) {
 
   kind = found.kind
   if kind is :text | :attachment {
-    encoding = headers.transfer_encoding()
-    is_searched = @extract_pasted_files and kind == :text and found.content_type == "text/plain"
-    @place = :body(Leaf {
-      kind,
-      is_header_whole: header.is_whole,
-      has_blank_line: blank_line_size(header.bytes) > 0,
-      is_fragment: found.content_type == "message/partial",
-      is_kept_elsewhere: is_kept_elsewhere(found, headers),
-      encoding,
-      decoder: mime.Decoder.new(encoding),
-      inspector: Inspector.new(headers),
-      extractor: if is_searched { Extractor.new(found, @fallback_charset) } else { none },
-      preceding: @consumed,
-      header: proof_only(header.bytes),
-    })
-
+    @place = :body(Leaf.new(found, header, @extract_pasted_files, @fallback_charset, @consumed))
     return
   }
 
@@ -394,8 +320,7 @@ fn Walker.read_body(edit self, bytes: [u8], visit: fn(Content)) {
   @is_at_start = false
   if edit @place is :body(leaf) {
     @lookout.push(bytes)
-    leaf.feed(bytes, edit @decoded)
-    leaf.hand_out(edit @decoded, is_last: false, visit)
+    leaf.push(bytes, edit @decoded, visit)
   } else {
     visit(:loose_text(bytes))
   }
@@ -487,81 +412,6 @@ fn Walker.end_container(edit self, closure: Closure, holds_separator: Bool, visi
     if @depths[name].is_empty() { @depths.swap_remove(name) }
   }
 
-  verdict = judge(Facts { kind, closure, is_header_whole, holds_separator })
+  verdict = judge(Facts { kind, is_header_whole }, Outcome { closure, holds_separator })
   report_end(PartEnd { depth: @containers.size, kind, size: 0, completeness: verdict }, visit)
 }
-
-fn Leaf.feed(edit self, bytes: [u8], edit decoded: List<u8>) {
-  claim @fed == old @fed + bytes
-  claim mime.Decoder.push.calls.size == 1
-  claim before mime.Decoder.push(_, chunk) { chunk == bytes }
-
-  @inspector.push(bytes)
-  @decoder.push(bytes, edit decoded)
-  @has_body = @has_body or not bytes.is_empty()
-  @fed = proof_only(@fed + bytes)
-}
-
-// Returns whether the decoder found no fault.
-fn Leaf.end_decoding(edit self, edit decoded: List<u8>) -> Bool {
-  claim if result { mime.Decoder.end_strict returned _ }
-
-  @decoder.end_strict(edit decoded) catch _ { return false }
-  true
-}
-
-fn Leaf.hand_out(edit self, edit decoded: List<u8>, is_last: Bool, visit: fn(Content)) {
-  claim Extractor.push.calls.size == Int(old @extractor is not none)
-  claim before Extractor.push(_, text) { text == old decoded }
-
-  if edit @extractor is some(extractor) {
-    extractor.push(decoded, is_last, visit)
-    @size = extractor.text_size
-  } else if not decoded.is_empty() {
-    visit(if @kind == :text { :text(decoded) } else { :attachment(decoded) })
-    @size += decoded.size
-  }
-
-  decoded.clear()
-}
-
-fn Leaf.end(
-  edit self,
-  depth: Size,
-  closure: Closure,
-  holds_separator: Bool,
-  edit decoded: List<u8>,
-  visit: fn(Content),
-) {
-  claim before report_end(end) {
-    if end.completeness == :complete { Leaf.end_decoding returned true }
-  }
-
-  // A text gives up the lines that it held back, and ends its last pasted file, before its own end.
-  claim before report_end(_) {
-    old @extractor is none or Extractor.push(is_last: true) returned _
-  }
-
-  is_decoded = @end_decoding(edit decoded)
-  @hand_out(edit decoded, is_last: true, visit)
-
-  verdict = judge(Facts {
-    kind: @kind,
-    closure,
-    is_header_whole: @is_header_whole,
-    is_start_unclear: @has_body and not @has_blank_line,
-    is_fragment: @is_fragment,
-    is_kept_elsewhere: @is_kept_elsewhere,
-    encoding: @encoding,
-    is_decoded,
-    size: @size,
-    holds_separator,
-    looks_damaged: @inspector.has_seen_damage,
-  })
-
-  report_end(PartEnd { depth, kind: @kind, size: @size, completeness: verdict }, visit)
-}
-
-// Every `part_end` has to go out through here, or the claims won't see it. Only a pasted file's
-// doesn't, as its verdict is the extractor's.
-fn report_end(end: PartEnd, visit: fn(Content)) { visit(:part_end(end)) }

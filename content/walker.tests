@@ -10,7 +10,7 @@ fn outline_in_chunks(message: [u8], closure: Closure, chunk_size: Size) -> Text 
 
   expect walker.read(pending, is_last: true, content => write(content, edit out)) == pending.size
   walker.end(closure, content => write(content, edit out))
-  expect walker.depths.size == 0
+  expect walker.nesting.depths.size == 0
   out.utf8_lossy()
 }
 

@@ -3,6 +3,7 @@
 
 pub module
 
+import ./content/charsets
 import ./content/completeness
 import ./content/events
 import ./content/part
@@ -35,7 +36,7 @@ pub type PartKind = part.PartKind
 pub type Field = part.Field
 pub type PartEnd = events.PartEnd
 pub type Completeness = completeness.Completeness
-pub type UnreadableText = part.UnreadableText
+pub type UnreadableText = charsets.UnreadableText
 
 pub data Options {
   limits: Limits = Limits {},
@@ -93,7 +94,7 @@ export fn Splitter.new(options: Options) -> Splitter {
     and result.reporter.reader.unquoter.quoting == options.quoting
   claim result.reporter.skips_deleted == options.skip_deleted
 
-  new_splitter(options, part.default_fallback)
+  new_splitter(options, charsets.default_fallback)
 }
 
 // Makes a splitter that reads a field's or a file name's unencoded bytes in `charset`, such as
@@ -156,5 +157,5 @@ export fn Splitter.finish(take self, visit: fn(Event)) {
 // Converts the whole of a text part from its charset, such as windows-1256. If `charset` is empty,
 // the text has to be UTF-8 already.
 export fn to_utf8(charset: Str, text: [u8]) -> Text fails UnreadableText {
-  part.to_utf8(charset, text)
+  charsets.to_utf8(charset, text)
 }

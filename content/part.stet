@@ -1,6 +1,7 @@
 // Describes a part of a message from its header.
 
 import extra/mime
+import ./charsets
 
 pub type PartKind =
   | text  // The words of a letter, as plain text or HTML.
@@ -28,15 +29,6 @@ pub data Field {
   raw_value: [u8],
 }
 
-pub data UnreadableText {}
-
-UnreadableText is Shown {
-  fn text(self) -> Text { "the charset is unknown, or the bytes aren't valid in it" }
-}
-
-// extra/mime falls back on this charset by itself, so nothing has to be converted for it.
-pub const default_fallback = "windows-1252"
-
 // `fallback` is the charset for unencoded bytes that neither UTF-8 nor the header's own can read.
 pub fn describe(headers: mime.Headers, depth: Size, is_in_digest: Bool, fallback: Str) -> Part {
   is_digest_entry = is_in_digest and headers.get("content-type") is none
@@ -46,7 +38,7 @@ pub fn describe(headers: mime.Headers, depth: Size, is_in_digest: Bool, fallback
     kind: kind_of(headers, content_type),
     content_type,
     charset: headers.param_lossy("content-type", "charset") else "",
-    file_name: file_name_of(headers, fallback) else "",
+    file_name: charsets.read_file_name(headers, fallback) else "",
   }
 }
 
@@ -72,127 +64,30 @@ fn has_param(headers: mime.Headers, field: Str, wanted: Str) -> Bool {
   headers.params(field).any(((name, _)) => name.cut('*').0 == wanted)
 }
 
-// Thunderbird adds this field when it detaches or deletes a file, and leaves a note in its place.
+// Whether an attachment's bytes are only a note about a file that's somewhere else. A
+// message/external-body is a pointer to a file that was never sent. Thunderbird adds the field
+// X-Mozilla-Altered when it detaches or deletes a file. Neither counts for any other kind of part.
 pub fn is_kept_elsewhere(found: Part, headers: mime.Headers) -> Bool {
   found.kind == :attachment
     and (found.content_type == "message/external-body"
       or headers.get("x-mozilla-altered") is not none)
 }
 
-// Older programs write a subject or a name unencoded, in the charset of the text.
+// `charset` is the one that the field's own header declares.
 pub fn decode_field(field: mime.Field, charset: Str, fallback: Str) -> Field {
   from field
 
-  var value = field.unfolded_value()
-  if value.utf8() is none {
-    // If neither charset fits, `decode_header_text` reads the bytes as Windows-1252.
-    value = to_utf8(charset, value).into_bytes() catch UnreadableText {} {
-      if fallback == default_fallback {
-        value
-      } else {
-        convert_unencoded(value, bytes => converted(fallback, bytes))
-      }
-    }
-  }
-
-  Field { name: field.name, value: mime.decode_header_text(value), raw_value: field.value }
+  value = charsets.read_field(field.unfolded_value(), charset, fallback)
+  Field { name: field.name, value, raw_value: field.value }
 }
 
-fn file_name_of(headers: mime.Headers, fallback: Str) -> Text? {
-  name = try headers.file_name()
-  is_garbled = name.contains("\u{FFFD}")
-  if (fallback == default_fallback and not is_garbled) or headers.raw.utf8() is not none {
-    return name
-  }
-
-  // extra/mime doesn't say whether it had to guess Windows-1252. It did if making that guess for it
-  // changes nothing. Otherwise the name is UTF-8 or has a charset of its own, which may not fit.
-  is_guess = file_name_after(headers, bytes => mime.decode_header_text(bytes).into_bytes()) == name
-  if not (is_guess or is_garbled) { return name }
-  file_name_after(headers, bytes => converted(fallback, bytes))
-}
-
-// Returns the file name once the bytes that the header's own charset can't read are converted.
-fn file_name_after(headers: mime.Headers, convert: fn([u8]) -> List<u8>) -> Text? {
-  var lines = List<u8>()
-  for name in ["content-type", "content-disposition"] {
-    value = headers.get(name) else continue
-    lines.append(concat(["{name}: ", convert_unencoded(value, convert), "\n"]))
-  }
-
-  mime.Headers.parse(lines).file_name()
-}
-
-// Describes a file that was pasted into `text`. Its name is read as one in that text's header would
-// be.
+// Describes a file that was pasted into `text`.
 pub fn describe_pasted(name: [u8], text: Part, fallback: Str) -> Part {
-  charset = if text.charset.size <= max_charset_size { text.charset.bytes } else { [] }
-  header = concat(["Name: ", name, "\nContent-Type: text/plain; charset=", quoted(charset), "\n"])
-  value = mime.Headers.parse(header).get("name") else panic("the header begins with that field")
-
-  // It's converted before it's quoted, since a character of Shift JIS may end in a backslash's
-  // byte.
-  param = quoted(convert_unencoded(value, bytes => converted(fallback, bytes)))
-  file_name =
-    mime.Headers.parse(concat(["Content-Type: text/plain; name=", param, "\n"])).file_name()
   Part {
     depth: text.depth + 1,
     kind: :attachment,
     content_type: "application/octet-stream",
     charset: "",
-    file_name: file_name else "",
+    file_name: charsets.read_pasted_name(name, text.charset, fallback) else "",
   }
-}
-
-fn quoted(value: [u8]) -> List<u8> {
-  concat(["\"", value.replace("\\", "\\\\").replace("\"", "\\\""), "\""])
-}
-
-// Converts each stretch between encoded words that isn't UTF-8. The words have their own charsets,
-// which also cover any bytes that a careless program left unescaped in them.
-fn convert_unencoded(value: [u8], convert: fn([u8]) -> List<u8>) -> List<u8> {
-  var out = List<u8>(), rest = value
-  while not rest.is_empty() {
-    (start, end) = find_encoded_word(rest) else (rest.size, rest.size)
-    stretch = rest[..start]
-    if stretch.utf8() is none { out.append(convert(stretch)) } else { out.extend(stretch) }
-    out.extend(rest[start..end])
-    rest = rest[end..]
-  }
-
-  out
-}
-
-// Returns where the first word such as "=?utf-8?Q?a?=" starts and ends.
-fn find_encoded_word(value: [u8]) -> (Size, Size)? {
-  var at = 0
-  while value[at..].find_bytes("=?") is some(distance) {
-    start = at + distance
-    at = start + "=?".size
-    rest = try value[at..].cut('?').1
-    if rest is ['B' | 'b' | 'Q' | 'q', '?', ..] {
-      after = try rest[2..].cut('?').1
-      if after.starts_with("=") { return (start, value.size - after.size + 1) }
-    }
-  }
-
-  none
-}
-
-// Returns the bytes in UTF-8, or as they are if `charset` can't read them.
-fn converted(charset: Str, bytes: [u8]) -> List<u8> {
-  to_utf8(charset, bytes).into_bytes() catch UnreadableText {} { copy bytes }
-}
-
-// The longest name that IANA lists has 45 bytes.
-const max_charset_size = 45
-
-// Converts the whole of a text part to UTF-8. If `charset` is empty, it has to be UTF-8 already.
-pub fn to_utf8(charset: Str, text: [u8]) -> Text fails UnreadableText {
-  if charset.size > max_charset_size { fail UnreadableText {} }
-  if not charset.bytes.all(c => c is '!'..='~' and c is not '"' | '\\') { fail UnreadableText {} }
-
-  label = if charset.is_empty() { "utf-8" } else { charset }
-  message = concat(["Content-Type: text/plain; charset=\"{label}\"\n\n", text])
-  mime.parse(message, mime.Limits {}).0.text_strict() catch _ { fail UnreadableText {} }
 }

@@ -1,3 +1,5 @@
+import ./charsets { license_in_cp1256 }
+
 fn summary(header: Str) -> Text {
   found = describe(mime.Headers.parse("{header}\n\n"), 0, is_in_digest: false, "windows-1252")
   "{found.kind.name} {found.content_type} [{found.charset}] [{found.file_name}]"
@@ -19,8 +21,6 @@ expect summary("Content-Type: message/rfc822\nContent-Transfer-Encoding: base64"
   == "attachment message/rfc822 [] []"
 
 expect describe(mime.Headers.parse("\n"), 1, is_in_digest: true, "windows-1252").kind == :message
-
-const license_in_cp1256: [u8; 4] = [0xD1, 0xCE, 0xD5, 0xC9]
 
 test "a field is decoded, however its Arabic was written" {
   written = each(
@@ -147,9 +147,3 @@ test "a pasted name reads as it would in the text's own header" (pieces: List<Na
     }
   }
 }
-
-expect to_utf8("windows-1256", license_in_cp1256) == "رخصة"
-expect to_utf8("", "رخصة") == "رخصة"
-expect to_utf8("", license_in_cp1256) fails UnreadableText {}
-expect to_utf8("x-made-up", "a") fails UnreadableText {}
-expect to_utf8("utf-8\"\n\nb", "a") fails UnreadableText {}

@@ -5,6 +5,7 @@
 // A letter that's marked as deleted is debris.
 // A file that was pasted into a text is a part of its own, and the text stays in one file.
 // A part's name ends in .incomplete unless all of it was there, and was written.
+// README.md explains each line of the report.
 #include "mailsplit.h"
 
 #include <inttypes.h>
@@ -38,12 +39,16 @@ typedef struct {
   char name[64], draft_name[80];
 } Body;
 
+enum { NO_SPLIT = -1 };
+
 typedef struct {
   long stretch_number, part_number;
-  int64_t debris_offset;  // Where the latest debris began.
+  int64_t last_split;  // Where the last message or debris ended, or NO_SPLIT during the first.
   FILE *source, *fields;
   Body text, attachment;  // Both are open during a pasted file.
 } Importer;
+
+// ---- Files
 
 static void check(bool succeeded, const char *what) {
   if (!succeeded) {
@@ -77,6 +82,8 @@ static void print_text(FILE *file, mailsplit_Text text) {
     putc(byte < ' ' || byte == 0x7F ? ' ' : byte, file);
   }
 }
+
+// ---- The parts of a message
 
 // Returns NULL for a multipart or an attached message, which has no bytes of its own.
 static Body *body_of(Importer *importer, mailsplit_PartKind kind) {
@@ -140,42 +147,63 @@ static void import_content(Importer *importer, const mailsplit_Content *content)
   }
 }
 
-// Past the start of the file, only a deleted letter's debris begins with a From line.
-static bool is_split(const Importer *importer, const mailsplit_FromLine *doubt) {
-  return doubt->offset > 0 && doubt->offset == importer->debris_offset;
+// ---- Messages and debris
+
+static void start_message(Importer *importer, const mailsplit_FromLine *separator) {
+  printf("%ld: message at %" PRId64 "%s\n", ++importer->stretch_number, separator->offset,
+         separator->is_doubtful ? ", DOUBTFUL" : "");
+  importer->part_number = 0;
+  importer->source = create_for_stretch(importer, "mbox");
+  importer->fields = create_for_stretch(importer, "fields");
+}
+
+static void end_message(Importer *importer, const mailsplit_MessageEnd *end) {
+  printf("  ends at %" PRId64 ": %s\n", end->span.end, endings[end->ending]);
+  importer->last_split = end->span.end;
+  close_file(importer->source);
+  close_file(importer->fields);
+}
+
+static void start_debris(Importer *importer, int64_t offset) {
+  printf("%ld: debris at %" PRId64 "\n", ++importer->stretch_number, offset);
+  importer->source = create_for_stretch(importer, "debris");
+}
+
+static void end_debris(Importer *importer, const mailsplit_Span *span) {
+  printf("  ends at %" PRId64 "\n", span->end);
+  importer->last_split = span->end;
+  close_file(importer->source);
+}
+
+// A doubt is about one of two things, and only its place shows which:
+// - "split": the mailbox was split at this deleted letter's separator, though there's evidence
+//   against that. Debris can't be doubtful as a message can, so this comes as a doubt.
+// - "not split": this From line may begin a letter, but was left inside a message or debris.
+static void report_doubt(const Importer *importer, const mailsplit_FromLine *doubt) {
+  bool was_split = doubt->offset == importer->last_split;
+  printf("  %s at %" PRId64 ", DOUBTFUL\n", was_split ? "split" : "not split", doubt->offset);
 }
 
 static void import_event(void *context, const mailsplit_Event *event) {
   Importer *importer = context;
   switch (event->kind) {
   case mailsplit_Event_message_start:
-    printf("%ld: message at %" PRId64 "%s\n", ++importer->stretch_number,
-           event->message_start.offset, event->message_start.is_doubtful ? ", DOUBTFUL" : "");
-    importer->part_number = 0;
-    importer->source = create_for_stretch(importer, "mbox");
-    importer->fields = create_for_stretch(importer, "fields");
+    start_message(importer, &event->message_start);
     break;
   case mailsplit_Event_message_end:
-    printf("  ends at %" PRId64 ": %s\n", event->message_end.span.end,
-           endings[event->message_end.ending]);
-    close_file(importer->source);
-    close_file(importer->fields);
+    end_message(importer, &event->message_end);
     break;
   case mailsplit_Event_debris_start:
-    printf("%ld: debris at %" PRId64 "\n", ++importer->stretch_number, event->debris_start);
-    importer->debris_offset = event->debris_start;
-    importer->source = create_for_stretch(importer, "debris");
+    start_debris(importer, event->debris_start);
     break;
   case mailsplit_Event_debris_end:
-    printf("  ends at %" PRId64 "\n", event->debris_end.end);
-    close_file(importer->source);
+    end_debris(importer, &event->debris_end);
     break;
   case mailsplit_Event_source:
     store(importer->source, event->source);
     break;
   case mailsplit_Event_doubt:
-    printf("  %s at %" PRId64 ", DOUBTFUL\n", is_split(importer, &event->doubt) ? "split" : "not split",
-           event->doubt.offset);
+    report_doubt(importer, &event->doubt);
     break;
   case mailsplit_Event_content:
     import_content(importer, &event->content);
@@ -185,6 +213,8 @@ static void import_event(void *context, const mailsplit_Event *event) {
     break;
   }
 }
+
+// ---- The command
 
 // Returns false if the charset is unknown.
 static bool make_splitter(const char *charset, mailsplit_Splitter *splitter) {
@@ -216,7 +246,7 @@ int main(int argc, char **argv) {
   check(mailbox != NULL, argv[1]);
   check(mkdir(argv[2], 0700) == 0 && chdir(argv[2]) == 0, argv[2]);
 
-  Importer importer = {0};
+  Importer importer = {.last_split = NO_SPLIT};
   static uint8_t chunk[1 << 16];
   for (size_t size; (size = fread(chunk, 1, sizeof chunk, mailbox)) > 0;) {
     mailsplit_Splitter_push(&splitter, (mailsplit_Bytes){chunk, size}, import_event, &importer);

@@ -46,7 +46,8 @@ expect outline(["begin 644 a\nbegin 644 b\nend\nend"]) == "begin 644 a\n(b  comp
 expect outline(["begin 644 a\u{0}\u{0}V%T\n#0V%T\nend"]) == "( 436174 unconfirmed)"
 expect outline(["begin 644 a\u{0}.pdf\n#0V%T\nend"]) == "( 436174 complete)"
 
-// A slow version of the ticket's rules, which has the whole text and shares nothing with the code.
+// A slow version of README.md's rules for pasted files. It has the whole text, and shares nothing
+// with the code.
 fn model(text: Str) -> Text {
   var whole_lines: List<Text> = text.split('\n').map(line => "{line}\n")
   last = (whole_lines.pop() else "").trim_suffix("\n")

@@ -2,21 +2,28 @@
 
 ## Rules that must always hold
 1. Every byte of my mailbox is in exactly one message or one reported stretch of debris.
-2. A sentence that merely begins with "From" never splits a letter.
+2. A sentence that merely begins with "From" never splits a letter. The known exception is a line that's
+   [typed just as a separator is](README.md#whats-proved).
 3. An attachment that's called complete has exactly the bytes that were sent. So an unfinished one is always
    marked as incomplete, a pasted one too. So is a MIME attachment whose own header says that it's kept
-   elsewhere, or that has no blank line to show where its bytes begin. README.md gives the known exceptions
-   under [Limits](README.md#limits).
+   elsewhere, or that has no blank line to show where its bytes begin. The known exceptions are
+   [files with wrong bytes](README.md#complete-files-with-wrong-bytes), and
+   [attachments that aren't found](README.md#mail-and-attachments-that-are-lost-with-no-warning).
 4. I'm told when a separator line and a declared length disagree, whichever of them wins, and of every split
    that leaves a letter's multipart open, unless its declared length ends there. Skipping a letter hides no
-   `doubt` and no ending of `wrong_length`. README.md gives the known exceptions under
-   [Limits](README.md#limits).
-5. I'm told of every letter that has a zero byte in it, skipped or not.
-6. Only a letter whose own header marks it as deleted is skipped, and only if I asked for that. README.md gives
-   the known exceptions under [Limits](README.md#limits).
+   `doubt` and no ending of `wrong_length`. The known exceptions are
+   [conflicts that go untold](README.md#conflicts-that-go-untold).
+5. I'm told of every letter that has a zero byte in it, skipped or not. The known exception is one that
+   [zeros have turned into debris](README.md#mail-and-attachments-that-are-lost-or-damaged-with-a-warning).
+6. Only a letter whose own header marks it as deleted is skipped, and only if I asked for that. The known
+   exceptions are live mail that's skipped with a deleted letter,
+   [silently](README.md#mail-and-attachments-that-are-lost-with-no-warning) or
+   [with a warning](README.md#mail-and-attachments-that-are-lost-or-damaged-with-a-warning).
 7. Every line of a letter's text is either given to me unchanged and in order, or belongs to exactly one
-   pasted file, unless the letter is skipped as deleted.
-8. The results don't depend on how I cut the file into chunks.
+   pasted file, unless the letter is skipped as deleted. The known exceptions are
+   [a first paragraph that's taken for header, and the wrong `quoting`](README.md#complete-files-with-wrong-bytes).
+8. The results don't depend on how I cut the file into chunks, though
+   [the way that events interleave](README.md#call-it) does.
 
 ## Other rules
 

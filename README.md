@@ -267,36 +267,87 @@ only tested, with generated mailboxes and with a chunk that ends at each byte.
 
 ## Limits
 
-- **A false alarm is better than a missed one.** An attachment that's the whole body of its message is
-  `unconfirmed`, though it's usually whole, unless a Content-Length, base64's padding or uuencode's `end`
-  line shows its end.
-- **A file doesn't say how its From lines were quoted.** The default is mboxrd, which takes one ">" from
-  ">From ", ">>From " and so on. Set `quoting` to match the writer's, or such lines may come out wrong in
-  text and in unencoded attachments, even `complete` ones.
-- **Mail that was appended after a lone ">" raises no doubt,** since that's how quoting looks.
-- **Zeros in a `binary` part don't change its verdict,** even if a crash put them in place of its bytes. Only its
-  letter's warning shows them.
-- **A header whose last value is wrapped with no indent is still misread.** The rest of it goes into the body, so
-  a file may begin with junk or not be decoded, or a letter's attachments may come as one text. That part is at
-  best `unconfirmed`.
-- **A first paragraph with no blank line before it may still be taken for header,** with no warning, if it ends
-  in something like a field, such as `Total: 3`.
-- **A length that a cut file fills by chance is believed,** if one line ending comes after it.
-- **A pasted file stays in the text** if `extract_pasted_files` is off, or if it's cut before it has a data
-  line. The text can then be `complete` though the file is cut short.
-- **Whole lines that were lost from a pasted file's middle aren't noticed.** Nor is damage to a text's own
-  transfer encoding that happens to leave well-formed lines. Only the text's verdict may show that.
-- **A pasted file that was sent over several letters isn't joined.**
-- **A skipped letter takes with it any mail that wasn't split off from it,** such as an older letter inside
-  its declared length. Look at the doubts and warnings in its debris.
-- **Of a skipped letter's endings, only `wrong_length` is reported.** One with no blank line at its end is `abrupt`
+These are the known ways in which damaged or unusual mail gets a wrong answer, with the worst first. Every byte
+is still in some stretch's `source`, so you can recover by hand what the library missed.
+
+### Complete files with wrong bytes
+
+- A uuencoded MIME attachment with a short line is filled out with zeros. A foreign line in it, such as
+  `CONFIDENTIAL`, may be decoded as data.
+- Words after unpadded base64, such as `Sent from my iPhone`, are decoded into the file if they happen to be valid
+  base64.
+- A pasted file that lost whole lines isn't noticed. A line that gained a character, such as a doubled leading dot,
+  is decoded one place off, and a line of 21 dashes is decoded as data.
+- A pasted file keeps its own verdict if its text's transfer encoding is damaged. Only the text's verdict may show
+  that.
+- A body with no blank line before it loses its first paragraph to the header, if that paragraph ends in something
+  like a field, such as `Total: 3`. This happens to texts too.
+- If a part has two Content-Transfer-Encoding fields, the first is believed, so its file may be left undecoded.
+- A mailbox doesn't say how its From lines were quoted. The default is mboxrd, which takes one ">" from ">From ",
+  ">>From " and so on. Set `quoting` to match the writer's, or such lines may come out wrong in texts and in
+  unencoded attachments.
+- Zeros that a crash put in a `binary` part don't change its verdict. Only its letter's warning shows them.
+- A length that a cut file fills by chance, as with line endings, is believed if one line ending comes after it.
+- A cut unencoded file takes in the start of any mail that was appended to it, and is `complete` if that mail
+  has the same boundary. That needs a separator that reads as a sentence, and doesn't end with a weekday, month
+  and time in English.
+- A letter that's attached unencoded as application/octet-stream stops at its own first boundary, if the letter
+  around it uses the same one.
+- The library doesn't look inside files, so it can't tell that one was already cut short when its boundary or
+  length was written.
+
+### Mail and attachments that are lost with no warning
+
+- A letter joins the one before it if its separator is in an unknown form, such as `From - Fr Jan 07 10:00:00 2005`
+  or `From bo@x 7 Jan 2005 10:00:00 +0400`, and its header has only fields like From, To, Date and Subject. With
+  a tab after `From`, it does so whatever its header. If the letter before it is skipped, so is this one.
+- Mail that was appended after a lone ">" joins the letter before it too, since that's how quoting looks.
+- If a live letter quotes a deleted one's source, with its separator, the rest of the live letter is skipped.
+- A part is only loose text if its boundary is damaged, or if it comes after a closing boundary, as when a script
+  writes one after each part. The importer doesn't mention loose text.
+- A part comes as a `complete` text if there's a blank line between its boundary and its header. So does a whole
+  letter whose type is `multipart` with no subtype, or that has a `Content-Type: text/plain` before the real one.
+- A pasted file stays in its text if `extract_pasted_files` is off, or if it's cut before it has a data line.
+  Sun's format and BinHex aren't opened either. The text can then be `complete` though the file is cut short.
+
+### Mail and attachments that are lost or damaged, with a warning
+
+- Zeros over a separator join two letters, and zeros over a boundary hide an attachment. If they join a live
+  letter's header to a deleted one's, the live letter is skipped. The only sign may be the warning `zeros`, and
+  what they leave of a letter gets no warning if it comes as ordinary debris.
+- A skipped letter takes with it any mail that wasn't split off from it, such as an older letter inside its
+  declared length, or one with a byte order mark or a blank line after its separator. Look at the doubts and
+  warnings in its debris.
+- A header ends too soon if its last value is wrapped with no indent, or if a wrapped line begins with `--`. The
+  rest goes into the body, so a file may begin with junk or not be decoded, or a letter's attachments may come as
+  one text. That part is at best `unconfirmed`.
+- A multipart may be `cut_off`, with its parts as loose text, if its boundary has bytes outside ASCII or is written
+  as an encoded word. So may one whose Content-Type has a quoted separator after it.
+- If lines end in CR CR LF, a file may lose its name and gain line endings, and is marked as incomplete. If they
+  end in CR after a separator that ends in LF, the letter is doubtful, and comes as one field and an empty text.
+- A pasted file that was sent over several letters isn't joined, so its first piece is `cut_off`.
+
+### Conflicts that go untold
+
+- After 9 wrapped lines in a row, a header's Content-Length is given as a field but isn't weighed.
+- Of a skipped letter's endings, only `wrong_length` is reported. One with no blank line at its end is `abrupt`
   even if its length is wrong, so that goes untold if padding or the file's end comes next.
-- **A deleted letter is kept if its header is too damaged to show that the mark is its own.** NOTES.md has the
-  cases.
-- **Sun's format and BinHex aren't opened.**
-- **The library doesn't look inside files,** so it can't tell that one was already cut short when its
-  boundary or length was written.
-- **Mail that was appended inside a part isn't seen there** if its separator reads as a sentence and doesn't
-  end with a weekday, month and time in English.
-- **A MIME boundary may be missed** if it has bytes outside ASCII, or is written as an encoded word. Its
-  multipart is then `cut_off`, but doesn't count as open, so the split after it may be sure.
+- A multipart whose boundary was missed doesn't count as open, so the split after it may be sure.
+
+### Wrong fields, names and dates
+
+- A quoted separator in the middle of a header is added to the value of the field before it.
+- A subject is garbled if its encoded word has unescaped bytes, such as Arabic, and the letter names its charset.
+- An encoded word in a charset like `X-UNKNOWN` is read as Windows-1252, and not in the fallback charset.
+- An unencoded UTF-8 subject that's cut in its last character is all read as if it weren't UTF-8.
+- `to_utf8` doesn't know the Arabic charsets of DOS and the Mac: cp720, ibm864 and x-mac-arabic.
+- A slash in a file name is taken for a folder's, so `licence 12/2004.pdf` comes as `2004.pdf`.
+- A separator's time of `10:00:00 PM` is given as 10 in the morning.
+
+### Too much caution
+
+- An attachment that's the whole body of its message is `unconfirmed`, though it's usually whole, unless a
+  Content-Length, base64's padding or uuencode's `end` line shows its end. A false alarm is better than a missed one.
+- A deleted letter is kept if its header is too damaged to show that the mark is its own. That includes a mark after
+  9 wrapped lines in a row, or after a line that ends in "From ", as a folded subject may.
+  [NOTES.md](NOTES.md#marks-of-deletion) has the cases.

@@ -52,7 +52,7 @@ test "a date is read however C's fields for its year and its second were printed
   expect parse("a@b.ae {date}") == Separator { shape: :dated, sender: "a@b.ae", date: meant }
 }
 
-test "no other number is such a year, or a second" {
+test "a line is a sentence if its year or its second is out of range" {
   ending = each("00 099", "00 200", "00 19099", "00 19200", "00 00105", "00 20105", "61 2005")
   expect parse("a@b.ae Fri Jan 7 10:00:{ending}").shape == :sentence
 }

@@ -3,7 +3,7 @@
 ## Rules that must always hold
 1. Every byte of my mailbox is in exactly one message or one reported stretch of debris.
 2. A sentence that merely begins with "From" never splits a letter. The known exception is a line that's
-   [typed just as a separator is](README.md#whats-proved).
+   [typed just as a separator is](README.md#a-sentence-doesnt-split-a-letter).
 3. An attachment that's called complete has exactly the bytes that were sent. So an unfinished one is always
    marked as incomplete, a pasted one too. So is a MIME attachment whose own header says that it's kept
    elsewhere, or that has no blank line to show where its bytes begin. The known exceptions are

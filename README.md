@@ -1,10 +1,20 @@
 # mailsplit
 
-A library for C that splits old mailbox (mbox) files into messages, header fields, text and decoded
-attachments. You push a file through it in chunks of any size, and it calls you with what it finds.
-It marks each boundary that it doubts, and each attachment that may not be whole.
+mailsplit is a library for C that splits old mailbox (mbox) files into messages, header fields, text and decoded
+attachments. It's for anyone who has to import years of exported mail and know what may be missing. It was written
+for a Dubai free zone, whose license applications sit in mailboxes that several mail programs wrote.
 
-## Try it
+Such a file is hard to split. Each message begins with a separator, which is a line like
+`From ann@example.ae Mon Jan  3 10:00:00 2005`, but an ordinary sentence can begin with "From" too. Some programs
+also declare each message's length, and that's sometimes wrong. Crashes leave mail cut short or overwritten. So the
+library weighs the evidence at each From line. It marks each split that it doubts, and each attachment that may not
+be whole. You push a file through it in chunks of any size, and it calls you with what it finds.
+
+## Import a mailbox
+
+The [importer](hosts/c/importer.c) is a small C program that splits a mailbox into a new folder. With `stet` and a C
+compiler installed, run these commands in this folder. The first takes a few minutes, since it proves and tests the
+library before it builds it.
 
 ```sh
 stet release mailsplit.stet --lib c -o out
@@ -12,14 +22,96 @@ cc -O2 -iquote out hosts/c/importer.c out/mailsplit_rt.c out/libmailsplit.a -pth
 out/importer examples/applications.mbox out/applications
 ```
 
-The [importer](hosts/c/importer.c) stores each message, part and pasted file in that new folder, and prints
-[this report](examples/applications.txt). It stores a deleted letter as debris. An optional third argument,
-such as `windows-1256`, is the fallback charset. If that's unknown, the importer says so, makes no folder and
+The last command prints this report:
+
+```text
+1: debris at 0
+  ends at 30
+2: message at 30
+  2.2.txt (text/plain)
+  2.3.bin (shareholders.csv)
+  ends at 389: blank_line
+3: message at 389
+  not split at 546, DOUBTFUL
+  3.1.txt (text/plain)
+  ends at 674: declared_length
+4: message at 674
+  4.1.bin (lease.pdf)
+  4.1.bin is INCOMPLETE: cut_off
+  ends at 859: abrupt
+5: message at 859, DOUBTFUL
+  5.1.txt (text/plain)
+  ends at 976: blank_line
+```
+
+The folder mustn't exist yet. An optional third argument, such as `windows-1256`, is the fallback charset for subjects
+and file names that don't say what theirs is. If that charset is unknown, the importer says so, makes no folder and
 exits with 2.
+
+### Reading the report
+
+The report numbers each stretch of the mailbox, and says at which bytes it starts and ends. A stretch is either a
+message or debris, which is bytes that are in no message. The importer counts a deleted letter as debris too.
+
+In the example, the first 30 bytes are the end of a lost message. Message 2 is whole, with a text and a file.
+Message 3 quotes an older letter at byte 546, which wasn't split off because it's inside the declared length.
+Message 4 stops in the middle of lease.pdf, and so the start of message 5 is doubtful. Check by hand wherever you see
+a word in capitals, or `parts may be missing` or `wrong_length`.
+
+| Line | What it means |
+|-|-|
+| `message at 859, DOUBTFUL` | A message starts here, but some evidence is against that. It may belong to the one before. |
+| `not split at 546, DOUBTFUL` | This From line was left where it is, but it may begin another letter. |
+| `split at 127, DOUBTFUL` | A deleted letter starts here, though a length or an open multipart is against that. |
+| `2.3.bin (shareholders.csv)` | Part 3 of message 2 was stored in this file. Its own name follows, or else its type. |
+| `4.1.bin is INCOMPLETE: cut_off` | This part may not be whole, so it was stored as 4.1.bin.incomplete. |
+| `parts may be missing: cut_off` | A multipart or an attached message may not be whole. |
+| `has ZEROS, so mail may be lost` | This letter has zero bytes, which a crash may have left in place of other mail. |
+| `is a deleted letter that ends wrong_length` | Its declared length is wrong, so it may be cut short or joined to another. |
+| `ends at 389: blank_line` | The message ends just before this byte, and the last word says what shows that. |
+
+| Ending | What it means |
+|-|-|
+| `declared_length` | The message's Content-Length ends here. |
+| `blank_line` | It ends with a blank line, and a sure separator or the end of the file follows. |
+| `doubtful_boundary` | It seems to end here, but a doubtful separator or debris follows. |
+| `wrong_length` | It ends with a blank line, but its Content-Length says otherwise. |
+| `abrupt` | Neither a length nor a blank line shows its end. |
+
+| Verdict | What it means |
+|-|-|
+| `complete` | Something shows that the part is whole. The report doesn't print this one. |
+| `cut_off` | The boundary or the blank line that should end it never came. |
+| `unconfirmed` | It may be whole, but nothing shows that. |
+| `damaged` | Its transfer encoding is unknown, is invalid or stops halfway. |
+| `fragment` | It's one piece of a message that was sent in several. |
+| `header_too_long` | Its header is over the limit, so it may have been misread. |
+
+For stretch 2, the folder has its exact bytes in 2.mbox, or in 2.debris if it's debris. A message's decoded header
+fields are in 2.fields, and its texts and attachments are in files like 2.2.txt and 2.3.bin. A text stays in its own
+charset.
+
+## What you can rely on
+
+The library is written in Stet, whose compiler proves rules for every input. These are the main ones:
+
+- Every byte of the mailbox is reported once, unchanged, in one message or one stretch of debris.
+- A letter is only split at a line that has a separator's form, and so not at an ordinary sentence.
+- A split is marked if a declared length was found to be against it, or a multipart was found to be left open.
+- An attachment is only called complete if something was found that shows its end, such as its boundary.
+- You're warned of every letter that has a zero byte.
+- A letter is only skipped if you asked for that, and a mark of deletion comes before its first blank line.
+
+Finding the evidence is only tested. That means recognizing real separators, and reading dates, lengths and headers.
+Decoding and charsets are only tested too. So is the rule that your chunks don't change the results, and that no
+input makes the library hang or abort.
+
+Nothing proves that every letter is found, or that a complete file is undamaged in its middle. [Limits](#limits)
+lists the known cases where that fails, and [What's proved](#whats-proved) gives each rule exactly.
 
 ## Call it
 
-This lists the attachments of the mailbox on standard input. Compile it like the importer.
+This program lists the attachments of the mailbox on standard input. Compile it like the importer.
 
 ```c
 #include "mailsplit.h"
@@ -75,6 +167,9 @@ int main(void) {
   the process unless you make the call in `mailsplit_TRY`.
 
 ## How it decides
+
+This table gives what becomes of a line that has "From " in it. A "mail program's header" is one with a field that
+people don't type, such as Message-ID.
 
 | A From line | Result |
 |-|-|
@@ -165,106 +260,6 @@ If it would have ended `wrong_length`, you get a `warning` of that name, which t
 Looking for marks adds up to 5% to the time for short letters. A skipped letter is still read, to see whether
 it leaves a multipart open, so it takes about as long as any other, in the same 2 MB.
 
-## What's proved
-
-The rules below hold for calls that return. That none hangs or panics is only tested, on generated mailboxes, on
-mail that Python's library wrote, and on hostile inputs and a 5 GB one. Indexes and sums are checked at run time.
-Also only tested are the last step that hands `content` events to your function, and the generated glue between
-Stet and C.
-
-**Every byte has one owner.** `push` and `finish` report each byte once, unchanged and in order, inside one
-message or one stretch of debris, whose span is just those bytes. After `finish`, none is left.
-
-That doesn't say that every letter or attachment is found. A letter whose separator is damaged or in an unknown
-form can become part of the letter before it, and an attachment whose boundary is damaged can become loose text.
-There may be no warning.
-
-**You're told of every letter that has a zero byte.** A message or a skipped letter gets the warning `zeros` by
-its end just if its `source` has one. Other debris never does, even if it's what zeros left of a letter.
-
-**Only a marked letter is skipped.** That takes the option, and a whole line that's one of the two marks, after
-the letter's separator and before its first blank line. A live letter that wasn't split off from a marked one is
-skipped with it, and not always with a doubt. Only tested, with the option on and off:
-
-- that the mark is within the header limit and is the letter's own (zeros that join two headers can defeat this)
-- that a marked letter with a well-formed header is skipped, and gives no content
-- that nothing else changes
-
-**Skipping hides no doubt and no wrong length.** Each `doubt` that's raised as the mailbox is cut is passed to
-you, even in a skipped letter. Such a letter gets the warning `wrong_length` just if that's the ending that was
-found for it. Only tested: finding the ending, and that the same doubts and endings are found with skipping off.
-
-**A sentence doesn't split a letter.** A message or a skipped letter starts only at "From ". The rest of that
-line doesn't end in `.`, `,`, `:`, `;`, `!` or `?`, and is one of these, perhaps with "remote from" and one word
-after it:
-
-- nothing, "-", "MAILER-DAEMON" or one word with an "@" in it
-- a sender, and then a date of 5 to 7 words. The sender is at most one word, "name at host", or up to six
-  words and an address in angle brackets or with a quoted part. The date's fourth or fifth word has a
-  colon, and from the fourth on none begins in lower case.
-
-A line that a person types in exactly that form, with a header after it, can split the letter. Only tested: that
-the date names a real day, that a name isn't a few words of prose, and that real separators are accepted.
-
-**Disagreements are marked.** These rules are proved of the evidence that was gathered about a From line:
-
-- A split against a declared length is reported as doubtful, or by a `doubt` if it starts a skipped letter.
-- If a length overrules a dated separator with a mail program's header, a doubt is raised.
-- A separator at the start of a line, with several known fields after it, is judged to be a split or a doubt.
-  So is any From line there that ends with a weekday, month and time like "Mon Jan 3 10:00". One with another
-  kind of date may pass as text, unless its header is a mail program's.
-
-Gathering the evidence is only tested. So is the step from judging a line that doesn't split to raising its doubt.
-
-**A split that leaves a multipart open is doubtful,** and its evidence says so, unless the letter ended by its
-declared length. If the split starts a skipped letter, you get a `doubt` instead. Finding which multiparts are
-open, and how the letter ends, are only tested.
-
-**An unfinished MIME attachment isn't complete.** Every part that's open when its message ends gets a verdict.
-An attachment is `complete` only if its decoder found no fault, no separator or damage was seen inside it, and
-one of these shows its end:
-
-- A boundary of its own multipart. If an outer multipart could have written that line, the attachment also has
-  to show its own end, by being uuencode, or base64 of a size that needs padding.
-- Its message's exact declared length, if it's that message's whole body. Unless it's base64 or uuencode, just
-  one whole line ending has to come after that length.
-- Its own end, as above, if it's the whole body of a message whose end isn't doubted.
-
-So the proof is about an attachment's end, and not about damage in its middle. The decoders miss some of that,
-such as a uuencode line that's cut short, or words that happen to be valid base64. Only tested, by cutting
-messages at every byte, declaring every length, appending other mail and overwriting them with zeros:
-
-- reading the boundary, the encoding and the length from a header
-- that the decoders notice a missing padding or `end` line
-- that a separator inside a part is seen, and so are zeros, and base64 that goes on after its padding
-- that a message's parts are told correctly how it ended
-- that a whole attachment is called complete
-
-**A body with no blank line before it isn't complete.** If a text or a MIME attachment has any undecoded bytes, it's
-`complete` only if the lines that were read as its own header end with a blank one.
-
-**An attachment that was found to be kept elsewhere isn't complete.** Finding that in its header is only tested.
-
-**An attachment is decoded from exactly its bytes in the mailbox.** In whatever chunks it came, all of a message
-is read, apart from its separator and at most 8 bytes of line endings at its end. Each quoted From line loses one
-">" by the `quoting` that you chose, and nothing else changes. That undoes mboxrd's quoting exactly. A part's
-decoder then gets just the bytes from its header's end to the line ending before its boundary, or to the
-message's end. Only tested: finding a header's end, the decoding itself, and reading fields and file names in
-their charsets.
-
-**Each line of a text that's searched for pasted files is text or one file's.** Every decoded byte is either given
-as text, unchanged and in order, or taken by the one file that's open. A file takes only whole lines: one that
-begins with "begin ", lines of data characters, and a closing. When the text ends, no byte is held back.
-
-**An unfinished pasted file isn't complete.** Each gets its verdict before its text does, and that's `complete`
-only if it took a whole closing and no short line. Only tested, against a slow model and Python's uuencode:
-which parts are searched, that just the right lines start a file and go into it, its bytes, name and size, the
-text's size, and the doubt about zeros.
-
-**Your chunks don't matter to four steps:** unquoting, gathering the evidence about a From line, finding the next
-MIME boundary, and telling a pasted file's next line from text. That they don't matter to the whole result is
-only tested, with generated mailboxes and with a chunk that ends at each byte.
-
 ## Limits
 
 These are the known ways in which damaged or unusual mail gets a wrong answer, with the worst first. Every byte
@@ -351,3 +346,135 @@ is still in some stretch's `source`, so you can recover by hand what the library
 - A deleted letter is kept if its header is too damaged to show that the mark is its own. That includes a mark after
   9 wrapped lines in a row, or after a line that ends in "From ", as a folded subject may.
   [NOTES.md](NOTES.md#marks-of-deletion) has the cases.
+
+## What's proved
+
+This is the detail behind [What you can rely on](#what-you-can-rely-on). Each rule holds for calls that return. That
+no call hangs or panics is only tested, on generated mailboxes, on mail that Python's library wrote, and on hostile
+inputs and a 5 GB one. Indexes and sums are checked at run time. The last step that hands `content` events to your
+function is only tested too, and so is the generated glue between Stet and C.
+
+### Every byte has one owner
+
+**Proved:** `push` and `finish` report each byte once, unchanged and in order, inside one message or one stretch of
+debris, whose span is just those bytes. After `finish`, none is left.
+
+That doesn't say that every letter or attachment is found. A letter can become part of the one before it, and an
+attachment can become loose text, [with no warning](#mail-and-attachments-that-are-lost-with-no-warning).
+
+### A sentence doesn't split a letter
+
+**Proved:** A message or a skipped letter starts only at "From ". The rest of that line doesn't end in `.`, `,`, `:`,
+`;`, `!` or `?`. It's one of these, perhaps with "remote from" and one word after it:
+
+- It's nothing, "-", "MAILER-DAEMON" or one word with an "@" in it.
+- It's a sender, and then a date of 5 to 7 words. The sender is at most one word, "name at host", or up to six
+  words and an address in angle brackets or with a quoted part. The date's fourth or fifth word has a colon, and
+  from the fourth on none begins in lower case.
+
+A line that a person types in exactly that form, with a header after it, can split the letter.
+
+**Only tested:** The date names a real day, a name isn't a few words of prose, and real separators are accepted.
+
+### Disagreements are marked
+
+**Proved,** of the evidence that was gathered about a From line:
+
+- A split against a declared length is doubtful. So is one that leaves a multipart open, and its evidence says so,
+  unless the letter ended by its declared length. If either starts a skipped letter, you get a `doubt` instead.
+- If a length overrules a dated separator with a mail program's header, a doubt is raised.
+- A separator at the start of a line, with several known fields after it, is judged to be a split or a doubt.
+  So is any From line there that ends with a weekday, month and time like "Mon Jan 3 10:00". One with another
+  kind of date may pass as text, unless its header is a mail program's.
+
+**Only tested:** The evidence is gathered correctly, including which multiparts are open and how a letter ends. A
+line that's judged to be a doubt then raises one.
+
+### You're told of every letter that has a zero byte
+
+**Proved:** A message or a skipped letter gets the warning `zeros` by its end just if its `source` has one. Other
+debris never does, even if it's what zeros left of a letter.
+
+### An unfinished MIME attachment isn't complete
+
+**Proved:** Every part that's open when its message ends gets a verdict. An attachment is `complete` only if its
+decoder found no fault, no separator or damage was seen inside it, and it wasn't found to be kept elsewhere. One of
+these also has to show its end:
+
+- A boundary of its own multipart ends it. If an outer multipart could have written that line, the attachment also
+  has to show its own end, by being uuencode, or base64 of a size that needs padding.
+- It's the whole body of a message that ends at its exact declared length. Unless it's base64 or uuencode, just one
+  whole line ending has to come after that length.
+- It's the whole body of a message whose end isn't doubted, and it shows its own end, as above.
+
+A text or a MIME attachment that has any undecoded bytes is `complete` only if the lines that were read as its own
+header end with a blank one.
+
+So the proof is about where an attachment begins and ends, and not about damage in its middle. The decoders
+[miss some of that](#complete-files-with-wrong-bytes).
+
+**Only tested,** by cutting messages at every byte, declaring every length, appending other mail and overwriting
+them with zeros:
+
+- The boundary, the encoding, the length and any sign that a file is kept elsewhere are read from its header.
+- The decoders notice a missing padding or `end` line.
+- A separator inside a part is seen, and so are zeros, and base64 that goes on after its padding.
+- A message's parts are told correctly how it ended.
+- A whole attachment is called complete.
+
+### An attachment is decoded from exactly its bytes in the mailbox
+
+**Proved:** In whatever chunks it came, all of a message is read, apart from its separator and at most 8 bytes of
+line endings at its end. Each quoted From line loses one ">" by the `quoting` that you chose, and nothing else
+changes. That undoes mboxrd's quoting exactly. A part's decoder then gets just the bytes from its header's end to the
+line ending before its boundary, or to the message's end.
+
+**Only tested:** A header's end is found, the bytes are decoded correctly, and fields and file names are read in
+their charsets.
+
+### A pasted file takes only its own lines, and isn't complete if it's unfinished
+
+**Proved:** Every decoded byte of a text that's searched is either given as text, unchanged and in order, or taken by
+the one file that's open. A file takes only whole lines: one that begins with "begin ", lines of data characters, and
+a closing. When the text ends, no byte is held back. Each file gets its verdict before its text does, and that's
+`complete` only if it took a whole closing and no short line.
+
+**Only tested,** against a slow model and Python's uuencode: The right parts are searched, and just the right lines
+start a file and go into it. Its bytes, name and size are right, and so are the text's size and the doubt about zeros.
+
+### Only a marked letter is skipped, and no doubt or wrong length is hidden
+
+**Proved:** Skipping a letter takes the option, and a whole line that's one of the two marks, after the letter's
+separator and before its first blank line. Each `doubt` that's raised as the mailbox is cut is passed to you, even in
+a skipped letter. Such a letter gets the warning `wrong_length` just if that's the ending that was found for it.
+
+A live letter that wasn't split off from a marked one is skipped with it, and not always with a doubt.
+
+**Only tested,** with the option on and off:
+
+- The mark is within the header limit and is the letter's own, though zeros that join two headers can defeat this.
+- A marked letter with a well-formed header is skipped, and gives no content.
+- The same doubts and endings are found as with skipping off, and nothing else changes.
+
+### Your chunks don't matter
+
+**Proved:** They don't matter to four steps: unquoting, gathering the evidence about a From line, finding the next
+MIME boundary, and telling a pasted file's next line from text.
+
+**Only tested,** with generated mailboxes and with a chunk that ends at each byte: They don't matter to the whole
+result.
+
+## Working on it
+
+[SPEC.md](SPEC.md) is the owner's brief, and [NOTES.md](NOTES.md) has the rules that it and this page leave out. A
+change has to pass `stet prove --thorough` and `stet test --thorough --scripts`.
+
+| Where | What it does |
+|-|-|
+| mailsplit.stet | It has the library's interface. |
+| split/ | It weighs each From line, and cuts the input into messages and debris. |
+| reporter.stet | It follows each letter from its start to its end, and skips those that deletion.stet finds marked. |
+| content/ | It reads a letter's headers and parts, decodes them and gives each a verdict. |
+| ledger.stet | It says, for the proofs, what a caller may be told next. |
+| tests/ | It has the tests of the whole library, in one file for each rule. A module's own tests are beside it. |
+| hosts/c/ | It has the callers in C and their tests, which test/hosts.sh runs. |

@@ -181,6 +181,10 @@ fn Letter.give(self, content: Content, visit: fn(Event)) {
 
 // Zeros in debris are noted too, to no effect, since the next letter starts afresh.
 fn Reporter.report_source(edit self, bytes: [u8], visit: fn(Event)) {
+  proved require @ledger.allows(:source(bytes), :nothing)
+  claim @ledger == (old @ledger).after(:source(bytes), :nothing)
+  claim @letter == Letter { ..old @letter, has_zero: old @letter.has_zero or bytes.has(0) }
+
   @letter.has_zero = @letter.has_zero or bytes.has(0)
   @report(:source(bytes), visit)
 }

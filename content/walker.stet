@@ -37,10 +37,10 @@ pub type Walker {
 
 // Whether an end that comes from outside `depth` leaves nothing unfinished at or inside it.
 spec fn Walker.may_be_complete(self, end: PartEnd, depth: Int, outer: Closure) -> Bool {
-  is_leaf = end.depth == @nesting.depth()
+  is_leaf = end.depth == @nesting.containers.size
   own: Closure = if @nesting.containers.last()?.kind == :message { :plausible } else { outer }
   outer is :sealed | :roughly_sealed | :plausible
-    and (every at in depth..@nesting.depth() { @nesting.containers[at].kind != :multipart })
+    and (every at in depth..@nesting.containers.size { @nesting.containers[at].kind != :multipart })
     and (end.kind == :text or not @lookout.has_seen_separator)
     and if is_leaf {
       @place is :body(leaf) and end.kind == leaf.facts.kind and leaf.may_be_complete(end, own)
@@ -105,7 +105,7 @@ pub fn Walker.end(edit self, closure: Closure, visit: fn(Content)) {
   }
 
   // No part is left without a verdict.
-  claim report_end.calls.size == (old @nesting).depth() + Int(old @place is :body(_))
+  claim report_end.calls.size == (old @nesting.containers).size + Int(old @place is :body(_))
   claim @nesting.containers.is_empty() and @place is :header and @consumed.is_empty()
 
   @end_parts_from(0, closure, visit)
@@ -186,7 +186,7 @@ fn Walker.read_body(edit self, bytes: [u8], visit: fn(Content)) {
 }
 
 fn Walker.pass_delimiter(edit self, delimiter: Delimiter, bytes: [u8], visit: fn(Content)) {
-  require delimiter.depth < @nesting.depth()
+  require delimiter.depth < @nesting.containers.size
   proved require delimiter.start <= delimiter.end <= bytes.size
   proved require delimiter.start == 0 or bytes[delimiter.start - 1] == '\n'
   claim @consumed == old @consumed + bytes[..delimiter.end]
@@ -236,8 +236,9 @@ fn Walker.end_parts_from(edit self, depth: Size, outer: Closure, visit: fn(Conte
       and if end.completeness == :complete { (old self).may_be_complete(end, depth, outer) }
   }
 
-  claim report_end.calls.size == (old @nesting).depth() - depth + Int(old @place is :body(_))
-  claim @nesting.depth() == depth and @place is :between_parts
+  claim report_end.calls.size
+    == (old @nesting.containers).size - depth + Int(old @place is :body(_))
+  claim @nesting.containers.size == depth and @place is :between_parts
 
   // A multipart that's still open has lost its end, however well the part around it ends.
   is_unclosed = @nesting.containers[depth..].any(container => container.kind == :multipart)

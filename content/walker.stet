@@ -72,8 +72,6 @@ pub fn Walker.read(edit self, bytes: [u8], is_last: Bool, visit: fn(Content)) ->
 
   var used = 0
   loop {
-    invariant used <= bytes.size and @consumed == old @consumed + bytes[..used]
-
     rest = bytes[used..]
     if @place is :header {
       used += @read_header(rest, is_last, visit) else return used

@@ -1,13 +1,11 @@
 // Recognizes the bytes that end up between messages without being mail: the zeros that a crash
 // leaves, DOS's Ctrl-Z, and the byte order mark of a file that was joined to another.
 
-import arrays
-
 const byte_order_mark = "\u{FEFF}"
 const kinds: [Str; 3] = ["\u{0}", "\u{1A}", byte_order_mark]
 
 // Padding is only looked for at the start of a line, since binary attachments have these bytes too.
-pub const marks = arrays.map(kinds, kind => "\n{kind}")
+pub const marks: List<Text> = kinds.map(kind => "\n{kind}")
 
 // What a run of padding has, apart from byte order marks.
 const single_bytes = ascii_set_where(c => c is '\r' | '\n' or kinds.any(kind => kind.bytes == [c]))

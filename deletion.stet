@@ -27,9 +27,11 @@ spec fn starts_blank_line(text: [u8], at: Int) -> Bool {
     and (text.get(at) == '\n' or (text.get(at) == '\r' and text.get(at + 1) == '\n'))
 }
 
+// The spec has its own set, so that a slip in `blanks` can't change both it and the code.
+const spacing = ascii_set(" \t")
+
 spec fn reads_as_mark(line: [u8]) -> Bool {
   colon = line.find(':') else return false
-  spacing = ascii_set(" \t")
   (name, value) = (line[..colon].trim_end_chars(spacing), line[colon + 1..].trim_chars(spacing))
   is_pine_mark = name.equals_no_case_ascii("X-Status")
     and value.has('D')
